@@ -1,0 +1,63 @@
+// The running order of a broadcast, from the titles to the credits.
+import json { Json }
+import ./course { Course, Double, Scene, credits_seconds }
+import ./slots { Slot }
+
+pub type Rundown { pub readonly slot: Slot, pub readonly scenes: List<Scene> }
+  // Every broadcast fits its slot to the second.
+  claim @scenes.sum(scene => scene.seconds()) == @slot.seconds
+
+pub Rundown is Json
+
+// The titles and then every course. This is all that's on air but the padding and the credits.
+pub fn script(menu: [Course]) -> List<Scene> {
+  [Scene.titles] + menu.flat_map(course => course.scenes())
+}
+
+// How much of the slot is left after a script and the credits. It's negative if they overrun.
+pub fn spare_seconds(scenes: [Scene], slot: Slot) -> Int {
+  slot.seconds - scenes.sum(scene => scene.seconds()) - credits_seconds
+}
+
+// Ends a script with the credits, and before them with padding if it runs short.
+pub fn wrapped_up(scenes: [Scene], slot: Slot) -> List<Scene> {
+  spare = spare_seconds(scenes, slot)
+  if spare > 0 { scenes + [Scene.padding(spare), Scene.credits] } else { scenes + [Scene.credits] }
+}
+
+// A script that overruns is refused, and is never trimmed behind the producer's back.
+pub fn Rundown.fit(scenes: [Scene], slot: Slot) -> Rundown? {
+  claim (result is none) == (scenes.sum(scene => scene.seconds()) + credits_seconds > slot.seconds)
+  claim if result is some(rundown) {
+    rundown.slot == slot and rundown.scenes[..scenes.size] == scenes
+  }
+
+  if spare_seconds(scenes, slot) < 0 { return none }
+  Rundown { slot, scenes: wrapped_up(scenes, slot) }
+}
+
+// There's one copy for each reveal, in the order that they're brought out.
+pub fn doubles_for(scenes: [Scene]) -> List<Double> {
+  claim result.size == scenes.count(scene => scene is :reveal(_, _))
+  claim every scene in scenes {
+    if scene is :reveal(dish, step) { result.has(Double { dish, step }) }
+  }
+
+  scenes.filter_map(scene => scene.revealed())
+}
+
+// The second at which the scene with this index begins.
+pub fn start_of(scenes: [Scene], index: Size) -> Int {
+  scenes[..index].sum(scene => scene.seconds())
+}
+
+// The index of the scene that's on air in this second. The last scene stays up after the end.
+pub fn Rundown.index_at(self, second: Int) -> Size {
+  var end = 0
+  for index, scene in @scenes {
+    end += scene.seconds()
+    if second < end { return index }
+  }
+
+  @scenes.size - 1
+}
