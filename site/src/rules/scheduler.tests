@@ -1,0 +1,58 @@
+import ./timetable { Assistants, Ovens, prep_seconds }
+
+const small = Kitchen { ovens: 1, assistants: 1 }
+
+fn planned(steps: [Step], kitchen: Kitchen) -> Timetable {
+  schedule(steps.map(step => Double { dish: :pie, step }), kitchen)
+}
+
+fn minutes(steps: [Step], kitchen: Kitchen) -> Int { planned(steps, kitchen).finish() / 60 }
+
+test "chilled pastry takes 15 minutes to weigh, 30 to rub and 60 to chill" {
+  expect minutes([:chill_pastry], small) == 105
+}
+
+test "a second pastry in the batch adds a quarter to the work, and chills beside the first" {
+  expect planned([:chill_pastry, :chill_pastry], small).finish() == 2700 * 5 / 4 + 3600
+}
+
+test "two braises queue for one oven, and go side by side in two" {
+  work = 75 * 5 / 4
+  expect minutes([:braise_beef, :braise_beef], small) == work + 300
+  expect minutes([:braise_beef, :braise_beef], Kitchen { ovens: 2, assistants: 1 }) == work + 150
+}
+
+test "a copy that's still in the oven at air time isn't prepared, though the others are" {
+  booked = planned([:braise_beef, :braise_beef, :braise_beef], small)
+  expect [0, 1, 2].map(number => booked.prepares(number, :braise_beef)) == [true, true, false]
+}
+
+test "a copy is prepared only as far as it was taken, and only if someone was there to make it" {
+  expect not planned([:chill_pastry], small).prepares(0, :roll_pastry)
+  expect not planned([:chill_pastry], small).prepares(1, :chill_pastry)
+  expect not planned([:chill_pastry], Kitchen { ovens: 1, assistants: 0 })
+    .prepares(0, :chill_pastry)
+}
+
+test "pastry that's chilled before it's mixed isn't prepared" {
+  var booked = Timetable(small)
+  for step in [Step.chill_pastry, Step.weigh_flour, Step.rub_pastry] {
+    booked.book(Batch { step, copies: [0] }, 0)
+  }
+
+  expect booked.prepares(0, :rub_pastry) and not booked.prepares(0, :chill_pastry)
+}
+
+test "copies fail their check only by being late" (steps: [Step; 6], kitchen: Kitchen) {
+  if kitchen.assistants == 0 { return }
+  booked = planned(steps, kitchen)
+  are_all_ready = List.filled_by(6, number => booked.prepares(number, steps[number])).all(it => it)
+  expect are_all_ready == (booked.finish() <= prep_seconds)
+}
+
+test "more help is never slower" (steps: [Step; 5], ovens: Ovens, assistants: Assistants) {
+  if assistants < 2 { return }
+  finish = planned(steps, Kitchen { ovens, assistants }).finish()
+  expect finish <= planned(steps, Kitchen { ovens, assistants: assistants - 1 }).finish()
+  expect finish <= planned(steps, Kitchen { ovens: max(ovens - 1, 1), assistants }).finish()
+}

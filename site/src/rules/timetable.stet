@@ -1,0 +1,114 @@
+// What happens backstage before a broadcast, and what it takes for a copy to be ready. Times are
+// seconds since the kitchen opened.
+import json { Json }
+import ./steps { Station, Step }
+
+// The kitchen opens eight hours before the broadcast.
+pub const prep_seconds = 28_800
+
+// The host finds everything laid out in little bowls. An assistant has to fetch, weigh and wash up,
+// and takes this many times as long.
+const assistant_slowness = 20
+
+pub const max_ovens = 4
+pub const max_assistants = 4
+
+pub type Ovens = Int where 1 <= it <= max_ovens
+pub type Assistants = Int where 0 <= it <= max_assistants
+
+pub data Kitchen is Json { ovens: Ovens, assistants: Assistants }
+
+// Whether there's such an oven, assistant or place on the side. They're numbered from 0.
+pub fn Kitchen.has(self, station: Station, lane: Size) -> Bool {
+  match station {
+    :hands => lane < @assistants
+    :oven => lane < @ovens
+    :side => true
+  }
+}
+
+// One step, done for several copies at once. A copy is known by its place in the order of reveals.
+pub data Batch is Json { step: Step, copies: List<Size> }
+  where copies.size >= 1 and (copies.size == 1 or not step.is_wait())
+
+// Each further copy in a batch adds a quarter to the work, which is why sharing a pastry pays.
+pub fn Batch.seconds(self) -> Int {
+  // Nothing is quicker backstage than it would be on air.
+  claim result >= @step.seconds
+
+  if @step.is_wait() { return @step.seconds }
+  @step.seconds * assistant_slowness * (3 + @copies.size) / 4
+}
+
+pub data Job is Json { batch: Batch, lane: Size, start: Size }
+
+pub fn Job.end(self) -> Int { @start + @batch.seconds() }
+
+pub fn Job.station(self) -> Station { @batch.step.action.station }
+
+pub fn Job.does(self, step: Step, copy_number: Size) -> Bool {
+  @batch.step == step and @batch.copies.has(copy_number)
+}
+
+pub type Timetable { pub readonly kitchen: Kitchen, pub readonly jobs: List<Job> }
+  // All the work is done by ovens and assistants that the kitchen has.
+  claim every job in @jobs { @kitchen.has(job.station(), job.lane) }
+  // None of them has two jobs at once.
+  // allow(slow-guard): A timetable has about a hundred jobs at most.
+  claim every later, b in @jobs {
+    every earlier, a in @jobs {
+      if earlier < later and a.station() == b.station() and a.lane == b.lane { a.end() <= b.start }
+    }
+  }
+
+pub Timetable is Json
+
+pub fn Timetable.new(kitchen: Kitchen) -> Timetable { Timetable { kitchen, jobs: [] } }
+
+// When a batch could start in this lane, once that's free and the batch's inputs are finished.
+pub fn Timetable.earliest_start(self, batch: Batch, lane: Size) -> Size {
+  claim every job in @jobs {
+    if job.station() == batch.step.action.station and job.lane == lane { job.end() <= result }
+  }
+
+  var start: Size = 0
+  for job in @jobs {
+    is_in_the_way = job.station() == batch.step.action.station and job.lane == lane
+    if is_in_the_way or job.batch.feeds(batch) { start = max(start, job.end()) }
+  }
+
+  start
+}
+
+// Whether the other batch needs something that this one makes.
+pub fn Batch.feeds(self, other: Batch) -> Bool {
+  other.step.needs.has(@step) and @copies.any(number => other.copies.has(number))
+}
+
+pub fn Timetable.book(edit self, batch: Batch, lane: Size) {
+  require @kitchen.has(batch.step.action.station, lane)
+  claim @kitchen == old @kitchen
+
+  @jobs.push(Job { batch, lane, start: @earliest_start(batch, lane) })
+}
+
+// Whether a copy is taken from raw ingredients as far as `last` before the broadcast begins, with
+// each step waiting for the ones that it needs.
+pub fn Timetable.prepares(self, copy_number: Size, last: Step) -> Bool {
+  last.from_scratch().all(step => @jobs.any(job => {
+    job.does(step, copy_number)
+      and job.end() <= prep_seconds
+      and step.needs.all(input => @has_done(input, copy_number, job.start))
+  }))
+}
+
+fn Timetable.has_done(self, step: Step, copy_number: Size, time: Int) -> Bool {
+  @jobs.any(job => job.does(step, copy_number) and job.end() <= time)
+}
+
+pub fn Timetable.finish(self) -> Int { @jobs.map(job => job.end()).max() else 0 }
+
+// How many places on the side are used.
+pub fn Timetable.places_on_the_side(self) -> Int {
+  @jobs.filter(job => job.station() == :side).map(job => job.lane + 1).max() else 0
+}
