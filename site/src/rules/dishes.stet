@@ -23,7 +23,7 @@ pub table Base | label: Str     | last: Step {
   tomato_sauce | "tomato sauce" | :reduce_sauce
 }
 
-pub fn Dish.steps(self) -> List<Step> { @last.from_scratch() }
+pub fn Dish.steps(self) -> [Step] { @last.from_scratch() }
 
 pub fn Dish.bases(self) -> List<Base> { Base.all.filter(base => @steps().has(base.last)) }
 

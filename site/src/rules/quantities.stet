@@ -2,8 +2,11 @@
 import ./ingredients { Ingredient }
 import ./steps { Step }
 
+// No recipe calls for more than a few kilos of anything.
+pub type Amount = Int where 0 <= it <= 5000
+
 // The ingredients that are added at a step, in each one's own unit.
-pub table added_at(step: Step) -> List<(Ingredient, u16)> {
+pub table added_at(step: Step) -> List<(Ingredient, Amount)> {
   :weigh_flour    => [(:flour, 300)]
   :rub_pastry     => [(:butter, 150)]
   :peel_garlic    => [(:garlic, 3)]
@@ -25,11 +28,22 @@ pub table added_at(step: Step) -> List<(Ingredient, u16)> {
 }
 
 // How much of an ingredient is added at this one step.
-pub fn amount_at(step: Step, ingredient: Ingredient) -> Int {
-  added_at(step).sum(((added, amount)) => if added == ingredient { Int(amount) } else { 0 })
+pub fn amount_at(step: Step, ingredient: Ingredient) -> Amount {
+  if added_at(step).first_where(added => added.0 == ingredient) is some(added) {
+    added.1
+  } else {
+    0
+  }
 }
 
 // How much of an ingredient is in one copy that's been prepared as far as this step.
-pub fn amount_in_copy(step: Step, ingredient: Ingredient) -> Int {
+pub fn amount_in_copy(step: Step, ingredient: Ingredient) -> Amount {
+  copy_amounts[Int(step) * Ingredient.all.size + Int(ingredient)]
+}
+
+const copy_amounts: List<Amount> =
+  Step.all.flat_map(step => Ingredient.all.map(it => add_up(step, it)))
+
+fn add_up(step: Step, ingredient: Ingredient) -> Amount {
   step.from_scratch().sum(earlier => amount_at(earlier, ingredient))
 }

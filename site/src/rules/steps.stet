@@ -76,6 +76,9 @@ pub Step is Json
 pub fn Step.is_wait(self) -> Bool { @action.station != :hands }
 
 // Everything that has to be done to get this far from raw ingredients, in cooking order.
-pub fn Step.from_scratch(self) -> List<Step> {
-  @needs.flat_map(input => input.from_scratch()) + [self]
-}
+pub fn Step.from_scratch(self) -> [Step] { histories[Int(self)] }
+
+// The build works these out, which keeps the recursion out of the page and its proofs.
+const histories: List<List<Step>> = Step.all.map(history)
+
+fn history(step: Step) -> List<Step> { step.needs.flat_map(history) + [step] }

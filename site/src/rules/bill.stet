@@ -1,0 +1,81 @@
+// What an episode costs, in pence.
+import json { Json }
+import ./course { Scene }
+import ./ingredients { Ingredient }
+import ./quantities { amount_at, amount_in_copy }
+import ./steps { Step }
+import ./timetable { Kitchen, Ovens }
+
+pub const oven_price = 4000
+pub const assistant_wage = 1200
+
+pub type Larder = Map<Ingredient, Size>
+
+// A step on air uses what's added at that step. A reveal uses a whole copy, which shares nothing
+// with what the host has made or with any other copy.
+pub fn consumed(scene: Scene, ingredient: Ingredient) -> Int {
+  match scene {
+    :cook(_, step, _) => amount_at(step, ingredient)
+    :reveal(_, step) => amount_in_copy(step, ingredient)
+    else => 0
+  }
+}
+
+// One line of the shopping list.
+pub data Purchase is Json { key ingredient: Ingredient, needed: Size, in_larder: Size }
+
+pub fn Purchase.packs(self) -> Int {
+  // There's enough to cook with, and no pack is bought that isn't needed.
+  claim result >= 0 and @in_larder + result * @ingredient.pack >= @needed
+  claim result == 0 or @in_larder + (result - 1) * @ingredient.pack < @needed
+
+  if @needed <= @in_larder { 0 } else { (@needed - @in_larder).ceil_div(@ingredient.pack) }
+}
+
+pub fn Purchase.cost(self) -> Int { @packs() * @ingredient.price }
+
+// What goes back in the larder afterward.
+pub fn Purchase.kept(self) -> Size {
+  claim result + @needed <= @in_larder + @packs() * @ingredient.pack
+
+  if @ingredient.keeps { @in_larder + @packs() * @ingredient.pack - @needed } else { 0 }
+}
+
+// Ovens are bought for good, and assistants are hired by the episode.
+pub data Bill is Json { purchases: List<Purchase>, ovens_owned: Ovens, kitchen: Kitchen }
+
+pub fn Bill.new(scenes: [Scene], kitchen: Kitchen, larder: Larder, ovens_owned: Ovens) -> Bill {
+  claim result.covers(scenes) and result.kitchen == kitchen and result.ovens_owned == ovens_owned
+  claim every line in result.purchases { line.in_larder == (larder.get(line.ingredient) else 0) }
+
+  purchases = Ingredient.all.map(ingredient => Purchase {
+    ingredient,
+    needed: scenes.sum(scene => consumed(scene, ingredient)),
+    in_larder: larder.get(ingredient) else 0,
+  })
+
+  Bill { purchases, ovens_owned, kitchen }
+}
+
+// Whether every ingredient has a line, for all that these scenes consume between them.
+pub fn Bill.covers(self, scenes: [Scene]) -> Bool {
+  @purchases.map(line => line.ingredient) == Ingredient.all
+    and @purchases.all(line => line.needed == scenes.sum(scene => consumed(scene, line.ingredient)))
+}
+
+pub fn Bill.groceries(self) -> Int { @purchases.sum(line => line.cost()) }
+
+pub fn Bill.wages(self) -> Int { @kitchen.assistants * assistant_wage }
+
+pub fn Bill.new_ovens(self) -> Int { max(@kitchen.ovens - @ovens_owned, 0) * oven_price }
+
+pub fn Bill.total(self) -> Int { @groceries() + @wages() + @new_ovens() }
+
+pub fn Bill.larder_afterward(self) -> Larder {
+  Map.of(@purchases.filter(line => line.kept() > 0), line => (line.ingredient, line.kept()))
+}
+
+// What the ingredients in a copy are worth. It's a guide, since the bill is for whole packs.
+pub fn worth_of_copy(step: Step) -> Int {
+  Ingredient.all.sum(it => amount_in_copy(step, it) * it.price / it.pack)
+}

@@ -1,0 +1,77 @@
+// A plan for an episode, and the episode that it becomes once it has passed every check. Only an
+// Episode can be broadcast.
+import json { Json }
+import ./bill { Bill, Larder }
+import ./course { Course, Double, Scene }
+import ./rundown { Rundown, doubles_for, script, spare_seconds }
+import ./scheduler { schedule }
+import ./slots { Slot }
+import ./timetable { Kitchen, Ovens, Timetable }
+
+pub type Episode {
+  pub readonly rundown: Rundown,
+  pub readonly timetable: Timetable,
+  pub readonly bill: Bill,
+}
+  // Each reveal has a copy of its own, which had time to be prepared.
+  claim every number, double in doubles_for(@rundown.scenes) {
+    @timetable.prepares(number, double.step)
+  }
+  // The bill is for the kitchen that prepared the copies, and for all of their ingredients.
+  claim @bill.kitchen == @timetable.kitchen and @bill.covers(@rundown.scenes)
+
+pub Episode is Json
+
+pub type Refusal = nothing_to_cook | overruns | not_ready | too_dear | not_planning
+
+// What a menu would come to. It may well be too long, too slow or too dear.
+pub data Draft { slot: Slot, scenes: List<Scene>, timetable: Timetable, bill: Bill }
+
+pub fn Draft.new(
+  menu: [Course],
+  slot: Slot,
+  kitchen: Kitchen,
+  larder: Larder,
+  ovens_owned: Ovens,
+) -> Draft {
+  scenes = script(menu)
+  bill = Bill(scenes, kitchen, larder, ovens_owned)
+  Draft { slot, timetable: schedule(doubles_for(scenes), kitchen), scenes, bill }
+}
+
+pub fn Draft.doubles(self) -> List<Double> { doubles_for(@scenes) }
+
+pub fn Draft.spare_seconds(self) -> Int { spare_seconds(@scenes, @slot) }
+
+pub fn Draft.late_copies(self) -> Int {
+  doubles = @doubles()
+  List
+    .filled_by(doubles.size, number => @timetable.prepares(number, doubles[number].step))
+    .count(it => not it)
+}
+
+pub fn Episode.produce(
+  menu: [Course],
+  slot: Slot,
+  kitchen: Kitchen,
+  larder: Larder,
+  ovens_owned: Ovens,
+) -> Episode fails Refusal {
+  claim if succeeds {
+    result.rundown.slot == slot and result.bill.ovens_owned == ovens_owned
+  }
+
+  claim if succeeds {
+    every line in result.bill.purchases { line.in_larder == (larder.get(line.ingredient) else 0) }
+  }
+
+  if menu.is_empty() { fail Refusal.nothing_to_cook }
+  rundown = Rundown.fit(script(menu), slot) else fail Refusal.overruns
+  doubles = doubles_for(rundown.scenes)
+  timetable = schedule(doubles, kitchen)
+  for number, double in doubles {
+    if not timetable.prepares(number, double.step) { fail Refusal.not_ready }
+  }
+
+  Episode { bill: Bill(rundown.scenes, kitchen, larder, ovens_owned), rundown, timetable }
+}
