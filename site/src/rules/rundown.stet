@@ -61,3 +61,5 @@ pub fn Rundown.index_at(self, second: Int) -> Size {
 
   @scenes.size - 1
 }
+
+pub fn Rundown.scene_at(self, second: Int) -> Scene { @scenes[@index_at(second)] }

@@ -1,0 +1,54 @@
+// How many people are watching, second by second.
+import ./appeal { appeals, neutral_appeal }
+import ./dishes { Dish }
+import ./rundown { Rundown }
+
+pub const close_up_seconds = 25
+pub const max_close_ups = 3
+
+// In each second of waiting, one viewer in this many switches off.
+const patience = 200
+
+// Otherwise the audience closes this part of the gap to the size that the scene deserves.
+const inertia = 70
+
+// `close_ups` has the second at which each one began.
+pub fn is_close_up(close_ups: [Size], second: Int) -> Bool {
+  close_ups.any(start => start <= second < start + close_up_seconds)
+}
+
+// The audience as each second begins, and last of all as the credits end.
+pub fn audience(rundown: Rundown, stale: [Dish], close_ups: [Size]) -> List<Size> {
+  claim result.size == rundown.slot.seconds + 1
+
+  // Every second of waiting loses viewers, for as long as there are any.
+  claim every second in 0..rundown.slot.seconds {
+    if rundown.scene_at(second).is_waiting() {
+      result[second + 1] < result[second] or result[second + 1] == 0
+    }
+  }
+
+  scores = appeals(rundown.scenes, stale)
+  var curve: List<Size> = [rundown.slot.lead_in]
+  for second in 0..rundown.slot.seconds {
+    // A close-up doubles the effect of whatever is on screen, for better or worse.
+    zoom = if is_close_up(close_ups, second) { 2 } else { 1 }
+    viewers = curve[second]
+    if rundown.scene_at(second).is_waiting() {
+      curve.push(viewers - (viewers * zoom).ceil_div(patience))
+    } else {
+      score = neutral_appeal + (scores[rundown.index_at(second)] - neutral_appeal) * zoom
+      deserved = max(rundown.slot.lead_in * score / neutral_appeal, 0)
+      curve.push(viewers + (deserved - viewers) / inertia)
+    }
+  }
+
+  curve
+}
+
+// An episode's rating is its average audience.
+pub fn rating(curve: [Size]) -> Size {
+  require not curve.is_empty()
+
+  curve.sum() / curve.size
+}
