@@ -29,3 +29,5 @@ pub fn Dish.bases(self) -> List<Base> { Base.all.filter(base => @steps().has(bas
 
 // How long the dish would be on air if nothing were skipped.
 pub fn Dish.real_seconds(self) -> Int { @steps().sum(step => step.seconds) + serving_seconds }
+
+pub fn Dish.is_unlocked(self, slot: Slot) -> Bool { Int(@slot) <= Int(slot) }

@@ -40,9 +40,9 @@ pub table Step | label: Str | makes: Str | action: Action | seconds: Int | stars
   slice_onions   | "Slice the onions"   | "sliced onions"     | :chop   | 45   | 3 | []
   pour_ale       | "Pour in the ale"    | "beef in ale"       | :pour   | 45   | 4 | [:sear_beef, :slice_onions]
   braise_beef    | "Braise slowly"      | "braised beef"      | :bake   | 9000 | 0 | [:pour_ale]
-  cool_filling   | "Cool the filling"   | "pie filling"       | :rest   | 5400 | 0 | [:braise_beef]
+  cool_filling   | "Cool the filling"   | "pie filling"       | :rest   | 4800 | 0 | [:braise_beef]
   crimp_pie      | "Fill and crimp"     | "unbaked pie"       | :dress  | 75   | 4 | [:roll_pastry, :cool_filling]
-  bake_pie       | "Bake the pie"       | "baked pie"         | :bake   | 3060 | 0 | [:crimp_pie]
+  bake_pie       | "Bake the pie"       | "baked pie"         | :bake   | 3660 | 0 | [:crimp_pie]
 
   // Omelette
   crack_eggs     | "Crack the eggs"     | "cracked eggs"      | :mix    | 45   | 3 | []

@@ -1,0 +1,150 @@
+// A whole game: a series of episodes, each of which is planned, paid for, broadcast and reviewed.
+import json { Json }
+import ./audience { audience, close_up_seconds, max_close_ups, rating }
+import ./bill { Larder }
+import ./course { Course }
+import ./dishes { Dish }
+import ./episode { Draft, Episode, Refusal }
+import ./plan { Change, Plan }
+import ./slots { Slot }
+import ./timetable { Ovens }
+
+pub const episodes_in_series = 8
+pub const starting_cash = 8000
+
+pub type Pence = u32
+
+// `stale` has the dishes of the episode before.
+pub data Broadcast is Json {
+  episode: Episode,
+  paid: Pence,
+  stale: List<Dish>,
+  close_ups: List<Size> = [],
+}
+
+pub fn Broadcast.audience(self) -> List<Size> { audience(@episode.rundown, @stale, @close_ups) }
+
+pub fn Broadcast.can_close_up(self, second: Size) -> Bool {
+  @close_ups.size < max_close_ups
+    and second < @episode.rundown.slot.seconds
+    and @close_ups.all(start => start + close_up_seconds <= second)
+}
+
+// The record of an episode that has gone out.
+pub data Aired is Json {
+  slot: Slot,
+  dishes: List<Dish>,
+  copies: Size,
+  rating: Size,
+  spent: Pence,
+  earned: Pence,
+}
+
+pub type Phase = planning | on_air(Broadcast) | reviewing(Broadcast) | finished
+
+pub Phase is Json
+
+pub type Series {
+  pub readonly cash: Pence,
+  pub readonly ovens: Ovens,
+  pub readonly larder: Larder,
+  pub readonly history: List<Aired>,
+  pub readonly plan: Plan,
+  pub readonly phase: Phase,
+}
+  claim @history.size <= episodes_in_series
+  claim if @phase is :planning | :on_air(_) { @history.size < episodes_in_series }
+  // Every penny is accounted for, and whatever is on air has already been paid for.
+  claim @cash + paid_for(@phase)
+    == starting_cash + @history.sum(aired => Int(aired.earned) - aired.spent)
+
+pub Series is Json
+
+fn paid_for(phase: Phase) -> Int {
+  if phase is :on_air(broadcast) { broadcast.paid } else { 0 }
+}
+
+// The first episode begins with the whole six-hour pie, for the player to cut down.
+pub fn Series.new() -> Series {
+  plan = Plan { menu: [Course { dish: :pie }] }
+  Series { cash: starting_cash, ovens: 1, larder: Map(), history: [], plan, phase: :planning }
+}
+
+pub fn Series.best_rating(self) -> Int { @history.map(aired => aired.rating).max() else 0 }
+
+// A slot that's been earned is never taken away.
+pub fn Series.slot(self) -> Slot { Slot.earned_by(@best_rating()) }
+
+pub fn Series.stale(self) -> List<Dish> { @history.last()?.dishes else [] }
+
+pub fn Series.draft(self) -> Draft { Draft(@plan.menu, @slot(), @plan.kitchen, @larder, @ovens) }
+
+pub fn Series.change_plan(edit self, change: Change) {
+  if @phase is :planning { @plan.apply(change, @slot()) }
+}
+
+// Pays for the plan, and begins its broadcast.
+pub fn Series.go_on_air(edit self) fails Refusal {
+  claim if fails { identical(self, old self) }
+  claim if succeeds {
+    @phase is :on_air(broadcast)
+      and broadcast.paid == broadcast.episode.bill.total()
+      and @cash == old @cash - broadcast.paid
+      and broadcast.episode.rundown.slot == (old self).slot()
+      // The bill lets off only the ovens and ingredients that the show really had.
+      and broadcast.episode.bill.ovens_owned == old @ovens
+      and every line in broadcast.episode.bill.purchases {
+        line.in_larder == ((old @larder).get(line.ingredient) else 0)
+      }
+  }
+
+  if @phase is not :planning { fail Refusal.not_planning }
+  episode = Episode.produce(@plan.menu, @slot(), @plan.kitchen, @larder, @ovens)
+  if episode.bill.total() > @cash { fail Refusal.too_dear }
+  (paid, stale) = (u32(episode.bill.total()), @stale())
+  @cash -= paid
+  @ovens = max(@ovens, episode.bill.kitchen.ovens)
+  @larder = episode.bill.larder_afterward()
+  @phase = :on_air(Broadcast { episode, paid, stale })
+}
+
+pub fn Series.call_close_up(edit self, second: Size) {
+  if edit @phase is :on_air(broadcast) and broadcast.can_close_up(second) {
+    broadcast.close_ups.push(second)
+  }
+}
+
+// What the advertisers pay for an audience, on top of the channel's fee.
+pub fn advertising(viewers: Size) -> Int { viewers / 1000 * 25 }
+
+// Ends the broadcast, and collects what it earned.
+pub fn Series.wrap(edit self) {
+  claim if old @phase is not :on_air(_) { identical(self, old self) }
+
+  :on_air(broadcast) = copy @phase else return
+  aired = broadcast.record()
+  @cash += aired.earned
+  @history.push(aired)
+  @phase = :reviewing(broadcast)
+}
+
+fn Broadcast.record(self) -> Aired {
+  rundown = @episode.rundown
+  viewers = rating(@audience())
+  Aired {
+    slot: rundown.slot,
+    dishes: rundown.scenes.filter_map(scene => if scene is :serve(dish) { dish } else { none }),
+    copies: rundown.scenes.count(scene => scene is :reveal(_, _)),
+    rating: viewers,
+    spent: @paid,
+    earned: u32(rundown.slot.fee + advertising(viewers)),
+  }
+}
+
+// Leaves the review, for the next episode or the end of the series.
+pub fn Series.move_on(edit self) {
+  if @phase is not :reviewing(_) { return }
+  @plan.menu = []
+  @plan.kitchen.ovens = @ovens
+  @phase = if @history.size < episodes_in_series { :planning } else { :finished }
+}

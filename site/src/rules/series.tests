@@ -1,0 +1,89 @@
+import ./steps { Step }
+
+fn with_pie_cut() -> Series {
+  var series = Series()
+  for step in Dish.pie.steps() {
+    if step.is_wait() { series.change_plan(:toggle(:pie, step)) }
+  }
+
+  series
+}
+
+test "an episode is paid for once, and paid out once" {
+  var series = with_pie_cut()
+  series.go_on_air()
+  expect series.cash == 8000 - 5850
+  expect series.go_on_air() fails Refusal.not_planning
+  series.wrap()
+  series.wrap()
+  [aired] = series.history else panic("one episode has aired")
+  expect aired.dishes == [:pie] and aired.copies == 3 and aired.spent == 5850
+  expect series.cash == 2150 + Slot.lunchtime.fee + aired.rating / 1000 * 25
+}
+
+test "a plan that costs more than there is can't air" {
+  var series = with_pie_cut()
+  series.change_plan(:set_ovens(2))
+  expect series.go_on_air() fails Refusal.too_dear
+}
+
+test "an oven is bought once, and is there for later episodes" {
+  var series = Series()
+  for change in [Change.remove(:pie), Change.add(:omelette), Change.set_ovens(2)] {
+    series.change_plan(change)
+  }
+
+  expect series.draft().bill.new_ovens() == 4000
+  series.go_on_air()
+  series.wrap()
+  series.move_on()
+  expect series.plan.kitchen.ovens == 2 and series.draft().bill.new_ovens() == 0
+  expect series.stale() == [:omelette]
+}
+
+test "close-ups can't overlap, and there are three" {
+  var series = with_pie_cut()
+  series.go_on_air()
+  for second in [720, 10, 34, 5, 35, 100, 200] { series.call_close_up(second) }
+  expect series.phase is :on_air(broadcast) and broadcast.close_ups == [10, 35, 100]
+}
+
+test "a menu has each dish once, and no more than its slot allows" {
+  var series = Series()
+  for dish in Dish.all { series.change_plan(:add(dish)) }
+  series.change_plan(:move(:pie, 1))
+  expect series.plan.menu.map(course => course.dish) == [:omelette, :pie, :tarts]
+}
+
+test "the fee alone pays for an omelette, so a series can always be finished" {
+  var series = Series()
+  for _ in 0..episodes_in_series {
+    for change in [Change.remove(:pie), Change.add(:omelette), Change.set_assistants(0)] {
+      series.change_plan(change)
+    }
+
+    expect Slot.all.all(slot => series.draft().bill.total() <= slot.fee)
+    series.go_on_air()
+    series.wrap()
+    series.move_on()
+  }
+
+  expect series.phase is :finished
+}
+
+test "a plan airs just when its draft says so, at the draft's price" (changes: List<Change>) {
+  var series = with_pie_cut()
+  for change in changes { series.change_plan(change) }
+  draft = series.draft()
+  looks_fine = not series.plan.menu.is_empty()
+    and draft.spare_seconds() >= 0
+    and draft.late_copies() == 0
+    and draft.bill.total() <= 8000
+  series.go_on_air() catch _ {
+    expect not looks_fine
+    return
+  }
+
+  expect looks_fine and series.cash == 8000 - draft.bill.total()
+  expect json.try_decode<Series>(json.encode(series)) == series
+}
