@@ -1,5 +1,3 @@
-import ./steps { Step }
-
 fn with_pie_cut() -> Series {
   var series = Series()
   for step in Dish.pie.steps() {

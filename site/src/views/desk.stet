@@ -1,0 +1,40 @@
+// The desk along the bottom of the planner, which shows the running order against the slot.
+import ../captions { caption, mood }
+import ../format
+import ../game
+import ../rules/appeal { appeals }
+import ../rules/rundown { wrapped_up }
+
+pub view Desk() {
+  <section class="desk" aria-label="Running order">
+    <RunningOrder/>
+  </section>
+}
+
+// A bar's width is its scene's length, and its height is how good the scene is to watch.
+view RunningOrder() {
+  live slot = game.draft.slot
+  live scenes = wrapped_up(game.draft.scenes, @slot)
+  live scores = appeals(@scenes, game.current.stale())
+  live total = F64(@scenes.sum(scene => scene.seconds()))
+
+  <div class="order">
+    <ol>
+      for index, scene in @scenes key index {
+        words = "{caption(scene)}, {format.clock(scene.seconds())}"
+        <li
+          class.waiting={scene.is_waiting()}
+          data-tip={words}
+          style.width="{100.0 * F64(scene.seconds()) / @total}%"
+          style.height="{min(22 + @scores[index] * 3 / 10, 100)}%"
+          style.background-color={mood(scene, @scores[index]).color}
+        >
+          <span class="sr-only">{words}</span>
+        </li>
+      }
+    </ol>
+    <p class="slot" style.width="{100.0 * F64(@slot.seconds) / @total}%">
+      "Your slot, {format.clock(@slot.seconds)}"
+    </p>
+  </div>
+}

@@ -1,0 +1,48 @@
+import test_tabs { css, open_tab }
+import ../playing { skip_the_pies_waits, text_of }
+
+with test_tabs
+
+test "the running order follows the cuts, with a reveal for each skip" {
+  tab = open_tab("/")
+  expect tab.texts(css(".order li")).has("Braise slowly, 2:30:00")
+  skip_the_pies_waits(tab)
+  expect tab.texts(css(".order li")) == [
+    "Opening titles, 0:20",
+    "Weigh the flour, 0:45",
+    "Rub in the butter, 1:30",
+    "Made earlier: chilled pastry, 0:10",
+    "Roll it out, 1:00",
+    "Trim the beef, 1:00",
+    "Sear the beef, 1:15",
+    "Slice the onions, 0:45",
+    "Pour in the ale, 0:45",
+    "Made earlier: pie filling, 0:10",
+    "Fill and crimp, 1:15",
+    "Made earlier: baked pie, 0:10",
+    "Served: Steak and ale pie, 0:45",
+    "Filling time, 1:50",
+    "Credits, 0:20",
+  ]
+  expect text_of(tab, "#about-chill_pastry") == "Copy 1 chilled pastry, £2.70"
+  expect text_of(tab, "#about-braise_beef") == "Done backstage"
+}
+
+test "a skipped step can be put back, and viewers count what they saw" {
+  tab = open_tab("/")
+  tab.click("Skip: Trim the beef")
+  expect text_of(tab, "#seen") == "Viewers saw 87% of the work"
+  tab.click("Skip: Trim the beef")
+  expect text_of(tab, "#seen") == "Viewers saw 100% of the work"
+}
+
+test "a step can be rushed or lingered over, by a third" {
+  tab = open_tab("/")
+  tab.click("Quicker: Roll it out")
+  expect tab.texts(css(".order li")).has("Roll it out, 0:40")
+    and tab.is_disabled("Quicker: Roll it out")
+  tab.click("Slower: Roll it out")
+  tab.click("Slower: Roll it out")
+  expect tab.texts(css(".order li")).has("Roll it out, 1:20")
+    and tab.is_disabled("Slower: Roll it out")
+}
