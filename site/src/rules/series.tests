@@ -48,6 +48,7 @@ test "close-ups can't overlap, and there are three" {
 
 test "a menu has each dish once, and no more than its slot allows" {
   var series = Series()
+  series.change_plan(:add(:wellington))
   for dish in Dish.all { series.change_plan(:add(dish)) }
   series.change_plan(:move(:pie, 1))
   expect series.plan.menu.map(course => course.dish) == [:omelette, :pie, :tarts]
