@@ -48,3 +48,12 @@ h3 { font-size: 1rem }
 @media (prefers-reduced-motion: reduce) {
   * { animation: none !important; transition: none !important }
 }
+
+/* Drawings have a felt-pen outline, and a few of their parts move. */
+.food { display: block; flex: none; width: var(--food-width, 4rem); height: auto }
+.inked { fill: none; stroke: var(--ink); stroke-width: 2.5; stroke-linecap: round; stroke-linejoin: round }
+.steam { stroke: #b8a794; animation: steam 2s ease-in-out infinite }
+.flicker { transform-box: fill-box; transform-origin: bottom; animation: flicker 0.35s ease-in-out infinite alternate }
+
+@keyframes steam { 0%, 100% { opacity: 0.2 } 50% { opacity: 1 } }
+@keyframes flicker { to { transform: scale(0.94, 0.86) skewX(3deg) } }

@@ -8,3 +8,8 @@ pub fn skip_the_pies_waits(tab: BrowserTab) {
     tab.click("Skip: {step}")
   }
 }
+
+pub fn add_dish(tab: BrowserTab, label: Str) {
+  tab.click("Add a dish")
+  tab.click("Add {label}")
+}

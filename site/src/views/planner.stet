@@ -1,12 +1,11 @@
 // The production office, where the next episode is planned.
-import ../game
 import ./desk { Desk }
-import ./recipe { Recipe }
+import ./menu { Menu }
 
 pub view Planner() {
   <main>
     <div class="office">
-      for course in game.current.plan.menu { <Recipe course={course}/> }
+      <Menu/>
     </div>
     <Desk/>
   </main>

@@ -1,4 +1,4 @@
-header { display: flex; flex-wrap: wrap; align-items: baseline; justify-content: space-between; gap: 0 1rem }
+header { display: flex; flex-wrap: wrap; align-items: baseline; justify-content: space-between; gap: 0 1rem; margin-bottom: 0.6rem }
 .tree { min-width: 0 }
 .branch { display: flex; flex: 1 1 0; flex-direction: column; justify-content: end; min-width: 0 }
 .inputs { display: flex; gap: 0.5rem }

@@ -11,7 +11,7 @@ import ../rules/steps { Step }
 pub view Recipe(course: Course) {
   live seen = percent_seen(course.dish, scenes_before(:serve(course.dish)))
 
-  <section class="panel" aria-label="Recipe">
+  <section aria-label="Recipe">
     <header>
       <h2>{course.dish.label}</h2>
       <p class="note">
@@ -44,14 +44,14 @@ view Branch(course: Course, step: Step) {
 
 view StepCard(course: Course, step: Step) {
   live is_shown = course.shows(step)
-  live scene = Scene.cook(course.dish, step, course.pace(step))
+  live is_repeat = has_shown(scenes_before(Scene.cook(course.dish, step, course.pace(step))), step)
   live copy_number = game.draft.doubles().find(Double { dish: course.dish, step })
 
   <div
     id="step-{step.name}"
     class="step"
     class.wait={step.is_wait()}
-    class.dull={step.stars == 1}
+    class.dull={step.stars == 1 or @is_repeat}
     class.skipped={not @is_shown}
     class.revealed={@copy_number is not none}
   >
@@ -70,8 +70,8 @@ view StepCard(course: Course, step: Step) {
           "Done backstage"
         } else if step.is_wait() {
           <Icon name={icons.hourglass}/> "Waiting"
-        } else if has_shown(scenes_before(@scene), step) {
-          "Already shown, so it's dull"
+        } else if @is_repeat {
+          "Seen already"
         } else {
           <Stars count={step.stars}/> if step.stars == 1 { " Dull" }
         }
