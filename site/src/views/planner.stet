@@ -1,4 +1,5 @@
 // The production office, where the next episode is planned.
+import ./backstage { Backstage }
 import ./desk { Desk }
 import ./menu { Menu }
 
@@ -6,6 +7,7 @@ pub view Planner() {
   <main>
     <div class="office">
       <Menu/>
+      <section class="panel"><Backstage/></section>
     </div>
     <Desk/>
   </main>

@@ -1,0 +1,40 @@
+import test_tabs { css, open_tab }
+import ../playing { skip_the_pies_waits, text_of }
+
+with test_tabs
+
+test "each skip puts a copy under the counter, and on the timetable" {
+  tab = open_tab("/")
+  expect tab.count(css(".job")) == 0
+  tab.click("Skip: Chill the pastry")
+  expect text_of(tab, ".shelf li") == "1 chilled pastry"
+
+  // It goes in after 45 minutes' work, for one of the eight hours.
+  chilling = tab.attribute(css(".side-job"), "style") else ""
+  expect chilling.contains("left: 9.375%") and chilling.contains("width: 12.5%")
+  expect tab.attribute(css(".side-job"), "aria-label") == "Chill the pastry for copy 1: 1 h"
+  expect tab.count(css(".hands-job")) == 2 and tab.count(css(".oven-job")) == 0
+}
+
+test "with no assistant, no copy is ready" {
+  tab = open_tab("/")
+  skip_the_pies_waits(tab)
+  expect text_of(tab, ".shelf li") == "1 chilled pastry | 2 pie filling | 3 baked pie"
+  tab.click("Send an assistant home")
+  expect tab.count(css(".shelf .late")) == 3 and tab.is_disabled("Send an assistant home")
+}
+
+test "a second oven rescues a late copy, and only a new oven can be canceled" {
+  tab = open_tab("/")
+  skip_the_pies_waits(tab)
+  tab.click("Skip: Trim the beef")
+  tab.click("Skip: Slice the onions")
+
+  // It takes 102½ minutes of work, two braises of 150, and 80 to cool.
+  expect text_of(tab, ".shelf .late") == "4 pie filling (not ready)"
+  expect tab.is_disabled("Cancel an oven")
+  tab.click("Buy an oven")
+  expect tab.count(css(".late")) == 0 and tab.is_visible("Oven 2")
+  tab.click("Cancel an oven")
+  expect tab.is_visible("1 oven")
+}

@@ -1,0 +1,27 @@
+.chart { position: relative; display: grid; grid-template-columns: 5rem 1fr; gap: 3px 0; padding-top: 1.3rem; font-size: 0.76rem; line-height: 1.4rem }
+.who { color: var(--faded) }
+.lane { position: relative; height: 1.4rem; border-radius: 4px; background: var(--paper) }
+
+.job {
+  position: absolute;
+  height: 100%;
+  overflow: hidden;
+  border-radius: 4px;
+  box-shadow: inset -1px 0 var(--cream);
+  color: white;
+  font-size: 0.7rem;
+  text-indent: 0.3rem;
+  text-overflow: ellipsis;
+  white-space: nowrap;
+  transition: left 0.3s, width 0.3s;
+}
+
+.hands-job { background: var(--avocado) }
+.oven-job { background: var(--mustard); color: var(--ink) }
+.side-job { background: var(--teal) }
+.late { background: repeating-linear-gradient(135deg, var(--tomato) 0 6px, #92231a 0 12px); color: white }
+
+.hours { position: absolute; inset: 0 0 0 5rem; color: var(--faded); pointer-events: none }
+.hours > * { position: absolute; height: 100%; padding: 0 0.2rem; white-space: nowrap }
+.hours span { border-left: 1px solid #33211a22 }
+.hours strong { border-right: 2px solid var(--tomato); color: var(--tomato); text-align: right }

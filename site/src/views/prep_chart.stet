@@ -1,0 +1,66 @@
+// The backstage timetable, with a row for each assistant, each oven and the side.
+import ../format
+import ../rules/steps { Station }
+import ../rules/timetable { Job, Timetable, prep_seconds }
+
+pub view PrepChart(timetable: Timetable) {
+  live length = max(prep_seconds, timetable.finish())
+
+  <h3>"The eight hours before"</h3>
+  <div class="chart">
+    for lane in 0..timetable.kitchen.assistants {
+      <Lane label="Assistant {lane + 1}" jobs={jobs_in(timetable, :hands, lane)} length={@length}/>
+    }
+    for lane in 0..timetable.kitchen.ovens {
+      <Lane label="Oven {lane + 1}" jobs={jobs_in(timetable, :oven, lane)} length={@length}/>
+    }
+    for lane in 0..max(timetable.places_on_the_side(), 1) {
+      <Lane
+        label={if lane == 0 { "Hob, fridge" } else { "" }}
+        jobs={jobs_in(timetable, :side, lane)}
+        length={@length}
+      />
+    }
+    <div class="hours" aria-hidden="true">
+      for hours in [8, 6, 4, 2] {
+        <span style.left="{percent(prep_seconds - hours * 3600, @length)}%">"−{hours} h"</span>
+      }
+      <strong style.width="{percent(prep_seconds, @length)}%">"On air"</strong>
+    </div>
+  </div>
+  <p class="note">
+    "Assistants fetch, weigh and wash up, so they're far slower than the host. An oven holds one copy at a time."
+  </p>
+}
+
+fn percent(seconds: Int, length: Int) -> F64 { 100.0 * F64(seconds) / F64(length) }
+
+fn jobs_in(timetable: Timetable, station: Station, lane: Int) -> List<Job> {
+  timetable.jobs.filter(job => job.station() == station and job.lane == lane)
+}
+
+fn describe(job: Job) -> Text {
+  noun = if job.batch.copies.size == 1 { "copy" } else { "copies" }
+  numbers = job.batch.copies.map(number => "{number + 1}").join(", ")
+  "{job.batch.step.label} for {noun} {numbers}: {format.span(job.batch.seconds())}"
+}
+
+view Lane(label: Str, jobs: [Job], length: Int) {
+  <span class="who">{label}</span>
+  <div class="lane">
+    for index, job in jobs key index {
+      width = percent(job.batch.seconds(), length)
+      <div
+        class="job {job.station().name}-job"
+        class.late={job.end() > prep_seconds}
+        role="img"
+        aria-label={describe(job)}
+        data-tip={describe(job)}
+        style.left="{percent(job.start, length)}%"
+        style.width="{width}%"
+      >
+        if width >= 8.0 { {job.batch.step.label} }
+      </div>
+    }
+  </div>
+}
