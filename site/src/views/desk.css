@@ -30,7 +30,26 @@ ol li {
   transition: width 0.3s;
 }
 
+.controls { display: flex; flex-wrap: wrap; align-items: center; justify-content: space-between; gap: 0.4rem 1.5rem }
+.checks { display: flex; gap: 0.5rem; margin: 0 }
+.checks div { min-width: 9.5rem; padding-left: 0.6rem; border-left: 3px solid; line-height: 1.25 }
+.checks dt { display: flex; align-items: center; gap: 0.3rem; color: inherit; font-size: 0.7rem; letter-spacing: 0.08em; text-transform: uppercase }
+.checks dd { margin: 0; font-size: 1.1rem; font-weight: 700 }
+.good { color: #b5d66b }
+.doubtful { color: var(--mustard) }
+.failing { color: #ff8d78 }
+
+.legend { display: flex; flex-wrap: wrap; gap: 0 0.8rem; font-size: 0.74rem }
+.legend i { display: inline-block; width: 0.65rem; height: 0.65rem; margin-right: 0.3rem; border-radius: 2px }
+
+@media (max-width: 1200px) {
+  .desk .legend { display: none }
+}
+
 @media (max-width: 700px) {
+  .controls > * { flex: 1 1 100% }
+  .checks div { flex: 1 1 auto; min-width: 0; padding-left: 0.4rem }
+  .checks dd { font-size: 0.8rem }
   ol { height: 1.6rem }
 }
 

@@ -1,5 +1,6 @@
 // The desk along the bottom of the planner, which shows the running order against the slot.
-import ../captions { caption, mood }
+import icons { Icon }
+import ../captions { Mood, caption, mood }
 import ../format
 import ../game
 import ../rules/appeal { appeals }
@@ -8,7 +9,34 @@ import ../rules/rundown { wrapped_up }
 pub view Desk() {
   <section class="desk" aria-label="Running order">
     <RunningOrder/>
+    <div class="controls"><Checks/><Legend/></div>
   </section>
+}
+
+view Checks() {
+  <dl class="checks">
+    for it in game.all_checks {
+      <div class={it.standing.name}>
+        <dt>
+          match it.standing {
+            :good => <Icon name={icons.circle_check}/>
+            :doubtful => <Icon name={icons.circle_alert}/>
+            :failing => <Icon name={icons.circle_x}/>
+          }
+          {it.title}
+        </dt>
+        <dd>{it.verdict}</dd>
+      </div>
+    }
+  </dl>
+}
+
+pub view Legend() {
+  <p class="legend">
+    for it in Mood.all {
+      <span><i style.background-color={it.color}></i>{it.label}</span>
+    }
+  </p>
 }
 
 // A bar's width is its scene's length, and its height is how good the scene is to watch.

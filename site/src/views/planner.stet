@@ -1,14 +1,53 @@
 // The production office, where the next episode is planned.
+import icons { Icon }
+import widgets/tabs
+import ../checks { advice }
+import ../format
+import ../game
 import ./backstage { Backstage }
 import ./desk { Desk }
 import ./menu { Menu }
+import ./shopping { Shopping }
+
+type Department = backstage | shopping
 
 pub view Planner() {
-  <main>
+  <main id="screen" tabindex="-1">
     <div class="office">
+      <p class="director">
+        <strong><Icon name={icons.headset}/>"Director"</strong>
+        <span id="advice" role="status">{advice(game.all_checks)}</span>
+      </p>
       <Menu/>
-      <section class="panel"><Backstage/></section>
+      <Departments/>
     </div>
     <Desk/>
   </main>
+}
+
+view Departments() {
+  var open = Department.backstage
+
+  <section class="panel" aria-label="Production">
+    <tabs.Tabs
+      id="departments"
+      aria-label="Departments"
+      items={Department.all}
+      selected={@open}
+      on.select={@open = value}
+    >
+      view label(department) {
+        match department {
+          :backstage => "Backstage"
+          :shopping => "Bill {format.pounds(game.draft.bill.total())}"
+        }
+      }
+    </tabs.Tabs>
+    <tabs.Panel id="departments" class="department">
+      match @open {
+        :backstage => <Backstage/>
+        :shopping => <Shopping/>
+      }
+    </tabs.Panel>
+  </section>
 }
