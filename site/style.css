@@ -39,6 +39,29 @@ h3 { font-size: 1rem }
   color: var(--ink);
 }
 
+.game { display: flex; flex-direction: column; min-height: 100dvh }
+.game > main { flex: 1; outline: none }
+
+.monitor { display: grid; gap: 0.8rem; padding: 1rem; border-radius: 16px; background: var(--night); color: var(--cream) }
+.meters { display: flex; justify-content: space-between; gap: 0.8rem; margin: 0 }
+.meters dt { color: #cdb69f; font-size: 0.7rem; letter-spacing: 0.08em; text-transform: uppercase }
+.meters dd { margin: 0; color: var(--mustard); font-size: clamp(1.2rem, 2.2vw, 1.8rem); font-weight: 700; font-variant-numeric: tabular-nums; line-height: 1.1 }
+
+/* The one big button on each screen. */
+button.cue {
+  min-height: 2.7rem;
+  padding-inline: 1.4rem;
+  border-radius: 2rem;
+  background: #d23a22;
+  box-shadow: 0 3px #80200f;
+  color: white;
+  font-size: 1.05rem;
+  font-weight: 700;
+}
+
+button.cue:hover:enabled { background: #e0452b }
+button.cue:disabled { background: #5a4438; box-shadow: none; color: #cdb69f; opacity: 1 }
+
 .note { color: var(--faded); font-size: 0.85rem }
 
 @media (max-width: 600px) {

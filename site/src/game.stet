@@ -1,5 +1,6 @@
 // The series that's being played, which is saved in the browser at every change.
 import storage
+import widgets/toasts
 import ./checks { checks }
 import ./rules/plan { Change }
 import ./rules/series { Series }
@@ -11,3 +12,16 @@ pub live draft = @current.draft()
 pub live all_checks = checks(@draft, @current.cash)
 
 pub fn change_plan(change: Change) { @saved.change(it => it.change_plan(change)) }
+
+// The button is off for a plan that fails a check, so only another tab can cause a refusal.
+pub fn go_on_air() {
+  @saved.change(it => it.go_on_air()) catch _ {
+    toasts.show("The plan has changed in another tab, so nothing was paid.", kind: :warning)
+  }
+}
+
+pub fn call_close_up(second: Size) { @saved.change(it => it.call_close_up(second)) }
+
+pub fn wrap() { @saved.change(it => it.wrap()) }
+
+pub fn move_on() { @saved.change(it => it.move_on()) }

@@ -13,3 +13,10 @@ pub fn add_dish(tab: BrowserTab, label: Str) {
   tab.click("Add a dish")
   tab.click("Add {label}")
 }
+
+pub fn go_on_air(tab: BrowserTab) { tab.click(css("#go")) }
+
+pub fn air_at_once(tab: BrowserTab) {
+  go_on_air(tab)
+  tab.click("To the end")
+}

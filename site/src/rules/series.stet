@@ -70,6 +70,11 @@ pub fn Series.new() -> Series {
   Series { cash: starting_cash, ovens: 1, larder: Map(), history: [], plan, phase: :planning }
 }
 
+// The episode that's being planned, broadcast or reviewed, counting from 1.
+pub fn Series.episode_number(self) -> Int {
+  if @phase is :planning | :on_air(_) { @history.size + 1 } else { @history.size }
+}
+
 pub fn Series.best_rating(self) -> Int { @history.map(aired => aired.rating).max() else 0 }
 
 // A slot that's been earned is never taken away.

@@ -9,7 +9,18 @@ import ../rules/rundown { wrapped_up }
 pub view Desk() {
   <section class="desk" aria-label="Running order">
     <RunningOrder/>
-    <div class="controls"><Checks/><Legend/></div>
+    <div class="controls">
+      <Checks/>
+      <Legend/>
+      <button
+        id="go"
+        class="cue"
+        disabled={game.all_checks.any(it => it.standing == :failing)}
+        on.click={game.go_on_air()}
+      >
+        "Pay {format.pounds(game.draft.bill.total())} and go on air"
+      </button>
+    </div>
   </section>
 }
 

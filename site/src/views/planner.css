@@ -1,4 +1,4 @@
-main { display: flex; flex-direction: column; min-height: calc(100dvh - 4.2rem); outline: none }
+main { display: flex; flex-direction: column }
 
 .office {
   display: grid;

@@ -1,0 +1,63 @@
+import test_tabs { BrowserTab, becomes_true, css, open_tab, wait }
+import ../playing { go_on_air, skip_the_pies_waits, text_of }
+
+with test_tabs
+
+fn pie_on_air() -> BrowserTab {
+  tab = open_tab("/")
+  tab.set_frame_rate(5)
+  expect tab.is_disabled(css("#go"))
+  skip_the_pies_waits(tab)
+  go_on_air(tab)
+  tab
+}
+
+test "a broadcast is paid for first, loses viewers in the padding, and ends by itself" {
+  set_time_limit(120s)
+  tab = pie_on_air()
+  expect text_of(tab, "#cash") == "£21.50"
+  expect text_of(tab, ".meters dd") == "100,000 | 100,000 | 12:00"
+  tab.click("Fast")
+  expect becomes_true(30s, () => text_of(tab, ".cues li:first-child span") == "Filling time")
+  before = text_of(tab, "#watching")
+  wait(1s)
+  expect text_of(tab, "#watching") < before
+  expect becomes_true(5s, () => tab.is_visible("The overnight ratings"))
+  expect text_of(tab, "#rating") == "143,000"
+}
+
+test "a pause stops the clock" {
+  tab = pie_on_air()
+  wait(1s)
+  tab.click("Pause")
+  remaining = text_of(tab, "#remaining")
+  wait(5s)
+  expect text_of(tab, "#remaining") == remaining
+  tab.click("Play")
+  wait(1s)
+  expect text_of(tab, "#remaining") < remaining
+}
+
+test "close-ups come one at a time, and a reload neither refunds them nor charges again" {
+  tab = pie_on_air()
+  for left in ["2 left", "1 left", "0 left"] {
+    tab.click("Close-up")
+    expect text_of(tab, "#close-ups") == left and tab.is_disabled("Close-up")
+    wait(4s)
+  }
+
+  tab.reload()
+  wait(4s)
+  expect tab.is_disabled("Close-up") and text_of(tab, "#cash") == "£21.50"
+}
+
+test "two tabs that watch the same broadcast collect its fee once" {
+  tab = pie_on_air()
+  other = open_tab("/")
+  other.set_frame_rate(5)
+  tab.click("Fast")
+  other.click("Fast")
+  wait(25s)
+  expect text_of(tab, "#cash") == text_of(other, "#cash")
+  expect text_of(tab, "#episode") == "1 of 8" and other.is_visible("Plan episode 2")
+}

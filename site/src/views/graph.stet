@@ -1,0 +1,71 @@
+// The audience graph, which is drawn as far as the broadcast has got.
+import ../captions { caption, mood }
+import ../format
+import ../rules/appeal { appeals }
+import ../rules/rundown { start_of }
+import ../rules/series { Broadcast }
+import ./desk { Legend }
+
+const width = 480.0
+const height = 240.0
+
+// The graph shows `seconds` across, and up to `viewers`.
+data Scale { seconds: Int, viewers: Int }
+
+fn Scale.x(self, second: Int) -> F64 { width * F64(second) / F64(@seconds) }
+
+fn Scale.y(self, viewers: Int) -> F64 { height - height * F64(viewers) / F64(@viewers) }
+
+// The curve from one second to another, with a point for every few seconds.
+fn Scale.points(self, curve: [Size], from: Int, to: Int) -> Text {
+  seconds = List.filled_by((to - from).ceil_div(5), at => from + at * 5) + [to]
+  seconds.map(second => "{@x(second).to_fixed(1)},{@y(curve[second]).to_fixed(1)}").join(" ")
+}
+
+pub view Graph(broadcast: Broadcast, curve: [Size], now: Size) {
+  live rundown = broadcast.episode.rundown
+  live slot = @rundown.slot
+  live scores = appeals(@rundown.scenes, broadcast.stale)
+  live peak = curve[..now + 1].max() else 0
+  live scale = Scale { seconds: @slot.seconds, viewers: max(@slot.lead_in * 2, @peak) }
+
+  <svg
+    class="graph"
+    viewBox="-46 -10 540 274"
+    role="img"
+    aria-label="Audience graph, peaking at {format.viewers(@peak)}"
+  >
+    <Axes scale={@scale} step={@slot.lead_in / 2}/>
+    for index, scene in @rundown.scenes key index {
+      start = start_of(@rundown.scenes, index)
+      end = min(start + scene.seconds(), now)
+      if start < now {
+        <polygon
+          points="{@scale.x(start)},{height} {@scale.points(curve, start, end)} {@scale.x(end)},{height}"
+          fill={mood(scene, @scores[index]).color}
+        >
+          <title>{caption(scene)}</title>
+        </polygon>
+      }
+    }
+    <polyline class="trace" points={@scale.points(curve, 0, now)}/>
+    if @slot.next() is some(next) {
+      <path class="target" d="M0 {@scale.y(next.earned_at)}H{width}"/>
+      <text class="goal" x={width} y={@scale.y(next.earned_at) - 6.0}>"Target average"</text>
+    }
+    <circle cx={@scale.x(now)} cy={@scale.y(curve[now])} r="5"/>
+  </svg>
+  <Legend/>
+}
+
+view Axes(scale: Scale, step: Int) {
+  for line in 0..=scale.viewers / step {
+    <path class="grid" d="M0 {scale.y(line * step)}H{width}"/>
+    <text class="count" x="-6" y={scale.y(line * step) + 4.0}>"{line * step / 1000}k"</text>
+  }
+  for quarter in 0..=4 {
+    <text class="time" x={scale.x(scale.seconds * quarter / 4) - 4.0} y={height + 18.0}>
+      {format.clock(scale.seconds * quarter / 4)}
+    </text>
+  }
+}

@@ -1,0 +1,77 @@
+// The morning after a broadcast: the rating, the money, and anything that's been earned.
+import ../format
+import ../game
+import ../rules/series { Aired, Broadcast, advertising, episodes_in_series }
+import ../rules/dishes { Dish }
+import ../art/plates { DishPicture }
+import ./graph { Graph }
+import ./ledger { Entry, Ledger }
+
+pub view Review(broadcast: Broadcast, aired: Aired) {
+  live curve = broadcast.audience()
+  live number = game.current.history.size
+
+  <main id="screen" class="review" tabindex="-1">
+    <div class="column">
+      <section class="monitor" aria-label="Audience">
+        <h2>"The overnight ratings"</h2>
+        <dl class="meters">
+          <div><dt>"Average"</dt><dd id="rating">{format.viewers(aired.rating)}</dd></div>
+          <div><dt>"Peak"</dt><dd id="peak">{format.viewers(@curve.max() else 0)}</dd></div>
+          <div><dt>"Made earlier"</dt><dd id="copies">"{aired.copies}"</dd></div>
+        </dl>
+        <Graph broadcast={broadcast} curve={@curve} now={@curve.size - 1}/>
+      </section>
+    </div>
+    <div class="column">
+      if @number < episodes_in_series { <Channel aired={aired}/> }
+      <section class="panel">
+        <h2>"The accounts"</h2>
+        <Ledger total="On the episode" entries={accounts(broadcast, aired)}/>
+      </section>
+      <button class="cue" on.click={game.move_on()}>
+        if @number < episodes_in_series { "Plan episode {@number + 1}" } else { "End the series" }
+      </button>
+    </div>
+  </main>
+}
+
+fn accounts(broadcast: Broadcast, aired: Aired) -> List<Entry> {
+  bill = broadcast.episode.bill
+  entries = [
+    Entry { label: "The channel's fee", pence: aired.slot.fee },
+    Entry { label: "Advertising", pence: advertising(aired.rating) },
+    Entry { label: "Ingredients", pence: -bill.groceries() },
+    Entry { label: "Assistants", pence: -bill.wages() },
+    Entry { label: "New ovens", pence: -bill.new_ovens() },
+  ]
+  entries.filter(entry => entry.pence != 0)
+}
+
+view Channel(aired: Aired) {
+  live slot = game.current.slot()
+
+  <section id="channel" class="panel" class.promoted={@slot != aired.slot}>
+    if @slot != aired.slot {
+      <h2>"You're moving to {@slot.label}!"</h2>
+      <p>"That's {@slot.seconds / 60} minutes to fill, and these join the cookbook."</p>
+      <div class="new-dishes">
+        for dish in Dish.all.filter(
+          it => it.is_unlocked(@slot) and not it.is_unlocked(aired.slot)
+        ) {
+          <figure><DishPicture dish={dish}/><figcaption>{dish.label}</figcaption></figure>
+        }
+      </div>
+    } else if @slot.next() is some(next) {
+      <h2>"Same time next week"</h2>
+      <p>
+        "The channel wants an average of {format.viewers(next.earned_at)} before it gives you {next.label}."
+      </p>
+    } else {
+      <h2>"Saturday night is yours"</h2>
+      <p>
+        "There's no better slot. Your best average so far is {format.viewers(game.current.best_rating())}."
+      </p>
+    }
+  </section>
+}

@@ -1,0 +1,34 @@
+import test_tabs { css, open_tab }
+import ../playing { add_dish, air_at_once, skip_the_pies_waits, text_of }
+
+with test_tabs
+
+// These audiences were worked out apart from the page, from the fifteen scenes' lengths and
+// appeals.
+test "the review has the rating, the graph and the accounts" {
+  tab = open_tab("/")
+  skip_the_pies_waits(tab)
+  air_at_once(tab)
+  expect text_of(tab, ".meters dd") == "143,000 | 213,000 | 3"
+  expect tab.count(css(".graph polygon")) == 15
+  trace = tab.attribute(css(".trace"), "points") else ""
+  expect trace.starts_with("0.0,127.7 ")
+    and trace.contains(" 393.3,0.0 ")
+    and trace.ends_with(" 480.0,108.2")
+  expect text_of(tab, ".ledger dd") == "£25.00 | £35.75 | −£46.50 | −£12.00 | £2.25"
+  expect text_of(tab, "#cash") == "£82.25"
+}
+
+test "the next episode has the leftovers, and remembers last week's dish" {
+  tab = open_tab("/")
+  skip_the_pies_waits(tab)
+  air_at_once(tab)
+  tab.click("Plan episode 2")
+  expect text_of(tab, "#episode") == "2 of 8"
+  add_dish(tab, "Cheese omelette")
+  tab.click("Bill £19.00")
+  expect tab.texts(css("tbody tr")).has("Butter 25 g 50 g – £0.00")
+  expect text_of(tab, "#unused") == "Also in the larder: flour (100 g)"
+  tab.click("Add a dish")
+  expect text_of(tab, "#dish-pie .stale") == "Seen last week" and tab.count(css(".stale")) == 1
+}
