@@ -2,6 +2,7 @@
 import json { Json }
 import ./course { Course, Double, Scene, credits_seconds }
 import ./slots { Slot }
+import ./dishes { Dish }
 
 pub type Rundown { pub readonly slot: Slot, pub readonly scenes: List<Scene> }
   // Every broadcast fits its slot to the second.
@@ -44,6 +45,10 @@ pub fn doubles_for(scenes: [Scene]) -> List<Double> {
   }
 
   scenes.filter_map(scene => scene.revealed())
+}
+
+pub fn dishes_served(scenes: [Scene]) -> List<Dish> {
+  scenes.filter_map(scene => if scene is :serve(dish) { dish } else { none })
 }
 
 // The second at which the scene with this index begins.

@@ -6,6 +6,7 @@ import ./course { Course }
 import ./dishes { Dish }
 import ./episode { Draft, Episode, Refusal }
 import ./plan { Change, Plan }
+import ./rundown { dishes_served, doubles_for }
 import ./slots { Slot }
 import ./timetable { Ovens }
 
@@ -134,15 +135,15 @@ pub fn Series.wrap(edit self) {
 }
 
 fn Broadcast.record(self) -> Aired {
-  rundown = @episode.rundown
+  (slot, scenes) = (@episode.rundown.slot, @episode.rundown.scenes)
   viewers = rating(@audience())
   Aired {
-    slot: rundown.slot,
-    dishes: rundown.scenes.filter_map(scene => if scene is :serve(dish) { dish } else { none }),
-    copies: rundown.scenes.count(scene => scene is :reveal(_, _)),
+    slot,
+    dishes: dishes_served(scenes),
+    copies: doubles_for(scenes).size,
     rating: viewers,
     spent: @paid,
-    earned: u32(rundown.slot.fee + advertising(viewers)),
+    earned: u32(slot.fee + advertising(viewers)),
   }
 }
 

@@ -10,6 +10,7 @@
 }
 
 .floor { display: grid; gap: 0.8rem; justify-self: center; width: min(100%, max(22rem, (100dvh - 13rem) * 1.6)) }
+.paused :global(*) { animation-play-state: paused !important }
 .transport { display: flex; flex-wrap: wrap; justify-content: center; align-items: center; gap: 0.5rem }
 .transport button:not(.cue) { min-width: 5.6rem; background: #ffffff1c; color: var(--cream) }
 .transport button[aria-pressed="true"]:not(.cue) { background: var(--cream); color: var(--ink) }

@@ -1,10 +1,13 @@
 // The control room, from which the producer watches the episode go out.
 import icons { Icon }
+import ../art/television { Television }
 import ../captions { caption }
 import ../format
 import ../game
-import ../rules/audience { close_up_seconds, max_close_ups, rating }
+import ../patter { patter }
+import ../rules/audience { close_up_seconds, is_close_up, max_close_ups, rating }
 import ../rules/course { Scene }
+import ../rules/rundown { dishes_served, start_of }
 import ../rules/series { Broadcast }
 import ./graph { Graph }
 
@@ -25,6 +28,7 @@ pub view Gallery(broadcast: Broadcast) {
   live rundown = broadcast.episode.rundown
   live second: Size = @elapsed.floor().to_int_clamped(0, @rundown.slot.seconds)
   live index = @rundown.index_at(@second)
+  live scene = @rundown.scenes[@index]
   live curve = broadcast.audience()
 
   task play {
@@ -37,16 +41,21 @@ pub view Gallery(broadcast: Broadcast) {
       // A hidden tab gets no frames, and shouldn't miss the program.
       real_seconds = min(now - last_frame, 250.0) / 1000.0
       last_frame = now
-      @elapsed += real_seconds * playback_rate(@rundown.scenes[@index])
-        * (if @is_fast { fast_forward } else { 1.0 })
+      @elapsed += real_seconds * playback_rate(@scene) * (if @is_fast { fast_forward } else { 1.0 })
     }
 
     game.wrap()
   }
 
   <main id="screen" class="gallery" tabindex="-1">
-    <section class="floor" aria-label="The program">
-      <p id="caption">{caption(@rundown.scenes[@index])}</p>
+    <section class="floor" class.paused={@is_paused} aria-label="The program">
+      <Television
+        scene={@scene}
+        subtitle={patter(@scene, @second - start_of(@rundown.scenes, @index))}
+        second={@second}
+        served={dishes_served(@rundown.scenes[..@index])}
+        is_close_up={is_close_up(broadcast.close_ups, @second)}
+      />
       <div class="transport">
         <button
           class="cue"

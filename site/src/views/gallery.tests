@@ -61,3 +61,19 @@ test "two tabs that watch the same broadcast collect its fee once" {
   expect text_of(tab, "#cash") == text_of(other, "#cash")
   expect text_of(tab, "#episode") == "1 of 8" and other.is_visible("Plan episode 2")
 }
+
+test "the host brings out the copies that were paid for, in order, and no others" {
+  set_time_limit(120s)
+  tab = pie_on_air()
+  tab.click("Fast")
+  var reveals = List<Text>()
+  while tab.is_visible("Fast") {
+    line = text_of(tab, "#subtitle")
+    if line.contains("earlier") and not reveals.has(line) { reveals.push(line) }
+    wait(400ms)
+  }
+
+  expect reveals == ["chilled pastry", "pie filling", "baked pie"].map(
+    it => "And here's the {it} I made earlier!"
+  )
+}
