@@ -4,6 +4,7 @@ import widgets/toasts
 import ./checks { checks }
 import ./rules/plan { Change }
 import ./rules/series { Series }
+import ./rules/sponsors { Sponsor }
 
 live saved = storage.slot("series", Series())
 
@@ -12,6 +13,8 @@ pub live draft = @current.draft()
 pub live all_checks = checks(@draft, @current.cash)
 
 pub fn change_plan(change: Change) { @saved.change(it => it.change_plan(change)) }
+
+pub fn sign(sponsor: Sponsor?) { @saved.change(it => it.sign(sponsor)) }
 
 // The button is off for a plan that fails a check, so only another tab can cause a refusal.
 pub fn go_on_air() {

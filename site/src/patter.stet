@@ -1,11 +1,13 @@
 // What the host says.
 import ./rules/course { Scene }
+import ./rules/sponsors { Sponsor }
 import ./rules/steps { Step }
 
 // She has one line for each scene, or two if she's left waiting. `elapsed` is from its start.
-pub fn patter(scene: Scene, elapsed: Int) -> Text {
+pub fn patter(scene: Scene, elapsed: Int, sponsor: Sponsor?) -> Text {
   is_dragging = elapsed * 2 >= scene.seconds()
   match scene {
+    :titles if sponsor is some(it) => "Brought to you by {it.label}."
     :titles => "And now, it's time to join Marjorie in the kitchen."
     :cook(_, step, _) if step.is_wait() and is_dragging => "It can't be long now. Do stay with us."
     :cook(_, step, _) => remark(step)

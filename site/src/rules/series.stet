@@ -8,6 +8,7 @@ import ./episode { Draft, Episode, Refusal }
 import ./plan { Change, Plan }
 import ./rundown { dishes_served, doubles_for }
 import ./slots { Slot }
+import ./sponsors { Sponsor }
 import ./timetable { Ovens }
 
 pub const episodes_in_series = 8
@@ -19,11 +20,14 @@ pub type Pence = u32
 pub data Broadcast is Json {
   episode: Episode,
   paid: Pence,
+  sponsor: Sponsor?,
   stale: List<Dish>,
   close_ups: List<Size> = [],
 }
 
 pub fn Broadcast.audience(self) -> List<Size> { audience(@episode.rundown, @stale, @close_ups) }
+
+pub fn Broadcast.sponsorship(self) -> Int { @sponsor?.pays_for(@episode.rundown.scenes) else 0 }
 
 pub fn Broadcast.can_close_up(self, second: Size) -> Bool {
   @close_ups.size < max_close_ups
@@ -51,6 +55,7 @@ pub type Series {
   pub readonly larder: Larder,
   pub readonly history: List<Aired>,
   pub readonly plan: Plan,
+  pub readonly sponsor: Sponsor? = none,
   pub readonly phase: Phase,
 }
   claim @history.size <= episodes_in_series
@@ -89,6 +94,20 @@ pub fn Series.change_plan(edit self, change: Change) {
   if @phase is :planning { @plan.apply(change, @slot()) }
 }
 
+pub fn Series.has_offer(self, sponsor: Sponsor) -> Bool { sponsor.earned_at <= @best_rating() }
+
+// The sponsors that the latest episode won over.
+pub fn Series.new_offers(self) -> List<Sponsor> {
+  earlier = @history[..max(@history.size - 1, 0)]
+  Sponsor.all.filter(it => @has_offer(it) and earlier.all(aired => aired.rating < it.earned_at))
+}
+
+// A sponsor stays for later episodes, until it's changed.
+pub fn Series.sign(edit self, sponsor: Sponsor?) {
+  if sponsor is some(wanted) and not @has_offer(wanted) { return }
+  if @phase is :planning { @sponsor = sponsor }
+}
+
 // Pays for the plan, and begins its broadcast.
 pub fn Series.go_on_air(edit self) fails Refusal {
   claim if fails { identical(self, old self) }
@@ -111,7 +130,7 @@ pub fn Series.go_on_air(edit self) fails Refusal {
   @cash -= paid
   @ovens = max(@ovens, episode.bill.kitchen.ovens)
   @larder = episode.bill.larder_afterward()
-  @phase = :on_air(Broadcast { episode, paid, stale })
+  @phase = :on_air(Broadcast { episode, paid, sponsor: @sponsor, stale })
 }
 
 pub fn Series.call_close_up(edit self, second: Size) {
@@ -143,7 +162,7 @@ fn Broadcast.record(self) -> Aired {
     copies: doubles_for(scenes).size,
     rating: viewers,
     spent: @paid,
-    earned: u32(slot.fee + advertising(viewers)),
+    earned: u32(slot.fee + advertising(viewers) + @sponsorship()),
   }
 }
 

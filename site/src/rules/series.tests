@@ -86,3 +86,20 @@ test "a plan airs just when its draft says so, at the draft's price" (changes: L
   expect looks_fine and series.cash == 8000 - draft.bill.total()
   expect json.try_decode<Series>(json.encode(series)) == series
 }
+
+test "a sponsor can be signed only once it has made an offer, and its money reaches the tin" {
+  var series = with_pie_cut()
+  series.sign(:dairy)
+  expect series.sponsor is none
+  series.go_on_air()
+  series.wrap()
+  series.move_on()
+  series.change_plan(:add(:omelette))
+  var sponsored = copy series
+  sponsored.sign(:dairy)
+  series.go_on_air()
+  sponsored.go_on_air()
+  series.wrap()
+  sponsored.wrap()
+  expect sponsored.cash == series.cash + 800
+}

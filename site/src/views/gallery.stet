@@ -51,7 +51,7 @@ pub view Gallery(broadcast: Broadcast) {
     <section class="floor" class.paused={@is_paused} aria-label="The program">
       <Television
         scene={@scene}
-        subtitle={patter(@scene, @second - start_of(@rundown.scenes, @index))}
+        subtitle={patter(@scene, @second - start_of(@rundown.scenes, @index), broadcast.sponsor)}
         second={@second}
         served={dishes_served(@rundown.scenes[..@index])}
         is_close_up={is_close_up(broadcast.close_ups, @second)}

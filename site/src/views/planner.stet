@@ -4,12 +4,14 @@ import widgets/tabs
 import ../checks { advice }
 import ../format
 import ../game
+import ../rules/sponsors { Sponsor }
 import ./backstage { Backstage }
 import ./desk { Desk }
 import ./menu { Menu }
+import ./offers { Offers }
 import ./shopping { Shopping }
 
-type Department = backstage | shopping
+type Department = backstage | shopping | sponsor
 
 pub view Planner() {
   <main id="screen" tabindex="-1">
@@ -27,6 +29,8 @@ pub view Planner() {
 
 view Departments() {
   var open = Department.backstage
+  live has_unsigned_offers =
+    game.current.sponsor is none and Sponsor.all.any(it => game.current.has_offer(it))
 
   <section class="panel" aria-label="Production">
     <tabs.Tabs
@@ -40,6 +44,10 @@ view Departments() {
         match department {
           :backstage => "Backstage"
           :shopping => "Bill {format.pounds(game.draft.bill.total())}"
+          :sponsor => {
+            "Sponsor"
+            if @has_unsigned_offers { " " <span class="badge primary">"Offers"</span> }
+          }
         }
       }
     </tabs.Tabs>
@@ -47,6 +55,7 @@ view Departments() {
       match @open {
         :backstage => <Backstage/>
         :shopping => <Shopping/>
+        :sponsor => <Offers/>
       }
     </tabs.Panel>
   </section>

@@ -41,6 +41,7 @@ fn accounts(broadcast: Broadcast, aired: Aired) -> List<Entry> {
   entries = [
     Entry { label: "The channel's fee", pence: aired.slot.fee },
     Entry { label: "Advertising", pence: advertising(aired.rating) },
+    Entry { label: broadcast.sponsor?.label else "Sponsor", pence: broadcast.sponsorship() },
     Entry { label: "Ingredients", pence: -bill.groceries() },
     Entry { label: "Assistants", pence: -bill.wages() },
     Entry { label: "New ovens", pence: -bill.new_ovens() },
@@ -72,6 +73,9 @@ view Channel(aired: Aired) {
       <p>
         "There's no better slot. Your best average so far is {format.viewers(game.current.best_rating())}."
       </p>
+    }
+    for sponsor in game.current.new_offers() {
+      <p class="new-offer"><strong>{sponsor.label}</strong> " would like to sponsor you."</p>
     }
   </section>
 }
