@@ -24,7 +24,7 @@ test "skipping the step where two branches meet folds a branch's copy into the l
 test "pace changes the length of work, but not of a wait" {
   expect Scene.cook(:pie, :rub_pastry, :rushed).seconds() == 60
   expect Scene.cook(:pie, :rub_pastry, :lingering).seconds() == 120
-  expect Scene.cook(:pie, :chill_pastry, :rushed).seconds() == 3600
+  expect Scene.cook(:pie, :chill_pastry, :rushed).seconds() == 5400
 }
 
 test "however a dish is cut, the host has what each step needs by then" (dish: Dish, cuts: u16) {

@@ -8,18 +8,19 @@ fn planned(steps: [Step], kitchen: Kitchen) -> Timetable {
 
 fn minutes(steps: [Step], kitchen: Kitchen) -> Int { planned(steps, kitchen).finish() / 60 }
 
-test "chilled pastry takes 15 minutes to weigh, 30 to rub and 60 to chill" {
-  expect minutes([:chill_pastry], small) == 105
+test "chilled pastry takes 15 minutes to weigh, 30 to rub and 90 to chill" {
+  expect minutes([:chill_pastry], small) == 135
 }
 
 test "a second pastry in the batch adds a quarter to the work, and chills beside the first" {
-  expect planned([:chill_pastry, :chill_pastry], small).finish() == 2700 * 5 / 4 + 3600
+  expect planned([:chill_pastry, :chill_pastry], small).finish() == 2700 * 5 / 4 + 5400
 }
 
 test "two braises queue for one oven, and go side by side in two" {
   work = 75 * 5 / 4
-  expect minutes([:braise_beef, :braise_beef], small) == work + 300
-  expect minutes([:braise_beef, :braise_beef], Kitchen { ovens: 2, assistants: 1 }) == work + 150
+  expect minutes([:braise_beef, :braise_beef], small) == work + 2 * (45 + 90)
+  expect minutes([:braise_beef, :braise_beef], Kitchen { ovens: 2, assistants: 1 })
+    == work + 45 + 90
 }
 
 test "a copy that's still in the oven at air time isn't prepared, though the others are" {

@@ -14,6 +14,9 @@ import ./timetable { Ovens }
 pub const episodes_in_series = 8
 pub const starting_cash = 8000
 
+// The channel pays this for an episode, however it goes.
+pub const channel_fee = 3500
+
 pub type Pence = u32
 
 // `stale` has the dishes of the episode before.
@@ -140,7 +143,7 @@ pub fn Series.call_close_up(edit self, second: Size) {
 }
 
 // What the advertisers pay for an audience, on top of the channel's fee.
-pub fn advertising(viewers: Size) -> Int { viewers / 1000 * 25 }
+pub fn advertising(viewers: Size) -> Int { viewers / 1000 * 12 }
 
 // Ends the broadcast, and collects what it earned.
 pub fn Series.wrap(edit self) {
@@ -162,7 +165,7 @@ fn Broadcast.record(self) -> Aired {
     copies: doubles_for(scenes).size,
     rating: viewers,
     spent: @paid,
-    earned: u32(slot.fee + advertising(viewers) + @sponsorship()),
+    earned: u32(channel_fee + advertising(viewers) + @sponsorship()),
   }
 }
 

@@ -16,7 +16,7 @@ test "an episode is paid for once, and paid out once" {
   series.wrap()
   [aired] = series.history else panic("one episode has aired")
   expect aired.dishes == [:pie] and aired.copies == 3 and aired.spent == 5850
-  expect series.cash == 2150 + Slot.lunchtime.fee + aired.rating / 1000 * 25
+  expect series.cash == 2150 + 3500 + 143 * 12
 }
 
 test "a plan that costs more than there is can't air" {
@@ -61,7 +61,7 @@ test "the fee alone pays for an omelette, so a series can always be finished" {
       series.change_plan(change)
     }
 
-    expect Slot.all.all(slot => series.draft().bill.total() <= slot.fee)
+    expect series.draft().bill.total() <= channel_fee
     series.go_on_air()
     series.wrap()
     series.move_on()

@@ -2,13 +2,12 @@
 import json { Json }
 
 // `lead_in` is how many viewers the program before leaves behind. A slot is earned by an episode
-// whose average audience reaches `earned_at`. `fee` is what the channel pays however it goes.
-pub table Slot | label: Str | seconds: Int | max_dishes: Int | lead_in: Int | earned_at: Int
-    | fee: Int {
-  lunchtime  | "Tuesday lunchtime" | 720  | 3 | 100_000 | 0       | 2500
-  teatime    | "Wednesday teatime" | 900  | 3 | 200_000 | 125_000 | 3000
-  evening    | "Thursday evening"  | 1200 | 4 | 350_000 | 275_000 | 3500
-  prime_time | "Saturday night"    | 1500 | 5 | 600_000 | 510_000 | 4000
+// whose average audience reaches `earned_at`.
+pub table Slot | label: Str          | seconds: Int | max_dishes: Int | lead_in: Int | earned_at: Int {
+  lunchtime    | "Tuesday lunchtime" | 720          | 3               | 100_000      | 0
+  teatime      | "Wednesday teatime" | 900          | 3               | 200_000      | 150_000
+  evening      | "Thursday evening"  | 1200         | 4               | 350_000      | 320_000
+  prime_time   | "Saturday night"    | 1500         | 5               | 600_000      | 580_000
 }
 
 pub Slot is Json

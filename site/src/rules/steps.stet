@@ -28,7 +28,7 @@ pub table Step | label: Str | makes: Str | action: Action | seconds: Int | stars
   // Shortcrust pastry
   weigh_flour      | "Weigh the flour"     | "weighed flour"     | :weigh  | 45     | 1 | []
   rub_pastry       | "Rub in the butter"   | "pastry dough"      | :mix    | 90     | 3 | [:weigh_flour]
-  chill_pastry     | "Chill the pastry"    | "chilled pastry"    | :rest   | 3600   | 0 | [:rub_pastry]
+  chill_pastry     | "Chill the pastry"    | "chilled pastry"    | :rest   | 5400   | 0 | [:rub_pastry]
   roll_pastry      | "Roll it out"         | "rolled pastry"     | :roll   | 60     | 3 | [:chill_pastry]
 
   // Tomato sauce
@@ -60,8 +60,8 @@ pub table Step | label: Str | makes: Str | action: Action | seconds: Int | stars
   sear_beef        | "Sear the beef"       | "seared beef"       | :fry    | 75     | 4 | [:trim_beef]
   slice_onions     | "Slice the onions"    | "sliced onions"     | :chop   | 45     | 3 | []
   pour_ale         | "Pour in the ale"     | "beef in ale"       | :pour   | 45     | 4 | [:sear_beef, :slice_onions]
-  braise_beef      | "Braise slowly"       | "braised beef"      | :bake   | 9000   | 0 | [:pour_ale]
-  cool_filling     | "Cool the filling"    | "pie filling"       | :rest   | 4800   | 0 | [:braise_beef]
+  braise_beef      | "Braise slowly"       | "braised beef"      | :bake   | 5400   | 0 | [:pour_ale]
+  cool_filling     | "Cool the filling"    | "pie filling"       | :rest   | 6600   | 0 | [:braise_beef]
   crimp_pie        | "Fill and crimp"      | "unbaked pie"       | :dress  | 75     | 4 | [:roll_pastry, :cool_filling]
   bake_pie         | "Bake the pie"        | "baked pie"         | :bake   | 3660   | 0 | [:crimp_pie]
 

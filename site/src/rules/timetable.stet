@@ -10,6 +10,9 @@ pub const prep_seconds = 28_800
 // and takes this many times as long.
 const assistant_slowness = 20
 
+// An oven has to be brought to the right heat for each thing that goes in it.
+const preheating_seconds = 2700
+
 pub const max_ovens = 4
 pub const max_assistants = 4
 
@@ -36,8 +39,11 @@ pub fn Batch.seconds(self) -> Int {
   // Nothing is quicker backstage than it would be on air.
   claim result >= @step.seconds
 
-  if @step.is_wait() { return @step.seconds }
-  @step.seconds * assistant_slowness * (3 + @copies.size) / 4
+  match @step.action.station {
+    :hands => @step.seconds * assistant_slowness * (3 + @copies.size) / 4
+    :oven => preheating_seconds + @step.seconds
+    :side => @step.seconds
+  }
 }
 
 pub data Job is Json { batch: Batch, lane: Size, start: Size }

@@ -9,10 +9,10 @@ test "each skip puts a copy under the counter, and on the timetable" {
   tab.click("Skip: Chill the pastry")
   expect text_of(tab, ".shelf li") == "1 chilled pastry"
 
-  // It goes in after 45 minutes' work, for one of the eight hours.
+  // It goes in after 45 minutes' work, for 90 of the 480.
   chilling = tab.attribute(css(".side-job"), "style") else ""
-  expect chilling.contains("left: 9.375%") and chilling.contains("width: 12.5%")
-  expect tab.attribute(css(".side-job"), "aria-label") == "Chill the pastry for copy 1: 1 h"
+  expect chilling.contains("left: 9.375%") and chilling.contains("width: 18.75%")
+  expect tab.attribute(css(".side-job"), "aria-label") == "Chill the pastry for copy 1: 1 h 30 min"
   expect tab.count(css(".hands-job")) == 2 and tab.count(css(".oven-job")) == 0
 }
 
@@ -30,7 +30,7 @@ test "a second oven rescues a late copy, and only a new oven can be canceled" {
   tab.click("Skip: Trim the beef")
   tab.click("Skip: Slice the onions")
 
-  // It takes 102½ minutes of work, two braises of 150, and 80 to cool.
+  // It takes 102½ minutes of work, two braises of 135, and 110 to cool.
   expect text_of(tab, ".shelf .late") == "4 pie filling (not ready)"
   expect tab.is_disabled("Cancel an oven")
   tab.click("Buy an oven")

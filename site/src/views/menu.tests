@@ -6,7 +6,7 @@ with test_tabs
 test "the cookbook says what's shared, what's chosen and what's still to earn" {
   tab = open_tab("/")
   tab.click("Add a dish")
-  expect text_of(tab, "#dish-tarts small") == "1 h 21 min · £5.03 each | Shares shortcrust"
+  expect text_of(tab, "#dish-tarts small") == "1 h 51 min · £5.03 each | Shares shortcrust"
   expect text_of(tab, "#dish-spaghetti .tags small") == "tomato sauce | pasta"
   expect tab.has_text(css("#dish-pizza"), "Comes with Wednesday teatime")
   expect tab.is_disabled("Add Steak and ale pie") and tab.is_disabled("Add Pizza")

@@ -29,7 +29,7 @@ pub view PrepChart(timetable: Timetable) {
     </div>
   </div>
   <p class="note">
-    "Assistants fetch, weigh and wash up, so they're far slower than the host. An oven holds one copy at a time."
+    "Assistants fetch, weigh and wash up, so they're far slower than the host. An oven holds one copy at a time, and takes 45 minutes to heat for each."
   </p>
 }
 

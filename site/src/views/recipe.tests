@@ -5,7 +5,7 @@ with test_tabs
 
 test "the running order follows the cuts, with a reveal for each skip" {
   tab = open_tab("/")
-  expect tab.texts(css(".order li")).has("Braise slowly, 2:30:00")
+  expect tab.texts(css(".order li")).has("Braise slowly, 1:30:00")
   skip_the_pies_waits(tab)
   expect tab.texts(css(".order li")) == [
     "Opening titles, 0:20",

@@ -1,7 +1,7 @@
 // The morning after a broadcast: the rating, the money, and anything that's been earned.
 import ../format
 import ../game
-import ../rules/series { Aired, Broadcast, advertising, episodes_in_series }
+import ../rules/series { Aired, Broadcast, advertising, channel_fee, episodes_in_series }
 import ../rules/dishes { Dish }
 import ../art/plates { DishPicture }
 import ./graph { Graph }
@@ -39,7 +39,7 @@ pub view Review(broadcast: Broadcast, aired: Aired) {
 fn accounts(broadcast: Broadcast, aired: Aired) -> List<Entry> {
   bill = broadcast.episode.bill
   entries = [
-    Entry { label: "The channel's fee", pence: aired.slot.fee },
+    Entry { label: "The channel's fee", pence: channel_fee },
     Entry { label: "Advertising", pence: advertising(aired.rating) },
     Entry { label: broadcast.sponsor?.label else "Sponsor", pence: broadcast.sponsorship() },
     Entry { label: "Ingredients", pence: -bill.groceries() },

@@ -15,8 +15,11 @@ test "the review has the rating, the graph and the accounts" {
   expect trace.starts_with("0.0,127.7 ")
     and trace.contains(" 393.3,0.0 ")
     and trace.ends_with(" 480.0,108.2")
-  expect text_of(tab, ".ledger dd") == "£25.00 | £35.75 | −£46.50 | −£12.00 | £2.25"
-  expect text_of(tab, "#cash") == "£82.25"
+  expect text_of(tab, ".ledger dd") == "£35.00 | £17.16 | −£46.50 | −£12.00 | −£6.34"
+  expect text_of(tab, "#cash") == "£73.66"
+  expect tab.is_visible(
+    "The channel wants an average of 150,000 before it gives you Wednesday teatime."
+  )
 }
 
 test "the next episode has the leftovers, and remembers last week's dish" {
@@ -31,4 +34,24 @@ test "the next episode has the leftovers, and remembers last week's dish" {
   expect text_of(tab, "#unused") == "Also in the larder: flour (100 g)"
   tab.click("Add a dish")
   expect text_of(tab, "#dish-pie .stale") == "Seen last week" and tab.count(css(".stale")) == 1
+}
+
+test "a well-cut episode earns a longer slot and new dishes" {
+  tab = open_tab("/")
+  skip_the_pies_waits(tab)
+  tab.click("Skip: Weigh the flour")
+  tab.click("Skip: Trim the beef")
+  add_dish(tab, "Spaghetti")
+  tab.click("Skip: Peel the garlic")
+  tab.click("Skip: Salt the water")
+  tab.click("Steak and ale pie")
+  tab.click("Quicker: Rub in the butter")
+  tab.click("Quicker: Roll it out")
+  air_at_once(tab)
+  expect tab.is_visible("You're moving to Wednesday teatime!")
+  expect text_of(tab, ".new-dishes figcaption")
+    == "Pizza | Macaroni cheese | Apple crumble | Lemon meringue pie"
+  tab.click("Plan episode 2")
+  add_dish(tab, "Pizza")
+  expect tab.is_visible("Your slot, 15:00")
 }
