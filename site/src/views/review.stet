@@ -1,6 +1,7 @@
 // The morning after a broadcast: the rating, the money, and anything that's been earned.
 import ../format
 import ../game
+import ../letters { postbag }
 import ../rules/series { Aired, Broadcast, advertising, channel_fee, episodes_in_series }
 import ../rules/dishes { Dish }
 import ../art/plates { DishPicture }
@@ -33,7 +34,18 @@ pub view Review(broadcast: Broadcast, aired: Aired) {
         if @number < episodes_in_series { "Plan episode {@number + 1}" } else { "End the series" }
       </button>
     </div>
+    <Postbag broadcast={broadcast}/>
   </main>
+}
+
+view Postbag(broadcast: Broadcast) {
+  <section class="postbag" aria-label="Viewers' letters">
+    for letter in postbag(broadcast.episode.rundown.scenes, broadcast.stale) {
+      <blockquote class.praise={letter.is_praise}>
+        <p>{letter.words}</p><footer>{letter.from}</footer>
+      </blockquote>
+    }
+  </section>
 }
 
 fn accounts(broadcast: Broadcast, aired: Aired) -> List<Entry> {

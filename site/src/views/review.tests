@@ -16,6 +16,11 @@ test "the review has the rating, the graph and the accounts" {
     and trace.contains(" 393.3,0.0 ")
     and trace.ends_with(" 480.0,108.2")
   expect text_of(tab, ".ledger dd") == "£35.00 | £17.16 | −£46.50 | −£12.00 | −£6.34"
+  expect tab.texts(css("blockquote p")) == [
+    "We all cheered at “Sear the beef”. Even the dog.",
+    "I timed 1:50 in which nothing happened at all.",
+    "I nodded off during “Weigh the flour”.",
+  ]
   expect text_of(tab, "#cash") == "£73.66"
   expect tab.is_visible(
     "The channel wants an average of 150,000 before it gives you Wednesday teatime."
