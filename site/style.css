@@ -42,6 +42,15 @@ h3 { font-size: 1rem }
 .game { display: flex; flex-direction: column; min-height: 100dvh }
 .game > main { flex: 1; outline: none }
 
+/* The first and last screens have the television beside some words. */
+.spread { display: grid; grid-template-columns: minmax(0, 1.35fr) minmax(0, 1fr); align-content: center; align-items: center; gap: 1.5rem 3rem; padding: 1.5rem max(1rem, 50vw - 38rem) }
+.spread > section { display: grid; justify-items: start; gap: 1rem; font-size: 1.05rem }
+.spread h2 { font-size: clamp(1.6rem, 3.2vw, 2.5rem); line-height: 1.12 }
+
+@media (max-width: 900px) {
+  .spread { grid-template-columns: minmax(0, 1fr); align-content: start }
+}
+
 .monitor { display: grid; gap: 0.8rem; padding: 1rem; border-radius: 16px; background: var(--night); color: var(--cream) }
 .meters { display: flex; justify-content: space-between; gap: 0.8rem; margin: 0 }
 .meters dt { color: #cdb69f; font-size: 0.7rem; letter-spacing: 0.08em; text-transform: uppercase }

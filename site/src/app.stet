@@ -4,6 +4,7 @@ import ./game
 import ./views/gallery { Gallery }
 import ./views/masthead { Masthead }
 import ./views/planner { Planner }
+import ./views/progress { Finale }
 import ./views/review { Review }
 
 live is_planning = game.current.phase is :planning
@@ -26,7 +27,7 @@ view Page() {
       :reviewing(broadcast) => if game.current.history.last() is some(aired) {
         <Review broadcast={broadcast} aired={aired}/>
       }
-      :finished => <main id="screen" tabindex="-1"><h2>"That's a wrap"</h2></main>
+      :finished => <Finale/>
     }
     <toasts.ToastList/>
     <tooltips.Tooltips/>

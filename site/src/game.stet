@@ -28,3 +28,5 @@ pub fn call_close_up(second: Size) { @saved.change(it => it.call_close_up(second
 pub fn wrap() { @saved.change(it => it.wrap()) }
 
 pub fn move_on() { @saved.change(it => it.move_on()) }
+
+pub fn start_series() { @saved.set(Series()) }

@@ -46,9 +46,9 @@ pub fn audience(rundown: Rundown, stale: [Dish], close_ups: [Size]) -> List<Size
   curve
 }
 
-// An episode's rating is its average audience.
+// An episode's rating is its average audience, rounded down to a whole thousand.
 pub fn rating(curve: [Size]) -> Size {
   require not curve.is_empty()
 
-  curve.sum() / curve.size
+  curve.sum() / curve.size / 1000 * 1000
 }

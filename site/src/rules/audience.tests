@@ -24,4 +24,4 @@ test "a close-up doesn't change what has already gone out" {
 }
 
 expect [9, 10, 34, 35].map(second => is_close_up([10], second)) == [false, true, true, false]
-expect rating([100, 200, 600]) == 300
+expect rating([1000, 2000, 8000]) == 3000

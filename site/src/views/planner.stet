@@ -9,9 +9,10 @@ import ./backstage { Backstage }
 import ./desk { Desk }
 import ./menu { Menu }
 import ./offers { Offers }
+import ./progress { Progress }
 import ./shopping { Shopping }
 
-type Department = backstage | shopping | sponsor
+type Department = backstage | shopping | sponsor | ratings
 
 pub view Planner() {
   <main id="screen" tabindex="-1">
@@ -48,6 +49,7 @@ view Departments() {
             "Sponsor"
             if @has_unsigned_offers { " " <span class="badge primary">"Offers"</span> }
           }
+          :ratings => "Ratings"
         }
       }
     </tabs.Tabs>
@@ -56,6 +58,7 @@ view Departments() {
         :backstage => <Backstage/>
         :shopping => <Shopping/>
         :sponsor => <Offers/>
+        :ratings => <Progress/>
       }
     </tabs.Panel>
   </section>
