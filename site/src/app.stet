@@ -1,13 +1,16 @@
+import widgets/dialog
 import widgets/toasts
 import widgets/tooltips
 import ./game
 import ./views/gallery { Gallery }
+import ./views/help { Help }
 import ./views/masthead { Masthead }
 import ./views/planner { Planner }
 import ./views/progress { Finale }
 import ./views/review { Review }
+import ./views/welcome { Welcome }
 
-live is_planning = game.current.phase is :planning
+live is_planning = game.is_started and game.current.phase is :planning
 live is_reviewing = game.current.phase is :reviewing(_)
 
 // Every change of screen flips one of these. A new screen begins at its top, and with the focus.
@@ -19,17 +22,25 @@ task enter_screen {
 }
 
 view Page() {
+  var shows_help = false
+
   <div class="game light">
-    <Masthead/>
-    match game.current.phase {
-      :planning => <Planner/>
-      :on_air(broadcast) => <Gallery broadcast={broadcast}/>
-      :reviewing(broadcast) => if game.current.history.last() is some(aired) {
-        <Review broadcast={broadcast} aired={aired}/>
-      }
-      :finished => <Finale/>
-    }
+    <Masthead on.help={@shows_help = true}/>
+    if game.is_started { <Screen/> } else { <Welcome/> }
+    if @shows_help { <Help on.close={@shows_help = false}/> }
+    <dialog.ConfirmDialog/>
     <toasts.ToastList/>
     <tooltips.Tooltips/>
   </div>
+}
+
+view Screen() {
+  match game.current.phase {
+    :planning => <Planner/>
+    :on_air(broadcast) => <Gallery broadcast={broadcast}/>
+    :reviewing(broadcast) => if game.current.history.last() is some(aired) {
+      <Review broadcast={broadcast} aired={aired}/>
+    }
+    :finished => <Finale/>
+  }
 }

@@ -8,6 +8,8 @@ import ./rules/sponsors { Sponsor }
 
 live saved = storage.slot("series", Series())
 
+pub live is_started = @saved.found is not none
+pub live is_save_unreadable = @saved.is_unreadable
 pub live current = @saved.value
 pub live draft = @current.draft()
 pub live all_checks = checks(@draft, @current.cash)

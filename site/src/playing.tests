@@ -1,5 +1,11 @@
 // Steps that several page tests share.
-import test_tabs { BrowserTab, css }
+import test_tabs { BrowserTab, css, open_tab }
+
+pub fn new_game() -> BrowserTab {
+  tab = open_tab("/")
+  tab.click("Plan the first episode")
+  tab
+}
 
 pub fn text_of(tab: BrowserTab, selector: Str) -> Text { tab.texts(css(selector)).join(" | ") }
 

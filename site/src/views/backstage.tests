@@ -1,10 +1,10 @@
 import test_tabs { css, open_tab }
-import ../playing { skip_the_pies_waits, text_of }
+import ../playing { new_game, skip_the_pies_waits, text_of }
 
 with test_tabs
 
 test "each skip puts a copy under the counter, and on the timetable" {
-  tab = open_tab("/")
+  tab = new_game()
   expect tab.count(css(".job")) == 0
   tab.click("Skip: Chill the pastry")
   expect text_of(tab, ".shelf li") == "1 chilled pastry"
@@ -17,7 +17,7 @@ test "each skip puts a copy under the counter, and on the timetable" {
 }
 
 test "with no assistant, no copy is ready" {
-  tab = open_tab("/")
+  tab = new_game()
   skip_the_pies_waits(tab)
   expect text_of(tab, ".shelf li") == "1 chilled pastry | 2 pie filling | 3 baked pie"
   tab.click("Send an assistant home")
@@ -25,7 +25,7 @@ test "with no assistant, no copy is ready" {
 }
 
 test "a second oven rescues a late copy, and only a new oven can be canceled" {
-  tab = open_tab("/")
+  tab = new_game()
   skip_the_pies_waits(tab)
   tab.click("Skip: Trim the beef")
   tab.click("Skip: Slice the onions")

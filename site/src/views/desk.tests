@@ -1,10 +1,10 @@
 import test_tabs { open_tab }
-import ../playing { skip_the_pies_waits, text_of }
+import ../playing { new_game, skip_the_pies_waits, text_of }
 
 with test_tabs
 
 test "the desk follows the pie from six hours down to the second" {
-  tab = open_tab("/")
+  tab = new_game()
   expect text_of(tab, ".checks dd") == "5:48:40 over | No copies | £48.00 to spare"
   expect text_of(tab, "#advice").contains("Click the red waits")
   skip_the_pies_waits(tab)
@@ -21,7 +21,7 @@ test "the desk follows the pie from six hours down to the second" {
 }
 
 test "the desk says how late and how dear a plan is" {
-  tab = open_tab("/")
+  tab = new_game()
   skip_the_pies_waits(tab)
   tab.click("Skip: Trim the beef")
   tab.click("Skip: Slice the onions")

@@ -1,10 +1,10 @@
 import test_tabs { BrowserTab, becomes_true, css, open_tab, wait }
-import ../playing { go_on_air, skip_the_pies_waits, text_of }
+import ../playing { go_on_air, new_game, skip_the_pies_waits, text_of }
 
 with test_tabs
 
 fn pie_on_air() -> BrowserTab {
-  tab = open_tab("/")
+  tab = new_game()
   tab.set_frame_rate(5)
   expect tab.is_disabled(css("#go"))
   skip_the_pies_waits(tab)

@@ -11,6 +11,8 @@ header {
 }
 
 h1 { margin-right: auto; font-size: clamp(1.15rem, 3.5vw, 1.7rem) }
+button { color: var(--cream) }
+button:hover { background: #ffffff26 }
 em { color: var(--mustard) }
 dl { display: flex; gap: 1.6rem; margin: 0 }
 dt { color: #cdb69f; font-size: 0.68rem; letter-spacing: 0.08em; text-transform: uppercase }

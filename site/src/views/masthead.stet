@@ -1,20 +1,37 @@
+import icons { Icon }
 import ../format
 import ../game
 import ../rules/series { episodes_in_series }
 
-pub view Masthead() {
+pub view Masthead(on.help) {
   <header id="top">
     <h1>"One I Made " <em>"Earlier"</em></h1>
-    <dl>
+    if game.is_started {
+      <Standing/>
       <div>
-        <dt>"Episode"</dt>
-        <dd id="episode">"{game.current.episode_number()} of {episodes_in_series}"</dd>
+        <button
+          class="ghost icon"
+          aria-label="How to play"
+          data-tip="How to play"
+          on.click={on.help()}
+        >
+          <Icon name={icons.circle_question_mark}/>
+        </button>
       </div>
-      <div><dt>"Slot"</dt><dd id="slot">{game.current.slot().label}</dd></div>
-      if game.current.slot().next() is some(next) {
-        <div><dt>"Viewer target"</dt><dd id="target">{format.viewers(next.earned_at)}</dd></div>
-      }
-      <div><dt>"In the tin"</dt><dd id="cash">{format.pounds(game.current.cash)}</dd></div>
-    </dl>
+    }
   </header>
+}
+
+view Standing() {
+  <dl>
+    <div>
+      <dt>"Episode"</dt>
+      <dd id="episode">"{game.current.episode_number()} of {episodes_in_series}"</dd>
+    </div>
+    <div><dt>"Slot"</dt><dd>{game.current.slot().label}</dd></div>
+    if game.current.slot().next() is some(next) {
+      <div><dt>"Viewer target"</dt><dd id="target">{format.viewers(next.earned_at)}</dd></div>
+    }
+    <div><dt>"In the tin"</dt><dd id="cash">{format.pounds(game.current.cash)}</dd></div>
+  </dl>
 }

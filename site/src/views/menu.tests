@@ -1,10 +1,10 @@
 import test_tabs { css, open_tab }
-import ../playing { add_dish, text_of }
+import ../playing { add_dish, new_game, text_of }
 
 with test_tabs
 
 test "the cookbook says what's shared, what's chosen and what's still to earn" {
-  tab = open_tab("/")
+  tab = new_game()
   tab.click("Add a dish")
   expect text_of(tab, "#dish-tarts small") == "1 h 51 min · £5.03 each | Shares shortcrust"
   expect text_of(tab, "#dish-spaghetti .tags small") == "tomato sauce | pasta"
@@ -13,7 +13,7 @@ test "the cookbook says what's shared, what's chosen and what's still to earn" {
 }
 
 test "a new dish opens with its long waits skipped, and the menu fills up" {
-  tab = open_tab("/")
+  tab = new_game()
   add_dish(tab, "Pancakes")
   expect text_of(tab, ".step.skipped strong") == "Rest the batter"
   add_dish(tab, "Jam tarts")
@@ -23,7 +23,7 @@ test "a new dish opens with its long waits skipped, and the menu fills up" {
 }
 
 test "dropping the open dish opens another, and dropping the last leaves an invitation" {
-  tab = open_tab("/")
+  tab = new_game()
   add_dish(tab, "Pancakes")
   tab.click("Drop Pancakes")
   expect tab.is_visible("Skip: Bake the pie")
@@ -32,7 +32,7 @@ test "dropping the open dish opens another, and dropping the last leaves an invi
 }
 
 test "whichever dish comes second repeats the pastry, and the order is saved" {
-  tab = open_tab("/")
+  tab = new_game()
   add_dish(tab, "Jam tarts")
   expect text_of(tab, "#about-rub_pastry") == "Seen already"
   tab.drag(css(".courses li:last-child .name"), css(".courses li:first-child > :first-child"))

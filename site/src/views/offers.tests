@@ -1,10 +1,10 @@
 import test_tabs { css, open_tab }
-import ../playing { add_dish, air_at_once, go_on_air, skip_the_pies_waits, text_of }
+import ../playing { add_dish, air_at_once, go_on_air, new_game, skip_the_pies_waits, text_of }
 
 with test_tabs
 
 test "a good rating brings a sponsor, who pays what the offer said" {
-  tab = open_tab("/")
+  tab = new_game()
   tab.click("Sponsor")
   expect tab.is_disabled(css("#offer-dairy"))
   skip_the_pies_waits(tab)

@@ -1,10 +1,10 @@
 import test_tabs { css, open_tab }
-import ../playing { add_dish, air_at_once, skip_the_pies_waits, text_of }
+import ../playing { add_dish, air_at_once, new_game, skip_the_pies_waits, text_of }
 
 with test_tabs
 
 test "the ratings tab has the episodes so far, and the slots to come" {
-  tab = open_tab("/")
+  tab = new_game()
   skip_the_pies_waits(tab)
   air_at_once(tab)
   tab.click("Plan episode 2")
@@ -16,7 +16,7 @@ test "the ratings tab has the episodes so far, and the slots to come" {
 
 test "a pie and seven omelettes end the series, and another can begin" {
   set_time_limit(120s)
-  tab = open_tab("/")
+  tab = new_game()
   skip_the_pies_waits(tab)
   air_at_once(tab)
   for number in 2..=8 {

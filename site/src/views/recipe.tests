@@ -1,10 +1,10 @@
 import test_tabs { css, open_tab }
-import ../playing { skip_the_pies_waits, text_of }
+import ../playing { new_game, skip_the_pies_waits, text_of }
 
 with test_tabs
 
 test "the running order follows the cuts, with a reveal for each skip" {
-  tab = open_tab("/")
+  tab = new_game()
   expect tab.texts(css(".order li")).has("Braise slowly, 1:30:00")
   skip_the_pies_waits(tab)
   expect tab.texts(css(".order li")) == [
@@ -29,7 +29,7 @@ test "the running order follows the cuts, with a reveal for each skip" {
 }
 
 test "a skipped step can be put back, and viewers count what they saw" {
-  tab = open_tab("/")
+  tab = new_game()
   tab.click("Skip: Trim the beef")
   expect text_of(tab, "#seen") == "Viewers saw 87% of the work"
   tab.click("Skip: Trim the beef")
@@ -37,7 +37,7 @@ test "a skipped step can be put back, and viewers count what they saw" {
 }
 
 test "a step can be rushed or lingered over, by a third" {
-  tab = open_tab("/")
+  tab = new_game()
   tab.click("Quicker: Roll it out")
   expect tab.texts(css(".order li")).has("Roll it out, 0:40")
     and tab.is_disabled("Quicker: Roll it out")

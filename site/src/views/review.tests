@@ -1,12 +1,12 @@
 import test_tabs { css, open_tab }
-import ../playing { add_dish, air_at_once, skip_the_pies_waits, text_of }
+import ../playing { add_dish, air_at_once, new_game, skip_the_pies_waits, text_of }
 
 with test_tabs
 
 // These audiences were worked out apart from the page, from the fifteen scenes' lengths and
 // appeals.
 test "the review has the rating, the graph and the accounts" {
-  tab = open_tab("/")
+  tab = new_game()
   skip_the_pies_waits(tab)
   air_at_once(tab)
   expect text_of(tab, ".meters dd") == "143,000 | 213,000 | 3"
@@ -28,7 +28,7 @@ test "the review has the rating, the graph and the accounts" {
 }
 
 test "the next episode has the leftovers, and remembers last week's dish" {
-  tab = open_tab("/")
+  tab = new_game()
   skip_the_pies_waits(tab)
   air_at_once(tab)
   tab.click("Plan episode 2")
@@ -42,7 +42,7 @@ test "the next episode has the leftovers, and remembers last week's dish" {
 }
 
 test "a well-cut episode earns a longer slot and new dishes" {
-  tab = open_tab("/")
+  tab = new_game()
   skip_the_pies_waits(tab)
   tab.click("Skip: Weigh the flour")
   tab.click("Skip: Trim the beef")

@@ -1,10 +1,10 @@
 import test_tabs { css, open_tab }
-import ../playing { skip_the_pies_waits, text_of }
+import ../playing { new_game, skip_the_pies_waits, text_of }
 
 with test_tabs
 
 test "the bill has the pie that's cooked on air, and each copy in full" {
-  tab = open_tab("/")
+  tab = new_game()
   tab.click("Bill £32.00")
   expect text_of(tab, "tbody tr:first-child > *") == "Stewing beef | 500 g | – | 1 × 500 g | £9.00"
   skip_the_pies_waits(tab)
@@ -20,7 +20,7 @@ test "the bill has the pie that's cooked on air, and each copy in full" {
 }
 
 test "an empty menu has nothing to buy" {
-  tab = open_tab("/")
+  tab = new_game()
   tab.click("Drop Steak and ale pie")
   tab.click("Buy an oven")
   tab.click("Bill £52.00")

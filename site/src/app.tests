@@ -1,0 +1,69 @@
+import test_tabs { css, open_tab }
+import ./playing { add_dish, air_at_once, go_on_air, new_game, skip_the_pies_waits, text_of }
+
+with test_tabs
+
+test "the welcome shows once, and a half-made plan outlasts a reload" {
+  tab = open_tab("/")
+  expect text_of(tab, "#subtitle") == "And here's one I made earlier!"
+  tab.click("Plan the first episode")
+  tab.click("Skip: Bake the pie")
+  tab.reload()
+  expect text_of(tab, ".shelf li") == "1 baked pie"
+}
+
+test "starting over asks first" {
+  tab = new_game()
+  skip_the_pies_waits(tab)
+  air_at_once(tab)
+  tab.click("How to play")
+  tab.click("Start over")
+  tab.click("Cancel")
+  expect text_of(tab, "#cash") == "£73.66"
+  tab.click("Start over")
+  tab.click("Wipe it")
+  expect text_of(tab, "#cash") == "£80.00" and tab.count(css("dialog")) == 0
+}
+
+test "a save whose books don't balance is refused, and the player is told" {
+  tab = new_game()
+  saved = tab.stored(:local, "series") else panic("the series is saved")
+  tab.store(:local, "series", saved.replace(`"cash":8000`, `"cash":900000`))
+  tab.reload()
+  expect tab.is_visible("Your saved series couldn't be read, so this will be a new one.")
+  tab.click("Plan the first episode")
+  expect text_of(tab, "#cash") == "£80.00"
+}
+
+test "the game can be played when the browser won't save it" {
+  tab = open_tab("/")
+  tab.set_storage_full(true)
+  tab.click("Plan the first episode")
+  skip_the_pies_waits(tab)
+  expect tab.count(css(".shelf li")) == 3
+}
+
+test "the planner, the broadcast and the review fit a phone" {
+  tab = new_game()
+  tab.resize(360, 740)
+  skip_the_pies_waits(tab)
+  add_dish(tab, "Jam tarts")
+  tab.click("Drop Jam tarts")
+  for department in ["Bill £58.50", "Sponsor", "Ratings", "Backstage"] {
+    tab.click(department)
+    expect not tab.overflows_horizontally(css("html"))
+  }
+
+  go_on_air(tab)
+  expect not tab.overflows_horizontally(css("html"))
+  tab.click("To the end")
+  expect not tab.overflows_horizontally(css("html"))
+}
+
+test "clicking about at random breaks nothing" {
+  set_time_limit(120s)
+  tab = new_game()
+  tab.set_frame_rate(2)
+  skip_the_pies_waits(tab)
+  tab.run_random_steps(80)
+}

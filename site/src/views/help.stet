@@ -1,0 +1,46 @@
+import widgets/dialog
+import ../game
+
+pub view Help(on.close) {
+  action start_over() {
+    skip if running
+
+    if await dialog.confirm(
+      "Start a new series?",
+      detail: "This one will be wiped.",
+      accept: "Wipe it",
+      is_destructive: true,
+    ) {
+      game.start_series()
+      await on.close()
+    }
+  }
+
+  <dialog.Dialog aria-label="How to play" on.close={on.close()}>
+    <h2>"How to play"</h2>
+    <p>
+      <strong>"Skip steps. "</strong>
+      "Each skip needs a copy of the dish, cooked that far from its own ingredients. Skipped steps in a row count as one skip."
+    </p>
+    <p>
+      <strong>"Fit the slot. "</strong>
+      "You can't air a second over. If you're short, Marjorie fills, and that's waiting. Use − and + to rush a step or linger on it, at a small cost in appeal."
+    </p>
+    <p>
+      <strong>"Be ready. "</strong>
+      "Assistants and ovens have eight hours to make every copy. When copies share a step, each extra one adds only a quarter to an assistant's work."
+    </p>
+    <p>
+      <strong>"Hold the audience. "</strong>
+      "They like steps and dishes with stars, and a serving that they've seen being made. They leave during waits, dull steps, repeats, and two reveals in a row."
+    </p>
+    <p>
+      <strong>"Share a pastry or a sauce. "</strong>
+      "Show it for the first dish, and skip it for the next. Viewers count it as seen."
+    </p>
+    <footer>
+      <button class="ghost" on.click={start_over()}>"Start over"</button>
+      <button class="primary" autofocus on.click={on.close()}>"Back to the show"</button>
+    </footer>
+  </dialog.Dialog>
+}
