@@ -12,6 +12,14 @@ test "the welcome shows once, and a half-made plan outlasts a reload" {
   expect text_of(tab, ".shelf li") == "1 baked pie"
 }
 
+test "the band stays muted after a reload" {
+  tab = new_game()
+  expect tab.attribute("Mute", "aria-pressed") == "false"
+  tab.click("Mute")
+  tab.reload()
+  expect tab.attribute("Mute", "aria-pressed") == "true"
+}
+
 test "starting over asks first" {
   tab = new_game()
   skip_the_pies_waits(tab)

@@ -1,6 +1,7 @@
 // The control room, from which the producer watches the episode go out.
 import icons { Icon }
 import ../art/television { Television }
+import ../band
 import ../captions { caption }
 import ../format
 import ../game
@@ -30,6 +31,12 @@ pub view Gallery(broadcast: Broadcast) {
   live index = @rundown.index_at(@second)
   live scene = @rundown.scenes[@index]
   live curve = broadcast.audience()
+
+  task cue_the_band {
+    restart on @index
+
+    band.play_in(@scene)
+  }
 
   task play {
     run while not @is_paused

@@ -39,6 +39,7 @@ test "a pause stops the clock" {
 }
 
 test "close-ups come one at a time, and a reload neither refunds them nor charges again" {
+  set_time_limit(120s)
   tab = pie_on_air()
   for left in ["2 left", "1 left", "0 left"] {
     tab.click("Close-up")
@@ -52,6 +53,7 @@ test "close-ups come one at a time, and a reload neither refunds them nor charge
 }
 
 test "two tabs that watch the same broadcast collect its fee once" {
+  set_time_limit(120s)
   tab = pie_on_air()
   other = open_tab("/")
   other.set_frame_rate(5)

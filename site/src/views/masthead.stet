@@ -1,4 +1,5 @@
 import icons { Icon }
+import ../band
 import ../format
 import ../game
 import ../rules/series { episodes_in_series }
@@ -9,6 +10,15 @@ pub view Masthead(on.help) {
     if game.is_started {
       <Standing/>
       <div>
+        <button
+          class="ghost icon"
+          aria-label="Mute"
+          data-tip="Mute"
+          aria-pressed={band.is_muted}
+          on.click={band.toggle_mute()}
+        >
+          if band.is_muted { <Icon name={icons.volume_x}/> } else { <Icon name={icons.volume_2}/> }
+        </button>
         <button
           class="ghost icon"
           aria-label="How to play"
