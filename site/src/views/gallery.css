@@ -1,14 +1,16 @@
 .gallery {
+  --margin: max(1rem, 50vw - 43rem);
   display: grid;
   grid-template-columns: minmax(0, 1.5fr) minmax(0, 1fr);
-  align-content: start;
+  grid-template-rows: auto 1fr;
   align-items: start;
   gap: 1.2rem;
-  padding: 1.5rem max(1rem, 50vw - 43rem);
+  padding: 1.5rem var(--margin) 0;
   background: #3a2820;
   color: var(--cream);
 }
 
+.outside { grid-column: 1 / -1; align-self: end; margin-inline: calc(-1 * var(--margin)) }
 .floor { display: grid; gap: 0.8rem; justify-self: center; width: min(100%, max(22rem, (100dvh - 13rem) * 1.6)) }
 .paused :global(*) { animation-play-state: paused !important }
 .transport { display: flex; flex-wrap: wrap; justify-content: center; align-items: center; gap: 0.5rem }
@@ -24,5 +26,5 @@
 .cues b { color: var(--mustard) }
 
 @media (max-width: 900px) {
-  .gallery { grid-template-columns: minmax(0, 1fr); padding: 0.6rem }
+  .gallery { --margin: 0.6rem; grid-template-columns: minmax(0, 1fr); padding-top: 0.6rem }
 }

@@ -1,5 +1,6 @@
 // The control room, from which the producer watches the episode go out.
 import icons { Icon }
+import ../art/street { Street }
 import ../art/television { Television }
 import ../band
 import ../captions { caption }
@@ -105,6 +106,7 @@ pub view Gallery(broadcast: Broadcast) {
       <Graph broadcast={broadcast} curve={@curve} now={@second}/>
       <ComingUp scenes={@rundown.scenes[@index..min(@index + 4, @rundown.scenes.size)]}/>
     </section>
+    <div class="outside"><Street viewers={@curve[@second]} lead_in={@rundown.slot.lead_in}/></div>
   </main>
 }
 

@@ -17,6 +17,7 @@ test "a broadcast is paid for first, loses viewers in the padding, and ends by i
   tab = pie_on_air()
   expect text_of(tab, "#cash") == "£21.50"
   expect text_of(tab, ".meters dd") == "100,000 | 100,000 | 12:00"
+  expect tab.count(css(".street .lit")) == 18
   tab.click("Fast")
   expect becomes_true(30s, () => text_of(tab, ".cues li:first-child span") == "Filling time")
   before = text_of(tab, "#watching")
