@@ -10,8 +10,8 @@
 svg { display: block; width: 100%; height: auto }
 text { font-family: var(--font-heading); font-weight: 700; stroke: var(--ink); stroke-width: 8; stroke-linejoin: round; paint-order: stroke; text-anchor: middle }
 
-.camera { transform-origin: 320px 290px; transition: scale 0.3s ease-out }
-.close-up { scale: 1.55 }
+.camera { transform-origin: 320px 250px; transition: scale 0.3s ease-out }
+.close-up { scale: 1.45 }
 .shaken { animation: shake 0.25s ease-in-out infinite alternate }
 .brought-out { scale: 1.25; animation: bring-out 0.5s cubic-bezier(0.3, 1.8, 0.5, 1) }
 

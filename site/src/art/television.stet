@@ -75,7 +75,8 @@ view OnTheCounter(scene: Scene) {
   match scene {
     :cook(dish, step, _) => {
       if step.action == :flame { <Flames/> }
-      if step.action != :bake {
+      // For these two, the food is in the oven or over her head.
+      if step.action is not :bake | :upturn {
         <g class.shaken={step.action == :fry}><HalfMade dish={dish} step={step}/></g>
       }
     }

@@ -6,8 +6,8 @@
 .stepper button:enabled { background: var(--ink); color: var(--cream) }
 
 .bare { display: grid; place-items: center; height: 6rem; border-bottom: 6px solid #c08a4e; text-align: center }
-.shelf { display: grid; grid-template-columns: repeat(auto-fill, minmax(5.6rem, 1fr)); min-height: 6rem; margin: 0; padding: 0; list-style: none }
-.shelf li { --food-width: 4.8rem; display: flex; flex-direction: column; align-items: center; margin: 0 }
+.shelf { display: grid; grid-template-columns: repeat(auto-fill, minmax(5rem, 1fr)); min-height: 6rem; margin: 0; padding: 0; list-style: none }
+.shelf li { --food-width: 4.5rem; display: flex; flex-direction: column; align-items: center; margin: 0 }
 .shelf li > :global(svg) { animation: arrive 0.35s ease-out }
 .shelf span { align-self: stretch; margin-top: -2px; padding: 0.15rem 0.2rem; border-top: 6px solid #c08a4e; font-size: 0.74rem; line-height: 1.15; text-align: center }
 .late > :global(svg) { opacity: 0.35 }

@@ -1,11 +1,11 @@
 .graph { display: block; width: 100%; height: auto }
-polygon { stroke: var(--night); stroke-width: 0.7; fill-opacity: 0.8 }
+polygon { stroke: var(--night); stroke-width: 0.3; fill-opacity: 0.85 }
 polygon:hover { fill-opacity: 1 }
 circle { fill: white }
 text { fill: #cdb69f; font-size: 12px }
 .trace { fill: none; stroke: white; stroke-width: 2.5; stroke-linejoin: round }
 .grid { stroke: #ffffff1f }
 .target { stroke: white; stroke-dasharray: 5 4 }
-.goal { fill: white; stroke: var(--night); stroke-width: 3; paint-order: stroke; text-anchor: end }
+.goal { fill: white; stroke: var(--night); stroke-width: 3; paint-order: stroke }
 .count { text-anchor: end }
 .time { text-anchor: middle }

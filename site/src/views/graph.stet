@@ -51,7 +51,7 @@ pub view Graph(broadcast: Broadcast, curve: [Size], now: Size) {
     <polyline class="trace" points={@scale.points(curve, 0, now)}/>
     if @slot.next() is some(next) {
       <path class="target" d="M0 {@scale.y(next.earned_at)}H{width}"/>
-      <text class="goal" x={width} y={@scale.y(next.earned_at) - 6.0}>"Target average"</text>
+      <text class="goal" x="4" y={@scale.y(next.earned_at) - 6.0}>"Target average"</text>
     }
     <circle cx={@scale.x(now)} cy={@scale.y(curve[now])} r="5"/>
   </svg>

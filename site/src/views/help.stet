@@ -16,7 +16,7 @@ pub view Help(on.close) {
     }
   }
 
-  <dialog.Dialog aria-label="How to play" on.close={on.close()}>
+  <dialog.Dialog class="help" aria-label="How to play" on.close={on.close()}>
     <h2>"How to play"</h2>
     <p>
       <strong>"Skip steps. "</strong>

@@ -20,5 +20,6 @@ dd { margin: 0; font-weight: 700; line-height: 1.2 }
 
 @media (max-width: 760px) {
   header { column-gap: 0.3rem }
-  dl { order: 1; justify-content: space-between; width: 100% }
+  dl { order: 1; justify-content: space-between; gap: 0.4rem; width: 100%; font-size: 0.8rem }
+  dt { font-size: 0.6rem; letter-spacing: 0.02em }
 }

@@ -6,3 +6,7 @@
 .name { --food-width: 2.7rem; display: flex; align-items: center; gap: 0.35rem; background: none; font-weight: 700 }
 .bare { --food-width: min(7rem, 17vw); display: grid; justify-items: center; gap: 1rem; padding: 3rem 0; text-align: center }
 .bare div { display: flex }
+
+@media (max-width: 600px) {
+  .name { --food-width: 1.8rem; font-size: 0.8rem }
+}

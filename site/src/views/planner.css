@@ -18,3 +18,8 @@ main { display: flex; flex-direction: column }
   .office { grid-template-columns: minmax(0, 1fr); padding-inline: 0.5rem }
   .director { min-height: 3.6rem; font-size: 0.85rem; line-height: 1.3 }
 }
+
+@media (max-width: 600px) {
+  .panel :global([role="tablist"]) { justify-content: space-between; gap: 0.3rem }
+  .panel :global([role="tab"]) { font-size: 0.8rem }
+}

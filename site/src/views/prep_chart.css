@@ -25,3 +25,7 @@
 .hours > * { position: absolute; height: 100%; padding: 0 0.2rem; white-space: nowrap }
 .hours span { border-left: 1px solid #33211a22 }
 .hours strong { border-right: 2px solid var(--tomato); color: var(--tomato); text-align: right }
+
+@media (max-width: 600px) {
+  .hours span:nth-child(even) { color: transparent }
+}

@@ -68,5 +68,5 @@ header { display: flex; flex-wrap: wrap; align-items: baseline; justify-content:
   .cut { min-height: 4.2rem; padding: 0.25rem 0.3rem 1.7rem }
   .cut small { font-size: 0.72rem }
   .revealed .cut { padding-bottom: 0.25rem }
-  .serving { font-size: 0.82rem }
+  .serving { padding-inline: 0.4rem; font-size: 0.72rem }
 }

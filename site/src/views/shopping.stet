@@ -42,10 +42,19 @@ pub view Shopping() {
   live table = data_table.table(@lines, line => line.name, @columns, default_sort: "-cost")
   live unused = @bill.purchases.filter(purchase => purchase.needed == 0 and purchase.in_larder > 0)
 
+  <Ledger
+    total="To pay when you go on air"
+    entries={[
+      Entry { label: "Ingredients", pence: @bill.groceries() },
+      Entry { label: "Assistants", pence: @bill.wages() },
+      Entry { label: "New ovens", pence: @bill.new_ovens() },
+    ]}
+  />
   <p class="note">
     "This covers what's cooked on air, and every copy in full. The shop sells whole packs, and leftovers that keep go in the larder."
   </p>
   <data_table.Table
+    class="shopping"
     table={@table}
     label="Shopping list"
     empty="There's nothing to buy yet."
@@ -67,12 +76,4 @@ pub view Shopping() {
       }
     </p>
   }
-  <Ledger
-    total="To pay when you go on air"
-    entries={[
-      Entry { label: "Ingredients", pence: @bill.groceries() },
-      Entry { label: "Assistants", pence: @bill.wages() },
-      Entry { label: "New ovens", pence: @bill.new_ovens() },
-    ]}
-  />
 }
