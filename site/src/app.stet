@@ -26,7 +26,7 @@ view Page() {
 
   <div class="game light">
     <Masthead on.help={@shows_help = true}/>
-    if game.is_started { <Screen/> } else { <Welcome/> }
+    if game.is_started { <Screen is_covered={@shows_help}/> } else { <Welcome/> }
     if @shows_help { <Help on.close={@shows_help = false}/> }
     <dialog.ConfirmDialog/>
     <toasts.ToastList/>
@@ -34,10 +34,10 @@ view Page() {
   </div>
 }
 
-view Screen() {
+view Screen(is_covered: Bool) {
   match game.current.phase {
     :planning => <Planner/>
-    :on_air(broadcast) => <Gallery broadcast={broadcast}/>
+    :on_air(broadcast) => <Gallery broadcast={broadcast} is_covered={is_covered}/>
     :reviewing(broadcast) => if game.current.history.last() is some(aired) {
       <Review broadcast={broadcast} aired={aired}/>
     }

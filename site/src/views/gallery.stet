@@ -22,7 +22,7 @@ fn playback_rate(scene: Scene) -> F64 {
   length / (length / 18.0).clamp(2.5, 5.0)
 }
 
-pub view Gallery(broadcast: Broadcast) {
+pub view Gallery(broadcast: Broadcast, is_covered: Bool) {
   // After a reload, the broadcast picks up at its latest close-up.
   var elapsed = F64(broadcast.close_ups.last() else 0)
   var is_paused = false
@@ -40,7 +40,7 @@ pub view Gallery(broadcast: Broadcast) {
   }
 
   task play {
-    run while not @is_paused
+    run while not @is_paused and not is_covered
 
     var last_frame = await Window.next_frame()
     while @second < @rundown.slot.seconds {

@@ -39,6 +39,18 @@ test "a pause stops the clock" {
   expect text_of(tab, "#remaining") < remaining
 }
 
+test "the broadcast waits while the help is open" {
+  set_time_limit(120s)
+  tab = pie_on_air()
+  tab.click("How to play")
+  remaining = text_of(tab, "#remaining")
+  wait(5s)
+  expect text_of(tab, "#remaining") == remaining
+  tab.click("Back to the show")
+  wait(1s)
+  expect text_of(tab, "#remaining") < remaining
+}
+
 test "close-ups come one at a time, and a reload neither refunds them nor charges again" {
   set_time_limit(120s)
   tab = pie_on_air()
