@@ -10,7 +10,7 @@ pub table Sponsor | label: Str        | earned_at: Int | rate: Int | wish: Str {
   china           | "Willow China"    | 160_000        | 600       | "dish that's served"
   ovens           | "Hotspur Ovens"   | 300_000        | 1000      | "copy that's revealed straight from an oven"
   brandy          | "Admiral Brandy"  | 560_000        | 3500      | "step on air that adds brandy"
-  foil            | "Keepsake Foil"   | 1_000_000      | 700       | "copy that's revealed"
+  foil            | "Keepsake Foil"   | 1_000_000      | 400       | "copy that's revealed"
 }
 
 pub Sponsor is Json
