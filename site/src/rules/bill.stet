@@ -14,6 +14,9 @@ pub type Larder = Map<Ingredient, Size>
 // A step on air uses what's added at that step. A reveal uses a whole copy, which shares nothing
 // with what the host has made or with any other copy.
 pub fn consumed(scene: Scene, ingredient: Ingredient) -> Int {
+  claim result >= 0
+  claim if scene is :reveal(_, step) { result == amount_in_copy(step, ingredient) }
+
   match scene {
     :cook(_, step, _) => amount_at(step, ingredient)
     :reveal(_, step) => amount_in_copy(step, ingredient)

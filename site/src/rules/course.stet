@@ -52,6 +52,9 @@ pub fn Scene.seconds(self) -> Int {
 }
 
 pub fn Scene.is_waiting(self) -> Bool {
+  claim if self is :cook(_, step, _) { result == (step.action is :bake | :simmer | :rest) }
+  claim if self is :padding(_) { result }
+
   match self {
     :cook(_, step, _) => step.is_wait()
     :padding(_) => true

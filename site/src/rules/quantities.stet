@@ -77,3 +77,11 @@ const copy_amounts: List<Amount> =
 fn add_up(step: Step, ingredient: Ingredient) -> Amount {
   step.from_scratch().sum(earlier => amount_at(earlier, ingredient))
 }
+
+// A copy holds what's added at its last step, and everything in each branch that leads there.
+pub proof fn copies_are_full() { claim are_copies_full }
+
+const are_copies_full: Bool = Step.all.all(step => Ingredient.all.all(it => {
+  amount_in_copy(step, it)
+    == amount_at(step, it) + step.needs.sum(input => amount_in_copy(input, it))
+}))

@@ -58,6 +58,11 @@ pub fn start_of(scenes: [Scene], index: Size) -> Int {
 
 // The index of the scene that's on air in this second. The last scene stays up after the end.
 pub fn Rundown.index_at(self, second: Int) -> Size {
+  claim if 0 <= second < @slot.seconds {
+    @scenes[..result].sum(scene => scene.seconds()) <= second
+      and second < @scenes[..result + 1].sum(scene => scene.seconds())
+  }
+
   var end = 0
   for index, scene in @scenes {
     end += scene.seconds()

@@ -167,3 +167,11 @@ pub fn Step.from_scratch(self) -> [Step] { histories[Int(self)] }
 const histories: List<List<Step>> = Step.all.map(history)
 
 fn history(step: Step) -> List<Step> { step.needs.flat_map(history) + [step] }
+
+// A history has its own step, and whatever any step in it needs.
+pub proof fn histories_are_whole() { claim are_histories_whole }
+
+const are_histories_whole: Bool = Step.all.all(last => {
+  steps = last.from_scratch()
+  steps.has(last) and steps.all(step => step.needs.all(input => steps.has(input)))
+})

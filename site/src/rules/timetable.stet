@@ -101,6 +101,17 @@ pub fn Timetable.book(edit self, batch: Batch, lane: Size) {
 // Whether a copy is taken from raw ingredients as far as `last` before the broadcast begins, with
 // each step waiting for the ones that it needs.
 pub fn Timetable.prepares(self, copy_number: Size, last: Step) -> Bool {
+  // The host never brings out something that missed a step, or that's still in the oven.
+  claim if result {
+    every step in last.from_scratch() {
+      any job in @jobs {
+        job.batch.step == step
+          and job.batch.copies.has(copy_number)
+          and job.start + step.seconds <= 8 * 60 * 60
+      }
+    }
+  }
+
   last.from_scratch().all(step => @jobs.any(job => {
     job.does(step, copy_number)
       and job.end() <= prep_seconds
