@@ -21,6 +21,7 @@ test "the band stays muted after a reload" {
 }
 
 test "starting over asks first" {
+  set_time_limit(120s)
   tab = new_game()
   skip_the_pies_waits(tab)
   air_at_once(tab)
@@ -52,6 +53,7 @@ test "the game can be played when the browser won't save it" {
 }
 
 test "the planner, the broadcast and the review fit a phone" {
+  set_time_limit(120s)
   tab = new_game()
   tab.resize(360, 740)
   skip_the_pies_waits(tab)

@@ -103,3 +103,17 @@ test "a sponsor can be signed only once it has made an offer, and its money reac
   sponsored.wrap()
   expect sponsored.cash == series.cash + 800
 }
+
+fn pie_rating(close_ups: [Size]) -> Int {
+  var series = with_pie_cut()
+  series.go_on_air()
+  for second in close_ups { series.call_close_up(second) }
+  series.wrap()
+  series.best_rating()
+}
+
+test "close-ups on the best steps raise the rating, and on the worst they lower it" {
+  expect pie_rating([]) == 143_000
+  expect pie_rating([285, 405, 460]) == 153_000
+  expect pie_rating([20, 225, 590]) == 137_000
+}

@@ -32,6 +32,7 @@ test "a second oven rescues a late copy, and only a new oven can be canceled" {
 
   // It takes 102½ minutes of work, two braises of 135, and 110 to cool.
   expect text_of(tab, ".shelf .late") == "4 pie filling (not ready)"
+  expect tab.attribute(css(".job.late"), "aria-label") == "Cool the filling for copy 4: 1 h 50 min"
   expect tab.is_disabled("Cancel an oven")
   tab.click("Buy an oven")
   expect tab.count(css(".late")) == 0 and tab.is_visible("Oven 2")

@@ -1,5 +1,5 @@
-import test_tabs { open_tab }
-import ../playing { new_game, skip_the_pies_waits, text_of }
+import test_tabs { BrowserTab, css }
+import ../playing { add_dish, air_at_once, new_game, skip_the_pies_waits, text_of }
 
 with test_tabs
 
@@ -30,4 +30,21 @@ test "the desk says how late and how dear a plan is" {
   expect text_of(tab, ".checks .failing dd") == "£18.50 short"
   tab.click("Send an assistant home")
   expect text_of(tab, ".checks .failing dd") == "Nobody there | £6.50 short"
+}
+
+fn style_of(tab: BrowserTab, selector: Str) -> Text {
+  tab.attribute(css(selector), "style") else ""
+}
+
+test "the running order is to scale, and its bars are lower for last week's dish" {
+  rubbing = ".order li:nth-child(3)"
+  tab = new_game()
+  expect style_of(tab, ".order .slot").contains("width: 3.32")
+  skip_the_pies_waits(tab)
+  expect style_of(tab, rubbing).contains("width: 12.5%")
+    and style_of(tab, rubbing).contains("height: 67%")
+  air_at_once(tab)
+  tab.click("Plan episode 2")
+  add_dish(tab, "Steak and ale pie")
+  expect style_of(tab, rubbing).contains("height: 56%")
 }

@@ -15,6 +15,7 @@ test "the review has the rating, the graph and the accounts" {
   expect trace.starts_with("0.0,127.7 ")
     and trace.contains(" 393.3,0.0 ")
     and trace.ends_with(" 480.0,108.2")
+  expect (tab.attribute(css(".graph .target"), "d") else "").starts_with("M0 71.5")
   expect text_of(tab, ".ledger dd") == "£35.00 | £17.16 | −£46.50 | −£12.00 | −£6.34"
   expect tab.texts(css("blockquote p")) == [
     "We all cheered at “Sear the beef”. Even the dog.",
@@ -59,4 +60,16 @@ test "a well-cut episode earns a longer slot and new dishes" {
   tab.click("Plan episode 2")
   add_dish(tab, "Pizza")
   expect tab.is_visible("Your slot, 15:00")
+}
+
+test "a new oven is in the accounts, and can't be sent back afterward" {
+  tab = new_game()
+  tab.click("Drop Steak and ale pie")
+  add_dish(tab, "Cheese omelette")
+  tab.click("Buy an oven")
+  air_at_once(tab)
+  expect text_of(tab, ".ledger dd") == "£35.00 | £9.48 | −£10.00 | −£12.00 | −£40.00 | −£17.52"
+  expect text_of(tab, "#cash") == "£62.48"
+  tab.click("Plan episode 2")
+  expect tab.is_visible("2 ovens") and tab.is_disabled("Cancel an oven")
 }
