@@ -34,7 +34,7 @@ It's only tested that a plan which the planner calls ready can air, at the price
 - An overrun can't air. A short episode is padded before the credits, and the padding counts as waiting.
 - An assistant takes twenty times as long as the host, plus a quarter for each further copy in a batch. An oven holds one copy, and takes 45 minutes to heat for each.
 - Slots and sponsors are never taken away, and the channel's fee always covers an omelette, so a series can always be finished.
-- The series is saved in the browser. A reload during a broadcast goes back to its latest close-up, or to its start, and charges nothing. A save that breaks the rules is refused.
+- The series is saved in the browser. A reload during a broadcast goes back to its latest close-up, or to its start, and charges nothing. A save is refused if its books don't balance, or if it reveals a copy that wasn't made.
 
 ## The code
 

@@ -11,7 +11,7 @@ header {
 }
 
 h1 { margin-right: auto; font-size: clamp(1.15rem, 3.5vw, 1.7rem) }
-button { color: var(--cream) }
+button { background: none; color: var(--cream) }
 button:hover { background: #ffffff26 }
 em { color: var(--mustard) }
 dl { display: flex; gap: 1.6rem; margin: 0 }

@@ -4,8 +4,8 @@
 .courses :global(li:has([aria-pressed="true"].name)) { border-color: var(--ink); background: white }
 .course { display: flex; align-items: center }
 .name { --food-width: 2.7rem; display: flex; align-items: center; gap: 0.35rem; background: none; font-weight: 700 }
-.bare { --food-width: min(7rem, 17vw); display: grid; justify-items: center; gap: 1rem; padding: 3rem 0; text-align: center }
-.bare div { display: flex }
+.bare { --food-width: 20%; display: grid; justify-items: center; gap: 1rem; padding: 3rem 0; text-align: center }
+.bare div { display: flex; justify-content: center; width: min(100%, 35rem) }
 
 @media (max-width: 600px) {
   .name { --food-width: 1.8rem; font-size: 0.8rem }

@@ -6,6 +6,7 @@ header { display: flex; flex-wrap: wrap; align-items: baseline; justify-content:
 .step {
   --edge: #a9c06c;
   position: relative;
+  container-type: inline-size;
   margin-bottom: 11px;
   border: 2px solid var(--edge);
   border-radius: 10px;
@@ -62,11 +63,16 @@ header { display: flex; flex-wrap: wrap; align-items: baseline; justify-content:
   color: white;
 }
 
+/* In a narrow card, the pace has a line of its own. */
+@container (max-width: 11.7rem) {
+  .cut { min-height: 4.3rem; padding-bottom: 1.7rem }
+  .revealed .cut { padding-bottom: 0.25rem }
+}
+
 @media (max-width: 600px) {
   .inputs { gap: 0.25rem }
   .step { font-size: 0.78rem }
-  .cut { min-height: 4.2rem; padding: 0.25rem 0.3rem 1.7rem }
+  .cut { padding-inline: 0.3rem }
   .cut small { font-size: 0.72rem }
-  .revealed .cut { padding-bottom: 0.25rem }
   .serving { padding-inline: 0.4rem; font-size: 0.72rem }
 }

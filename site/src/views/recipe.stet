@@ -72,8 +72,10 @@ view StepCard(course: Course, step: Step) {
           <Icon name={icons.hourglass}/> "Waiting"
         } else if @is_repeat {
           "Seen already"
+        } else if step.stars == 1 {
+          "★ Dull"
         } else {
-          <Stars count={step.stars}/> if step.stars == 1 { " Dull" }
+          <Stars count={step.stars}/>
         }
       </small>
     </button>
