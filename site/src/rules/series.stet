@@ -66,6 +66,17 @@ pub type Series {
   // Every penny is accounted for, and whatever is on air has already been paid for.
   claim @cash + paid_for(@phase)
     == starting_cash + @history.sum(aired => Int(aired.earned) - aired.spent)
+  // Slots and sponsors' offers are never taken away, however badly an episode goes.
+  claim every method { Int(@slot()) >= Int((old self).slot()) }
+  claim every method {
+    every sponsor: Sponsor {
+      if (old self).has_offer(sponsor) { @has_offer(sponsor) }
+    }
+  }
+  // Only the player ends a sponsorship.
+  claim every method except [sign] { @sponsor == old @sponsor }
+  // The record changes only as a broadcast ends.
+  claim every method except [wrap] { @history == old @history }
 
 pub Series is Json
 
@@ -84,10 +95,24 @@ pub fn Series.episode_number(self) -> Int {
   if @phase is :planning | :on_air(_) { @history.size + 1 } else { @history.size }
 }
 
-pub fn Series.best_rating(self) -> Int { @history.map(aired => aired.rating).max() else 0 }
+pub fn Series.best_rating(self) -> Int {
+  claim every aired in @history { aired.rating <= result }
+  claim result >= 0 and @has_reached(result)
 
-// A slot that's been earned is never taken away.
-pub fn Series.slot(self) -> Slot { Slot.earned_by(@best_rating()) }
+  @history.map(aired => aired.rating).max() else 0
+}
+
+// Whether any episode so far has had this many viewers.
+spec fn Series.has_reached(self, viewers: Int) -> Bool {
+  viewers <= 0 or any aired in @history { aired.rating >= viewers }
+}
+
+pub fn Series.slot(self) -> Slot {
+  // It's the best slot that any episode has earned, and not just the latest.
+  claim every slot: Slot { (Int(slot) <= Int(result)) == @has_reached(slot.earned_at) }
+
+  Slot.earned_by(@best_rating())
+}
 
 pub fn Series.stale(self) -> List<Dish> { @history.last()?.dishes else [] }
 
@@ -97,7 +122,11 @@ pub fn Series.change_plan(edit self, change: Change) {
   if @phase is :planning { @plan.apply(change, @slot()) }
 }
 
-pub fn Series.has_offer(self, sponsor: Sponsor) -> Bool { sponsor.earned_at <= @best_rating() }
+pub fn Series.has_offer(self, sponsor: Sponsor) -> Bool {
+  claim result == @has_reached(sponsor.earned_at)
+
+  sponsor.earned_at <= @best_rating()
+}
 
 // The sponsors that the latest episode won over.
 pub fn Series.new_offers(self) -> List<Sponsor> {
@@ -107,6 +136,9 @@ pub fn Series.new_offers(self) -> List<Sponsor> {
 
 // A sponsor stays for later episodes, until it's changed.
 pub fn Series.sign(edit self, sponsor: Sponsor?) {
+  spec is_on_offer = if sponsor is some(wanted) { (old self).has_offer(wanted) } else { true }
+  claim @sponsor == if old @phase is :planning and is_on_offer { sponsor } else { old @sponsor }
+
   if sponsor is some(wanted) and not @has_offer(wanted) { return }
   if @phase is :planning { @sponsor = sponsor }
 }

@@ -117,3 +117,24 @@ test "close-ups on the best steps raise the rating, and on the worst they lower 
   expect pie_rating([285, 405, 460]) == 153_000
   expect pie_rating([20, 225, 590]) == 137_000
 }
+
+fn air(edit series: Series, close_ups: [Size] = []) {
+  series.go_on_air()
+  for second in close_ups { series.call_close_up(second) }
+  series.wrap()
+  series.move_on()
+}
+
+test "a flop after a hit loses neither the slot, the offer nor the sponsor" {
+  var series = with_pie_cut()
+  air(edit series, close_ups: [285, 405, 460])
+  expect series.slot() == :teatime and series.new_offers() == [:dairy]
+  series.sign(:dairy)
+  series.change_plan(:add(:omelette))
+  for step in Dish.omelette.steps() { series.change_plan(:toggle(:omelette, step)) }
+  air(edit series)
+  expect series.history[1].rating < Sponsor.dairy.earned_at
+  expect series.slot() == :teatime and series.sponsor == Sponsor.dairy
+  expect Sponsor.all.filter(it => series.has_offer(it)) == [:dairy]
+  expect series.new_offers().is_empty()
+}

@@ -12,9 +12,20 @@ pub table Slot | label: Str          | seconds: Int | max_dishes: Int | lead_in:
 
 pub Slot is Json
 
+// A better slot is longer, and has room for at least as many dishes.
+claim every lower: Slot {
+  every higher: Slot {
+    if Int(lower) < Int(higher) {
+      lower.seconds < higher.seconds and lower.max_dishes <= higher.max_dishes
+    }
+  }
+}
+
 pub fn Slot.next(self) -> Slot? { Slot.all.get(Int(self) + 1) }
 
 // The best slot that this rating earns.
 pub fn Slot.earned_by(rating: Int) -> Slot {
+  claim every slot: Slot { (Int(slot) <= Int(result)) == (slot.earned_at <= max(rating, 0)) }
+
   Slot.all.last_where(slot => slot.earned_at <= rating) else :lunchtime
 }
