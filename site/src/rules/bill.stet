@@ -11,6 +11,8 @@ pub const assistant_wage = 1200
 
 pub type Larder = Map<Ingredient, Size>
 
+pub spec fn stock(larder: Larder, ingredient: Ingredient) -> Int { larder.get(ingredient) else 0 }
+
 // A step on air uses what's added at that step. A reveal uses a whole copy, which shares nothing
 // with what the host has made or with any other copy.
 pub fn consumed(scene: Scene, ingredient: Ingredient) -> Int {
@@ -40,6 +42,7 @@ pub fn Purchase.cost(self) -> Int { @packs() * @ingredient.price }
 // What goes back in the larder afterward.
 pub fn Purchase.kept(self) -> Size {
   claim result + @needed <= @in_larder + @packs() * @ingredient.pack
+  claim if @ingredient.keeps { result + @needed == @in_larder + @packs() * @ingredient.pack } else { result == 0 }
 
   if @ingredient.keeps { @in_larder + @packs() * @ingredient.pack - @needed } else { 0 }
 }
@@ -49,7 +52,7 @@ pub data Bill is Json { purchases: List<Purchase>, ovens_owned: Ovens, kitchen: 
 
 pub fn Bill.new(scenes: [Scene], kitchen: Kitchen, larder: Larder, ovens_owned: Ovens) -> Bill {
   claim result.covers(scenes) and result.kitchen == kitchen and result.ovens_owned == ovens_owned
-  claim every line in result.purchases { line.in_larder == (larder.get(line.ingredient) else 0) }
+  claim every line in result.purchases { line.in_larder == stock(larder, line.ingredient) }
 
   purchases = Ingredient.all.map(ingredient => Purchase {
     ingredient,
@@ -75,6 +78,10 @@ pub fn Bill.new_ovens(self) -> Int { max(@kitchen.ovens - @ovens_owned, 0) * ove
 pub fn Bill.total(self) -> Int { @groceries() + @wages() + @new_ovens() }
 
 pub fn Bill.larder_afterward(self) -> Larder {
+  claim if @purchases.map(line => line.ingredient) == Ingredient.all {
+    every line in @purchases { stock(result, line.ingredient) == line.kept() }
+  }
+
   Map.of(@purchases.filter(line => line.kept() > 0), line => (line.ingredient, line.kept()))
 }
 

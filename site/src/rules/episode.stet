@@ -1,7 +1,7 @@
 // A plan for an episode, and the episode that it becomes once it has passed every check. Only an
 // Episode can be broadcast.
 import json { Json }
-import ./bill { Bill, Larder }
+import ./bill { Bill, Larder, stock }
 import ./course { Course, Double, Scene }
 import ./rundown { Rundown, doubles_for, script, spare_seconds }
 import ./scheduler { schedule }
@@ -62,7 +62,7 @@ pub fn Episode.produce(
   }
 
   claim if succeeds {
-    every line in result.bill.purchases { line.in_larder == (larder.get(line.ingredient) else 0) }
+    every line in result.bill.purchases { line.in_larder == stock(larder, line.ingredient) }
   }
 
   if menu.is_empty() { fail Refusal.nothing_to_cook }

@@ -1,7 +1,7 @@
 // A whole game: a series of episodes, each of which is planned, paid for, broadcast and reviewed.
 import json { Json }
 import ./audience { audience, close_up_seconds, max_close_ups, rating }
-import ./bill { Larder }
+import ./bill { Larder, consumed, oven_price, stock }
 import ./course { Course }
 import ./dishes { Dish }
 import ./episode { Draft, Episode, Refusal }
@@ -75,6 +75,8 @@ pub type Series {
   }
   // Only the player ends a sponsorship.
   claim every method except [sign] { @sponsor == old @sponsor }
+  // Planning costs nothing: only going on air uses the larder or buys an oven.
+  claim every method except [go_on_air] { identical(@larder, old @larder) and @ovens == old @ovens }
   // The record changes only as a broadcast ends.
   claim every method except [wrap] { @history == old @history }
 
@@ -154,8 +156,28 @@ pub fn Series.go_on_air(edit self) fails Refusal {
       // The bill lets off only the ovens and ingredients that the show really had.
       and broadcast.episode.bill.ovens_owned == old @ovens
       and every line in broadcast.episode.bill.purchases {
-        line.in_larder == ((old @larder).get(line.ingredient) else 0)
+        line.in_larder == stock(old @larder, line.ingredient)
       }
+  }
+
+  // The show keeps its ovens, and gains just those that it's charged for.
+  claim if succeeds and @phase is :on_air(broadcast) {
+    @ovens == max(old @ovens, old @plan.kitchen.ovens)
+      and broadcast.episode.bill.new_ovens() == (@ovens - old @ovens) * oven_price
+  }
+
+  // Of what keeps, the larder has what it had, plus what was bought, less what the episode used.
+  claim if succeeds and @phase is :on_air(broadcast) {
+    every line in broadcast.episode.bill.purchases {
+      stock(@larder, line.ingredient)
+        == if line.ingredient.keeps {
+          stock(old @larder, line.ingredient)
+            + line.packs() * line.ingredient.pack
+            - broadcast.episode.rundown.scenes.sum(scene => consumed(scene, line.ingredient))
+        } else {
+          0
+        }
+    }
   }
 
   if @phase is not :planning { fail Refusal.not_planning }

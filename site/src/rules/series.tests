@@ -138,3 +138,33 @@ test "a flop after a hit loses neither the slot, the offer nor the sponsor" {
   expect Sponsor.all.filter(it => series.has_offer(it)) == [:dairy]
   expect series.new_offers().is_empty()
 }
+
+test "leftovers are used up, and then bought again" {
+  var series = with_pie_cut(), larders = List<Text>()
+  for _ in 0..5 {
+    air(edit series)
+    larders.push(series.larder.map((it, amount) => "{it.name} {amount}").join(", "))
+    series.change_plan(:add(:omelette))
+  }
+
+  // An omelette takes 25 g of butter and 150 g of cheese, and its spare eggs don't keep.
+  expect larders == [
+    "flour 100, butter 50",
+    "flour 100, butter 25, cheese 50",
+    "flour 100, cheese 100",
+    "flour 100, butter 225, cheese 150",
+    "flour 100, butter 200",
+  ]
+  expect series.history.map(aired => aired.spent) == [5850, 1900, 1900, 2200, 1450]
+}
+
+test "an oven that's left idle for an episode is still owned" {
+  var series = Series()
+  series.change_plan(:remove(:pie))
+  for ovens in [2, 1] {
+    series.change_plan(:add(:omelette))
+    series.change_plan(:set_ovens(ovens))
+    air(edit series)
+    expect series.ovens == 2 and series.plan.kitchen.ovens == 2
+  }
+}
