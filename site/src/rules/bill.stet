@@ -42,7 +42,11 @@ pub fn Purchase.cost(self) -> Int { @packs() * @ingredient.price }
 // What goes back in the larder afterward.
 pub fn Purchase.kept(self) -> Size {
   claim result + @needed <= @in_larder + @packs() * @ingredient.pack
-  claim if @ingredient.keeps { result + @needed == @in_larder + @packs() * @ingredient.pack } else { result == 0 }
+  claim if @ingredient.keeps {
+    result + @needed == @in_larder + @packs() * @ingredient.pack
+  } else {
+    result == 0
+  }
 
   if @ingredient.keeps { @in_larder + @packs() * @ingredient.pack - @needed } else { 0 }
 }

@@ -57,3 +57,12 @@ test "more help is never slower" (steps: [Step; 5], ovens: Ovens, assistants: As
   expect finish <= planned(steps, Kitchen { ovens, assistants: assistants - 1 }).finish()
   expect finish <= planned(steps, Kitchen { ovens: max(ovens - 1, 1), assistants }).finish()
 }
+
+test "each copy has each of its steps done once" (steps: [Step; 6], kitchen: Kitchen) {
+  if kitchen.assistants == 0 { return }
+  booked = planned(steps, kitchen)
+  for number, last in steps {
+    done = booked.jobs.filter(job => job.batch.copies.has(number)).map(job => Int(job.batch.step))
+    expect done.sorted() == last.from_scratch().map(step => Int(step)).sorted()
+  }
+}

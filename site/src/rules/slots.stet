@@ -25,7 +25,9 @@ pub fn Slot.next(self) -> Slot? { Slot.all.get(Int(self) + 1) }
 
 // The best slot that this rating earns.
 pub fn Slot.earned_by(rating: Int) -> Slot {
-  claim every slot: Slot { (Int(slot) <= Int(result)) == (slot.earned_at <= max(rating, 0)) }
+  claim every slot: Slot {
+    (Int(slot) <= Int(result)) == (slot.earned_at <= max(rating, 0))
+  }
 
   Slot.all.last_where(slot => slot.earned_at <= rating) else :lunchtime
 }

@@ -23,6 +23,9 @@ pub data Kitchen is Json { ovens: Ovens, assistants: Assistants }
 
 // Whether there's such an oven, assistant or place on the side. They're numbered from 0.
 pub fn Kitchen.has(self, station: Station, lane: Size) -> Bool {
+  claim if station == :hands { result == (lane < @assistants) }
+  claim if station == :oven { result == (lane < @ovens) }
+
   match station {
     :hands => lane < @assistants
     :oven => lane < @ovens
@@ -36,6 +39,8 @@ pub data Batch is Json { step: Step, copies: List<Size> }
 
 // Each further copy in a batch adds a quarter to the work, which is why sharing a pastry pays.
 pub fn Batch.seconds(self) -> Int {
+  claim result == backstage_seconds(self)
+
   // Nothing is quicker backstage than it would be on air.
   claim result >= @step.seconds
 
@@ -48,9 +53,18 @@ pub fn Batch.seconds(self) -> Int {
 
 pub data Job is Json { batch: Batch, lane: Size, start: Size }
 
-pub fn Job.end(self) -> Int { @start + @batch.seconds() }
+pub fn Job.end(self) -> Int {
+  claim result == @start + backstage_seconds(@batch)
 
-pub fn Job.station(self) -> Station { @batch.step.action.station }
+  @start + @batch.seconds()
+}
+
+pub fn Job.station(self) -> Station {
+  claim (result == :oven) == (@batch.step.action == :bake)
+  claim (result == :side) == (@batch.step.action is :simmer | :rest)
+
+  @batch.step.action.station
+}
 
 pub fn Job.does(self, step: Step, copy_number: Size) -> Bool {
   @batch.step == step and @batch.copies.has(copy_number)
@@ -101,26 +115,45 @@ pub fn Timetable.book(edit self, batch: Batch, lane: Size) {
 // Whether a copy is taken from raw ingredients as far as `last` before the broadcast begins, with
 // each step waiting for the ones that it needs.
 pub fn Timetable.prepares(self, copy_number: Size, last: Step) -> Bool {
-  // The host never brings out something that missed a step, or that's still in the oven.
-  claim if result {
-    every step in last.from_scratch() {
-      any job in @jobs {
-        job.batch.step == step
-          and job.batch.copies.has(copy_number)
-          and job.start + step.seconds <= 8 * 60 * 60
-      }
-    }
-  }
+  // The host never brings out something that missed a step, or that's still in the oven, and a copy
+  // that was properly made is never turned down.
+  claim result == every step in last.from_scratch() { is_done_in_turn(@jobs, step, copy_number) }
 
-  last.from_scratch().all(step => @jobs.any(job => {
-    job.does(step, copy_number)
-      and job.end() <= prep_seconds
-      and step.needs.all(input => @has_done(input, copy_number, job.start))
-  }))
+  last.from_scratch().all(step => {
+    @jobs.any(job => job.does(step, copy_number))
+      and @jobs.all(job => not job.does(step, copy_number) or @is_in_turn(job, copy_number))
+  })
 }
 
-fn Timetable.has_done(self, step: Step, copy_number: Size, time: Int) -> Bool {
-  @jobs.any(job => job.does(step, copy_number) and job.end() <= time)
+fn Timetable.is_in_turn(self, job: Job, copy_number: Size) -> Bool {
+  job.end() <= prep_seconds and job.batch.step.needs.all(input => {
+    @jobs.all(other => not other.does(input, copy_number) or other.end() <= job.start)
+  })
+}
+
+// A copy has this step done to it. That work begins after all the work on its inputs has ended, and
+// ends by air time, going at the backstage pace.
+pub spec fn is_done_in_turn(jobs: [Job], step: Step, copy_number: Size) -> Bool {
+  (any job in jobs { job.batch.step == step and job.batch.copies.has(copy_number) })
+    and every job in jobs {
+      if job.batch.step == step and job.batch.copies.has(copy_number) {
+        job.start + backstage_seconds(job.batch) <= 8 * 60 * 60 and every input in jobs {
+          if step.needs.has(input.batch.step) and input.batch.copies.has(copy_number) {
+            input.start + backstage_seconds(input.batch) <= job.start
+          }
+        }
+      }
+    }
+}
+
+// README.md's rule for how long things take backstage. It shares no constant with the code.
+pub spec fn backstage_seconds(batch: Batch) -> Int {
+  on_air = batch.step.seconds
+  match batch.step.action {
+    :bake => 45 * 60 + on_air
+    :simmer | :rest => on_air
+    else => 20 * on_air + 5 * on_air * (batch.copies.size - 1)
+  }
 }
 
 pub fn Timetable.finish(self) -> Int { @jobs.map(job => job.end()).max() else 0 }
