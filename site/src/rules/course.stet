@@ -95,6 +95,7 @@ fn Course.calls_for(self, step: Step) -> Bool {
 // What viewers see of a step. Skipped steps that follow one another make a single skip, so only the
 // last of them has a reveal.
 pub fn Course.scene(self, step: Step) -> Scene? {
+  claim result == @planned_scene(step)
   claim @shows(step) == (result == Scene.cook(@dish, step, @pace(step)))
 
   // The host never cooks with, or serves, something that was neither made on air nor revealed.
@@ -109,5 +110,19 @@ pub fn Course.scene(self, step: Step) -> Scene? {
 }
 
 pub fn Course.scenes(self) -> List<Scene> {
+  claim result == @planned_scenes()
+
   @dish.steps().filter_map(step => @scene(step)) + [Scene.serve(@dish)]
+}
+
+// What the producer asked for. A step is cooked at its pace unless it's skipped, and a copy is
+// revealed wherever a skip ends.
+pub spec fn Course.planned_scene(self, step: Step) -> Scene? {
+  if not @skipped.has(step) { return :cook(@dish, step, @paces.get(step) else :steady) }
+  is_cooked_with = any next in @dish.steps() { next.needs.has(step) and not @skipped.has(next) }
+  if is_cooked_with or step == @dish.last { :reveal(@dish, step) } else { none }
+}
+
+pub spec fn Course.planned_scenes(self) -> [Scene] {
+  @dish.last.from_scratch().filter_map(step => @planned_scene(step)) + [Scene.serve(@dish)]
 }

@@ -3,7 +3,7 @@
 import json { Json }
 import ./bill { Bill, Larder, stock }
 import ./course { Course, Double, Scene }
-import ./rundown { Rundown, doubles_for, script, spare_seconds }
+import ./rundown { Rundown, doubles_for, planned_script, script, spare_seconds }
 import ./scheduler { schedule }
 import ./slots { Slot }
 import ./timetable { Kitchen, Ovens, Timetable }
@@ -59,6 +59,10 @@ pub fn Episode.produce(
 ) -> Episode fails Refusal {
   claim if succeeds {
     result.rundown.slot == slot and result.bill.ovens_owned == ovens_owned
+  }
+
+  claim if succeeds {
+    result.rundown.follows(planned_script(menu)) and result.timetable.kitchen == kitchen
   }
 
   claim if succeeds {

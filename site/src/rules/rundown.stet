@@ -12,7 +12,39 @@ pub Rundown is Json
 
 // The titles and then every course. This is all that's on air but the padding and the credits.
 pub fn script(menu: [Course]) -> List<Scene> {
+  claim result == planned_script(menu)
+
   [Scene.titles] + menu.flat_map(course => course.scenes())
+}
+
+pub spec fn planned_script(menu: [Course]) -> [Scene] {
+  [Scene.titles] + menu.flat_map(course => course.planned_scenes())
+}
+
+// Whether this is the whole of that script, with nothing added but any padding and the credits.
+pub spec fn Rundown.follows(self, scenes: [Scene]) -> Bool {
+  scenes.size < @scenes.size
+    and @scenes[..scenes.size] == scenes
+    and @scenes[scenes.size..] is [:credits] | [:padding(_), :credits]
+}
+
+// No dish on the menu goes unserved, no other is served, and no skipped step is cooked on air.
+pub proof fn the_producer_is_never_overruled(rundown: Rundown, menu: [Course]) {
+  require rundown.follows(planned_script(menu))
+
+  claim every course in menu { rundown.scenes.has(:serve(course.dish)) }
+  claim every scene in rundown.scenes {
+    match scene {
+      :serve(dish) => any course in menu { course.dish == dish }
+      :cook(dish, step, _) => any course in menu {
+        course.dish == dish and not course.skipped.has(step)
+      }
+      else => true
+    }
+  }
+
+  prove every course in menu { course.planned_scenes().has(:serve(course.dish)) }
+  prove every course in menu { planned_script(menu).has(:serve(course.dish)) }
 }
 
 // How much of the slot is left after a script and the credits. It's negative if they overrun.
@@ -29,9 +61,7 @@ pub fn wrapped_up(scenes: [Scene], slot: Slot) -> List<Scene> {
 // A script that overruns is refused, and is never trimmed behind the producer's back.
 pub fn Rundown.fit(scenes: [Scene], slot: Slot) -> Rundown? {
   claim (result is none) == (scenes.sum(scene => scene.seconds()) + credits_seconds > slot.seconds)
-  claim if result is some(rundown) {
-    rundown.slot == slot and rundown.scenes[..scenes.size] == scenes
-  }
+  claim if result is some(rundown) { rundown.slot == slot and rundown.follows(scenes) }
 
   if spare_seconds(scenes, slot) < 0 { return none }
   Rundown { slot, scenes: wrapped_up(scenes, slot) }

@@ -6,7 +6,7 @@ import ./course { Course }
 import ./dishes { Dish }
 import ./episode { Draft, Episode, Refusal }
 import ./plan { Change, Plan }
-import ./rundown { dishes_served, doubles_for }
+import ./rundown { dishes_served, doubles_for, planned_script }
 import ./slots { Slot }
 import ./sponsors { Sponsor }
 import ./timetable { Ovens }
@@ -158,6 +158,16 @@ pub fn Series.go_on_air(edit self) fails Refusal {
       and every line in broadcast.episode.bill.purchases {
         line.in_larder == stock(old @larder, line.ingredient)
       }
+  }
+
+  // What airs is the plan: its dishes, cuts and paces, made in its kitchen, for its sponsor.
+  claim identical(@plan, old @plan)
+  claim if succeeds and @phase is :on_air(broadcast) {
+    broadcast.episode.rundown.follows(planned_script(@plan.menu))
+      and broadcast.episode.timetable.kitchen == @plan.kitchen
+      and broadcast.sponsor == @sponsor
+      and broadcast.stale == (@history.last()?.dishes else [])
+      and broadcast.close_ups.is_empty()
   }
 
   // The show keeps its ovens, and gains just those that it's charged for.

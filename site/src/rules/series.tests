@@ -1,3 +1,5 @@
+import ./timetable { Kitchen }
+
 fn with_pie_cut() -> Series {
   var series = Series()
   for step in Dish.pie.steps() {
@@ -167,4 +169,40 @@ test "an oven that's left idle for an episode is still owned" {
     air(edit series)
     expect series.ovens == 2 and series.plan.kitchen.ovens == 2
   }
+}
+
+test "what airs is the plan, with its order, cuts, paces and kitchen" {
+  var series = Series()
+  changes: List<Change> = [
+    :remove(:pie),
+    :add(:omelette),
+    :add(:tarts),
+    :move(:tarts, 0),
+    :toggle(:tarts, :rub_pastry),
+    :set_pace(:tarts, :spoon_jam, :lingering),
+    :set_pace(:omelette, :grate_cheese, :rushed),
+    :set_assistants(2),
+  ]
+  for change in changes { series.change_plan(change) }
+  series.go_on_air()
+  :on_air(broadcast) = series.phase else panic("it's on air")
+  expect broadcast.episode.timetable.kitchen == Kitchen { ovens: 1, assistants: 2 }
+  expect broadcast.episode.rundown.scenes == [
+    :titles,
+    :cook(:tarts, :weigh_flour, :steady),
+    :reveal(:tarts, :chill_pastry),
+    :cook(:tarts, :roll_pastry, :steady),
+    :cook(:tarts, :stamp_rounds, :steady),
+    :cook(:tarts, :spoon_jam, :lingering),
+    :reveal(:tarts, :bake_tarts),
+    :serve(:tarts),
+    :cook(:omelette, :crack_eggs, :steady),
+    :cook(:omelette, :grate_cheese, :rushed),
+    :cook(:omelette, :swirl_eggs, :steady),
+    :cook(:omelette, :set_omelette, :steady),
+    :cook(:omelette, :fold_omelette, :steady),
+    :serve(:omelette),
+    :padding(120),
+    :credits,
+  ]
 }
