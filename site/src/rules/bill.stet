@@ -18,6 +18,8 @@ pub spec fn stock(larder: Larder, ingredient: Ingredient) -> Int { larder.get(in
 pub fn consumed(scene: Scene, ingredient: Ingredient) -> Int {
   claim result >= 0
   claim if scene is :reveal(_, step) { result == amount_in_copy(step, ingredient) }
+  claim if scene is :cook(_, step, _) { result == amount_at(step, ingredient) }
+  claim result == 0 or scene is :cook(_, _, _) | :reveal(_, _)
 
   match scene {
     :cook(_, step, _) => amount_at(step, ingredient)
@@ -69,6 +71,17 @@ pub fn Bill.new(scenes: [Scene], kitchen: Kitchen, larder: Larder, ovens_owned: 
 
 // Whether every ingredient has a line, for all that these scenes consume between them.
 pub fn Bill.covers(self, scenes: [Scene]) -> Bool {
+  // Nothing is cooked with that was neither in the larder nor bought.
+  claim if result {
+    every ingredient in Ingredient.all {
+      any line in @purchases {
+        line.ingredient == ingredient
+          and line.in_larder + line.packs() * ingredient.pack
+            >= scenes.sum(scene => consumed(scene, ingredient))
+      }
+    }
+  }
+
   @purchases.map(line => line.ingredient) == Ingredient.all
     and @purchases.all(line => line.needed == scenes.sum(scene => consumed(scene, line.ingredient)))
 }
@@ -79,7 +92,18 @@ pub fn Bill.wages(self) -> Int { @kitchen.assistants * assistant_wage }
 
 pub fn Bill.new_ovens(self) -> Int { max(@kitchen.ovens - @ovens_owned, 0) * oven_price }
 
-pub fn Bill.total(self) -> Int { @groceries() + @wages() + @new_ovens() }
+pub fn Bill.total(self) -> Int {
+  claim result == @amount_due()
+
+  @groceries() + @wages() + @new_ovens()
+}
+
+// Every pack, assistant and new oven is charged for once, and nothing else is.
+pub spec fn Bill.amount_due(self) -> Int {
+  @purchases.sum(line => line.packs() * line.ingredient.price)
+    + @kitchen.assistants * assistant_wage
+    + max(@kitchen.ovens - @ovens_owned, 0) * oven_price
+}
 
 pub fn Bill.larder_afterward(self) -> Larder {
   claim if @purchases.map(line => line.ingredient) == Ingredient.all {

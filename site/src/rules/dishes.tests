@@ -1,4 +1,5 @@
-import ./quantities { added_at, amount_in_copy }
+import ./ingredients { Ingredient }
+import ./quantities { added_at, amount_at, amount_in_copy }
 
 expect Dish.pie.real_seconds() == 6 * 60 * 60
 expect Dish.pie.bases() == [:shortcrust] and Dish.tarts.bases() == [:shortcrust]
@@ -16,6 +17,15 @@ test "every step is in a recipe, and none makes something out of nothing" {
   for step in Step.all {
     expect Dish.all.any(dish => dish.steps().has(step))
     expect not step.needs.is_empty() or not added_at(step).is_empty()
+  }
+}
+
+test "a step uses just what its recipe lists" {
+  for step in Step.all {
+    for ingredient in Ingredient.all {
+      listed = added_at(step).filter(added => added.0 == ingredient).sum(added => added.1)
+      expect amount_at(step, ingredient) == listed
+    }
   }
 }
 

@@ -150,7 +150,7 @@ pub fn Series.go_on_air(edit self) fails Refusal {
   claim if fails { identical(self, old self) }
   claim if succeeds {
     @phase is :on_air(broadcast)
-      and broadcast.paid == broadcast.episode.bill.total()
+      and broadcast.paid == broadcast.episode.bill.amount_due()
       and @cash == old @cash - broadcast.paid
       and broadcast.episode.rundown.slot == (old self).slot()
       // The bill lets off only the ovens and ingredients that the show really had.
