@@ -13,6 +13,11 @@ pub type Larder = Map<Ingredient, Size>
 
 pub spec fn stock(larder: Larder, ingredient: Ingredient) -> Int { larder.get(ingredient) else 0 }
 
+// No spare pack is ever bought, so what's carried over is less than a pack of something that keeps.
+pub spec fn is_leftover(ingredient: Ingredient, amount: Int) -> Bool {
+  amount == 0 or (ingredient.keeps and amount < ingredient.pack)
+}
+
 // A step on air uses what's added at that step. A reveal uses a whole copy, which shares nothing
 // with what the host has made or with any other copy.
 pub fn consumed(scene: Scene, ingredient: Ingredient) -> Int {
@@ -110,7 +115,19 @@ pub fn Bill.larder_afterward(self) -> Larder {
     every line in @purchases { stock(result, line.ingredient) == line.kept() }
   }
 
+  claim if every line in @purchases { is_leftover(line.ingredient, line.in_larder) } {
+    every ingredient, amount in result { is_leftover(ingredient, amount) }
+  }
+
   Map.of(@purchases.filter(line => line.kept() > 0), line => (line.ingredient, line.kept()))
+}
+
+// Whether this bill counts on nothing but leftovers, and leaves the show with this larder and
+// ovens.
+pub spec fn Bill.leaves(self, larder: Larder, ovens: Ovens) -> Bool {
+  ovens == max(@ovens_owned, @kitchen.ovens) and every line in @purchases {
+    is_leftover(line.ingredient, line.in_larder) and stock(larder, line.ingredient) == line.kept()
+  }
 }
 
 // What the ingredients in a copy are worth. It's a guide, since the bill is for whole packs.

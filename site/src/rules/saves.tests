@@ -1,5 +1,6 @@
 // What's read back from the browser's storage, and what's refused.
 import json
+import ./dishes { Dish }
 import ./series { Series }
 
 // The first release wrote these, so don't make them afresh. They follow a second episode, of jam
@@ -15,4 +16,69 @@ test "a series that the first release saved plays on as it did then" {
   expect series == json.decode<Series>(on_air)
   series.wrap()
   expect series == json.decode<Series>(reviewing)
+}
+
+fn is_refused(saved: Str, edits: [(Str, Str)]) -> Bool {
+  expect json.try_decode<Series>(saved) is not none
+  var forged: Text = saved
+  for (from, to) in edits {
+    expect forged.contains(from)
+    forged = forged.replace(from, to)
+  }
+
+  json.try_decode<Series>(forged) is none
+}
+
+fn first_pie() -> Text {
+  var series = Series()
+  for step in Dish.pie.steps() {
+    if step.is_wait() { series.change_plan(:toggle(:pie, step)) }
+  }
+
+  series.go_on_air()
+  json.encode(series)
+}
+
+// Changes what the first pie cost, and keeps the books in balance.
+fn is_refused_at(paid: Int, edits: [(Str, Str)] = []) -> Bool {
+  (payment, cash) = ("\"paid\":{paid}", "\"cash\":{8000 - paid}")
+  is_refused(first_pie(), edits + [(`"paid":5850`, payment[..]), (`"cash":2150`, cash[..])])
+}
+
+test "a broadcast is read back only if it paid just what its bill comes to" {
+  expect [0, 5849, 5850, 5851].map(paid => is_refused_at(paid)) == [true, true, false, true]
+}
+
+test "a bill can't be cut down to match what was paid" {
+  expect is_refused_at(5850 - 1800, edits: [(`"needed":1500`, `"needed":500`)])
+  expect is_refused_at(5850 - 1200, edits: [(`"assistants":1`, `"assistants":0`)])
+  expect is_refused_at(5850 - 2700, edits: [
+    (`{"ingredient":"beef","needed":1500,"in_larder":0},`, ""),
+  ])
+}
+
+test "the first episode can't have had leftovers, or a second oven" {
+  expect is_refused_at(5850 - 150, edits: [
+    (`900,"in_larder":0`, `900,"in_larder":400`),
+    (`["flour",100],`, ""),
+  ])
+  expect is_refused(first_pie(), [(`"ovens":1`, `"ovens":2`), (`_owned":1`, `_owned":2`)])
+  expect is_refused(json.encode(Series()), [(`"ovens":1`, `"ovens":2`)])
+  expect is_refused(json.encode(Series()), [(`"larder":[]`, `"larder":[["flour",1]]`)])
+}
+
+test "a larder can't hold a whole pack, or anything that doesn't keep" {
+  expect not is_refused(planning, [(`["flour",100]`, `["flour",499]`)])
+  expect is_refused(planning, [(`["flour",100]`, `["flour",500]`)])
+  expect is_refused(planning, [(`["flour",100]`, `["beef",100]`)])
+}
+
+test "the larder and the ovens are what the broadcast's bill left" {
+  saved = each(on_air, reviewing)
+  expect is_refused(saved, [(`["jam",200]`, `["jam",201]`)])
+  expect is_refused(saved, [(`"ovens":2,"larder"`, `"ovens":3,"larder"`)])
+}
+
+test "an episode can't be refunded in its review" {
+  expect is_refused(reviewing, [(`"spent":6800`, `"spent":0`), (`"cash":6914`, `"cash":13714`)])
 }

@@ -1,7 +1,7 @@
 // A whole game: a series of episodes, each of which is planned, paid for, broadcast and reviewed.
 import json { Json }
 import ./audience { audience, close_up_seconds, max_close_ups, rating }
-import ./bill { Larder, consumed, oven_price, stock }
+import ./bill { Larder, consumed, is_leftover, oven_price, stock }
 import ./course { Course }
 import ./dishes { Dish }
 import ./episode { Draft, Episode, Refusal }
@@ -20,13 +20,17 @@ pub const channel_fee = 3500
 pub type Pence = u32
 
 // `stale` has the dishes of the episode before.
-pub data Broadcast is Json {
-  episode: Episode,
-  paid: Pence,
-  sponsor: Sponsor?,
-  stale: List<Dish>,
-  close_ups: List<Size> = [],
+pub type Broadcast {
+  pub readonly episode: Episode,
+  pub readonly paid: Pence,
+  pub readonly sponsor: Sponsor?,
+  pub readonly stale: List<Dish>,
+  pub readonly close_ups: List<Size> = [],
 }
+  // The whole bill has been paid, even if the broadcast was read from a save.
+  claim @paid == @episode.bill.amount_due()
+
+pub Broadcast is Json
 
 pub fn Broadcast.audience(self) -> List<Size> { audience(@episode.rundown, @stale, @close_ups) }
 
@@ -66,6 +70,14 @@ pub type Series {
   // Every penny is accounted for, and whatever is on air has already been paid for.
   claim @cash + paid_for(@phase)
     == starting_cash + @history.sum(aired => Int(aired.earned) - aired.spent)
+  claim if @phase is :reviewing(broadcast) { @history.last()?.spent == broadcast.paid }
+  // Nor can a save get out of a bill by making up what the show had. It begins with one oven and a
+  // bare larder, which only ever holds leftovers.
+  claim if @history.is_empty() { starts_bare(@phase, @larder, @ovens) }
+  claim every ingredient, amount in @larder { is_leftover(ingredient, amount) }
+  claim if @phase is :on_air(broadcast) | :reviewing(broadcast) {
+    broadcast.episode.bill.leaves(@larder, @ovens)
+  }
   // Slots and sponsors' offers are never taken away, however badly an episode goes.
   claim every method { Int(@slot()) >= Int((old self).slot()) }
   claim every method {
@@ -84,6 +96,12 @@ pub Series is Json
 
 fn paid_for(phase: Phase) -> Int {
   if phase is :on_air(broadcast) { broadcast.paid } else { 0 }
+}
+
+spec fn starts_bare(phase: Phase, larder: Larder, ovens: Ovens) -> Bool {
+  :on_air(broadcast) = phase else return ovens == 1 and larder.size == 0
+  bill = broadcast.episode.bill
+  bill.ovens_owned == 1 and every line in bill.purchases { line.in_larder == 0 }
 }
 
 // The first episode begins with the whole six-hour pie, for the player to cut down.
@@ -193,6 +211,7 @@ pub fn Series.go_on_air(edit self) fails Refusal {
   if @phase is not :planning { fail Refusal.not_planning }
   episode = Episode.produce(@plan.menu, @slot(), @plan.kitchen, @larder, @ovens)
   if episode.bill.total() > @cash { fail Refusal.too_dear }
+  prove every line in episode.bill.purchases { is_leftover(line.ingredient, line.in_larder) }
   (paid, stale) = (u32(episode.bill.total()), @stale())
   @cash -= paid
   @ovens = max(@ovens, episode.bill.kitchen.ovens)
