@@ -1,8 +1,9 @@
 // A plan for an episode, and the episode that it becomes once it has passed every check. Only an
 // Episode can be broadcast.
 import json { Json }
-import ./bill { Bill, Larder, stock }
-import ./course { Course, Double, Scene }
+import ./bill { Bill, Larder, consumed, stock }
+import ./course { Course, Double, Scene, credits_seconds }
+import ./ingredients { Ingredient }
 import ./rundown { Rundown, doubles_for, planned_script, script, spare_seconds }
 import ./scheduler { schedule }
 import ./slots { Slot }
@@ -50,6 +51,14 @@ pub fn Draft.late_copies(self) -> Int {
     .count(it => not it)
 }
 
+// Whether it fits its slot, and every copy is ready in time.
+pub spec fn Draft.can_be_made(self) -> Bool {
+  opaque
+
+  @scenes.sum(scene => scene.seconds()) + credits_seconds <= @slot.seconds
+    and every number, double in doubles_for(@scenes) { @timetable.prepares(number, double.step) }
+}
+
 pub fn Episode.produce(
   menu: [Course],
   slot: Slot,
@@ -69,9 +78,23 @@ pub fn Episode.produce(
     every line in result.bill.purchases { line.in_larder == stock(larder, line.ingredient) }
   }
 
+  claim if Draft.new(menu, slot, kitchen, larder, ovens_owned) returns draft {
+    succeeds == (not menu.is_empty() and draft.can_be_made())
+  }
+
+  claim if Draft.new(menu, slot, kitchen, larder, ovens_owned) returns draft {
+    if succeeds { identical(result.bill, draft.bill) }
+  }
+
   if menu.is_empty() { fail Refusal.nothing_to_cook }
   rundown = Rundown.fit(script(menu), slot) else fail Refusal.overruns
   doubles = doubles_for(rundown.scenes)
+  prove doubles == doubles_for(script(menu))
+  prove every ingredient: Ingredient {
+    rundown.scenes.sum(scene => consumed(scene, ingredient))
+      == script(menu).sum(scene => consumed(scene, ingredient))
+  }
+
   timetable = schedule(doubles, kitchen)
   for number, double in doubles {
     if not timetable.prepares(number, double.step) { fail Refusal.not_ready }

@@ -208,6 +208,13 @@ pub fn Series.go_on_air(edit self) fails Refusal {
     }
   }
 
+  // A plan is refused only for a fault that its draft shows, and costs just what that said.
+  claim if (old self).draft() returns draft {
+    price = draft.bill.amount_due()
+    is_sound = not @plan.menu.is_empty() and draft.can_be_made() and price <= old @cash
+    succeeds == (old @phase is :planning and is_sound) and (fails or @cash == old @cash - price)
+  }
+
   if @phase is not :planning { fail Refusal.not_planning }
   episode = Episode.produce(@plan.menu, @slot(), @plan.kitchen, @larder, @ovens)
   if episode.bill.total() > @cash { fail Refusal.too_dear }
