@@ -84,6 +84,12 @@ pub fn Course.shows(self, step: Step) -> Bool { not @skipped.has(step) }
 pub fn Course.pace(self, step: Step) -> Pace { @paces.get(step) else :steady }
 
 pub fn Course.toggle(edit self, step: Step) {
+  claim every other: Step {
+    (@skipped.has(other) == old @skipped.has(other)) == (other != step)
+  }
+
+  claim identical(self, Course { ..old self, skipped: @skipped })
+
   if @shows(step) { @skipped.push(step) } else { @skipped.retain(other => other != step) }
 }
 

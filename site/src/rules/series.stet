@@ -139,6 +139,9 @@ pub fn Series.stale(self) -> List<Dish> { @history.last()?.dishes else [] }
 pub fn Series.draft(self) -> Draft { Draft(@plan.menu, @slot(), @plan.kitchen, @larder, @ovens) }
 
 pub fn Series.change_plan(edit self, change: Change) {
+  claim identical(self, Series { ..old self, plan: @plan })
+  claim old @phase is :planning or identical(@plan, old @plan)
+
   if @phase is :planning { @plan.apply(change, @slot()) }
 }
 
