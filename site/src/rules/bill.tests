@@ -1,5 +1,6 @@
 import ./course { Course }
 import ./rundown { script }
+import ./series { channel_fee }
 
 fn pie_bill(larder: Larder) -> Bill {
   Bill(script([Course.without_long_waits(:pie)]), Kitchen { ovens: 1, assistants: 1 }, larder, 1)
@@ -38,3 +39,8 @@ test "only new ovens are charged for, and leaving one idle earns nothing" {
 }
 
 expect worth_of_copy(:chill_pastry) == 90 + 180
+
+test "the channel's fee covers an omelette, whatever the show has" (larder: Larder, ovens: Ovens) {
+  bill = Bill(script([Course { dish: :omelette }]), Kitchen { ovens, assistants: 0 }, larder, ovens)
+  expect bill.total() <= channel_fee
+}

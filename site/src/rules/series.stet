@@ -89,6 +89,11 @@ pub type Series {
   claim every method except [sign] { @sponsor == old @sponsor }
   // Planning costs nothing: only going on air uses the larder or buys an oven.
   claim every method except [go_on_air] { identical(@larder, old @larder) and @ovens == old @ovens }
+  claim every method except [go_on_air, wrap] { @cash == old @cash }
+  // Nothing else begins a broadcast, cuts one short, or swaps its episode for another.
+  claim every method except [go_on_air, wrap] {
+    episode_on_air(@phase) == episode_on_air(old @phase)
+  }
   // The record changes only as a broadcast ends.
   claim every method except [wrap] { @history == old @history }
 
@@ -96,6 +101,10 @@ pub Series is Json
 
 fn paid_for(phase: Phase) -> Int {
   if phase is :on_air(broadcast) { broadcast.paid } else { 0 }
+}
+
+spec fn episode_on_air(phase: Phase) -> Episode? {
+  if phase is :on_air(broadcast) { broadcast.episode } else { none }
 }
 
 spec fn starts_bare(phase: Phase, larder: Larder, ovens: Ovens) -> Bool {
@@ -241,6 +250,14 @@ pub fn advertising(viewers: Size) -> Int { viewers / 1000 * 12 }
 // Ends the broadcast, and collects what it earned.
 pub fn Series.wrap(edit self) {
   claim if old @phase is not :on_air(_) { identical(self, old self) }
+
+  // The episode is recorded once, and earns at least the fee, however it went.
+  claim if old @phase is :on_air(ended) {
+    @history.last() is some(latest)
+      and @history == old @history + [latest]
+      and latest.spent == ended.paid
+      and @cash >= old @cash + channel_fee
+  }
 
   :on_air(broadcast) = copy @phase else return
   aired = broadcast.record()
