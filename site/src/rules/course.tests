@@ -27,10 +27,12 @@ test "pace changes the length of work, but not of a wait" {
   expect Scene.cook(:pie, :chill_pastry, :rushed).seconds() == 5400
 }
 
-test "however a dish is cut, the host has what each step needs by then" (dish: Dish, cuts: u16) {
+test "however a dish is cut, the host has what each step needs by then" {
+  dish = each(Dish.all)
+  cuts = each(0..1 << dish.steps().size)
   var course = Course { dish }
   for at, step in dish.steps() {
-    if (Int(cuts) >> at) & 1 == 1 { course.toggle(step) }
+    if (cuts >> at) & 1 == 1 { course.toggle(step) }
   }
 
   var on_counter = List<Step>()

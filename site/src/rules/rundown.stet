@@ -102,4 +102,14 @@ pub fn Rundown.index_at(self, second: Int) -> Size {
   @scenes.size - 1
 }
 
-pub fn Rundown.scene_at(self, second: Int) -> Scene { @scenes[@index_at(second)] }
+pub fn Rundown.scene_at(self, second: Int) -> Scene {
+  // Each scene is on air from the end of those before it, for just as long as it lasts.
+  claim if 0 <= second < @slot.seconds {
+    any index in 0..@scenes.size {
+      start = @scenes[..index].sum(scene => scene.seconds())
+      result == @scenes[index] and start <= second < start + result.seconds()
+    }
+  }
+
+  @scenes[@index_at(second)]
+}

@@ -22,3 +22,9 @@ test "a scene is on air from its first second to its last" {
   expect [0, 19, 20, 699, 700, 720].map(second => rundown.index_at(second)) == [0, 0, 1, 1, 2, 2]
   expect start_of(rundown.scenes, 2) == 700
 }
+
+test "a saved running order is refused if it's a second over or under" {
+  saved = json.encode(Rundown.fit([:titles], :lunchtime) else panic("it fits"))
+  seconds = each(679, 680, 681)
+  expect (json.try_decode<Rundown>(saved.replace("680", "{seconds}")) is none) == (seconds != 680)
+}
