@@ -44,6 +44,21 @@ test "a save whose books don't balance is refused, and the player is told" {
   expect text_of(tab, "#cash") == "£80.00"
 }
 
+test "a saved broadcast that wasn't paid for doesn't go out" {
+  set_time_limit(120s)
+  tab = new_game()
+  skip_the_pies_waits(tab)
+  go_on_air(tab)
+  saved = tab.stored(:local, "series") else panic("the series is saved")
+  tab.reload()
+  expect tab.is_visible("To the end")
+  forged = saved.replace(`"paid":5850`, `"paid":0`).replace(`"cash":2150`, `"cash":8000`)
+  tab.store(:local, "series", forged)
+  tab.reload()
+  expect not tab.is_visible("To the end")
+  expect tab.is_visible("Your saved series couldn't be read, so this will be a new one.")
+}
+
 test "the game can be played when the browser won't save it" {
   tab = open_tab("/")
   tab.set_storage_full(true)
