@@ -122,6 +122,26 @@ pub fn Bill.larder_afterward(self) -> Larder {
   Map.of(@purchases.filter(line => line.kept() > 0), line => (line.ingredient, line.kept()))
 }
 
+// Of what keeps, the larder has what it had, plus what was bought, less what the scenes used. It
+// has nothing else.
+pub spec fn Bill.restocks(self, was: Larder, scenes: [Scene], now: Larder) -> Bool {
+  opaque
+
+  every line in @purchases {
+    it = line.ingredient
+    left = stock(was, it) + line.packs() * it.pack - scenes.sum(scene => consumed(scene, it))
+    stock(now, it) == if it.keeps { left } else { 0 }
+  }
+}
+
+pub proof fn leftovers_add_up(bill: Bill, was: Larder, scenes: [Scene], now: Larder) {
+  require bill.covers(scenes)
+  require every line in bill.purchases { stock(was, line.ingredient) == line.in_larder }
+  require every line in bill.purchases { stock(now, line.ingredient) == line.kept() }
+
+  claim bill.restocks(was, scenes, now)
+}
+
 // Whether this bill counts on nothing but leftovers, and leaves the show with this larder and
 // ovens.
 pub spec fn Bill.leaves(self, larder: Larder, ovens: Ovens) -> Bool {

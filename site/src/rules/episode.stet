@@ -78,6 +78,7 @@ pub fn Episode.produce(
     every line in result.bill.purchases { line.in_larder == stock(larder, line.ingredient) }
   }
 
+  // The planner shows the draft, so that has to agree about what can be made and what it costs.
   claim if Draft.new(menu, slot, kitchen, larder, ovens_owned) returns draft {
     succeeds == (not menu.is_empty() and draft.can_be_made())
   }
@@ -89,6 +90,8 @@ pub fn Episode.produce(
   if menu.is_empty() { fail Refusal.nothing_to_cook }
   rundown = Rundown.fit(script(menu), slot) else fail Refusal.overruns
   doubles = doubles_for(rundown.scenes)
+
+  // A draft leaves out the padding and the credits, which need no copies or ingredients.
   prove doubles == doubles_for(script(menu))
   prove every ingredient: Ingredient {
     rundown.scenes.sum(scene => consumed(scene, ingredient))

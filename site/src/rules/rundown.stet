@@ -43,7 +43,6 @@ pub proof fn the_producer_is_never_overruled(rundown: Rundown, menu: [Course]) {
     }
   }
 
-  prove every course in menu { course.planned_scenes().has(:serve(course.dish)) }
   prove every course in menu { planned_script(menu).has(:serve(course.dish)) }
 }
 

@@ -1,7 +1,7 @@
 // A whole game: a series of episodes, each of which is planned, paid for, broadcast and reviewed.
 import json { Json }
 import ./audience { audience, close_up_seconds, max_close_ups, rating }
-import ./bill { Larder, consumed, is_leftover, oven_price, stock }
+import ./bill { Larder, is_leftover, leftovers_add_up, oven_price, stock }
 import ./course { Course }
 import ./dishes { Dish }
 import ./episode { Draft, Episode, Refusal }
@@ -71,8 +71,8 @@ pub type Series {
   claim @cash + paid_for(@phase)
     == starting_cash + @history.sum(aired => Int(aired.earned) - aired.spent)
   claim if @phase is :reviewing(broadcast) { @history.last()?.spent == broadcast.paid }
-  // Nor can a save get out of a bill by making up what the show had. It begins with one oven and a
-  // bare larder, which only ever holds leftovers.
+  // The show begins with one oven and a bare larder, which only ever holds leftovers. That limits
+  // what an edited save can pretend to have had, to get out of a bill.
   claim if @history.is_empty() { starts_bare(@phase, @larder, @ovens) }
   claim every ingredient, amount in @larder { is_leftover(ingredient, amount) }
   claim if @phase is :on_air(broadcast) | :reviewing(broadcast) {
@@ -206,18 +206,8 @@ pub fn Series.go_on_air(edit self) fails Refusal {
       and broadcast.episode.bill.new_ovens() == (@ovens - old @ovens) * oven_price
   }
 
-  // Of what keeps, the larder has what it had, plus what was bought, less what the episode used.
   claim if succeeds and @phase is :on_air(broadcast) {
-    every line in broadcast.episode.bill.purchases {
-      stock(@larder, line.ingredient)
-        == if line.ingredient.keeps {
-          stock(old @larder, line.ingredient)
-            + line.packs() * line.ingredient.pack
-            - broadcast.episode.rundown.scenes.sum(scene => consumed(scene, line.ingredient))
-        } else {
-          0
-        }
-    }
+    broadcast.episode.bill.restocks(old @larder, broadcast.episode.rundown.scenes, @larder)
   }
 
   // A plan is refused only for a fault that its draft shows, and costs just what that said.
@@ -235,6 +225,7 @@ pub fn Series.go_on_air(edit self) fails Refusal {
   @cash -= paid
   @ovens = max(@ovens, episode.bill.kitchen.ovens)
   @larder = episode.bill.larder_afterward()
+  proof leftovers_add_up(episode.bill, old @larder, episode.rundown.scenes, @larder)
   @phase = :on_air(Broadcast { episode, paid, sponsor: @sponsor, stale })
 }
 
