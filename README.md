@@ -20,13 +20,25 @@ It's a web page of HTML and SVG, written in Stet. Stet's pages are experimental,
 
 | Rule | Proved | Only tested |
 |-|-|-|
-| The host reveals only what had time to be prepared. | In any episode that airs, each reveal has a copy of its own, whose every step comes after its inputs and ends before air time. That holds because each copy is checked against the timetable before every broadcast. No timetable uses an oven or an assistant that the kitchen lacks, or gives one two jobs at once. | That the scheduler's timetables fail the check only by being late, and that more help is never slower. The scheduler is greedy, and may miss the quickest timetable. |
-| The host reveals only what was paid for. | Going on air takes the whole bill from the cash, which can't go below zero, and a refusal changes nothing. The bill is for the kitchen that made the copies, and lets off only the ovens and the larder that the show had. The cash always equals the starting sum, plus what was earned, less what was spent. | The prices, adding up the bill, and what an episode earns. |
-| Each copy consumes its own full ingredients. | For every ingredient, the bill covers what's cooked on air plus a whole copy for each reveal, in the fewest packs that will do. A copy holds everything in every branch that leads to it. | Putting the leftovers in the larder. |
-| Viewers drift away during waiting. | Every second of baking, simmering, resting or filling time loses viewers, until there are none. | How fast they go, and how they respond to everything else. |
-| Every broadcast fits its slot to the second. | Its scenes add up to exactly the slot. A running order is refused for length if and only if it's too long, and is never trimmed. | That the scenes give the host each thing before she needs it. |
+| The host reveals only what had time to be prepared. | In any episode that airs, each reveal has a copy of its own. Every step of that copy is done, begins after its inputs have ended, and ends by air time, at the backstage pace given below. That holds because each copy is checked before every broadcast, and the check is proved to pass just those copies. No timetable uses an oven or an assistant that the kitchen lacks, or gives one two jobs at once. | That the scheduler's timetables fail the check only by being late, and that more help is never slower. The scheduler is greedy, and may miss the quickest timetable. |
+| The host reveals only what was paid for. | Every broadcast has paid just what its bill comes to: its packs, assistants and new ovens. Going on air takes that from the cash, which can't go below zero, and a refusal changes nothing. The bill is for the kitchen that made the copies, and lets off only the ovens and the larder that the show had. The cash always equals the starting sum, plus what was earned, less what was spent. | The prices, and what an episode earns beyond the channel's fee. |
+| Each copy consumes its own full ingredients. | For every ingredient, the bill covers what's cooked on air plus a whole copy for each reveal, in the fewest packs that will do. A copy holds everything in every branch that leads to it. | That a step's amounts are those in its recipe. |
+| Leftovers are used once, and ovens are bought for good. | On going on air, the larder becomes what it had, plus what was bought, less what was used and whatever doesn't keep. The show keeps its ovens, and gains just those that it's charged for. Nothing else changes either. | |
+| Viewers drift away during waiting. | Every second of baking, simmering, resting or filling time loses viewers, until there are none. | How fast they go, how they respond to everything else, and the rating that comes of it. |
+| Every broadcast fits its slot to the second. | Its scenes add up to exactly the slot. A running order is refused for length if and only if it's too long, and is never trimmed. | How long each pace takes. That the scenes give the host each thing before she needs it, which is tried for every cut of every dish. |
+| What airs is the plan. | The broadcast has the plan's dishes in order, with their cuts and paces, and its kitchen and sponsor. Only the titles, any padding and the credits are added, and the episode can't change while it's on air. A plan airs if and only if it has a dish, fits the slot, has its copies ready and can be afforded, and it costs what the planner worked out. | That each change to a plan does what was asked, and that the planner's three checks, which turn the button on, agree with that rule. |
+| Slots and sponsors are never taken away. | The slot is the best that any episode so far has earned, and a sponsor's offer is open just when some episode has reached its rating. Nothing in a series lowers the slot or closes an offer, and only the player ends a sponsorship. | Which offers are announced as new, and which dishes a slot allows. |
+| A series can always be finished. | Every episode earns at least the channel's fee, and only going on air spends anything. | That the fee covers an omelette, and that one can always air. |
 
-It's only tested that a plan which the planner calls ready can air, at the price shown. So is what the page draws, with saving and playback. The pictures were checked by eye, and nobody has listened to the sound.
+The proofs stop at the edge of site/src/rules, and don't say that nothing panics. What the page draws is only tested, as are saving and playback. The pictures were checked by eye, and nobody has listened to the sound.
+
+**A save is checked as it's read.** It's refused if:
+
+- its books don't balance;
+- its broadcast doesn't fit its slot, reveals a copy that wasn't made in time, leaves something off the bill, or didn't pay just what the bill comes to;
+- its larder holds a whole pack or something that doesn't keep, its larder or ovens aren't what its broadcast left, or its first episode began with leftovers or a second oven.
+
+Earlier episodes are saved only as totals, so someone who edits their takings, ratings, leftovers or ovens consistently isn't caught. Nor are a save's menu, slot, sponsor and close-ups checked against what had been earned.
 
 ## Where the brief was silent
 
@@ -34,7 +46,7 @@ It's only tested that a plan which the planner calls ready can air, at the price
 - An overrun can't air. A short episode is padded before the credits, and the padding counts as waiting.
 - An assistant takes twenty times as long as the host, plus a quarter for each further copy in a batch. An oven holds one copy, and takes 45 minutes to heat for each.
 - Slots and sponsors are never taken away, and the channel's fee always covers an omelette, so a series can always be finished.
-- The series is saved in the browser. A reload during a broadcast goes back to its latest close-up, or to its start, and charges nothing. A save is refused if its books don't balance, or if it reveals a copy that wasn't made.
+- The series is saved in the browser. A reload during a broadcast goes back to its latest close-up, or to its start, and charges nothing.
 
 ## The code
 
