@@ -23,7 +23,7 @@ It's a web page of HTML and SVG, written in Stet. Stet's pages are experimental,
 | The host reveals only what had time to be prepared. | In any episode that airs, each reveal has a copy of its own. Every step of that copy is done, begins after its inputs have ended, and ends by air time, at the backstage pace given below. That holds because each copy is checked before every broadcast, and the check is proved to pass just those copies. No timetable uses an oven or an assistant that the kitchen lacks, or gives one two jobs at once. | That the scheduler's timetables fail the check only by being late, and that more help is never slower. The scheduler is greedy, and may miss the quickest timetable. |
 | The host reveals only what was paid for. | Every broadcast has paid just what its bill comes to: its packs, assistants and new ovens. Going on air takes that from the cash, which can't go below zero, and a refusal changes nothing. The bill is for the kitchen that made the copies, and lets off only the ovens and the larder that the show had. The cash always equals the starting sum, plus what was earned, less what was spent. | The prices, and what an episode earns beyond the channel's fee. |
 | Each copy consumes its own full ingredients. | For every ingredient, the bill covers what's cooked on air plus a whole copy for each reveal, in the fewest packs that will do. A copy holds everything in every branch that leads to it. | That a step's amounts are those in its recipe. |
-| Leftovers are used once, and ovens are bought for good. | On going on air, the larder becomes what it had, plus what was bought, less what was used and whatever doesn't keep. The show keeps its ovens, and gains just those that it's charged for. Nothing else changes either. | |
+| Leftovers are used once, and ovens are bought for good. | On going on air, the larder becomes what it had, plus what was bought, less what was used and whatever doesn't keep. The show keeps its ovens, and gains just those that it's charged for. Nothing else changes the larder or the ovens. | |
 | Viewers drift away during waiting. | Every second of baking, simmering, resting or filling time loses viewers, until there are none. | How fast they go, how they respond to everything else, and the rating that comes of it. |
 | Every broadcast fits its slot to the second. | Its scenes add up to exactly the slot. A running order is refused for length if and only if it's too long, and is never trimmed. | How long each pace takes. That the scenes give the host each thing before she needs it, which is tried for every cut of every dish. |
 | What airs is the plan. | The broadcast has the plan's dishes in order, with their cuts and paces, and its kitchen and sponsor. Only the titles, any padding and the credits are added, and the episode can't change while it's on air. A plan airs if and only if it has a dish, fits the slot, has its copies ready and can be afforded, and it costs what the planner worked out. | That each change to a plan does what was asked, and that the planner's three checks, which turn the button on, agree with that rule. |
