@@ -1,5 +1,5 @@
 import test_tabs { BrowserTab, becomes_true, css, open_tab, wait }
-import ../playing { go_on_air, new_game, skip_the_pies_waits, text_of }
+import ../playing { add_dish, go_on_air, new_game, skip_the_pies_waits, text_of }
 
 with test_tabs
 
@@ -75,6 +75,24 @@ test "two tabs that watch the same broadcast collect its fee once" {
   wait(25s)
   expect text_of(tab, "#cash") == text_of(other, "#cash")
   expect text_of(tab, "#episode") == "1 of 8" and other.is_visible("Plan episode 2")
+}
+
+test "a tab that slept through the end of one broadcast shows the next from its start" {
+  set_time_limit(120s)
+  tab = pie_on_air()
+  wait(3s)
+  tab.click("Pause")
+
+  // A frozen tab hears only of the latest save, so the series goes on in another browser.
+  other = open_tab("/", browser: "other")
+  other.store(:local, "series", tab.stored(:local, "series"))
+  other.click("To the end")
+  other.click("Plan episode 2")
+  add_dish(other, "Cheese omelette")
+  go_on_air(other)
+  tab.store(:local, "series", other.stored(:local, "series"))
+  expect text_of(tab, "#episode") == "2 of 8"
+  expect text_of(tab, "#remaining") == "12:00"
 }
 
 test "the host brings out the copies that were paid for, in order, and no others" {
