@@ -1,5 +1,8 @@
-import test_tabs { css, open_tab }
+import json
+import test_tabs { BrowserTab, css, open_blank_tab, open_tab, wait }
 import ./playing { add_dish, air_at_once, go_on_air, new_game, skip_the_pies_waits, text_of }
+import ./rules/dishes { Dish }
+import ./rules/series { Series }
 
 with test_tabs
 
@@ -57,6 +60,43 @@ test "a saved broadcast that wasn't paid for doesn't go out" {
   tab.reload()
   expect not tab.is_visible("To the end")
   expect tab.is_visible("Your saved series couldn't be read, so this will be a new one.")
+}
+
+// A save from each stage of a series that has one of these dishes in each episode.
+fn saves_along(dishes: [Dish]) -> List<Text> {
+  var series = Series(), saves = List<Text>()
+  series.change_plan(:remove(:pie))
+  for dish in dishes {
+    series.change_plan(:add(dish))
+    saves.push(json.encode(series))
+    series.go_on_air()
+    saves.push(json.encode(series))
+    series.wrap()
+    saves.push(json.encode(series))
+    series.move_on()
+  }
+
+  saves
+}
+
+fn opened_on(saved: Str, browser: Str) -> BrowserTab {
+  tab = open_blank_tab(browser: browser)
+  tab.set_frame_rate(2)
+  tab.store(:local, "series", saved)
+  tab.visit("/")
+  tab
+}
+
+// These have the same dish in two episodes, and two dishes in the same episode.
+test "a tab that wakes to any other stage of any series shows just what a new tab would" {
+  set_time_limit(120s)
+  saves = saves_along([:spaghetti, :spaghetti]) + saves_along([:pie])
+  (earlier, later) = (each(saves), each(saves))
+  if earlier == later { return }
+  tab = opened_on(earlier, "sleeper")
+  wait(1s)
+  tab.store(:local, "series", later)
+  expect tab.screen() == opened_on(later, "newcomer").screen()
 }
 
 test "the game can be played when the browser won't save it" {
