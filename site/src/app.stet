@@ -37,7 +37,12 @@ view Page() {
 view Screen(is_covered: Bool) {
   match game.current.phase {
     :planning => <Planner/>
-    :on_air(broadcast) => <Gallery broadcast={broadcast} is_covered={is_covered}/>
+    // A tab that was frozen can go straight from one broadcast to another, which has its own clock.
+    :on_air(broadcast) => <Gallery
+      broadcast={broadcast}
+      is_covered={is_covered}
+      key={(game.current.episode_number(), broadcast.episode)}
+    />
     :reviewing(broadcast) => if game.current.history.last() is some(aired) {
       <Review broadcast={broadcast} aired={aired}/>
     }

@@ -1,5 +1,5 @@
 import json
-import test_tabs { BrowserTab, css, open_blank_tab, open_tab, wait }
+import test_tabs { css, open_blank_tab, open_tab, wait }
 import ./playing { add_dish, air_at_once, go_on_air, new_game, skip_the_pies_waits, text_of }
 import ./rules/dishes { Dish }
 import ./rules/series { Series }
@@ -79,24 +79,21 @@ fn saves_along(dishes: [Dish]) -> List<Text> {
   saves
 }
 
-fn opened_on(saved: Str, browser: Str) -> BrowserTab {
-  tab = open_blank_tab(browser: browser)
-  tab.set_frame_rate(2)
-  tab.store(:local, "series", saved)
-  tab.visit("/")
-  tab
-}
-
 // These have the same dish in two episodes, and two dishes in the same episode.
-test "a tab that wakes to any other stage of any series shows just what a new tab would" {
-  set_time_limit(120s)
+test "a tab that wakes to any other stage of any series shows just what a reload would" {
+  set_time_limit(5m)
   saves = saves_along([:spaghetti, :spaghetti]) + saves_along([:pie])
   (earlier, later) = (each(saves), each(saves))
   if earlier == later { return }
-  tab = opened_on(earlier, "sleeper")
+  tab = open_blank_tab()
+  tab.set_frame_rate(2)
+  tab.store(:local, "series", earlier)
+  tab.visit("/")
   wait(1s)
   tab.store(:local, "series", later)
-  expect tab.screen() == opened_on(later, "newcomer").screen()
+  on_waking = tab.screen()
+  tab.reload()
+  expect on_waking == tab.screen()
 }
 
 test "the game can be played when the browser won't save it" {

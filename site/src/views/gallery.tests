@@ -95,6 +95,17 @@ test "a tab that slept through the end of one broadcast shows the next from its 
   expect text_of(tab, "#remaining") == "12:00"
 }
 
+test "a close-up from another tab neither moves nor restarts a paused broadcast" {
+  set_time_limit(120s)
+  tab = pie_on_air()
+  wait(3s)
+  tab.click("Pause")
+  remaining = text_of(tab, "#remaining")
+  open_tab("/").click("Close-up")
+  wait(1s)
+  expect text_of(tab, "#close-ups") == "2 left" and text_of(tab, "#remaining") == remaining
+}
+
 test "the host brings out the copies that were paid for, in order, and no others" {
   set_time_limit(120s)
   tab = pie_on_air()
