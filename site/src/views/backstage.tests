@@ -1,4 +1,4 @@
-import test_tabs { css, open_tab }
+import test_tabs { css, open_tab, role }
 import ../playing { new_game, skip_the_pies_waits, text_of }
 
 with test_tabs
@@ -38,4 +38,15 @@ test "a second oven rescues a late copy, and only a new oven can be canceled" {
   expect tab.count(css(".late")) == 0 and tab.is_visible("Oven 2")
   tab.click("Cancel an oven")
   expect tab.is_visible("1 oven")
+}
+
+test "the keys can find out what each job on the timetable is" {
+  tab = new_game()
+  tab.click("Skip: Chill the pastry")
+  tab.press_in("Buy an oven", "tab")
+  expect tab.texts(role(:tooltip)) == ["Weigh the flour for copy 1: 15 min"]
+  tab.press("right")
+  expect tab.texts(role(:tooltip)) == ["Rub in the butter for copy 1: 30 min"]
+  tab.press("tab")
+  expect tab.texts(role(:tooltip)) == ["Chill the pastry for copy 1: 1 h 30 min"]
 }
