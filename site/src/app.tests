@@ -1,5 +1,5 @@
 import json
-import test_tabs { css, open_blank_tab, open_tab, wait }
+import test_tabs { BrowserTab, css, open_blank_tab, open_tab, role, wait }
 import ./playing { add_dish, air_at_once, go_on_air, new_game, skip_the_pies_waits, text_of }
 import ./rules/dishes { Dish }
 import ./rules/series { Series }
@@ -120,6 +120,39 @@ test "the planner, the broadcast and the review fit a phone" {
   expect not tab.overflows_horizontally(css("html"))
   tab.click("To the end")
   expect not tab.overflows_horizontally(css("html"))
+}
+
+// Goes round the page with Tab, and along from each tooltip with the right arrow.
+fn tips_shown_by_keys(tab: BrowserTab) -> List<Text> {
+  var tips = List<Text>()
+  tab.focus(role(:button, "Mute"))
+  loop {
+    tab.press("tab")
+    while tab.texts(role(:tooltip)) is [tip] and tips.last() != tip {
+      tips.push(tip)
+      tab.press("right")
+    }
+
+    if tab.is_focused(role(:button, "Mute")) { return tips }
+  }
+}
+
+test "on every screen, the keys can show all that's shown under the pointer" {
+  set_time_limit(120s)
+  tab = new_game()
+  tab.set_frame_rate(2)
+  skip_the_pies_waits(tab)
+  match each("Backstage", "Bill £58.50", "Sponsor", "Ratings", "on air", "review") {
+    "on air" => {
+      go_on_air(tab)
+      wait(10s)
+      tab.click("Pause")
+    }
+    "review" => air_at_once(tab)
+    department => tab.click(department)
+  }
+
+  expect tips_shown_by_keys(tab).size == tab.count(css("[data-tip], [title], svg :has(> title)"))
 }
 
 test "clicking about at random breaks nothing" {
