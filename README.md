@@ -16,6 +16,8 @@ It's a web page of HTML and SVG, written in Stet. Stet's pages are experimental,
 4. **Pay, and go on air.** Watch the audience graph, and spend three close-ups on the best moments.
 5. **Read the ratings and the letters.** The average audience brings advertising, sponsors, longer slots and new dishes.
 
+To see what a bar is in the running order, the timetable or the audience graph, point at it, or Tab to its row and use ← and →.
+
 ## The rules that it keeps
 
 | Rule | Proved | Only tested |
@@ -57,4 +59,4 @@ Earlier episodes are saved only as totals, so someone who edits their takings, r
 | checks, letters, patter, captions, format | What the page says. |
 | views/, art/, band.stet | The screens, the drawings and the sound. |
 
-It uses Stet's look, icons, dialog, tabs, toasts, tooltips, sortable (the menu) and data_table (the shopping list). The accounts aren't a data_table, since each is a few labeled sums and a total, and nor are the timetable and the ratings, which are charts. It leaves out shortcuts, since every command is a button on the screen, and undo, since a plan costs nothing to change until it airs.
+It uses Stet's look, icons, dialog, tabs, toasts, tooltips, list_keys, sortable (the menu) and data_table (the shopping list). The accounts aren't a data_table, since each is a few labeled sums and a total, and nor are the timetable and the ratings, which are charts. It leaves out shortcuts, since every command is a button on the screen, and undo, since a plan costs nothing to change until it airs.

@@ -21,6 +21,9 @@
   scroll-padding-bottom: 13rem;
 }
 
+/* That padding keeps the focus clear of the desk, which the running order is on. */
+:root:has(#order:focus-within) { scroll-padding-bottom: 0 }
+
 body, .game { background: var(--paper); color: var(--ink) }
 h1, h2, h3, p { margin: 0 }
 h1, h2, h3 { font-family: var(--font-heading); font-weight: 700 }

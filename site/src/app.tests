@@ -122,23 +122,25 @@ test "the planner, the broadcast and the review fit a phone" {
   expect not tab.overflows_horizontally(css("html"))
 }
 
-// Goes round the page with Tab, and along from each tooltip with the right arrow.
+// Goes round the page with Tab, and along each chart with the right arrow.
 fn tips_shown_by_keys(tab: BrowserTab) -> List<Text> {
   var tips = List<Text>()
-  tab.focus(role(:button, "Mute"))
+  tab.press_in("How to play", "shift+tab")
   loop {
-    tab.press("tab")
+    // On a department's tab, the arrow would open the next department.
+    if tab.count(css("[role=tooltip], [role=tab]:focus")) == 0 { tab.press("right") }
     while tab.texts(role(:tooltip)) is [tip] and tips.last() != tip {
       tips.push(tip)
       tab.press("right")
     }
 
+    tab.press("tab")
     if tab.is_focused(role(:button, "Mute")) { return tips }
   }
 }
 
 test "on every screen, the keys can show all that's shown under the pointer" {
-  set_time_limit(120s)
+  set_time_limit(5m)
   tab = new_game()
   tab.set_frame_rate(2)
   skip_the_pies_waits(tab)

@@ -44,9 +44,11 @@ test "the keys can find out what each job on the timetable is" {
   tab = new_game()
   tab.click("Skip: Chill the pastry")
   tab.press_in("Buy an oven", "tab")
+  tab.press("right")
   expect tab.texts(role(:tooltip)) == ["Weigh the flour for copy 1: 15 min"]
   tab.press("right")
   expect tab.texts(role(:tooltip)) == ["Rub in the butter for copy 1: 30 min"]
   tab.press("tab")
+  tab.press("right")
   expect tab.texts(role(:tooltip)) == ["Chill the pastry for copy 1: 1 h 30 min"]
 }

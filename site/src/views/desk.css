@@ -19,6 +19,7 @@ ol li {
   transition: width 0.3s, height 0.3s;
 }
 
+ol li:focus-visible { z-index: 1; outline: 2px solid var(--cream) }
 .waiting { background-image: repeating-linear-gradient(135deg, transparent 0 6px, #0003 0 12px) }
 
 .slot {

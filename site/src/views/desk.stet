@@ -5,6 +5,7 @@ import ../format
 import ../game
 import ../rules/appeal { appeals }
 import ../rules/rundown { wrapped_up }
+import ./bars { Bars }
 
 pub view Desk() {
   <section class="desk" aria-label="Running order">
@@ -56,17 +57,21 @@ view RunningOrder() {
   live scenes = wrapped_up(game.draft.scenes, @slot)
   live scores = appeals(@scenes, game.current.stale())
   live total = F64(@scenes.sum(scene => scene.seconds()))
+  live bars = Bars { name: "order", count: @scenes.size }
 
   <div class="order">
-    <ol>
+    <ol id="order" tabindex="0" aria-label="Scenes" on.keydown={@bars.move_focus(none, event)}>
       for index, scene in @scenes key index {
         words = "{caption(scene)}, {format.clock(scene.seconds())}"
         <li
+          id={@bars.id(index)}
+          tabindex="-1"
           class.waiting={scene.is_waiting()}
           data-tip={words}
           style.width="{100.0 * F64(scene.seconds()) / @total}%"
           style.height="{min(22 + @scores[index] * 3 / 10, 100)}%"
           style.background-color={mood(scene, @scores[index]).color}
+          on.keydown={@bars.move_focus(index, event)}
         >
           <span class="sr-only">{words}</span>
         </li>

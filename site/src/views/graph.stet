@@ -4,6 +4,7 @@ import ../format
 import ../rules/appeal { appeals }
 import ../rules/rundown { start_of }
 import ../rules/series { Broadcast }
+import ./bars { Bars }
 import ./desk { Legend }
 
 const width = 480.0
@@ -28,25 +29,31 @@ pub view Graph(broadcast: Broadcast, curve: [Size], now: Size) {
   live scores = appeals(@rundown.scenes, broadcast.stale)
   live peak = curve[..now + 1].max() else 0
   live scale = Scale { seconds: @slot.seconds, viewers: max(@slot.lead_in * 2, @peak) }
+  live begun = if now == 0 { 0 } else { @rundown.index_at(now - 1) + 1 }
+  live bars = Bars { name: "scene", count: @begun }
 
   <svg
     class="graph"
     viewBox="-46 -10 540 274"
-    role="img"
+    role="group"
     aria-label="Audience graph, peaking at {format.viewers(@peak)}"
+    tabindex="0"
+    on.keydown={@bars.move_focus(none, event)}
   >
     <Axes scale={@scale} step={@slot.lead_in / 2}/>
-    for index, scene in @rundown.scenes key index {
+    for index, scene in @rundown.scenes[..@begun] key index {
       start = start_of(@rundown.scenes, index)
       end = min(start + scene.seconds(), now)
-      if start < now {
-        <polygon
-          points="{@scale.x(start)},{height} {@scale.points(curve, start, end)} {@scale.x(end)},{height}"
-          fill={mood(scene, @scores[index]).color}
-        >
-          <title>{caption(scene)}</title>
-        </polygon>
-      }
+      <polygon
+        id={@bars.id(index)}
+        tabindex="-1"
+        role="img"
+        aria-label={caption(scene)}
+        data-tip={caption(scene)}
+        points="{@scale.x(start)},{height} {@scale.points(curve, start, end)} {@scale.x(end)},{height}"
+        fill={mood(scene, @scores[index]).color}
+        on.keydown={@bars.move_focus(index, event)}
+      />
     }
     <polyline class="trace" points={@scale.points(curve, 0, now)}/>
     if @slot.next() is some(next) {

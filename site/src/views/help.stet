@@ -38,6 +38,10 @@ pub view Help(on.close) {
       <strong>"Share a pastry or a sauce. "</strong>
       "Show it for the first dish, and skip it for the next. Viewers count it as seen."
     </p>
+    <p>
+      <strong>"Read the charts. "</strong>
+      "Point at a bar to see what it is, or Tab to its row and use ← and →."
+    </p>
     <footer>
       <button class="ghost" on.click={start_over()}>"Start over"</button>
       <button class="primary" autofocus on.click={on.close()}>"Back to the show"</button>

@@ -16,6 +16,7 @@
   transition: left 0.3s, width 0.3s;
 }
 
+.job:focus-visible { z-index: 1; outline: 2px solid var(--ink) }
 .hands-job { background: var(--avocado) }
 .oven-job { background: var(--mustard); color: var(--ink) }
 .side-job { background: var(--teal) }

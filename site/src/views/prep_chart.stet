@@ -2,6 +2,7 @@
 import ../format
 import ../rules/steps { Station }
 import ../rules/timetable { Job, Timetable, prep_seconds }
+import ./bars { Bars }
 
 pub view PrepChart(timetable: Timetable) {
   live length = max(prep_seconds, timetable.finish())
@@ -9,14 +10,25 @@ pub view PrepChart(timetable: Timetable) {
   <h3>"The eight hours before"</h3>
   <div class="chart">
     for lane in 0..timetable.kitchen.assistants {
-      <Lane label="Assistant {lane + 1}" jobs={jobs_in(timetable, :hands, lane)} length={@length}/>
+      <Lane
+        label="Assistant {lane + 1}"
+        name="assistant-{lane}"
+        jobs={jobs_in(timetable, :hands, lane)}
+        length={@length}
+      />
     }
     for lane in 0..timetable.kitchen.ovens {
-      <Lane label="Oven {lane + 1}" jobs={jobs_in(timetable, :oven, lane)} length={@length}/>
+      <Lane
+        label="Oven {lane + 1}"
+        name="oven-{lane}"
+        jobs={jobs_in(timetable, :oven, lane)}
+        length={@length}
+      />
     }
     for lane in 0..max(timetable.places_on_the_side(), 1) {
       <Lane
         label={if lane == 0 { "Hob, fridge" } else { "" }}
+        name="side-{lane}"
         jobs={jobs_in(timetable, :side, lane)}
         length={@length}
       />
@@ -45,12 +57,22 @@ fn describe(job: Job) -> Text {
   "{job.batch.step.label} for {noun} {numbers}: {format.span(job.batch.seconds())}"
 }
 
-view Lane(label: Str, jobs: [Job], length: Int) {
+view Lane(label: Str, name: HtmlName, jobs: [Job], length: Int) {
+  live bars = Bars { name, count: jobs.size }
+
   <span class="who">{label}</span>
-  <div class="lane">
+  <div
+    class="lane"
+    role="group"
+    aria-label={label}
+    tabindex={if jobs.is_empty() { -1 } else { 0 }}
+    on.keydown={@bars.move_focus(none, event)}
+  >
     for index, job in jobs key index {
       width = percent(job.batch.seconds(), length)
       <div
+        id={@bars.id(index)}
+        tabindex="-1"
         class="job {job.station().name}-job"
         class.late={job.end() > prep_seconds}
         role="img"
@@ -58,6 +80,7 @@ view Lane(label: Str, jobs: [Job], length: Int) {
         data-tip={describe(job)}
         style.left="{percent(job.start, length)}%"
         style.width="{width}%"
+        on.keydown={@bars.move_focus(index, event)}
       >
         if width >= 8.0 { {job.batch.step.label} }
       </div>
