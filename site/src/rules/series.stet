@@ -32,7 +32,17 @@ pub type Broadcast {
 
 pub Broadcast is Json
 
-pub fn Broadcast.audience(self) -> List<Size> { audience(@episode.rundown, @stale, @close_ups) }
+// This is the curve that's drawn and rated.
+pub fn Broadcast.audience(self) -> List<Size> {
+  claim result.size == @episode.rundown.slot.seconds + 1
+  claim every second in 0..@episode.rundown.slot.seconds {
+    if @episode.rundown.scene_at(second).is_waiting() {
+      result[second + 1] < result[second] or result[second + 1] == 0
+    }
+  }
+
+  audience(@episode.rundown, @stale, @close_ups)
+}
 
 pub fn Broadcast.sponsorship(self) -> Int { @sponsor?.pays_for(@episode.rundown.scenes) else 0 }
 
@@ -94,6 +104,10 @@ pub type Series {
   claim every method except [go_on_air, wrap] {
     episode_on_air(@phase) == episode_on_air(old @phase)
   }
+  // Nor does anything else change who sponsors it.
+  claim every method except [go_on_air, wrap] {
+    sponsor_on_air(@phase) == sponsor_on_air(old @phase)
+  }
   // The record changes only as a broadcast ends.
   claim every method except [wrap] { @history == old @history }
 
@@ -105,6 +119,10 @@ fn paid_for(phase: Phase) -> Int {
 
 spec fn episode_on_air(phase: Phase) -> Episode? {
   if phase is :on_air(broadcast) { broadcast.episode } else { none }
+}
+
+spec fn sponsor_on_air(phase: Phase) -> Sponsor? {
+  if phase is :on_air(broadcast) { broadcast.sponsor } else { none }
 }
 
 spec fn starts_bare(phase: Phase, larder: Larder, ovens: Ovens) -> Bool {
@@ -250,6 +268,12 @@ pub fn Series.wrap(edit self) {
       and @cash >= old @cash + channel_fee
   }
 
+  // Its rating is the average of the audience that was drawn, to the thousand below.
+  claim if old @phase is :on_air(ended) and @history.last() is some(latest) {
+    curve = ended.audience()
+    latest.rating == curve.sum() / curve.size / 1000 * 1000
+  }
+
   :on_air(broadcast) = copy @phase else return
   aired = broadcast.record()
   @cash += aired.earned
@@ -272,6 +296,13 @@ fn Broadcast.record(self) -> Aired {
 
 // Leaves the review, for the next episode or the end of the series.
 pub fn Series.move_on(edit self) {
+  // The player gets every episode of the series, and no more.
+  claim if old @phase is :reviewing(_) {
+    if @history.size == episodes_in_series { @phase is :finished } else { @phase is :planning }
+  } else {
+    identical(self, old self)
+  }
+
   if @phase is not :reviewing(_) { return }
   @plan.menu = []
   @plan.kitchen.ovens = @ovens
