@@ -1,9 +1,32 @@
 // Steps that several page tests share.
-import test_tabs { BrowserTab, css, open_tab }
+import json
+import test_tabs { BrowserTab, css, open_blank_tab, open_tab }
+import ./rules/dishes { Dish }
+import ./rules/series { Series }
+import ./rules/timetable { Assistants, Ovens }
 
 pub fn new_game() -> BrowserTab {
   tab = open_tab("/")
   tab.click("Plan the first episode")
+  tab
+}
+
+// A plan for the second episode, after a first that won the best slot and plenty of cash.
+pub fn saturday_night(dishes: [Dish], ovens: Ovens = 1, assistants: Assistants = 1) -> Series {
+  hit = `{"slot":"lunchtime","dishes":[],"copies":0,"rating":580000,"spent":0,"earned":92000}`
+  var series = json.decode<Series>(
+    "\{\"cash\":100000,\"ovens\":1,\"larder\":[],\"history\":[{hit}],\"plan\":\{},\"phase\":\"planning\"}"
+  )
+  for dish in dishes { series.change_plan(:add(dish)) }
+  series.change_plan(:set_ovens(ovens))
+  series.change_plan(:set_assistants(assistants))
+  series
+}
+
+pub fn resume(series: Series) -> BrowserTab {
+  tab = open_blank_tab()
+  tab.store(:local, "series", json.encode(series))
+  tab.visit("/")
   tab
 }
 

@@ -1,5 +1,8 @@
 import test_tabs { BrowserTab, css }
-import ../playing { add_dish, air_at_once, new_game, skip_the_pies_waits, text_of }
+import ../playing {
+  add_dish, air_at_once, new_game, resume, saturday_night, skip_the_pies_waits, text_of,
+}
+import ../rules/dishes { Dish }
 
 with test_tabs
 
@@ -30,6 +33,16 @@ test "the desk says how late and how dear a plan is" {
   expect text_of(tab, ".checks .failing dd") == "£18.50 short"
   tab.click("Send an assistant home")
   expect text_of(tab, ".checks .failing dd") == "Nobody there | £6.50 short"
+}
+
+fn backstage_verdict(tab: BrowserTab) -> Text { text_of(tab, ".checks > :nth-child(2) dd") }
+
+test "pizza, crumble and soufflé are ready in all six orders" {
+  set_time_limit(120s)
+  var dishes: List<Dish> = [:pizza, :crumble, :souffle]
+  dishes.swap(0, each(0..3))
+  dishes.swap(1, each(1..3))
+  expect backstage_verdict(resume(saturday_night(dishes))) == "6 copies ready"
 }
 
 fn style_of(tab: BrowserTab, selector: Str) -> Text {
