@@ -1,3 +1,8 @@
+import random
+import ./course { Course }
+import ./dishes { Dish }
+import ./first_scheduler { first_schedule }
+import ./rundown { doubles_for, script }
 import ./timetable { Assistants, Ovens, prep_seconds }
 
 const small = Kitchen { ovens: 1, assistants: 1 }
@@ -64,5 +69,56 @@ test "each copy has each of its steps done once" (steps: [Step; 6], kitchen: Kit
   for number, last in steps {
     done = booked.jobs.filter(job => job.batch.copies.has(number)).map(job => Int(job.batch.step))
     expect done.sorted() == last.from_scratch().map(step => Int(step)).sorted()
+  }
+}
+
+// Two to five dishes. The menus range from the default cuts to a toss of a coin for each step.
+fn drawn_menu(edit rng: random.Rng) -> List<Course> {
+  chance = [0.0, 0.125, 0.25, 0.5][rng.below(4)]
+  var menu = rng.sample(Dish.all, 2 + rng.below(4)).map(Course.without_long_waits)
+  for edit course in menu {
+    for step in course.dish.steps() {
+      if rng.chance(chance) { course.toggle(step) }
+    }
+  }
+
+  menu
+}
+
+fn drawn_kitchen(edit rng: random.Rng) -> Kitchen {
+  Kitchen { ovens: 1 + rng.below(4), assistants: 1 + rng.below(4) }
+}
+
+fn copies_for(menu: [Course]) -> List<Double> { doubles_for(script(menu)) }
+
+// When each copy is finished, whatever its number.
+fn finishing_times(menu: [Course], kitchen: Kitchen) -> Map<Double, List<Int>> {
+  doubles = copies_for(menu)
+  booked = schedule(doubles, kitchen)
+  var times = Map<Double, List<Int>>()
+  for number, double in doubles {
+    times[double] = booked.jobs.filter(job => job.does(double.step, number)).map(job => job.end())
+  }
+
+  times
+}
+
+test "each copy is finished at the same time, whatever the order of the dishes" (seed: u32) {
+  set_time_limit(120s)
+  var rng = random.new(seed), menu = drawn_menu(edit rng)
+  kitchen = drawn_kitchen(edit rng)
+  times = finishing_times(menu, kitchen)
+  rng.shuffle(edit menu)
+  expect finishing_times(menu, kitchen) == times
+}
+
+test "no plan is slower than the first release had it, in any order" (seed: u32) {
+  set_time_limit(120s)
+  var rng = random.new(seed), menu = drawn_menu(edit rng)
+  kitchen = drawn_kitchen(edit rng)
+  finish = schedule(copies_for(menu), kitchen).finish()
+  for _ in 0..3 {
+    rng.shuffle(edit menu)
+    expect finish <= first_schedule(copies_for(menu), kitchen).finish()
   }
 }
