@@ -3,6 +3,7 @@ import ./course { Course }
 import ./dishes { Dish }
 import ./first_scheduler { first_schedule }
 import ./rundown { doubles_for, script }
+import ./steps { Step }
 import ./timetable { Assistants, Ovens, prep_seconds }
 
 const small = Kitchen { ovens: 1, assistants: 1 }

@@ -1,5 +1,6 @@
 import test_tabs { css, open_tab, role }
-import ../playing { new_game, skip_the_pies_waits, text_of }
+import ../playing { new_game, resume, saturday_night, skip_the_pies_waits, text_of }
+import ../rules/steps { Step }
 
 with test_tabs
 
@@ -51,4 +52,26 @@ test "the keys can find out what each job on the timetable is" {
   tab.press("tab")
   tab.press("right")
   expect tab.texts(role(:tooltip)) == ["Chill the pastry for copy 1: 1 h 30 min"]
+}
+
+// Skips this step, shows those that it needs, and so on up the recipe, which takes the most copies.
+fn every_other_step(last: Step) -> List<Step> {
+  [last] + last.needs.flat_map(input => input.needs).flat_map(every_other_step)
+}
+
+// `stet profile` times this test's clicks in Chromium.
+test "five dishes and 31 copies can be planned in the biggest kitchen" {
+  set_time_limit(120s)
+  var series =
+    saturday_night([:pie, :lemon_pie, :lasagne, :wellington, :alaska], ovens: 4, assistants: 3)
+  for course in copy series.plan.menu {
+    skips = every_other_step(course.dish.last)
+    for step in course.dish.steps() {
+      if course.shows(step) == skips.has(step) { series.change_plan(:toggle(course.dish, step)) }
+    }
+  }
+
+  tab = resume(series)
+  tab.click("Hire an assistant")
+  expect tab.count(css(".shelf li")) == 31
 }

@@ -1,0 +1,96 @@
+// The work that a plan's copies need, laid out so that many timetables can be tried quickly.
+import ./course { Double }
+import ./steps { Station, Step }
+import ./timetable { Batch, Kitchen }
+
+// A chore is known by its place in a list, which has it after its `inputs` and before its
+// `outputs`. `lead` is the longest chain of work that's left from its start.
+pub data Chore {
+  batch: Batch,
+  station: Station,
+  seconds: Int,
+  inputs: List<Size>,
+  outputs: List<Size> = [],
+  lead: Int = 0,
+}
+
+// The numbers of each dish's copies. The dishes are in the cookbook's order, and not the menu's.
+pub fn copies_by_dish(doubles: [Double]) -> List<List<Size>> {
+  var copies = Map<Int, List<Size>>()
+  for number, double in doubles { copies.get_or_insert(Int(double.dish), []).push(number) }
+  copies.keys().sorted().map(dish => copies[dish])
+}
+
+// Every order of a menu has the same chores in the same places. Only their copies' numbers differ.
+pub fn chores_for(doubles: [Double]) -> List<Chore> {
+  var chores = List<Chore>()
+  for batch in batches_for(doubles) {
+    var inputs = List<Size>()
+    for at, earlier in chores {
+      if earlier.batch.feeds(batch) { inputs.push(at) }
+    }
+
+    for input in inputs { chores[input].outputs.push(chores.size) }
+    chores.push(Chore {
+      batch,
+      station: batch.step.action.station,
+      seconds: batch.seconds(),
+      inputs,
+    })
+  }
+
+  for at in reverse 0..chores.size {
+    longest_after = chores[at].outputs.map(output => chores[output].lead).max() else 0
+    chores[at].lead = chores[at].seconds + longest_after
+  }
+
+  chores
+}
+
+// An assistant does a step for every copy that needs it in one batch, whichever dish it's for. An
+// oven holds one copy at a time.
+fn batches_for(doubles: [Double]) -> List<Batch> {
+  var wanted = Map<Step, List<Size>>()
+  for number in copies_by_dish(doubles).flat_map(copies => copies) {
+    for step in doubles[number].step.from_scratch() { wanted.get_or_insert(step, []).push(number) }
+  }
+
+  var batches = List<Batch>()
+  for step, copies in wanted {
+    if step.is_wait() {
+      batches.append(copies.map(number => Batch { step, copies: [number] }))
+    } else {
+      batches.push(Batch { step, copies: copies.sorted() })
+    }
+  }
+
+  batches
+}
+
+// When each assistant and each oven is next free, with the soonest first.
+pub type Lanes { hands: List<Int>, ovens: List<Int> }
+
+pub fn Lanes.new(kitchen: Kitchen) -> Lanes {
+  Lanes { hands: List.filled(kitchen.assistants, 0), ovens: List.filled(kitchen.ovens, 0) }
+}
+
+pub fn Lanes.soonest(self, station: Station) -> Int {
+  match station {
+    :hands => @hands[0]
+    :oven => @ovens[0]
+    :side => 0
+  }
+}
+
+// Keeps the station's first free lane busy until `end`.
+pub fn Lanes.occupy(edit self, station: Station, end: Int) {
+  if station == :side { return }
+  edit free = if station == :hands { @hands } else { @ovens }
+  var lane = 0
+  while lane + 1 < free.size and free[lane + 1] < end {
+    free[lane] = free[lane + 1]
+    lane += 1
+  }
+
+  free[lane] = end
+}
