@@ -1,6 +1,6 @@
 import test_tabs { BrowserTab, css }
 import ../playing {
-  add_dish, air_at_once, new_game, resume, saturday_night, skip_the_pies_waits, text_of,
+  add_dish, air_at_once, go_on_air, new_game, resume, saturday_night, skip_the_pies_waits, text_of,
 }
 import ../rules/dishes { Dish }
 
@@ -43,6 +43,33 @@ test "pizza, crumble and soufflé are ready in all six orders" {
   dishes.swap(0, each(0..3))
   dishes.swap(1, each(1..3))
   expect backstage_verdict(resume(saturday_night(dishes))) == "6 copies ready"
+}
+
+test "crumble and lemon pie need no more help, and go on air" {
+  tab = resume(saturday_night([:crumble, :lemon_pie]))
+  expect backstage_verdict(tab) == "5 copies ready"
+  go_on_air(tab)
+  expect tab.is_visible("To the end")
+}
+
+test "pie and trifle need two ovens, however many assistants there are" {
+  expect backstage_verdict(resume(saturday_night([:pie, :trifle], ovens: 2, assistants: 2)))
+    == "6 copies ready"
+  tab = resume(saturday_night([:pie, :trifle], assistants: 4))
+  expect backstage_verdict(tab).ends_with(" late") and tab.is_disabled(css("#go"))
+}
+
+test "macaroni and lemon pie are ready, though they end just at air time" {
+  series = saturday_night([:macaroni, :lemon_pie])
+  expect backstage_verdict(resume(series)) == "5 copies ready"
+  expect series.draft().timetable.finish() == 8 * 60 * 60
+}
+
+test "pie and pizza are late with one oven, and ready with two" {
+  tab = resume(saturday_night([:pie, :pizza]))
+  expect backstage_verdict(tab).ends_with(" late")
+  tab.click("Buy an oven")
+  expect backstage_verdict(tab) == "6 copies ready"
 }
 
 fn style_of(tab: BrowserTab, selector: Str) -> Text {
