@@ -1,6 +1,7 @@
 import random
 import ./course { Course }
 import ./dishes { Dish }
+import ./every_timetable { can_be_ready }
 import ./first_scheduler { first_schedule }
 import ./rundown { doubles_for, script }
 import ./steps { Step }
@@ -121,5 +122,28 @@ test "no plan is slower than the first release had it, in any order" (seed: u32)
   for _ in 0..3 {
     rng.shuffle(edit menu)
     expect finish <= first_schedule(copies_for(menu), kitchen).finish()
+  }
+}
+
+// Whether the scheduler's timetable passes the check that's made before a broadcast.
+fn is_ready(doubles: [Double], kitchen: Kitchen) -> Bool {
+  booked = schedule(doubles, kitchen)
+  List
+    .filled_by(doubles.size, number => booked.prepares(number, doubles[number].step))
+    .all(it => it)
+}
+
+test "one or two dishes with their default cuts are late only if no timetable has them ready" {
+  set_time_limit(5m)
+  first = each(Dish.all)
+  for second in Dish.all[Int(first)..] {
+    dishes: List<Dish> = if first == second { [first] } else { [first, second] }
+    doubles = copies_for(dishes.map(Course.without_long_waits))
+    for ovens in 1..=4 {
+      for assistants in 1..=4 {
+        kitchen = Kitchen { ovens, assistants }
+        expect is_ready(doubles, kitchen) == can_be_ready(doubles.map(it => it.step), kitchen)
+      }
+    }
   }
 }
