@@ -3,16 +3,19 @@ import ./course { Double }
 import ./steps { Station, Step }
 import ./timetable { Batch, Kitchen }
 
-// A chore is known by its place in a list, which has it after its `inputs` and before its
-// `outputs`. `lead` is the longest chain of work that's left from its start.
+// A chore is known by its place in a list, where it's after its `inputs` and before its `outputs`.
+// `run_up` is the longest chain of work before its start, and `lead` is the longest from there on.
 pub data Chore {
   batch: Batch,
   station: Station,
   seconds: Int,
   inputs: List<Size>,
   outputs: List<Size> = [],
+  run_up: Int,
   lead: Int = 0,
 }
+
+pub fn places(chores: [Chore]) -> List<Size> { List.filled_by(chores.size, at => at) }
 
 // The numbers of each dish's copies. The dishes are in the cookbook's order, and not the menu's.
 pub fn copies_by_dish(doubles: [Double]) -> List<List<Size>> {
@@ -35,6 +38,7 @@ pub fn chores_for(doubles: [Double]) -> List<Chore> {
       batch,
       station: batch.step.action.station,
       seconds: batch.seconds(),
+      run_up: inputs.map(input => chores[input].run_up + chores[input].seconds).max() else 0,
       inputs,
     })
   }
@@ -80,6 +84,13 @@ pub fn Lanes.soonest(self, station: Station) -> Int {
     :oven => @ovens[0]
     :side => 0
   }
+}
+
+// How much work the assistants, or the ovens, can take on between two times.
+pub fn Lanes.free_seconds(self, station: Station, from: Int, to: Int) -> Int {
+  require station != :side
+
+  (if station == :hands { @hands } else { @ovens }).sum(free => max(to - max(free, from), 0))
 }
 
 // Keeps the station's first free lane busy until `end`.

@@ -1,14 +1,18 @@
 // The floor manager, who hands out the backstage work. This only proposes. A Timetable can't hold a
 // clash, and each copy is checked against it before a broadcast.
-import ./chores { Chore, Lanes, chores_for, copies_by_dish }
+import ./chores { Chore, Lanes, chores_for, copies_by_dish, places }
 import ./course { Double }
-import ./timetable { Batch, Kitchen, Timetable }
+import ./search { might_finish, search }
+import ./timetable { Batch, Kitchen, Timetable, prep_seconds }
+
+// The search gives up on a kitchen after this many tries. README.md says how often that's too soon.
+const max_tries = 2000
 
 // The chores in the order that they start, and when the last of them ends.
 data Attempt { order: List<Size>, finish: Int }
 
-// Handing out work greedily can go worse with more help. So this also tries leaving some of the
-// kitchen idle, and paying for an oven or an assistant never makes the copies later.
+// The rule of thumb and the search can both do worse with more help. So this also tries leaving
+// some of the kitchen idle, and paying for an oven or an assistant never makes the copies later.
 pub fn schedule(doubles: [Double], kitchen: Kitchen) -> Timetable {
   claim result.kitchen == kitchen
 
@@ -21,7 +25,7 @@ pub fn schedule(doubles: [Double], kitchen: Kitchen) -> Timetable {
   for ovens in 1..=kitchen.ovens {
     for assistants in 1..=kitchen.assistants {
       in_use = Kitchen { ovens, assistants }
-      if in_use == kitchen { continue }
+      if in_use == kitchen or not might_finish(chores, in_use, best.finish() - 1) { continue }
       tried = book_all(chores, order_for(chores, rankings, in_use), kitchen, in_use)
       if tried.finish() < best.finish() { best = tried }
     }
@@ -32,7 +36,9 @@ pub fn schedule(doubles: [Double], kitchen: Kitchen) -> Timetable {
 
 fn order_for(chores: [Chore], rankings: [List<Size>], in_use: Kitchen) -> List<Size> {
   attempts = rankings.map(ranks => hand_out(chores, ranks, in_use))
-  (attempts.min_by(attempt => attempt.finish) else panic("every menu has an order")).order
+  best = attempts.min_by(attempt => attempt.finish) else panic("every menu has an order")
+  if best.finish <= prep_seconds { return best.order }
+  if search(chores, in_use, max_tries) is :ready(order) { order } else { best.order }
 }
 
 // A ranking gives each chore a rank, beginning with the one that the most is waiting on. Ties go to
@@ -48,9 +54,7 @@ fn rankings_for(chores: [Chore], doubles: [Double]) -> List<List<Size>> {
     })
 
     var ranks = List.filled(chores.size, Size(0))
-    for rank, chore in List.filled_by(chores.size, at => at).sorted_by(at => keys[at]) {
-      ranks[chore] = rank
-    }
+    for rank, chore in places(chores).sorted_by(at => keys[at]) { ranks[chore] = rank }
 
     if not rankings.has(ranks) { rankings.push(ranks) }
   }
@@ -73,7 +77,7 @@ fn in_every_order(lists: [List<Size>]) -> List<List<Size>> {
 fn hand_out(chores: [Chore], ranks: [Size], in_use: Kitchen) -> Attempt {
   var attempt = Attempt { order: [], finish: 0 }, lanes = Lanes(in_use)
   var inputs_left = chores.map(chore => chore.inputs.size), fed_at = List.filled(chores.size, 0)
-  var ready = List.filled_by(chores.size, at => at).filter(at => inputs_left[at] == 0)
+  var ready = places(chores).filter(at => inputs_left[at] == 0)
   loop {
     // Comparing pairs would be plainer, but is slower in a browser.
     next = ready.min_by(at => {

@@ -147,3 +147,36 @@ test "one or two dishes with their default cuts are late only if no timetable ha
     }
   }
 }
+
+test "the search agrees with the model on any three copies" (steps: [Step; 3], ovens: Ovens) {
+  set_time_limit(120s)
+  kitchen = Kitchen { ovens, assistants: each(1, 2) }
+  doubles = steps.map(step => Double { dish: :pie, step })
+  finding = search(chores_for(doubles), kitchen, 1_000_000)
+  expect finding is not :undecided
+  expect (finding is :ready(_)) == can_be_ready(steps, kitchen)
+}
+
+test "a whole menu is never slower with more help, and ready if it ends in time" (seed: u32) {
+  set_time_limit(120s)
+  var rng = random.new(seed)
+  doubles = copies_for(drawn_menu(edit rng))
+  kitchen = drawn_kitchen(edit rng)
+  finish = schedule(doubles, kitchen).finish()
+  expect is_ready(doubles, kitchen) == (finish <= prep_seconds)
+  expect schedule(doubles, Kitchen { ..kitchen, ovens: min(kitchen.ovens + 1, 4) }).finish()
+    <= finish
+  expect schedule(doubles, Kitchen { ..kitchen, assistants: min(kitchen.assistants + 1, 4) })
+      .finish()
+    <= finish
+}
+
+test "the search and its first look never rule out a timetable that exists" (seed: u32) {
+  set_time_limit(120s)
+  var rng = random.new(seed)
+  doubles = copies_for(drawn_menu(edit rng))
+  kitchen = drawn_kitchen(edit rng)
+  finish = first_schedule(doubles, kitchen).finish()
+  expect might_finish(chores_for(doubles), kitchen, finish)
+  expect finish > prep_seconds or search(chores_for(doubles), kitchen, max_tries) is not :impossible
+}
