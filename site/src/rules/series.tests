@@ -206,3 +206,24 @@ test "what airs is the plan, with its order, cuts, paces and kitchen" {
     :credits,
   ]
 }
+
+// The titles end at second 20, and a minute of peeling garlic follows.
+fn spaghetti_aired(close_ups: [Size]) -> (List<Size>, Int) {
+  var series = Series()
+  for change in [Change.remove(:pie), Change.add(:spaghetti)] { series.change_plan(change) }
+  series.go_on_air()
+  for second in close_ups { series.call_close_up(second) }
+  series.wrap()
+  :reviewing(broadcast) = series.phase else panic("it has aired")
+  (broadcast.audience(), series.best_rating())
+}
+
+test "a minute of peeling garlic loses no more viewers than a minute's wait" {
+  (curve, average) = spaghetti_aired([])
+  expect [curve[20], curve[21], curve[80]] == [100_000, 99_500, 74_000] and average == 105_000
+}
+
+test "a close-up of the garlic loses no more than a close-up of a wait" {
+  (curve, average) = spaghetti_aired([20])
+  expect [curve[21], curve[45]] == [99_000, 77_772] and average == 103_000
+}
