@@ -17,6 +17,16 @@ pub fn is_close_up(close_ups: [Size], second: Int) -> Bool {
   close_ups.any(start => start <= second < start + close_up_seconds)
 }
 
+// README.md's rule for a second of waiting, which loses one viewer in 200, or one in 100 during a
+// close-up, rounded up. It shares nothing with the code.
+pub spec fn lost_by_waiting(viewers: Int, close_ups: [Size], second: Int) -> Int {
+  if any start in close_ups { start <= second < start + 25 } {
+    (viewers + 99) / 100
+  } else {
+    (viewers + 199) / 200
+  }
+}
+
 // The audience as each second begins, and last of all as the credits end.
 pub fn audience(rundown: Rundown, stale: [Dish], close_ups: [Size]) -> List<Size> {
   claim result.size == rundown.slot.seconds + 1
@@ -26,6 +36,13 @@ pub fn audience(rundown: Rundown, stale: [Dish], close_ups: [Size]) -> List<Size
     if rundown.scene_at(second).is_waiting() {
       result[second + 1] < result[second] or result[second + 1] == 0
     }
+  }
+
+  // Waiting loses just its share, and nothing loses more.
+  claim every second in 0..rundown.slot.seconds {
+    fewest = result[second] - lost_by_waiting(result[second], close_ups, second)
+    result[second + 1] >= fewest
+      and (result[second + 1] == fewest or not rundown.scene_at(second).is_waiting())
   }
 
   scores = appeals(rundown.scenes, stale)

@@ -1,6 +1,6 @@
 // A whole game: a series of episodes, each of which is planned, paid for, broadcast and reviewed.
 import json { Json }
-import ./audience { audience, close_up_seconds, max_close_ups, rating }
+import ./audience { audience, close_up_seconds, lost_by_waiting, max_close_ups, rating }
 import ./bill { Larder, is_leftover, leftovers_add_up, oven_price, stock }
 import ./course { Course }
 import ./dishes { Dish }
@@ -39,6 +39,10 @@ pub fn Broadcast.audience(self) -> List<Size> {
     if @episode.rundown.scene_at(second).is_waiting() {
       result[second + 1] < result[second] or result[second + 1] == 0
     }
+  }
+
+  claim every second in 0..@episode.rundown.slot.seconds {
+    result[second] - result[second + 1] <= lost_by_waiting(result[second], @close_ups, second)
   }
 
   audience(@episode.rundown, @stale, @close_ups)
