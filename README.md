@@ -11,7 +11,6 @@ It's a web page of HTML and SVG, written in Stet. Stet's pages are experimental,
 ## Questions for the owner
 
 - **Should the floor manager try harder?** The scheduler is greedy, so it can call copies late that could have been ready, and the director then suggests paying for more help. Of 611 random plans that it called late, at least 83 could have been on time, though it had them up to 64 minutes late. Rarely, just reordering the dishes changes its answer. Trying a second rule of thumb rescued 38 of the 83, for twice the scheduling. Only a full search would rescue them all.
-- **Should waiting be the worst thing on air?** The running order gives it the lowest bar, but a dull step can cost more. From 100,000 viewers, a minute's wait leaves 74,000, and a minute of peeling garlic leaves 66,000. Making viewers less patient would lower the ratings, so the targets would need another look.
 - **Should a reload rewind a broadcast?** A player can watch nearly to the end, reload, and then place their close-ups with hindsight. Saving the clock would stop that. Each tab also has its own clock, so a broadcast that's paused in one window can be ended by another.
 - **Does it matter that a save can be edited?** Some edits aren't caught, as is said below. Catching them would mean saving each episode's plan and replaying the series, which today's saves couldn't pass.
 - **Should dropping a dish be undoable?** It forgets that dish's cuts and paces at once.
@@ -34,7 +33,7 @@ To see what a bar is in the running order, the timetable or the audience graph, 
 | The host reveals only what was paid for. | Every broadcast has paid just what its bill comes to: its packs, assistants and new ovens. Going on air takes that from the cash, which can't go below zero, and a refusal changes nothing. The bill is for the kitchen that made the copies, and lets off only the ovens and the larder that the show had. The cash always equals the starting sum, plus what was earned, less what was spent. | The prices, and what an episode earns beyond the channel's fee. |
 | Each copy consumes its own full ingredients. | For every ingredient, the bill covers what's cooked on air plus a whole copy for each reveal, in the fewest packs that will do. A copy holds everything in every branch that leads to it. | That a step's amounts are those in its recipe. |
 | Leftovers are used once, and ovens are bought for good. | On going on air, the larder becomes what it had, plus what was bought, less what was used and whatever doesn't keep. The show keeps its ovens, and gains just those that it's charged for. Nothing else changes the larder or the ovens. | |
-| Viewers drift away during waiting. | Every second of baking, simmering, resting or filling time loses viewers, until there are none. The rating is that audience's average, to the thousand below. | How fast they go, and how they respond to everything else, including close-ups. |
+| Viewers drift away during waiting, and nothing loses them faster. | Every second of baking, simmering, resting or filling time loses viewers, until there are none: one in 200, rounded up, or one in 100 during a close-up. No second loses more than that. The rating is that audience's average, to the thousand below. | What everything else gains or loses, within that limit. |
 | Every broadcast fits its slot to the second. | Its scenes add up to exactly the slot. A running order is refused for length if and only if it's too long, and is never trimmed. | How long each pace takes. That the scenes give the host each thing before she needs it, which is tried for every cut of every dish. |
 | What airs is the plan. | The broadcast has the plan's dishes in order, with their cuts and paces, and its kitchen and sponsor. Only the titles, any padding and the credits are added, and neither the episode nor its sponsor can change while it's on air. A plan airs if and only if it has a dish, fits the slot, has its copies ready on the scheduler's timetable and can be afforded, and it costs what the planner worked out. | That each change to a plan does what was asked, and that the planner's three checks, which turn the button on, agree with that rule. |
 | Slots and sponsors are never taken away. | The slot is the best that any episode so far has earned, and a sponsor's offer is open just when some episode has reached its rating. Nothing in a series lowers the slot or closes an offer, and only the player ends a sponsorship. | Which offers are announced as new, and which dishes a slot allows. |

@@ -31,7 +31,7 @@ test "starting over asks first" {
   tab.click("How to play")
   tab.click("Start over")
   tab.click("Cancel")
-  expect text_of(tab, "#cash") == "£73.66"
+  expect text_of(tab, "#cash") == "£74.14"
   tab.click("Start over")
   tab.click("Wipe it")
   expect text_of(tab, "#cash") == "£80.00" and tab.count(css("dialog")) == 0

@@ -6,7 +6,7 @@ import ./rundown { Rundown }
 pub const close_up_seconds = 25
 pub const max_close_ups = 3
 
-// In each second of waiting, one viewer in this many switches off.
+// In each second of waiting, one viewer in this many switches off. Nothing loses them faster.
 const patience = 200
 
 // Otherwise the audience closes this part of the gap to the size that the scene deserves.
@@ -51,12 +51,13 @@ pub fn audience(rundown: Rundown, stale: [Dish], close_ups: [Size]) -> List<Size
     // A close-up doubles the effect of whatever is on screen, for better or worse.
     zoom = if is_close_up(close_ups, second) { 2 } else { 1 }
     viewers = curve[second]
+    after_waiting = viewers - (viewers * zoom).ceil_div(patience)
     if rundown.scene_at(second).is_waiting() {
-      curve.push(viewers - (viewers * zoom).ceil_div(patience))
+      curve.push(after_waiting)
     } else {
       score = neutral_appeal + (scores[rundown.index_at(second)] - neutral_appeal) * zoom
       deserved = max(rundown.slot.lead_in * score / neutral_appeal, 0)
-      curve.push(viewers + (deserved - viewers) / inertia)
+      curve.push(max(viewers + (deserved - viewers) / inertia, after_waiting))
     }
   }
 

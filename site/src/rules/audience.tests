@@ -9,7 +9,8 @@ const setting = Scene.cook(:omelette, :set_omelette, :steady)
 
 test "good television draws viewers, and dull work or a wait loses them" {
   expect watch(searing)[..2] == [100_000, 100_000 + 96_000 / 70]
-  expect watch(:cook(:pie, :trim_beef, :steady))[1] == 100_000 - 55_000 / 70
+  expect watch(:cook(:pie, :trim_beef, :steady))[1] == 99_500
+  expect watch(:cook(:spaghetti, :salt_water, :steady))[1] == 100_000 - 2000 / 70
   expect watch(setting)[..3] == [100_000, 99_500, 99_002]
   expect watch(:padding(60))[1] == 99_500
 }

@@ -15,7 +15,19 @@ test "a series that the first release saved plays on as it did then" {
   series.call_close_up(100)
   expect series == json.decode<Series>(on_air)
   series.wrap()
-  expect series == json.decode<Series>(reviewing)
+
+  // Its dull steps cost more viewers then, so it now draws 2,000 more, which earns 24p.
+  rerated = reviewing
+    .replace(`194000,"spent":6800,"earned":6228`, `196000,"spent":6800,"earned":6252`)
+    .replace(`"cash":6914`, `"cash":6938`)
+  expect series == json.decode<Series>(rerated)
+}
+
+test "a rating that's been recorded stays as it was" {
+  var series = json.decode<Series>(reviewing)
+  series.wrap()
+  series.move_on()
+  expect series.history.map(aired => aired.rating) == [153_000, 194_000] and series.cash == 6914
 }
 
 fn is_refused(saved: Str, edits: [(Str, Str)]) -> Bool {

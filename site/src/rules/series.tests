@@ -18,7 +18,7 @@ test "an episode is paid for once, and paid out once" {
   series.wrap()
   [aired] = series.history else panic("one episode has aired")
   expect aired.dishes == [:pie] and aired.copies == 3 and aired.spent == 5850
-  expect series.cash == 2150 + 3500 + 143 * 12
+  expect series.cash == 2150 + 3500 + 147 * 12
 }
 
 test "a plan that costs more than there is can't air" {
@@ -115,9 +115,9 @@ fn pie_rating(close_ups: [Size]) -> Int {
 }
 
 test "close-ups on the best steps raise the rating, and on the worst they lower it" {
-  expect pie_rating([]) == 143_000
-  expect pie_rating([285, 405, 460]) == 153_000
-  expect pie_rating([20, 225, 590]) == 137_000
+  expect pie_rating([]) == 147_000
+  expect pie_rating([285, 405, 460]) == 157_000
+  expect pie_rating([20, 225, 590]) == 140_000
 }
 
 fn air(edit series: Series, close_ups: [Size] = []) {

@@ -24,7 +24,7 @@ test "a broadcast is paid for first, loses viewers in the padding, and ends by i
   wait(1s)
   expect text_of(tab, "#watching") < before
   expect becomes_true(5s, () => tab.is_visible("The overnight ratings"))
-  expect text_of(tab, "#rating") == "143,000"
+  expect text_of(tab, "#rating") == "147,000"
 }
 
 test "a pause stops the clock" {

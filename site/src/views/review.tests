@@ -9,20 +9,20 @@ test "the review has the rating, the graph and the accounts" {
   tab = new_game()
   skip_the_pies_waits(tab)
   air_at_once(tab)
-  expect text_of(tab, ".meters dd") == "143,000 | 213,000 | 3"
+  expect text_of(tab, ".meters dd") == "147,000 | 213,000 | 3"
   expect tab.count(css(".graph polygon")) == 15
   trace = tab.attribute(css(".trace"), "points") else ""
-  expect trace.starts_with("0.0,127.7 ")
+  expect trace.starts_with("0.0,127.8 ")
     and trace.contains(" 393.3,0.0 ")
-    and trace.ends_with(" 480.0,108.2")
-  expect (tab.attribute(css(".graph .target"), "d") else "").starts_with("M0 71.5")
-  expect text_of(tab, ".ledger dd") == "£35.00 | £17.16 | −£46.50 | −£12.00 | −£6.34"
+    and trace.ends_with(" 480.0,108.3")
+  expect (tab.attribute(css(".graph .target"), "d") else "").starts_with("M0 71.7")
+  expect text_of(tab, ".ledger dd") == "£35.00 | £17.64 | −£46.50 | −£12.00 | −£5.86"
   expect tab.texts(css("blockquote p")) == [
     "We all cheered at “Sear the beef”. Even the dog.",
     "I timed 1:50 in which nothing happened at all.",
     "I nodded off during “Weigh the flour”.",
   ]
-  expect text_of(tab, "#cash") == "£73.66"
+  expect text_of(tab, "#cash") == "£74.14"
   expect tab.is_visible(
     "The channel wants an average of 150,000 before it gives you Wednesday teatime."
   )
@@ -68,8 +68,8 @@ test "a new oven is in the accounts, and can't be sent back afterward" {
   add_dish(tab, "Cheese omelette")
   tab.click("Buy an oven")
   air_at_once(tab)
-  expect text_of(tab, ".ledger dd") == "£35.00 | £9.48 | −£10.00 | −£12.00 | −£40.00 | −£17.52"
-  expect text_of(tab, "#cash") == "£62.48"
+  expect text_of(tab, ".ledger dd") == "£35.00 | £9.84 | −£10.00 | −£12.00 | −£40.00 | −£17.16"
+  expect text_of(tab, "#cash") == "£62.84"
   tab.click("Plan episode 2")
   expect tab.is_visible("2 ovens") and tab.is_disabled("Cancel an oven")
 }
