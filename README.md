@@ -10,7 +10,6 @@ It's a web page of HTML and SVG, written in Stet. Stet's pages are experimental,
 
 ## Questions for the owner
 
-- **Should the floor manager try harder?** The scheduler is greedy, so it can call copies late that could have been ready, and the director then suggests paying for more help. Of 611 random plans that it called late, at least 83 could have been on time, though it had them up to 64 minutes late. Rarely, just reordering the dishes changes its answer. Trying a second rule of thumb rescued 38 of the 83, for twice the scheduling. Only a full search would rescue them all.
 - **Should a reload rewind a broadcast?** A player can watch nearly to the end, reload, and then place their close-ups with hindsight. Saving the clock would stop that. Each tab also has its own clock, so a broadcast that's paused in one window can be ended by another.
 - **Does it matter that a save can be edited?** Some edits aren't caught, as is said below. Catching them would mean saving each episode's plan and replaying the series, which today's saves couldn't pass.
 - **Should dropping a dish be undoable?** It forgets that dish's cuts and paces at once.
@@ -29,7 +28,7 @@ To see what a bar is in the running order, the timetable or the audience graph, 
 
 | Rule | Proved | Only tested |
 |-|-|-|
-| The host reveals only what had time to be prepared. | In any episode that airs, each reveal has a copy of its own. Every step of that copy is done, begins after its inputs have ended, and ends by air time, at the backstage pace given below. That holds because each copy is checked before every broadcast, and the check is proved to pass just those copies. No timetable uses an oven or an assistant that the kitchen lacks, or gives one two jobs at once. | That the scheduler's timetables fail the check only by being late, and that more help is never slower. The scheduler is greedy, and may miss the quickest timetable. |
+| The host reveals only what had time to be prepared. | In any episode that airs, each reveal has a copy of its own. Every step of that copy is done, begins after its inputs have ended, and ends by air time, at the backstage pace given below. That holds because each copy is checked before every broadcast, and the check is proved to pass just those copies. No timetable uses an oven or an assistant that the kitchen lacks, or gives one two jobs at once. | That the scheduler's timetables fail the check only by being late, that more help is never slower, and all that's said below of the floor manager. |
 | The host reveals only what was paid for. | Every broadcast has paid just what its bill comes to: its packs, assistants and new ovens. Going on air takes that from the cash, which can't go below zero, and a refusal changes nothing. The bill is for the kitchen that made the copies, and lets off only the ovens and the larder that the show had. The cash always equals the starting sum, plus what was earned, less what was spent. | The prices, and what an episode earns beyond the channel's fee. |
 | Each copy consumes its own full ingredients. | For every ingredient, the bill covers what's cooked on air plus a whole copy for each reveal, in the fewest packs that will do. A copy holds everything in every branch that leads to it. | That a step's amounts are those in its recipe. |
 | Leftovers are used once, and ovens are bought for good. | On going on air, the larder becomes what it had, plus what was bought, less what was used and whatever doesn't keep. The show keeps its ovens, and gains just those that it's charged for. Nothing else changes the larder or the ovens. | |
@@ -48,6 +47,17 @@ The proofs stop at the edge of site/src/rules, and don't say that nothing panics
 - its larder holds a whole pack or something that doesn't keep, its larder or ovens aren't what its broadcast left, or its first episode began with leftovers or a second oven.
 
 Earlier episodes are saved only as totals, so someone who edits their takings, ratings, leftovers or ovens consistently isn't caught. Nor are a save's menu, slot, sponsor and close-ups checked against what had been earned, or its broadcast against its plan.
+
+## How hard the floor manager tries
+
+The work is handed out by a rule of thumb: whatever can start soonest, and of those whatever the most is waiting on. If that's late, a search works backward from air time for a timetable that's ready.
+
+- **One or two dishes with their default cuts** are late only if no timetable has them ready. Ending just at air time is ready. A test compares every such menu, in every kitchen, with a model that tries the jobs in every order.
+- **The search gives up after 2,000 tries,** where a try is one look at a partly made timetable. It has that many for the kitchen, and again for each smaller kitchen that might do better, so 32,000 at most.
+- **It misses about one plan in 14,000.** Of 100,000 random plans of two to five dishes, it had 84,675 ready. Given 2,000,000 tries on each of the rest, the same search had 6 more ready, showed that 15,235 can't be, and left 84 undecided. If those 84 were all misses too, that would be one in 940. slow/misses.stet measures this.
+- **The order of the dishes makes no difference** to when any copy is finished, and no plan is slower than the first release had it in any order.
+- **How late a plan is** comes from the rule of thumb, so another timetable might be less late.
+- **A click takes about an eighth of a second at worst,** as timed in Chromium on five dishes with 31 copies, and on the slowest menu that a random search found. No test checks the time.
 
 ## Where the brief was silent
 

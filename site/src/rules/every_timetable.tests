@@ -6,7 +6,13 @@ import ./timetable { Kitchen }
 const eight_hours = 8 * 60 * 60
 
 // `after` is the longest chain of jobs that has to follow this one.
-data Job { step: Step, copies: List<Size>, seconds: Int = 0, inputs: List<Size> = [], after: Int = 0 }
+data Job {
+  step: Step,
+  copies: List<Size>,
+  seconds: Int = 0,
+  inputs: List<Size> = [],
+  after: Int = 0,
+}
 
 // Whether any timetable has copies ready that stop at these steps.
 pub fn can_be_ready(lasts: [Step], kitchen: Kitchen) -> Bool {

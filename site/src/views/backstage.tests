@@ -1,6 +1,10 @@
 import test_tabs { css, open_tab, role }
 import ../playing { new_game, resume, saturday_night, skip_the_pies_waits, text_of }
+import ../rules/course { Course }
+import ../rules/dishes { Dish }
+import ../rules/series { Series }
 import ../rules/steps { Step }
+import ../rules/timetable { Ovens }
 
 with test_tabs
 
@@ -59,19 +63,42 @@ fn every_other_step(last: Step) -> List<Step> {
   [last] + last.needs.flat_map(input => input.needs).flat_map(every_other_step)
 }
 
-// `stet profile` times this test's clicks in Chromium.
-test "five dishes and 31 copies can be planned in the biggest kitchen" {
-  set_time_limit(120s)
-  var series =
-    saturday_night([:pie, :lemon_pie, :lasagne, :wellington, :alaska], ovens: 4, assistants: 3)
-  for course in copy series.plan.menu {
-    skips = every_other_step(course.dish.last)
-    for step in course.dish.steps() {
-      if course.shows(step) == skips.has(step) { series.change_plan(:toggle(course.dish, step)) }
+// A plan for these dishes that skips just these steps.
+fn cut_to(menu: [(Dish, List<Step>)], ovens: Ovens) -> Series {
+  var series = saturday_night(menu.map(((dish, _)) => dish), ovens: ovens, assistants: 3)
+  for (dish, skips) in menu {
+    for step in dish.steps() {
+      if Course.without_long_waits(dish).shows(step) == skips.has(step) {
+        series.change_plan(:toggle(dish, step))
+      }
     }
   }
 
-  tab = resume(series)
+  series
+}
+
+// `stet profile site/src/views/backstage.tests --only planned` times these two in Chromium.
+test "five dishes and 31 copies can be planned in the biggest kitchen" {
+  set_time_limit(120s)
+  dishes = [Dish.pie, :lemon_pie, :lasagne, :wellington, :alaska]
+  tab = resume(cut_to(dishes.map(dish => (dish, every_other_step(dish.last))), 4))
   tab.click("Hire an assistant")
   expect tab.count(css(".shelf li")) == 31
+}
+
+test "the slowest menu to schedule that a random search found can be planned" {
+  set_time_limit(120s)
+  menu: List<(Dish, List<Step>)> = [
+    (:pizza, [:peel_garlic, :reduce_sauce, :knead_dough, :spin_dough]),
+    (:trifle, [:line_tin, :bake_sponge, :soak_sponge, :split_vanilla, :layer_trifle, :pipe_cream]),
+    (
+      :wellington,
+      [:weigh_flour, :rub_pastry, :roll_pastry, :sear_fillet, :wrap_fillet, :cut_lattice],
+    ),
+    (:tower, [:beat_choux, :whisk_yolks, :thicken_custard, :swirl_caramel]),
+    (:pie, [:weigh_flour, :chill_pastry, :slice_onions, :pour_ale, :bake_pie]),
+  ]
+  tab = resume(cut_to(menu, 2))
+  tab.click("Hire an assistant")
+  expect tab.count(css(".shelf li")) == 18
 }
