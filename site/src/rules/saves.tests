@@ -9,6 +9,9 @@ const planning: Str = embed "first_saves/planning.json"
 const on_air: Str = embed "first_saves/on_air.json"
 const reviewing: Str = embed "first_saves/reviewing.json"
 
+// That series went on to six omelettes, while dull steps could still cost more than waiting.
+const finished: Str = embed "first_saves/finished.json"
+
 test "a series that the first release saved plays on as it did then" {
   var series = json.decode<Series>(planning)
   series.go_on_air()
@@ -28,6 +31,13 @@ test "a rating that's been recorded stays as it was" {
   series.wrap()
   series.move_on()
   expect series.history.map(aired => aired.rating) == [153_000, 194_000] and series.cash == 6914
+}
+
+test "a series that was finished reads back with its ratings" {
+  series = json.decode<Series>(finished)
+  expect series.phase is :finished and series.cash == 29_048
+  expect series.history.map(aired => aired.rating / 1000)
+    == [153, 194, 132, 100, 100, 100, 100, 100]
 }
 
 fn is_refused(saved: Str, edits: [(Str, Str)]) -> Bool {
