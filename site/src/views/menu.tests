@@ -1,5 +1,5 @@
-import test_tabs { css, open_tab }
-import ../playing { add_dish, new_game, text_of }
+import test_tabs { BrowserTab, css, open_tab }
+import ../playing { add_dish, air_at_once, new_game, skip_the_pies_waits, text_of }
 
 with test_tabs
 
@@ -39,4 +39,37 @@ test "whichever dish comes second repeats the pastry, and the order is saved" {
   tab.reload()
   expect text_of(tab, ".course .name") == "Jam tarts | Steak and ale pie"
   expect text_of(tab, "#about-rub_pastry") != "Seen already"
+}
+
+fn pie_recut() -> BrowserTab {
+  tab = new_game()
+  skip_the_pies_waits(tab)
+  tab.click("Skip: Weigh the flour")
+  tab.click("Slower: Sear the beef")
+  tab
+}
+
+test "a dish that's dropped comes back as it was, even after a reload" {
+  set_time_limit(120s)
+  tab = pie_recut()
+  expect text_of(tab, ".checks dd").starts_with("2:00 to fill | 4 copies ready")
+  before = tab.screen()
+  tab.click("Drop Steak and ale pie")
+  expect text_of(tab, ".checks dd") == "Nothing to cook | No copies | £68.00 to spare"
+  tab.reload()
+  add_dish(tab, "Steak and ale pie")
+  expect tab.screen() == before
+}
+
+test "a dish that was dropped from one episode has its default cuts in the next" {
+  set_time_limit(120s)
+  tab = pie_recut()
+  tab.click("Drop Steak and ale pie")
+  add_dish(tab, "Cheese omelette")
+  air_at_once(tab)
+  tab.click("Plan episode 2")
+  add_dish(tab, "Steak and ale pie")
+  expect text_of(tab, ".step.skipped strong")
+    == "Chill the pastry | Braise slowly | Cool the filling | Bake the pie"
+  expect text_of(tab, "#step-sear_beef .length") == "1:15"
 }
