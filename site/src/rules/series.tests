@@ -1,3 +1,4 @@
+import ./course { Pace }
 import ./timetable { Kitchen }
 
 fn with_pie_cut() -> Series {
@@ -226,4 +227,56 @@ test "a minute of peeling garlic loses no more viewers than a minute's wait" {
 test "a close-up of the garlic loses no more than a close-up of a wait" {
   (curve, average) = spaghetti_aired([20])
   expect [curve[21], curve[45]] == [99_000, 77_772] and average == 103_000
+}
+
+// The first slot has room for three of these four dishes, and two of them share a pastry.
+type Pick = Int where 0 <= it < 4
+
+type Move =
+  | add(Pick)
+  | drop(Pick)
+  | cut(Pick, Pick)
+  | pace(Pick, Pick, Pace)
+  | reload
+  | next_episode
+
+// The model has the order of the menu, and all that's been done to each dish in this episode.
+test "a dish keeps its cuts and paces all episode, on the menu or off" (moves: List<Move>) {
+  set_time_limit(120s)
+  var series = Series(), order: List<Dish> = [:pie]
+  var work = Dish.all.map(Course.without_long_waits)
+  work[0].skipped = []
+  for move in moves {
+    match move {
+      :add(at) => {
+        series.change_plan(:add(Dish.all[at]))
+        if order.size < 3 and not order.has(Dish.all[at]) { order.push(Dish.all[at]) }
+      }
+      :drop(at) => {
+        series.change_plan(:remove(Dish.all[at]))
+        order.retain(dish => dish != Dish.all[at])
+      }
+      :cut(at, place) => {
+        (dish, step) = (Dish.all[at], Dish.all[at].steps()[place])
+        series.change_plan(:toggle(dish, step))
+        if order.has(dish) { work[at].toggle(step) }
+      }
+      :pace(at, place, pace) => {
+        (dish, step) = (Dish.all[at], Dish.all[at].steps()[place])
+        series.change_plan(:set_pace(dish, step, pace))
+        if order.has(dish) { work[at].paces[step] = pace }
+      }
+      :reload => series = json.decode<Series>(json.encode(series))
+      :next_episode => {
+        air(edit series) catch _ { continue }
+        if series.phase is :finished { return }
+        order = []
+        work = Dish.all.map(Course.without_long_waits)
+      }
+    }
+
+    menu = order.map(dish => work[Int(dish)])
+    expect series.plan.menu == menu
+    expect series.draft() == Draft(menu, series.slot(), series.plan.kitchen, series.larder, 1)
+  }
 }
