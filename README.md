@@ -12,7 +12,6 @@ It's a web page of HTML and SVG, written in Stet. Stet's pages are experimental,
 
 - **Should a reload rewind a broadcast?** A player can watch nearly to the end, reload, and then place their close-ups with hindsight. Saving the clock would stop that. Each tab also has its own clock, so a broadcast that's paused in one window can be ended by another.
 - **Does it matter that a save can be edited?** Some edits aren't caught, as is said below. Catching them would mean saving each episode's plan and replaying the series, which today's saves couldn't pass.
-- **Should dropping a dish be undoable?** It forgets that dish's cuts and paces at once.
 
 ## How to play
 
@@ -34,7 +33,7 @@ To see what a bar is in the running order, the timetable or the audience graph, 
 | Leftovers are used once, and ovens are bought for good. | On going on air, the larder becomes what it had, plus what was bought, less what was used and whatever doesn't keep. The show keeps its ovens, and gains just those that it's charged for. Nothing else changes the larder or the ovens. | |
 | Viewers drift away during waiting, and nothing loses them faster. | Every second of baking, simmering, resting or filling time loses viewers, until there are none: one in 200, rounded up, or one in 100 during a close-up. No second loses more than that. The rating is that audience's average, to the thousand below. | What everything else gains or loses, within that limit. |
 | Every broadcast fits its slot to the second. | Its scenes add up to exactly the slot. A running order is refused for length if and only if it's too long, and is never trimmed. | How long each pace takes. That the scenes give the host each thing before she needs it, which is tried for every cut of every dish. |
-| What airs is the plan. | The broadcast has the plan's dishes in order, with their cuts and paces, and its kitchen and sponsor. Only the titles, any padding and the credits are added, and neither the episode nor its sponsor can change while it's on air. A plan airs if and only if it has a dish, fits the slot, has its copies ready on the scheduler's timetable and can be afforded, and it costs what the planner worked out. | That each change to a plan does what was asked, and that the planner's three checks, which turn the button on, agree with that rule. |
+| What airs is the plan. | The broadcast has the plan's dishes in order, with their cuts and paces, and its kitchen and sponsor. Only the titles, any padding and the credits are added, and neither the episode nor its sponsor can change while it's on air. A plan airs if and only if it has a dish, fits the slot, has its copies ready on the scheduler's timetable and can be afforded, and it costs what the planner worked out. | That each change to a plan does what was asked, that a dropped dish comes back as it was, and that the planner's three checks, which turn the button on, agree with that rule. |
 | Slots and sponsors are never taken away. | The slot is the best that any episode so far has earned, and a sponsor's offer is open just when some episode has reached its rating. Nothing in a series lowers the slot or closes an offer, and only the player ends a sponsorship. | Which offers are announced as new, and which dishes a slot allows. |
 | A series can always be finished. | Every episode earns at least the channel's fee, and only going on air spends anything. Each review leads to the next episode, until the eighth ends the series. | That the fee covers an omelette, and that one can always air. |
 
@@ -62,6 +61,7 @@ The work is handed out by a rule of thumb: whatever can start soonest, and of th
 ## Where the brief was silent
 
 - Nothing is charged until you go on air. The shop sells whole packs, and only leftovers that keep are carried over.
+- A dish that's dropped costs nothing and counts for nothing. If it's added back in the same episode, even after a reload, it comes last on the menu, with the cuts and paces that it had. In a new episode or series, a dish is added with its default cuts, which skip its long waits.
 - An overrun can't air. A short episode is padded before the credits, and the padding counts as waiting.
 - An assistant takes twenty times as long as the host, plus a quarter for each further copy in a batch. An oven holds one copy, and takes 45 minutes to heat for each.
 - Slots and sponsors are never taken away, and the channel's fee always covers an omelette, so a series can always be finished.

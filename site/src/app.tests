@@ -68,6 +68,14 @@ fn saves_along(dishes: [Dish]) -> List<Text> {
   series.change_plan(:remove(:pie))
   for dish in dishes {
     series.change_plan(:add(dish))
+
+    // The first episode's pie comes back as it was dropped, with no cuts.
+    for step in dish.steps() {
+      if step.is_wait() and series.plan.menu[0].shows(step) {
+        series.change_plan(:toggle(dish, step))
+      }
+    }
+
     saves.push(json.encode(series))
     series.go_on_air()
     saves.push(json.encode(series))

@@ -48,6 +48,7 @@ test "all series long, a plan airs just when its checks pass, and an omelette ca
     if not has_aired {
       clear_menu(edit series)
       series.change_plan(:add(:omelette))
+      for step in copy series.plan.menu[0].skipped { series.change_plan(:toggle(:omelette, step)) }
       series.change_plan(:set_ovens(series.ovens))
       series.change_plan(:set_assistants(0))
       series.go_on_air()

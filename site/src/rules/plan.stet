@@ -6,8 +6,10 @@ import ./slots { Slot }
 import ./steps { Step }
 import ./timetable { Assistants, Kitchen, Ovens }
 
+// `dropped` has the courses that were taken off this menu, in case they're wanted back.
 pub data Plan is Json {
   menu: List<Course> = [],
+  dropped: List<Course> = [],
   kitchen: Kitchen = Kitchen { ovens: 1, assistants: 1 },
 }
 
@@ -28,8 +30,11 @@ pub fn Plan.can_add(self, dish: Dish, slot: Slot) -> Bool {
 
 pub fn Plan.apply(edit self, change: Change, slot: Slot) {
   match change {
-    :add(dish) => if @can_add(dish, slot) { @menu.push(Course.without_long_waits(dish)) }
-    :remove(dish) => @menu.retain(course => course.dish != dish)
+    :add(dish) => if @can_add(dish, slot) {
+      @menu.push(@dropped.first_where(it => it.dish == dish) else Course.without_long_waits(dish))
+      @dropped.retain(course => course.dish != dish)
+    }
+    :remove(dish) => if @place_of(dish) is some(at) { @dropped.push(@menu.remove(at)) }
     :move(dish, to) => if @place_of(dish) is some(from) {
       course = @menu.remove(from)
       @menu.insert(min(to, @menu.size), course)

@@ -307,8 +307,12 @@ pub fn Series.move_on(edit self) {
     identical(self, old self)
   }
 
+  // No dish or cut is carried over from one episode's plan to the next.
+  claim if old @phase is :reviewing(_) { @plan.menu.is_empty() and @plan.dropped.is_empty() }
+
   if @phase is not :reviewing(_) { return }
   @plan.menu = []
+  @plan.dropped = []
   @plan.kitchen.ovens = @ovens
   @phase = if @history.size < episodes_in_series { :planning } else { :finished }
 }
