@@ -65,6 +65,23 @@ test "close-ups come one at a time, and a reload neither refunds them nor charge
   expect tab.is_disabled("Close-up") and text_of(tab, "#cash") == "£21.50"
 }
 
+test "Close-up keeps the focus, and does nothing until another can be called" {
+  set_time_limit(120s)
+  tab = pie_on_air()
+  tab.press("tab")
+  expect tab.is_focused("Close-up") and tab.is_enabled("Close-up")
+  tab.press("enter")
+  expect text_of(tab, "#close-ups") == "2 left"
+  expect tab.is_focused("Close-up") and tab.is_disabled("Close-up")
+  saved = tab.stored(:local, "series")
+  tab.press("enter")
+  expect text_of(tab, "#close-ups") == "2 left" and tab.stored(:local, "series") == saved
+  expect becomes_true(10s, () => tab.is_enabled("Close-up"))
+  expect text_of(tab, "#remaining") <= "11:35"
+  tab.press("enter")
+  expect text_of(tab, "#close-ups") == "1 left" and tab.is_focused("Close-up")
+}
+
 test "two tabs that watch the same broadcast collect its fee once" {
   set_time_limit(120s)
   tab = pie_on_air()
