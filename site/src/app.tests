@@ -165,6 +165,42 @@ test "on every screen, the keys can show all that's shown under the pointer" {
   expect tips_shown_by_keys(tab).size == tab.count(css("[data-tip], [title], svg :has(> title)"))
 }
 
+fn has_focus(tab: BrowserTab, selector: Str) -> Bool { tab.count(css("{selector}:focus")) == 1 }
+
+// Four presses take any pace or stepper as far as it goes, and leave any switch as it was.
+test "no button that stays on the screen loses the focus by being pressed" {
+  set_time_limit(5m)
+  tab = new_game()
+  tab.set_frame_rate(2)
+  skip_the_pies_waits(tab)
+  match each("planner", "full menu", "on air") {
+    "full menu" => {
+      add_dish(tab, "Jam tarts")
+      tab.press_in("Add a dish", "enter")
+      tab.press_in("Add Pancakes", "enter")
+      expect tab.is_focused("The menu is full")
+      tab.press("enter")
+      expect tab.count(css("dialog")) == 0
+      return
+    }
+    "on air" => go_on_air(tab)
+    else => {}
+  }
+
+  tab.press_in("How to play", "tab")
+  while has_focus(tab, "main ") {
+    is_way_out = has_focus(tab, ":is(#go, [aria-label^=Drop], .transport > :last-child)")
+    if has_focus(tab, "button") and not is_way_out {
+      for _ in 0..4 {
+        tab.press("enter")
+        expect has_focus(tab, "button:enabled")
+      }
+    }
+
+    tab.press("tab")
+  }
+}
+
 test "clicking about at random breaks nothing" {
   set_time_limit(120s)
   tab = new_game()
