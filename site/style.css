@@ -71,8 +71,8 @@ button.cue {
   font-weight: 700;
 }
 
-button.cue:hover:enabled { background: #e0452b }
-button.cue:disabled { background: #5a4438; box-shadow: none; color: #cdb69f; opacity: 1 }
+button.cue:hover:not(:disabled, [aria-disabled="true"]) { background: #e0452b }
+button.cue:is(:disabled, [aria-disabled="true"]) { background: #5a4438; box-shadow: none; color: #cdb69f; opacity: 1 }
 
 .note { color: var(--faded); font-size: 0.85rem }
 

@@ -3,7 +3,7 @@
 .stepper > :global(svg) { width: 1.7rem; height: 1.7rem; color: var(--orange) }
 .stepper p { display: grid; flex: 1; line-height: 1.2 }
 .stepper small { color: var(--faded) }
-.stepper button:enabled { background: var(--ink); color: var(--cream) }
+.stepper button:not([aria-disabled="true"]) { background: var(--ink); color: var(--cream) }
 
 .bare { display: grid; place-items: center; height: 6rem; border-bottom: 6px solid #c08a4e; text-align: center }
 .shelf { display: grid; grid-template-columns: repeat(auto-fill, minmax(5rem, 1fr)); min-height: 6rem; margin: 0; padding: 0; list-style: none }

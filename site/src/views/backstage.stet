@@ -57,10 +57,20 @@ view Stepper(
   <div class="stepper">
     children()
     <p><strong>{label}</strong> <small>{price}</small></p>
-    <button class="icon small" aria-label={fewer} disabled={not can_lower} on.click={on.step(-1)}>
+    <button
+      class="icon small"
+      aria-label={fewer}
+      aria-disabled={not can_lower}
+      on.click={if can_lower { on.step(-1) }}
+    >
       <Icon name={icons.minus}/>
     </button>
-    <button class="icon small" aria-label={more} disabled={not can_raise} on.click={on.step(1)}>
+    <button
+      class="icon small"
+      aria-label={more}
+      aria-disabled={not can_raise}
+      on.click={if can_raise { on.step(1) }}
+    >
       <Icon name={icons.plus}/>
     </button>
   </div>

@@ -65,11 +65,12 @@ pub view Gallery(broadcast: Broadcast, is_covered: Bool) {
         is_close_up={is_close_up(broadcast.close_ups, @second)}
       />
       <div class="transport">
+        // A button that's `disabled` would lose the focus.
         <button
           class="cue"
           aria-label="Close-up"
           aria-describedby="close-ups"
-          disabled={not broadcast.can_close_up(@second)}
+          aria-disabled={not broadcast.can_close_up(@second)}
           on.click={game.call_close_up(@second)}
         >
           <Icon name={icons.zoom_in}/>

@@ -42,8 +42,8 @@ pub view Menu() {
       }
       <button
         class.primary={@courses.is_empty()}
-        disabled={@is_full}
-        on.click={@is_browsing = true}
+        aria-disabled={@is_full}
+        on.click={@is_browsing = not @is_full}
       >
         if @is_full { "The menu is full" } else { <Icon name={icons.book_open}/> "Add a dish" }
       </button>

@@ -49,8 +49,8 @@ header { display: flex; flex-wrap: wrap; align-items: baseline; justify-content:
 .length { min-width: 2.9rem; font-weight: 700; font-variant-numeric: tabular-nums; line-height: 1.05; text-align: center }
 .length small { display: block; color: var(--faded); font-size: 0.62rem; font-weight: 400 }
 .pace button { width: 1.5rem; height: 1.5rem; border-radius: 50%; background: #33211a14; text-align: center }
-.pace button:hover:enabled { background: var(--ink); color: var(--cream) }
-.pace button:disabled { opacity: 0.3 }
+.pace button:hover:not([aria-disabled="true"]) { background: var(--ink); color: var(--cream) }
+.pace button[aria-disabled="true"] { opacity: 0.3 }
 
 .serving {
   display: flex;

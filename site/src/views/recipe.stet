@@ -106,7 +106,7 @@ view PaceControl(course: Course, step: Step) {
     <button
       class="plain"
       aria-label="Quicker: {step.label}"
-      disabled={@pace == :rushed}
+      aria-disabled={@pace == :rushed}
       on.click={shift(-1)}
     >
       "−"
@@ -118,7 +118,7 @@ view PaceControl(course: Course, step: Step) {
     <button
       class="plain"
       aria-label="Slower: {step.label}"
-      disabled={@pace == :lingering}
+      aria-disabled={@pace == :lingering}
       on.click={shift(1)}
     >
       "+"

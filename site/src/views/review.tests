@@ -72,4 +72,6 @@ test "a new oven is in the accounts, and can't be sent back afterward" {
   expect text_of(tab, "#cash") == "£62.84"
   tab.click("Plan episode 2")
   expect tab.is_visible("2 ovens") and tab.is_disabled("Cancel an oven")
+  tab.press_in("Cancel an oven", "enter")
+  expect tab.is_visible("2 ovens")
 }
