@@ -1,5 +1,5 @@
-import test_tabs { css, open_tab }
-import ../playing { new_game, skip_the_pies_waits, text_of }
+import test_tabs { BoundingBox, css, open_tab }
+import ../playing { new_game, resume, saturday_night, skip_the_pies_waits, text_of }
 
 with test_tabs
 
@@ -45,4 +45,21 @@ test "a step can be rushed or lingered over, by a third" {
   tab.click("Slower: Roll it out")
   expect tab.texts(css(".order li")).has("Roll it out, 1:20")
     and tab.is_disabled("Slower: Roll it out")
+}
+
+fn is_inside(inner: BoundingBox, outer: BoundingBox) -> Bool {
+  outer.x <= inner.x
+    and inner.x + inner.width <= outer.x + outer.width
+    and outer.y <= inner.y
+    and inner.y + inner.height <= outer.y + outer.height
+}
+
+test "the lemon pie's − stays in its card on a screen 320 pixels wide" {
+  set_time_limit(120s)
+  tab = resume(saturday_night([:lemon_pie]))
+  tab.resize(320, 640)
+  expect is_inside(
+    tab.bounding_box("Quicker: Stir the curd"),
+    tab.bounding_box(css("#step-stir_curd")),
+  )
 }
