@@ -1,5 +1,6 @@
 import test_tabs { BoundingBox, css, open_tab }
 import ../playing { new_game, resume, saturday_night, skip_the_pies_waits, text_of }
+import ../rules/dishes { Dish }
 
 with test_tabs
 
@@ -62,4 +63,26 @@ test "the lemon pie's − stays in its card on a screen 320 pixels wide" {
     tab.bounding_box("Quicker: Stir the curd"),
     tab.bounding_box(css("#step-stir_curd")),
   )
+}
+
+// The cards are narrowest at 320 pixels, and just above the widths where the layout changes.
+test "in every recipe, each part of a pace is inside its card, and clear of the others" {
+  set_time_limit(5m)
+  dish = each(Dish.all)
+  steps = dish.steps().filter(step => not step.is_wait())
+  var series = saturday_night([dish])
+
+  // "lingering" is the widest thing that goes between the buttons.
+  for step in steps { series.change_plan(:set_pace(dish, step, :lingering)) }
+  tab = resume(series)
+  for width in [320, 360, 601, 901] {
+    tab.resize(width, 640)
+    cards = tab.bounding_boxes(css(".step:has(.pace)"))
+    parts = tab.bounding_boxes(css(".pace button, .pace small"))
+    expect cards.size == steps.size and parts.size == 3 * steps.size
+    for at, part in parts {
+      expect is_inside(part, cards[at / 3])
+      expect at % 3 == 0 or not part.overlaps(parts[at - 1])
+    }
+  }
 }
