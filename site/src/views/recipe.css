@@ -69,6 +69,14 @@ header { display: flex; flex-wrap: wrap; align-items: baseline; justify-content:
   .revealed .cut { padding-bottom: 0.25rem }
 }
 
+/* In the narrowest, the buttons keep to the card's edges, and the time has what's left. */
+@container (max-width: 6.6rem) {
+  .pace { inset-inline: 1px }
+  .pace button { flex: none }
+  .pace .length { display: grid; flex: 1; justify-content: center; min-width: 0 }
+  .length small { font-size: 0.55rem }
+}
+
 @media (max-width: 600px) {
   .inputs { gap: 0.25rem }
   .step { font-size: 0.78rem }
