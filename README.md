@@ -8,11 +8,6 @@ It's a web page of HTML and SVG, written in Stet. Stet's pages are experimental,
     stet test           # runs the tests, some of which need Chromium
     stet prove          # proves the claims
 
-## Questions for the owner
-
-- **Should a reload rewind a broadcast?** A player can watch nearly to the end, reload, and then place their close-ups with hindsight. Saving the clock would stop that. Each tab also has its own clock, so a broadcast that's paused in one window can be ended by another.
-- **Does it matter that a save can be edited?** Some edits aren't caught, as is said below. Catching them would mean saving each episode's plan and replaying the series, which today's saves couldn't pass.
-
 ## How to play
 
 1. **Choose dishes** from the cookbook, which grows from five to fifteen. A pastry or a sauce that they share is made in one batch backstage, and viewers need to see it only once.
@@ -45,8 +40,6 @@ The proofs stop at the edge of site/src/rules, and don't say that nothing panics
 - its broadcast doesn't fit its slot, reveals a copy that wasn't made in time, leaves something off the bill, or didn't pay just what the bill comes to;
 - its larder holds a whole pack or something that doesn't keep, its larder or ovens aren't what its broadcast left, or its first episode began with leftovers or a second oven.
 
-Earlier episodes are saved only as totals, so someone who edits their takings, ratings, leftovers or ovens consistently isn't caught. Nor are a save's menu, slot, sponsor and close-ups checked against what had been earned, or its broadcast against its plan.
-
 ## How hard the floor manager tries
 
 The work is handed out by a rule of thumb: whatever can start soonest, and of those whatever the most is waiting on. If that's late, a search works backward from air time for a timetable that's ready.
@@ -65,15 +58,22 @@ The work is handed out by a rule of thumb: whatever can start soonest, and of th
 - An overrun can't air. A short episode is padded before the credits, and the padding counts as waiting.
 - An assistant takes twenty times as long as the host, plus a quarter for each further copy in a batch. An oven holds one copy, and takes 45 minutes to heat for each.
 - Slots and sponsors are never taken away, and the channel's fee always covers an omelette, so a series can always be finished.
-- The series is saved in the browser. A reload during a broadcast goes back to its latest close-up, or to its start, and charges nothing. So does a tab that wakes to find another episode on air.
+- A button that its own press can make unavailable, such as Close-up, keeps the keyboard's focus. While it's unavailable, it looks and is announced so, and does nothing.
+- The series is saved in the browser, and one that an earlier release saved still loads. Its recorded ratings stay as they are, though a review's graph and peak are drawn by today's rules.
+
+## Limits
+
+- **A reload may rewind a broadcast.** It goes back to its latest close-up, or to its start, and charges nothing, so close-ups can be placed with hindsight. So does a tab that wakes to find another episode on air.
+- **Each tab keeps its own clock,** so a broadcast that's paused in one window can be ended by another.
+- **An edited save gets no checks but those above,** since its player cheats only themselves. Earlier episodes are saved only as totals, so someone who edits their takings, ratings, leftovers or ovens consistently isn't caught. Nor are a save's menu, slot, sponsor and close-ups checked against what had been earned, or its broadcast against its plan.
 
 ## The code
 
 | In site/src | What's there |
 |-|-|
-| rules/ | The game and its claims, with no vars or views. Start at series.stet and episode.stet. |
+| rules/ | The game and its claims, with no vars or views. Start at series.stet and episode.stet. The floor manager is scheduler.stet, with chores.stet and search.stet. |
 | game.stet | The saved series, and the changes that the page can make to it. |
 | checks, letters, patter, captions, format | What the page says. |
 | views/, art/, band.stet | The screens, the drawings and the sound. |
 
-It uses Stet's look, icons, dialog, tabs, toasts, tooltips, list_keys, sortable (the menu) and data_table (the shopping list). The accounts aren't a data_table, since each is a few labeled sums and a total, and nor are the timetable and the ratings, which are charts. It leaves out shortcuts, since every command is a button on the screen, and undo, since a plan costs nothing to change until it airs.
+It uses Stet's look, icons, dialog, tabs, toasts, tooltips, list_keys, sortable (the menu) and data_table (the shopping list). The accounts aren't a data_table, since each is a few labeled sums and a total, and nor are the timetable and the ratings, which are charts. It leaves out shortcuts, since every command is a button on the screen, and undo, since a plan costs nothing to change until it airs, and a dropped dish can be added back as it was.
