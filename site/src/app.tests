@@ -133,7 +133,10 @@ test "the planner, the broadcast and the review fit a phone" {
 // Goes round the page with Tab, and along each chart with the right arrow.
 fn tips_shown_by_keys(tab: BrowserTab) -> List<Text> {
   var tips = List<Text>()
-  tab.press_in("How to play", "shift+tab")
+
+  // This scrolls to the top, which would hide the first tooltip if it came in the same step.
+  tab.focus("How to play")
+  tab.press("shift+tab")
   loop {
     // On a department's tab, the arrow would open the next department.
     if tab.count(css("[role=tooltip], [role=tab]:focus")) == 0 { tab.press("right") }
