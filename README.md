@@ -18,6 +18,32 @@ It's a web page of HTML and SVG, written in Stet. Stet's pages are experimental,
 
 To see what a bar is in the running order, the timetable or the audience graph, point at it, or Tab to its row and use ← and →.
 
+## Commissions
+
+Each new series shuffles a deck of ten commissions. From episode 2, the planner offers the top three that the slot allows, or as many as remain. You may take one, swap it or give it back until you go on air. Then the one taken is gone for good, the other offers go to the bottom in order, and the rest of the deck stays put.
+
+| Commission | From | Terms | Advance |
+|-|-|-|-|
+| Pastry week | Lunchtime | Two or more dishes with shortcrust | £30 |
+| No cheating | Lunchtime | No more copies than dishes | £15 |
+| The banquet | Saturday | Includes Wellington, Alaska and croquembouche | £100 |
+| Full table | Lunchtime | As many dishes as the slot allows | £20 |
+| Pudding week | Teatime | Two or more puddings, and nothing else | £25 |
+| Thrift week | Lunchtime | The whole bill is at most £4 a minute of the slot | £15 |
+| Not a moment wasted | Lunchtime | No waiting or padding | £25 |
+| Italian week | Teatime | Two or more dishes with tomato sauce | £30 |
+| Masterclass | Lunchtime | No step done by hand is skipped or rushed | £20 |
+| Meringue week | Evening | Two or more dishes with meringue | £40 |
+
+Puddings are tarts, pancakes, crumble, lemon pie, trifle, Alaska and croquembouche.
+
+- **The terms** are a fourth check on the desk, and a plan that doesn't meet them can't air.
+- **The advance** is paid on going on air, and is never repaid. It can pay for that episode, but doesn't lower the bill.
+- **The target** is 150,000 at lunchtime, 330,000 at teatime, 600,000 in the evening and 1,100,000 on Saturday, or a tenth lower for No cheating and Thrift week. A rating that reaches it wins a rosette.
+- **The one episode after a rosette is trailed.** It plays throughout as if its slot's opening audience were a tenth larger, and its commissions' targets are a tenth higher, rounded down to a thousand. Its rating counts as usual, toward slots and sponsors too.
+- **Six rosettes and 6,500,000 viewers** make Marjorie "A television legend".
+- **An older save** has the deck in the order above, from its next episode to go on air. A broadcast that it had begun ends with no commission, and doesn't move the deck.
+
 ## The rules that it keeps
 
 | Rule | Proved | Only tested |
