@@ -12,6 +12,9 @@ const reviewing: Str = embed "first_saves/reviewing.json"
 // That series went on to six omelettes, while dull steps could still cost more than waiting.
 const finished: Str = embed "first_saves/finished.json"
 
+// The last release without commissions took that review on to pizza and an omelette.
+const third_on_air: Str = embed "first_saves/third_on_air.json"
+
 test "a series that the first release saved plays on as it did then" {
   var series = json.decode<Series>(planning)
   series.go_on_air()
@@ -38,6 +41,13 @@ test "a series that was finished reads back with its ratings" {
   expect series.phase is :finished and series.cash == 29_048
   expect series.history.map(aired => aired.rating / 1000)
     == [153, 194, 132, 100, 100, 100, 100, 100]
+}
+
+test "a broadcast from before commissions ends with the rating and earnings that it would have" {
+  var series = json.decode<Series>(third_on_air)
+  series.wrap()
+  expect series.history[2].rating == 281_000 and series.history[2].earned == 8072
+  expect series.cash == 9386
 }
 
 fn is_refused(saved: Str, edits: [(Str, Str)]) -> Bool {
