@@ -1,0 +1,65 @@
+// The channel's commissions, which pay an advance for an episode that meets their terms.
+import json { Json }
+import ./bill { Bill }
+import ./course { Scene }
+import ./dishes { Dish }
+import ./rundown { dishes_served, doubles_for }
+import ./slots { Slot }
+import ./steps { Step }
+
+// A commission is offered from `slot` upward, and `advance` is in pence. A save from before there
+// were commissions has its deck in this order.
+pub table Commission | label: Str            | slot: Slot  | advance: Int | terms: Str {
+  pastry             | "Pastry week"         | :lunchtime  | 3000         | "Two or more dishes with shortcrust"
+  no_cheating        | "No cheating"         | :lunchtime  | 1500         | "No more copies than dishes"
+  banquet            | "The banquet"         | :prime_time | 10_000       | "Includes Wellington, Alaska and croquembouche"
+  full_table         | "Full table"          | :lunchtime  | 2000         | "As many dishes as the slot allows"
+  pudding            | "Pudding week"        | :teatime    | 2500         | "Two or more puddings, and nothing else"
+  thrift             | "Thrift week"         | :lunchtime  | 1500         | "The whole bill is at most £4 a minute of the slot"
+  no_waiting         | "Not a moment wasted" | :lunchtime  | 2500         | "No waiting or padding"
+  italian            | "Italian week"        | :teatime    | 3000         | "Two or more dishes with tomato sauce"
+  masterclass        | "Masterclass"         | :lunchtime  | 2000         | "No step done by hand is skipped or rushed"
+  meringue           | "Meringue week"       | :evening    | 4000         | "Two or more dishes with meringue"
+}
+
+pub Commission is Json
+
+// Whether the terms ask for this dish, by name or by kind.
+pub fn Commission.counts(self, dish: Dish) -> Bool {
+  match self {
+    :pastry => dish.bases().has(:shortcrust)
+    :italian => dish.bases().has(:tomato_sauce)
+    :meringue => dish.bases().has(:meringue)
+    :banquet => dish is :wellington | :alaska | :tower
+    :pudding => dish is :tarts | :pancakes | :crumble | :lemon_pie | :trifle | :alaska | :tower
+    :no_cheating | :full_table | :thrift | :no_waiting | :masterclass => false
+  }
+}
+
+// The most that Thrift week's bill may come to.
+pub fn thrifty_bill(slot: Slot) -> Int { 400 * slot.seconds / 60 }
+
+// The steps of a dish that are done by hand, and that these scenes skip or rush.
+pub fn shortcuts(dish: Dish, scenes: [Scene]) -> List<Step> {
+  dish.steps().filter(step => {
+    not step.is_wait()
+      and not scenes.has(:cook(dish, step, :steady))
+      and not scenes.has(:cook(dish, step, :lingering))
+  })
+}
+
+// `scenes` is a whole running order, with any padding.
+pub fn Commission.is_met(self, scenes: [Scene], slot: Slot, bill: Bill) -> Bool {
+  dishes = dishes_served(scenes)
+  counted = dishes.count(dish => @counts(dish))
+  match self {
+    :pastry | :italian | :meringue => counted >= 2
+    :pudding => counted >= 2 and counted == dishes.size
+    :banquet => Dish.all.all(dish => dishes.has(dish) or not @counts(dish))
+    :no_cheating => doubles_for(scenes).size <= dishes.size
+    :full_table => dishes.size == slot.max_dishes
+    :thrift => bill.total() <= thrifty_bill(slot)
+    :no_waiting => not scenes.any(scene => scene.is_waiting())
+    :masterclass => dishes.all(dish => shortcuts(dish, scenes).is_empty())
+  }
+}
