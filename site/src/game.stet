@@ -31,4 +31,4 @@ pub fn wrap() { @saved.change(it => it.wrap()) }
 
 pub fn move_on() { @saved.change(it => it.move_on()) }
 
-pub fn start_series() { @saved.set(Series()) }
+pub fn start_series() { @saved.set(Series.dealt(Random.below(1_000_000_000))) }

@@ -1,5 +1,6 @@
 // What's read back from the browser's storage, and what's refused.
 import json
+import ./commissions { Commission }
 import ./dishes { Dish }
 import ./series { Series }
 
@@ -15,18 +16,27 @@ const finished: Str = embed "first_saves/finished.json"
 // The last release without commissions took that review on to pizza and an omelette.
 const third_on_air: Str = embed "first_saves/third_on_air.json"
 
+// Going on air now puts the episode's three offers at the bottom of the deck.
+fn with_offers_passed_over(saved: Str) -> Series {
+  deck = [
+    Commission.banquet, :pudding, :thrift, :no_waiting, :italian, :masterclass, :meringue, :pastry,
+    :no_cheating, :full_table,
+  ]
+  json.decode<Series>(saved.replace(`"phase":`, "\"deck\":{json.encode(deck)},\"phase\":"))
+}
+
 test "a series that the first release saved plays on as it did then" {
   var series = json.decode<Series>(planning)
   series.go_on_air()
   series.call_close_up(100)
-  expect series == json.decode<Series>(on_air)
+  expect series == with_offers_passed_over(on_air)
   series.wrap()
 
   // Its dull steps cost more viewers then, so it now draws 2,000 more, which earns 24p.
   rerated = reviewing
     .replace(`194000,"spent":6800,"earned":6228`, `196000,"spent":6800,"earned":6252`)
     .replace(`"cash":6914`, `"cash":6938`)
-  expect series == json.decode<Series>(rerated)
+  expect series == with_offers_passed_over(rerated)
 }
 
 test "a rating that's been recorded stays as it was" {
@@ -48,6 +58,14 @@ test "a broadcast from before commissions ends with the rating and earnings that
   series.wrap()
   expect series.history[2].rating == 281_000 and series.history[2].earned == 8072
   expect series.cash == 9386
+}
+
+test "an older save is offered the top of the deck in its next episode to go on air" {
+  var series = json.decode<Series>(each(planning, on_air, reviewing, third_on_air))
+  series.wrap()
+  series.move_on()
+  expect series.slot() == :teatime
+  expect series.commissions_offered() == [:pastry, :no_cheating, :full_table]
 }
 
 fn is_refused(saved: Str, edits: [(Str, Str)]) -> Bool {

@@ -2,7 +2,9 @@
 import json { Json }
 import ./audience { audience, close_up_seconds, lost_by_waiting, max_close_ups, rating }
 import ./bill { Larder, is_leftover, leftovers_add_up, oven_price, stock }
+import ./commissions { Commission }
 import ./course { Course }
+import ./deck { after_offering, offers, shuffled }
 import ./dishes { Dish }
 import ./episode { Draft, Episode, Refusal }
 import ./plan { Change, Plan }
@@ -77,6 +79,7 @@ pub type Series {
   pub readonly history: List<Aired>,
   pub readonly plan: Plan,
   pub readonly sponsor: Sponsor? = none,
+  pub readonly deck: List<Commission> = Commission.all,
   pub readonly phase: Phase,
 }
   claim @history.size <= episodes_in_series
@@ -141,6 +144,9 @@ pub fn Series.new() -> Series {
   Series { cash: starting_cash, ovens: 1, larder: Map(), history: [], plan, phase: :planning }
 }
 
+// A new series, with its own order of commissions.
+pub fn Series.dealt(seed: Int) -> Series { Series { ..Series(), deck: shuffled(seed) } }
+
 // The episode that's being planned, broadcast or reviewed, counting from 1.
 pub fn Series.episode_number(self) -> Int {
   if @phase is :planning | :on_air(_) { @history.size + 1 } else { @history.size }
@@ -197,6 +203,11 @@ pub fn Series.sign(edit self, sponsor: Sponsor?) {
   if @phase is :planning { @sponsor = sponsor }
 }
 
+// The commissions that the episode being planned may take. The first episode has none.
+pub fn Series.commissions_offered(self) -> List<Commission> {
+  if @phase is :planning and not @history.is_empty() { offers(@deck, @slot()) } else { [] }
+}
+
 // Pays for the plan, and begins its broadcast.
 pub fn Series.go_on_air(edit self) fails Refusal {
   claim if fails { identical(self, old self) }
@@ -244,6 +255,9 @@ pub fn Series.go_on_air(edit self) fails Refusal {
   if episode.bill.total() > @cash { fail Refusal.too_dear }
   prove every line in episode.bill.purchases { is_leftover(line.ingredient, line.in_larder) }
   (paid, stale) = (u32(episode.bill.total()), @stale())
+
+  // The deck moves on now, since the broadcast may earn a slot that would have had other offers.
+  @deck = after_offering(@deck, @commissions_offered(), none)
   @cash -= paid
   @ovens = max(@ovens, episode.bill.kitchen.ovens)
   @larder = episode.bill.larder_afterward()

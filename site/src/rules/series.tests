@@ -280,3 +280,23 @@ test "a dish keeps its cuts and paces all episode, on the menu or off" (moves: L
     expect series.draft() == Draft(menu, series.slot(), series.plan.kitchen, series.larder, 1)
   }
 }
+
+test "the first episode has no offers, and leaves the deck as it was" {
+  var series = with_pie_cut()
+  expect series.commissions_offered().is_empty()
+  air(edit series)
+  expect series.commissions_offered() == [:pastry, :no_cheating, :full_table]
+}
+
+test "it's the offers of the slot that aired that go to the bottom, and not those of a new slot" {
+  var series = with_pie_cut()
+  for _ in 0..2 {
+    air(edit series)
+    series.change_plan(:add(if series.history.size == 1 { :omelette } else { :pie }))
+  }
+
+  expect series.commissions_offered() == [:thrift, :no_waiting, :masterclass]
+  air(edit series, close_ups: [285, 405, 460])
+  expect series.slot() == :teatime
+  expect series.commissions_offered() == [:pudding, :italian, :pastry]
+}
