@@ -24,6 +24,8 @@ pub table Commission | label: Str            | slot: Slot  | advance: Int | term
 
 pub Commission is Json
 
+pub fn advance_for(commission: Commission?) -> Int { commission?.advance else 0 }
+
 // Whether the terms ask for this dish, by name or by kind.
 pub fn Commission.counts(self, dish: Dish) -> Bool {
   match self {

@@ -2,9 +2,10 @@
 // Episode can be broadcast.
 import json { Json }
 import ./bill { Bill, Larder, consumed, stock }
+import ./commissions { Commission }
 import ./course { Course, Double, Scene, credits_seconds }
 import ./ingredients { Ingredient }
-import ./rundown { Rundown, doubles_for, planned_script, script, spare_seconds }
+import ./rundown { Rundown, doubles_for, planned_script, script, spare_seconds, wrapped_up }
 import ./scheduler { schedule }
 import ./slots { Slot }
 import ./timetable { Kitchen, Ovens, Timetable }
@@ -23,7 +24,11 @@ pub type Episode {
 
 pub Episode is Json
 
-pub type Refusal = nothing_to_cook | overruns | not_ready | too_dear | not_planning
+pub fn Episode.meets(self, commission: Commission) -> Bool {
+  commission.is_met(@rundown.scenes, @rundown.slot, @bill)
+}
+
+pub type Refusal = nothing_to_cook | overruns | not_ready | terms_not_met | too_dear | not_planning
 
 // What a menu would come to. It may well be too long, too slow or too dear.
 pub data Draft { slot: Slot, scenes: List<Scene>, timetable: Timetable, bill: Bill }
@@ -43,6 +48,10 @@ pub fn Draft.new(
 pub fn Draft.doubles(self) -> List<Double> { doubles_for(@scenes) }
 
 pub fn Draft.spare_seconds(self) -> Int { spare_seconds(@scenes, @slot) }
+
+pub fn Draft.meets(self, commission: Commission) -> Bool {
+  commission.is_met(wrapped_up(@scenes, @slot), @slot, @bill)
+}
 
 pub fn Draft.late_copies(self) -> Int {
   doubles = @doubles()

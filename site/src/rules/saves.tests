@@ -3,6 +3,7 @@ import json
 import ./commissions { Commission }
 import ./dishes { Dish }
 import ./series { Series }
+import ./weeks { commissioned }
 
 // The first release wrote these, so don't make them afresh. They follow a second episode, of jam
 // tarts at teatime, with a sponsor, a new oven and a close-up.
@@ -131,4 +132,23 @@ test "the larder and the ovens are what the broadcast's bill left" {
 
 test "an episode can't be refunded in its review" {
   expect is_refused(reviewing, [(`"spent":6800`, `"spent":0`), (`"cash":6914`, `"cash":13714`)])
+}
+
+test "a save can't have taken a commission that isn't on offer" {
+  saved = json.encode(commissioned(:thrift, [:omelette]))
+  expect not is_refused(saved, [(`"taken":"thrift"`, `"taken":"pastry"`)])
+  expect is_refused(saved, [(`"taken":"thrift"`, `"taken":"masterclass"`)])
+}
+
+test "a saved broadcast's commission has had its terms met, and has left the deck" {
+  var series = commissioned(:pudding, [:crumble, :tarts])
+  series.go_on_air()
+  saved = json.encode(series)
+  expect is_refused(saved, [(`"deck":[`, `"deck":["pudding",`)])
+
+  // These two have the same advance.
+  expect is_refused(saved, [
+    (`"no_waiting"`, `"pudding"`),
+    (`"commission":"pudding"`, `"commission":"no_waiting"`),
+  ])
 }

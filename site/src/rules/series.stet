@@ -2,7 +2,7 @@
 import json { Json }
 import ./audience { audience, close_up_seconds, lost_by_waiting, max_close_ups, rating }
 import ./bill { Larder, is_leftover, leftovers_add_up, oven_price, stock }
-import ./commissions { Commission }
+import ./commissions { Commission, advance_for }
 import ./course { Course }
 import ./deck { after_offering, offers, shuffled }
 import ./dishes { Dish }
@@ -28,9 +28,12 @@ pub type Broadcast {
   pub readonly sponsor: Sponsor?,
   pub readonly stale: List<Dish>,
   pub readonly close_ups: List<Size> = [],
+  pub readonly commission: Commission? = none,
 }
   // The whole bill has been paid, even if the broadcast was read from a save.
   claim @paid == @episode.bill.amount_due()
+  // A commission is only ever paid for a broadcast that meets its terms.
+  claim if @commission is some(commission) { @episode.meets(commission) }
 
 pub Broadcast is Json
 
@@ -58,7 +61,7 @@ pub fn Broadcast.can_close_up(self, second: Size) -> Bool {
     and @close_ups.all(start => start + close_up_seconds <= second)
 }
 
-// The record of an episode that has gone out.
+// The record of an episode that has gone out. `earned` leaves out its commission's advance.
 pub data Aired is Json {
   slot: Slot,
   dishes: List<Dish>,
@@ -66,12 +69,14 @@ pub data Aired is Json {
   rating: Size,
   spent: Pence,
   earned: Pence,
+  commission: Commission? = none,
 }
 
 pub type Phase = planning | on_air(Broadcast) | reviewing(Broadcast) | finished
 
 pub Phase is Json
 
+// `taken` is the commission that the episode being planned has taken, if any.
 pub type Series {
   pub readonly cash: Pence,
   pub readonly ovens: Ovens,
@@ -80,14 +85,29 @@ pub type Series {
   pub readonly plan: Plan,
   pub readonly sponsor: Sponsor? = none,
   pub readonly deck: List<Commission> = Commission.all,
+  pub readonly taken: Commission? = none,
   pub readonly phase: Phase,
 }
   claim @history.size <= episodes_in_series
   claim if @phase is :planning | :on_air(_) { @history.size < episodes_in_series }
   // Every penny is accounted for, and whatever is on air has already been paid for.
-  claim @cash + paid_for(@phase)
-    == starting_cash + @history.sum(aired => Int(aired.earned) - aired.spent)
+  claim @cash + paid_for(@phase) - advance_for(commission_on_air(@phase))
+    == starting_cash
+      + @history.sum(aired => Int(aired.earned) + advance_for(aired.commission) - aired.spent)
+  // A commission is in the deck, on air or in the record, and just once, so it pays once at most.
+  claim every commission in Commission.all {
+    @deck.count(it => it == commission)
+        + (if commission_on_air(@phase) == commission { 1 } else { 0 })
+        + @history.count(aired => aired.commission == commission)
+      == 1
+  }
   claim if @phase is :reviewing(broadcast) { @history.last()?.spent == broadcast.paid }
+  // Only a commission that's on offer can be taken, so each episode begins with none.
+  claim if @taken is some(taken) {
+    @phase is :planning
+      and not @history.is_empty()
+      and offers(@deck, Slot.earned_by(best_rating(@history))).has(taken)
+  }
   // The show begins with one oven and a bare larder, which only ever holds leftovers. That limits
   // what an edited save can pretend to have had, to get out of a bill.
   claim if @history.is_empty() { starts_bare(@phase, @larder, @ovens) }
@@ -124,6 +144,10 @@ fn paid_for(phase: Phase) -> Int {
   if phase is :on_air(broadcast) { broadcast.paid } else { 0 }
 }
 
+spec fn commission_on_air(phase: Phase) -> Commission? {
+  if phase is :on_air(broadcast) { broadcast.commission } else { none }
+}
+
 spec fn episode_on_air(phase: Phase) -> Episode? {
   if phase is :on_air(broadcast) { broadcast.episode } else { none }
 }
@@ -156,8 +180,10 @@ pub fn Series.best_rating(self) -> Int {
   claim every aired in @history { aired.rating <= result }
   claim result >= 0 and @has_reached(result)
 
-  @history.map(aired => aired.rating).max() else 0
+  best_rating(@history)
 }
+
+fn best_rating(history: [Aired]) -> Int { history.map(aired => aired.rating).max() else 0 }
 
 // Whether any episode so far has had this many viewers.
 spec fn Series.has_reached(self, viewers: Int) -> Bool {
@@ -208,13 +234,23 @@ pub fn Series.commissions_offered(self) -> List<Commission> {
   if @phase is :planning and not @history.is_empty() { offers(@deck, @slot()) } else { [] }
 }
 
-// Pays for the plan, and begins its broadcast.
+// Takes one of the offers in place of any other, or gives it back.
+pub fn Series.take_commission(edit self, commission: Commission?) {
+  if commission is some(wanted) and not @commissions_offered().has(wanted) { return }
+  @taken = commission
+}
+
+// What the episode being planned can cost, which includes its commission's advance.
+pub fn Series.budget(self) -> Int { @cash + advance_for(@taken) }
+
+// Collects any advance, pays for the plan, and begins its broadcast.
 pub fn Series.go_on_air(edit self) fails Refusal {
   claim if fails { identical(self, old self) }
   claim if succeeds {
     @phase is :on_air(broadcast)
       and broadcast.paid == broadcast.episode.bill.amount_due()
-      and @cash == old @cash - broadcast.paid
+      and @cash == old @cash + advance_for(old @taken) - broadcast.paid
+      and broadcast.commission == old @taken
       and broadcast.episode.rundown.slot == (old self).slot()
       // The bill lets off only the ovens and ingredients that the show really had.
       and broadcast.episode.bill.ovens_owned == old @ovens
@@ -245,24 +281,28 @@ pub fn Series.go_on_air(edit self) fails Refusal {
 
   // A plan is refused only for a fault that its draft shows, and costs just what that said.
   claim if (old self).draft() returns draft {
-    price = draft.bill.amount_due()
-    is_sound = not @plan.menu.is_empty() and draft.can_be_made() and price <= old @cash
-    succeeds == (old @phase is :planning and is_sound) and (fails or @cash == old @cash - price)
+    left = old @cash + advance_for(old @taken) - draft.bill.amount_due()
+    meets_terms = if old @taken is some(taken) { draft.meets(taken) } else { true }
+    is_sound = not @plan.menu.is_empty() and draft.can_be_made() and meets_terms and left >= 0
+    succeeds == (old @phase is :planning and is_sound) and (fails or @cash == left)
   }
 
   if @phase is not :planning { fail Refusal.not_planning }
   episode = Episode.produce(@plan.menu, @slot(), @plan.kitchen, @larder, @ovens)
-  if episode.bill.total() > @cash { fail Refusal.too_dear }
+  if @taken is some(taken) and not episode.meets(taken) { fail Refusal.terms_not_met }
+  if episode.bill.total() > @budget() { fail Refusal.too_dear }
   prove every line in episode.bill.purchases { is_leftover(line.ingredient, line.in_larder) }
-  (paid, stale) = (u32(episode.bill.total()), @stale())
+  (paid, stale, commission) = (u32(episode.bill.total()), @stale(), @taken)
+  left = u32(@budget() - paid)
 
   // The deck moves on now, since the broadcast may earn a slot that would have had other offers.
-  @deck = after_offering(@deck, @commissions_offered(), none)
-  @cash -= paid
+  @deck = after_offering(@deck, @commissions_offered(), commission)
+  @taken = none
+  @cash = left
   @ovens = max(@ovens, episode.bill.kitchen.ovens)
   @larder = episode.bill.larder_afterward()
   proof leftovers_add_up(episode.bill, old @larder, episode.rundown.scenes, @larder)
-  @phase = :on_air(Broadcast { episode, paid, sponsor: @sponsor, stale })
+  @phase = :on_air(Broadcast { episode, paid, sponsor: @sponsor, stale, commission })
 }
 
 pub fn Series.call_close_up(edit self, second: Size) {
@@ -309,6 +349,7 @@ fn Broadcast.record(self) -> Aired {
     rating: viewers,
     spent: @paid,
     earned: u32(channel_fee + advertising(viewers) + @sponsorship()),
+    commission: @commission,
   }
 }
 

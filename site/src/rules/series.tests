@@ -1,5 +1,6 @@
 import ./course { Pace }
 import ./timetable { Kitchen }
+import ./weeks { commissioned, second_week }
 
 fn with_pie_cut() -> Series {
   var series = Series()
@@ -299,4 +300,44 @@ test "it's the offers of the slot that aired that go to the bottom, and not thos
   air(edit series, close_ups: [285, 405, 460])
   expect series.slot() == :teatime
   expect series.commissions_offered() == [:pudding, :italian, :pastry]
+}
+
+test "only an offer can be taken, and it can be swapped or given back for nothing" {
+  var series = second_week([:omelette])
+  before = copy series
+  series.take_commission(:thrift)
+  expect series.taken is none
+  series.take_commission(:pastry)
+  series.take_commission(:no_cheating)
+  series.take_commission(:banquet)
+  expect series.taken == Commission.no_cheating and series.cash == before.cash
+  series.take_commission(none)
+  expect series == before
+}
+
+test "an advance is paid once, on going on air, and can pay for that episode" {
+  var series = commissioned(:thrift, [:crumble, :tarts], cash: 4500)
+  series.go_on_air()
+  expect series.cash == 0 and series.taken is none
+  series.take_commission(:pastry)
+  expect series.go_on_air() fails Refusal.not_planning
+  series.wrap()
+  expect series.cash == 7076 and series.history[1].spent == 6000
+  series.move_on()
+  expect series.taken is none and not series.deck.has(:thrift)
+}
+
+test "a plan can't air if it's a penny more than the cash and the advance" {
+  var series = commissioned(:thrift, [:crumble, :tarts], cash: 4499)
+  expect series.go_on_air() fails Refusal.too_dear
+}
+
+test "a plan that doesn't meet its terms can air only once the commission is given back" {
+  var series = commissioned(:thrift, [:crumble, :tarts])
+  series.change_plan(each(Change.set_assistants(2), Change.set_ovens(2)))
+  expect series.go_on_air() fails Refusal.terms_not_met
+  series.take_commission(none)
+  bill = series.draft().bill.total()
+  series.go_on_air()
+  expect series.cash == 50_000 - bill and series.deck.has(:thrift)
 }
