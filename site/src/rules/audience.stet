@@ -28,7 +28,12 @@ pub spec fn lost_by_waiting(viewers: Int, close_ups: [Size], second: Int) -> Int
 }
 
 // The audience as each second begins, and last of all as the credits end.
-pub fn audience(rundown: Rundown, stale: [Dish], close_ups: [Size]) -> List<Size> {
+pub fn audience(
+  rundown: Rundown,
+  stale: [Dish],
+  close_ups: [Size],
+  is_trailed: Bool,
+) -> List<Size> {
   claim result.size == rundown.slot.seconds + 1
 
   // Every second of waiting loses viewers, for as long as there are any.
@@ -46,7 +51,8 @@ pub fn audience(rundown: Rundown, stale: [Dish], close_ups: [Size]) -> List<Size
   }
 
   scores = appeals(rundown.scenes, stale)
-  var curve: List<Size> = [rundown.slot.lead_in]
+  opening = rundown.slot.opening_audience(is_trailed)
+  var curve: List<Size> = [opening]
   for second in 0..rundown.slot.seconds {
     // A close-up doubles the effect of whatever is on screen, for better or worse.
     zoom = if is_close_up(close_ups, second) { 2 } else { 1 }
@@ -56,7 +62,7 @@ pub fn audience(rundown: Rundown, stale: [Dish], close_ups: [Size]) -> List<Size
       curve.push(after_waiting)
     } else {
       score = neutral_appeal + (scores[rundown.index_at(second)] - neutral_appeal) * zoom
-      deserved = max(rundown.slot.lead_in * score / neutral_appeal, 0)
+      deserved = max(opening * score / neutral_appeal, 0)
       curve.push(max(viewers + (deserved - viewers) / inertia, after_waiting))
     }
   }

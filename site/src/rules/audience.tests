@@ -1,7 +1,7 @@
 import ./course { Scene }
 
 fn watch(scene: Scene, close_ups: [Size] = []) -> List<Size> {
-  audience(Rundown.fit([scene], :lunchtime) else panic("it fits"), [], close_ups)
+  audience(Rundown.fit([scene], :lunchtime) else panic("it fits"), [], close_ups, false)
 }
 
 const searing = Scene.cook(:pie, :sear_beef, :steady)

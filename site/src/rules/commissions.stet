@@ -26,6 +26,20 @@ pub Commission is Json
 
 pub fn advance_for(commission: Commission?) -> Int { commission?.advance else 0 }
 
+table usual_target(slot: Slot) -> Int {
+  :lunchtime  => 150_000
+  :teatime    => 330_000
+  :evening    => 600_000
+  :prime_time => 1_100_000
+}
+
+// The rating that wins a rosette.
+pub fn Commission.target(self, slot: Slot, is_trailed: Bool) -> Int {
+  tenths = if self is :no_cheating | :thrift { 9 } else { 10 }
+  untrailed = usual_target(slot) * tenths / 10
+  if is_trailed { untrailed * 11 / 10 / 1000 * 1000 } else { untrailed }
+}
+
 // Whether the terms ask for this dish, by name or by kind.
 pub fn Commission.counts(self, dish: Dish) -> Bool {
   match self {

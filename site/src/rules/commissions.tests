@@ -105,3 +105,18 @@ test "the terms agree with a plain model, for any menu, cuts and paces" (seed: u
   bill = Bill(script(menu), usual_kitchen, Map(), 1).total()
   expect met_by(menu, slot: slot) == Commission.all.filter(it => model_meets(it, menu, slot, bill))
 }
+
+fn targets(commission: Commission, is_trailed: Bool) -> List<Int> {
+  Slot.all.map(slot => commission.target(slot, is_trailed))
+}
+
+test "a target is a tenth lower for two commissions, and a tenth higher when it's trailed" {
+  commission = each(Commission.all)
+  if commission is :no_cheating | :thrift {
+    expect targets(commission, false) == [135_000, 297_000, 540_000, 990_000]
+    expect targets(commission, true) == [148_000, 326_000, 594_000, 1_089_000]
+  } else {
+    expect targets(commission, false) == [150_000, 330_000, 600_000, 1_100_000]
+    expect targets(commission, true) == [165_000, 363_000, 660_000, 1_210_000]
+  }
+}

@@ -29,6 +29,7 @@ pub type Broadcast {
   pub readonly stale: List<Dish>,
   pub readonly close_ups: List<Size> = [],
   pub readonly commission: Commission? = none,
+  pub readonly is_trailed: Bool = false,
 }
   // The whole bill has been paid, even if the broadcast was read from a save.
   claim @paid == @episode.bill.amount_due()
@@ -50,7 +51,15 @@ pub fn Broadcast.audience(self) -> List<Size> {
     result[second] - result[second + 1] <= lost_by_waiting(result[second], @close_ups, second)
   }
 
-  audience(@episode.rundown, @stale, @close_ups)
+  audience(@episode.rundown, @stale, @close_ups, @is_trailed)
+}
+
+pub fn Broadcast.opening_audience(self) -> Size {
+  @episode.rundown.slot.opening_audience(@is_trailed)
+}
+
+pub fn Broadcast.target(self) -> Int? {
+  @commission.map(it => it.target(@episode.rundown.slot, @is_trailed))
 }
 
 pub fn Broadcast.sponsorship(self) -> Int { @sponsor?.pays_for(@episode.rundown.scenes) else 0 }
@@ -70,6 +79,11 @@ pub data Aired is Json {
   spent: Pence,
   earned: Pence,
   commission: Commission? = none,
+  is_trailed: Bool = false,
+}
+
+pub fn Aired.has_rosette(self) -> Bool {
+  @commission is some(commission) and @rating >= commission.target(@slot, @is_trailed)
 }
 
 pub type Phase = planning | on_air(Broadcast) | reviewing(Broadcast) | finished
@@ -108,6 +122,8 @@ pub type Series {
       and not @history.is_empty()
       and offers(@deck, Slot.earned_by(best_rating(@history))).has(taken)
   }
+  // A broadcast is trailed just when the one before it won a rosette.
+  claim if @phase is :on_air(broadcast) { broadcast.is_trailed == ends_with_rosette(@history) }
   // The show begins with one oven and a bare larder, which only ever holds leftovers. That limits
   // what an edited save can pretend to have had, to get out of a bill.
   claim if @history.is_empty() { starts_bare(@phase, @larder, @ovens) }
@@ -198,6 +214,13 @@ pub fn Series.slot(self) -> Slot {
 }
 
 pub fn Series.stale(self) -> List<Dish> { @history.last()?.dishes else [] }
+
+// Whether the next episode to go out is trailed.
+pub fn Series.is_trailed(self) -> Bool { ends_with_rosette(@history) }
+
+fn ends_with_rosette(history: [Aired]) -> Bool {
+  history.last() is some(latest) and latest.has_rosette()
+}
 
 pub fn Series.draft(self) -> Draft { Draft(@plan.menu, @slot(), @plan.kitchen, @larder, @ovens) }
 
@@ -292,7 +315,8 @@ pub fn Series.go_on_air(edit self) fails Refusal {
   if @taken is some(taken) and not episode.meets(taken) { fail Refusal.terms_not_met }
   if episode.bill.total() > @budget() { fail Refusal.too_dear }
   prove every line in episode.bill.purchases { is_leftover(line.ingredient, line.in_larder) }
-  (paid, stale, commission) = (u32(episode.bill.total()), @stale(), @taken)
+  (paid, stale) = (u32(episode.bill.total()), @stale())
+  (commission, is_trailed) = (@taken, @is_trailed())
   left = u32(@budget() - paid)
 
   // The deck moves on now, since the broadcast may earn a slot that would have had other offers.
@@ -302,7 +326,7 @@ pub fn Series.go_on_air(edit self) fails Refusal {
   @ovens = max(@ovens, episode.bill.kitchen.ovens)
   @larder = episode.bill.larder_afterward()
   proof leftovers_add_up(episode.bill, old @larder, episode.rundown.scenes, @larder)
-  @phase = :on_air(Broadcast { episode, paid, sponsor: @sponsor, stale, commission })
+  @phase = :on_air(Broadcast { episode, paid, sponsor: @sponsor, stale, commission, is_trailed })
 }
 
 pub fn Series.call_close_up(edit self, second: Size) {
@@ -350,6 +374,7 @@ fn Broadcast.record(self) -> Aired {
     spent: @paid,
     earned: u32(channel_fee + advertising(viewers) + @sponsorship()),
     commission: @commission,
+    is_trailed: @is_trailed,
   }
 }
 

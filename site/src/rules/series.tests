@@ -341,3 +341,38 @@ test "a plan that doesn't meet its terms can air only once the commission is giv
   series.go_on_air()
   expect series.cash == 50_000 - bill and series.deck.has(:thrift)
 }
+
+fn thrift_week_with(changes: [Change]) -> Series {
+  var series = commissioned(:thrift, [:crumble, :tarts], cash: 4500)
+  for change in changes { series.change_plan(change) }
+  air(edit series)
+  series
+}
+
+test "a rating that just reaches its target wins a rosette" {
+  series = thrift_week_with([:set_pace(:crumble, :rub_crumble, :lingering)])
+  expect series.history[1].rating == 297_000 and series.history[1].has_rosette()
+  expect series.is_trailed()
+}
+
+test "a rating that's short wins no rosette, and keeps the advance" {
+  series = thrift_week_with([:set_pace(:crumble, :split_vanilla, :rushed)])
+  expect series.history[1].rating == 296_000 and not series.history[1].has_rosette()
+  expect not series.is_trailed() and series.cash == 3500 + 296 * 12
+}
+
+fn air_pizza_and_spaghetti(edit series: Series) -> Aired {
+  for dish in [Dish.pizza, :spaghetti] { series.change_plan(:add(dish)) }
+  air(edit series)
+  series.history[2]
+}
+
+test "the one episode after a rosette is trailed, and its rating counts as usual" {
+  var trailed = thrift_week_with([]), untrailed = second_week([:crumble, :tarts])
+  air(edit untrailed)
+  expect untrailed.history[1].rating == 298_000 and not untrailed.history[1].has_rosette()
+  expect air_pizza_and_spaghetti(edit untrailed).rating == 293_000
+  expect air_pizza_and_spaghetti(edit trailed).rating == 322_000
+  expect untrailed.slot() == :teatime and trailed.slot() == :evening
+  expect not trailed.is_trailed()
+}

@@ -21,6 +21,11 @@ claim every lower: Slot {
   }
 }
 
+// A trailer makes the audience that an episode opens with a tenth larger.
+pub fn Slot.opening_audience(self, is_trailed: Bool) -> Size {
+  if is_trailed { @lead_in * 11 / 10 } else { @lead_in }
+}
+
 pub fn Slot.next(self) -> Slot? { Slot.all.get(Int(self) + 1) }
 
 // The best slot that this rating earns.
