@@ -1,14 +1,27 @@
-// The three things that a plan has to get right, as they're put to the player.
+// The things that a plan has to get right, as they're put to the player.
 import ./format
+import ./rules/commissions { Commission, shortcuts, thrifty_bill }
+import ./rules/dishes { Dish }
 import ./rules/episode { Draft }
+import ./rules/rundown { dishes_served }
 import ./rules/timetable { prep_seconds }
 
 pub type Standing = good | doubtful | failing
 
-pub data Check { key title: Text, standing: Standing, verdict: Text, advice: Text = "" }
+// The director gives the advice of an `is_urgent` check before any other.
+pub data Check {
+  key title: Text,
+  standing: Standing,
+  verdict: Text,
+  advice: Text = "",
+  is_urgent: Bool = false,
+}
 
-pub fn checks(draft: Draft, cash: Int) -> List<Check> {
-  [air_time(draft), backstage(draft), budget(draft, cash)]
+// `cash` includes the advance for a commission that's been taken.
+pub fn checks(draft: Draft, cash: Int, taken: Commission?) -> List<Check> {
+  var all: List<Check> = [air_time(draft), backstage(draft), budget(draft, cash)]
+  if taken is some(commission) { all.push(terms(draft, commission)) }
+  all
 }
 
 // A little padding does little harm, and isn't worth a warning.
@@ -88,9 +101,68 @@ fn budget(draft: Draft, cash: Int) -> Check {
   }
 }
 
+// Unmet terms are urgent, since they may call for another menu, and there's no use in cutting this
+// one.
+fn terms(draft: Draft, commission: Commission) -> Check {
+  title = "Commission"
+  if draft.meets(commission) {
+    return Check { title, standing: :good, verdict: "Terms met" }
+  }
+
+  Check {
+    title,
+    standing: :failing,
+    verdict: "Terms not met",
+    advice: "{commission.label} {breach(draft, commission)}, or give it back.",
+    is_urgent: true,
+  }
+}
+
+// What's wrong with a plan that doesn't meet these terms, and how to mend it.
+fn breach(draft: Draft, commission: Commission) -> Text {
+  dishes = dishes_served(draft.scenes)
+  counted = dishes.count(dish => commission.counts(dish))
+  too_few = "and we have {counted}. Add those that the cookbook marks"
+  match commission {
+    :pastry => "needs two dishes with shortcrust, {too_few}"
+    :italian => "needs two dishes with tomato sauce, {too_few}"
+    :meringue => "needs two dishes with meringue, {too_few}"
+    :pudding => if dishes.first_where(dish => not commission.counts(dish)) is some(savory) {
+      "allows only puddings, and {savory.label} isn't one. Drop that dish"
+    } else {
+      "needs two puddings, {too_few}"
+    }
+    :banquet => {
+      missing = Dish.all.filter(dish => commission.counts(dish) and not dishes.has(dish))
+      "has no {missing.map(dish => dish.label).join(" and no ")}. Add what's missing"
+    }
+    :no_cheating => {
+      copies = draft.doubles().size
+      "allows no more copies than dishes, and we have {copies} to {dishes.size}. Make fewer skips"
+    }
+    :full_table => "needs {draft.slot.max_dishes} dishes, and we have {dishes.size}. Fill the menu"
+    :thrift => {
+      (limit, bill) = (thrifty_bill(draft.slot), draft.bill.total())
+      "allows a bill of {format.pounds(limit)}, and ours is {format.pounds(bill)}. Spend less"
+    }
+    :no_waiting => if draft.scenes.first_where(it => it.is_waiting()) is some(:cook(_, step, _)) {
+      "allows no waiting, and “{step.label}” is a wait. Skip that step"
+    } else {
+      "allows no padding, and we have {format.clock(draft.spare_seconds())} to fill. Fill every second"
+    }
+    :masterclass => {
+      dish = dishes.first_where(it => not shortcuts(it, draft.scenes).is_empty())
+        else panic("the terms are met")
+      step = shortcuts(dish, draft.scenes)[0]
+      "can't skip or rush “{step.label}” in {dish.label}. Show that step in full"
+    }
+  }
+}
+
 // What the director says, which is about the worst thing that's wrong.
 pub fn advice(all: [Check]) -> Text {
-  worst = all.first_where(check => check.standing == :failing)
+  worst = all.first_where(check => check.is_urgent)
+    else all.first_where(check => check.standing == :failing)
     else all.first_where(check => check.standing == :doubtful)
   worst?.advice
     else "That's a program. Taller green bars bring more viewers, so polish it, or go on air."

@@ -2,6 +2,7 @@
 import storage
 import widgets/toasts
 import ./checks { checks }
+import ./rules/commissions { Commission }
 import ./rules/plan { Change }
 import ./rules/series { Series }
 import ./rules/sponsors { Sponsor }
@@ -12,11 +13,13 @@ pub live is_started = @saved.found is not none
 pub live is_save_unreadable = @saved.is_unreadable
 pub live current = @saved.value
 pub live draft = @current.draft()
-pub live all_checks = checks(@draft, @current.cash)
+pub live all_checks = checks(@draft, @current.budget(), @current.taken)
 
 pub fn change_plan(change: Change) { @saved.change(it => it.change_plan(change)) }
 
 pub fn sign(sponsor: Sponsor?) { @saved.change(it => it.sign(sponsor)) }
+
+pub fn take_commission(commission: Commission?) { @saved.change(it => it.take_commission(commission)) }
 
 // The button is off for a plan that fails a check, so only another tab can cause a refusal.
 pub fn go_on_air() {

@@ -6,6 +6,7 @@ import ../format
 import ../game
 import ../rules/sponsors { Sponsor }
 import ./backstage { Backstage }
+import ./commissions { Commissions }
 import ./desk { Desk }
 import ./menu { Menu }
 import ./offers { Offers }
@@ -21,6 +22,7 @@ pub view Planner() {
         <strong><Icon name={icons.headset}/>"Director"</strong>
         <span id="advice" role="status">{advice(game.all_checks)}</span>
       </p>
+      if game.current.episode_number() > 1 { <Commissions/> }
       <Menu/>
       <Departments/>
     </div>
