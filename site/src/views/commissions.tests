@@ -2,6 +2,7 @@ import test_tabs { BrowserTab, css }
 import ../playing {
   add_dish, air_at_once, go_on_air, new_game, resume, skip_the_pies_waits, text_of,
 }
+import ../rules/commissions { Commission }
 import ../rules/weeks { commissioned, second_week, with_on_top }
 
 with test_tabs
@@ -141,4 +142,20 @@ test "the planner says when an episode is trailed, and raises its targets" {
   add_dish(tab, "Cheese omelette")
   go_on_air(tab)
   expect text_of(tab, "#watching") == "350,000"
+}
+
+table marked_for(commission: Commission) -> Str {
+  :pastry   => "Steak and ale pie | Jam tarts | Lemon meringue pie | Beef Wellington"
+  :banquet  => "Beef Wellington | Baked Alaska | Croquembouche"
+  :pudding  => "Jam tarts | Pancakes | Apple crumble | Lemon meringue pie | Trifle | Baked Alaska | Croquembouche"
+  :italian  => "Spaghetti | Pizza | Lasagne"
+  :meringue => "Lemon meringue pie | Cheese soufflé | Baked Alaska"
+  else      => ""
+}
+
+test "the cookbook marks the dishes that count, on the menu or off" {
+  commission = each(Commission.all)
+  tab = resume(commissioned(commission, [:lemon_pie], slot: :prime_time))
+  tab.click("Add a dish")
+  expect text_of(tab, ".dish:has(.counts) > strong") == marked_for(commission)
 }

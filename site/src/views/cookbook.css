@@ -26,3 +26,4 @@ small { color: var(--faded); font-size: 0.76rem }
 .tags small { padding: 0 0.45rem; border-radius: 1rem; background: var(--paper) }
 .tags .shared { background: var(--avocado); color: white }
 .tags .stale { background: var(--tomato); color: white }
+.counts { justify-self: center; padding: 0 0.45rem; border-radius: 0.6rem; background: var(--mustard); color: var(--ink); font-weight: 700 }

@@ -42,6 +42,9 @@ view DishCard(dish: Dish, on.choose) {
       <small>
         "{format.span(dish.real_seconds())} · {format.pounds(worth_of_copy(dish.last))} each"
       </small>
+      if game.current.taken is some(taken) and taken.counts(dish) {
+        <small class="counts">"Counts for {taken.label}"</small>
+      }
       if not @is_unlocked {
         <small>"Comes with {dish.slot.label}"</small>
       } else if game.current.plan.has(dish) {
