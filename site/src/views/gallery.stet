@@ -107,7 +107,9 @@ pub view Gallery(broadcast: Broadcast, is_covered: Bool) {
       <Graph broadcast={broadcast} curve={@curve} now={@second}/>
       <ComingUp scenes={@rundown.scenes[@index..min(@index + 4, @rundown.scenes.size)]}/>
     </section>
-    <div class="outside"><Street viewers={@curve[@second]} lead_in={@rundown.slot.lead_in}/></div>
+    <div class="outside">
+      <Street viewers={@curve[@second]} lead_in={broadcast.opening_audience()}/>
+    </div>
   </main>
 }
 

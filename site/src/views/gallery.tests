@@ -1,5 +1,6 @@
 import test_tabs { BrowserTab, becomes_true, css, open_tab, wait }
-import ../playing { add_dish, go_on_air, new_game, skip_the_pies_waits, text_of }
+import ../playing { add_dish, go_on_air, new_game, resume, skip_the_pies_waits, text_of }
+import ../rules/weeks { commissioned }
 
 with test_tabs
 
@@ -137,4 +138,20 @@ test "the host brings out the copies that were paid for, in order, and no others
   expect reveals == ["chilled pastry", "pie filling", "baked pie"].map(
     it => "And here's the {it} I made earlier!"
   )
+}
+
+test "the graph has a commission's target, and follows the average so far" {
+  set_time_limit(120s)
+  tab = resume(commissioned(:thrift, [:crumble, :tarts]))
+  tab.set_frame_rate(5)
+  go_on_air(tab)
+  expect text_of(tab, ".level") == "Average 200,000 | Rosette at 297,000"
+
+  // The graph is 240 high, and reaches 400,000.
+  expect tab.attribute(css(".level.average path"), "d") == "M0 120H480"
+  expect (tab.attribute(css(".level.rosette path"), "d") else "").starts_with("M0 61.")
+  wait(8s)
+  tab.click("Pause")
+  expect text_of(tab, "#average") != "200,000"
+  expect text_of(tab, ".level.average") == "Average {text_of(tab, "#average")}"
 }

@@ -10,3 +10,9 @@ text { fill: #cdb69f; font-size: 12px }
 .goal { fill: white; stroke: var(--night); stroke-width: 3; paint-order: stroke }
 .count { text-anchor: end }
 .time { text-anchor: middle }
+.level path { stroke: currentColor; stroke-width: 2; filter: drop-shadow(0 1px var(--night)) }
+.level text { fill: currentColor; stroke: var(--night); stroke-width: 4; stroke-linejoin: round; paint-order: stroke; font-size: 14px; font-weight: 700; text-anchor: end }
+.level { pointer-events: none }
+.average { color: #9fe0f5 }
+.rosette { color: #fbd04a }
+.rosette path { stroke-dasharray: 9 4 }

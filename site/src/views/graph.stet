@@ -2,6 +2,7 @@
 import ../captions { caption, mood }
 import ../format
 import ../rules/appeal { appeals }
+import ../rules/audience { rating }
 import ../rules/rundown { start_of }
 import ../rules/series { Broadcast }
 import ./bars { Bars }
@@ -28,7 +29,7 @@ pub view Graph(broadcast: Broadcast, curve: [Size], now: Size) {
   live slot = @rundown.slot
   live scores = appeals(@rundown.scenes, broadcast.stale)
   live peak = curve[..now + 1].max() else 0
-  live scale = Scale { seconds: @slot.seconds, viewers: max(@slot.lead_in * 2, @peak) }
+  live scale = Scale { seconds: @slot.seconds, viewers: max(broadcast.opening_audience() * 2, @peak) }
   live begun = if now == 0 { 0 } else { @rundown.index_at(now - 1) + 1 }
   live bars = Bars { name: "scene", count: @begun }
 
@@ -58,11 +59,33 @@ pub view Graph(broadcast: Broadcast, curve: [Size], now: Size) {
     <polyline class="trace" points={@scale.points(curve, 0, now)}/>
     if @slot.next() is some(next) {
       <path class="target" d="M0 {@scale.y(next.earned_at)}H{width}"/>
-      <text class="goal" x="4" y={@scale.y(next.earned_at) - 6.0}>"Target average"</text>
+      <text class="goal" x="4" y={@scale.y(next.earned_at) - 6.0}>
+        if broadcast.commission is none { "Target average" } else { "Next slot" }
+      </text>
+    }
+    if broadcast.target() is some(target) {
+      <Race scale={@scale} target={target} average={rating(curve[..now + 1])}/>
     }
     <circle cx={@scale.x(now)} cy={@scale.y(curve[now])} r="5"/>
   </svg>
   <Legend/>
+}
+
+// A commission's target, and the average so far. Their labels keep to the far side of each other.
+view Race(scale: Scale, target: Int, average: Int) {
+  live is_ahead = average >= target
+
+  <Level name="average" scale={scale} label="Average" viewers={average} is_above={@is_ahead}/>
+  <Level name="rosette" scale={scale} label="Rosette at" viewers={target} is_above={not @is_ahead}/>
+}
+
+view Level(name: Literal, scale: Scale, label: Str, viewers: Int, is_above: Bool) {
+  <g class="level {name}">
+    <path d="M0 {scale.y(viewers)}H{width}"/>
+    <text x={width - 4.0} y={scale.y(viewers) + (if is_above { -5.0 } else { 15.0 })}>
+      "{label} {format.viewers(viewers)}"
+    </text>
+  </g>
 }
 
 view Axes(scale: Scale, step: Int) {

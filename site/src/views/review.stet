@@ -3,8 +3,10 @@ import ../format
 import ../game
 import ../letters { postbag }
 import ../rules/series { Aired, Broadcast, advertising, channel_fee, episodes_in_series }
+import ../rules/commissions { Commission, advance_for }
 import ../rules/dishes { Dish }
 import ../art/plates { DishPicture }
+import ../art/rosette { Rosette }
 import ./graph { Graph }
 import ./ledger { Entry, Ledger }
 
@@ -25,6 +27,9 @@ pub view Review(broadcast: Broadcast, aired: Aired) {
       </section>
     </div>
     <div class="column">
+      if aired.commission is some(commission) {
+        <Outcome commission={commission} aired={aired} is_last={@number == episodes_in_series}/>
+      }
       if @number < episodes_in_series { <Channel aired={aired}/> }
       <section class="panel">
         <h2>"The accounts"</h2>
@@ -36,6 +41,30 @@ pub view Review(broadcast: Broadcast, aired: Aired) {
     </div>
     <Postbag broadcast={broadcast}/>
   </main>
+}
+
+view Outcome(commission: Commission, aired: Aired, is_last: Bool) {
+  live target = commission.target(aired.slot, aired.is_trailed)
+
+  <section id="outcome" class="panel outcome" class.promoted={aired.has_rosette()}>
+    if aired.has_rosette() {
+      <Rosette/>
+      <div>
+        <h2>"A rosette for {commission.label}!"</h2>
+        <p>
+          "You reached its target of {format.viewers(@target)}."
+          if not is_last { " The channel will trail your next episode." }
+        </p>
+      </div>
+    } else {
+      <div>
+        <h2>"No rosette for {commission.label}"</h2>
+        <p>
+          "You were {format.viewers(@target - aired.rating)} short of its target of {format.viewers(@target)}. You keep the advance."
+        </p>
+      </div>
+    }
+  </section>
 }
 
 view Postbag(broadcast: Broadcast) {
@@ -52,6 +81,7 @@ fn accounts(broadcast: Broadcast, aired: Aired) -> List<Entry> {
   bill = broadcast.episode.bill
   entries = [
     Entry { label: "The channel's fee", pence: channel_fee },
+    Entry { label: "The channel's advance", pence: advance_for(aired.commission) },
     Entry { label: "Advertising", pence: advertising(aired.rating) },
     Entry { label: broadcast.sponsor?.label else "Sponsor", pence: broadcast.sponsorship() },
     Entry { label: "Ingredients", pence: -bill.groceries() },

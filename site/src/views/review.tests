@@ -1,5 +1,6 @@
 import test_tabs { css, open_tab }
-import ../playing { add_dish, air_at_once, new_game, skip_the_pies_waits, text_of }
+import ../playing { add_dish, air_at_once, new_game, resume, skip_the_pies_waits, text_of }
+import ../rules/weeks { commissioned }
 
 with test_tabs
 
@@ -22,7 +23,7 @@ test "the review has the rating, the graph and the accounts" {
     "I timed 1:50 in which nothing happened at all.",
     "I nodded off during “Weigh the flour”.",
   ]
-  expect text_of(tab, "#cash") == "£74.14"
+  expect text_of(tab, "#cash") == "£74.14" and tab.count(css("#outcome, .level")) == 0
   expect tab.is_visible(
     "The channel wants an average of 150,000 before it gives you Wednesday teatime."
   )
@@ -74,4 +75,24 @@ test "a new oven is in the accounts, and can't be sent back afterward" {
   expect tab.is_visible("2 ovens") and tab.is_disabled("Cancel an oven")
   tab.press_in("Cancel an oven", "enter")
   expect tab.is_visible("2 ovens")
+}
+
+test "a rosette is announced, and the advance is in the accounts" {
+  tab = resume(commissioned(:thrift, [:crumble, :tarts], cash: 4500))
+  air_at_once(tab)
+  expect text_of(tab, "#rating") == "298,000" and text_of(tab, "#cash") == "£70.76"
+  expect text_of(tab, "#outcome :is(h2, p)")
+    == "A rosette for Thrift week! | You reached its target of 297,000. The channel will trail your next episode."
+  expect text_of(tab, ".ledger dd") == "£35.00 | £15.00 | £35.76 | −£48.00 | −£12.00 | £25.76"
+  expect tab.texts(css(".ledger div")).has("The channel's advance £15.00")
+  expect text_of(tab, ".level") == "Average 298,000 | Rosette at 297,000"
+}
+
+test "a shortfall is announced, and the advance is kept" {
+  tab = resume(commissioned(:thrift, [:crumble, :tarts], cash: 4500))
+  tab.click("Quicker: Split the vanilla")
+  air_at_once(tab)
+  expect text_of(tab, "#outcome :is(h2, p)")
+    == "No rosette for Thrift week | You were 1,000 short of its target of 297,000. You keep the advance."
+  expect text_of(tab, "#cash") == "£70.52"
 }

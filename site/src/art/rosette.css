@@ -1,0 +1,1 @@
+.rosette { display: block; flex: none; width: auto; height: var(--rosette-height, 4rem) }
