@@ -30,7 +30,7 @@ view Trailer() {
 
   <p id="trailer">
     <Icon name={icons.megaphone}/>
-    "This episode is trailed. It opens with {format.viewers(@opening)} viewers, and its targets are a tenth higher."
+    "This episode is trailed. It opens with {format.viewers(@opening)} viewers, and its commissions' targets are a tenth higher."
   </p>
 }
 

@@ -127,7 +127,7 @@ test "the planner says when an episode is trailed, and raises its targets" {
   air_at_once(tab)
   tab.click("Plan episode 3")
   expect text_of(tab, "#trailer")
-    == "This episode is trailed. It opens with 220,000 viewers, and its targets are a tenth higher."
+    == "This episode is trailed. It opens with 220,000 viewers, and its commissions' targets are a tenth higher."
   expect offers_on(tab) == "Pastry week | No cheating | Full table"
   expect text_of(tab, ".sums > :last-child b") == "363,000 | 326,000 | 363,000"
   add_dish(tab, "Pizza")

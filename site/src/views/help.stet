@@ -39,6 +39,14 @@ pub view Help(on.close) {
       "Show it for the first dish, and skip it for the next. Viewers count it as seen."
     </p>
     <p>
+      <strong>"Take a commission. "</strong>
+      "From episode 2, the channel offers up to three, and you may take one. You can't air until its terms are met, or you give it back. Its advance is paid as you go on air, and is yours to keep. Each pays once, and those that you pass over go to the bottom of the deck."
+    </p>
+    <p>
+      <strong>"Win rosettes. "</strong>
+      "Reach a commission's target for a rosette. Your next episode is then trailed, so its audience and its commissions' targets are a tenth higher. Six rosettes and 6,500,000 viewers make a television legend."
+    </p>
+    <p>
       <strong>"Read the charts. "</strong>
       "Point at a bar to see what it is, or Tab to its row and use ← and →."
     </p>

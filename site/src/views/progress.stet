@@ -1,5 +1,6 @@
 // How the series is going, and how it ended.
 import ../art/plates { DishPicture }
+import ../art/rosette { Rosette }
 import ../art/television { Television }
 import ../format
 import ../game
@@ -47,6 +48,12 @@ view RatingsChart() {
           >
             for dish in aired.dishes { <DishPicture dish={dish}/> }
           </span>
+          if aired.commission is some(commission) {
+            <small class="commission">
+              {commission.label}
+              if aired.has_rosette() { <Rosette/> }
+            </small>
+          }
         } else {
           <span class="track"></span>
         }
@@ -58,7 +65,8 @@ view RatingsChart() {
 pub view Finale() {
   live history = game.current.history
   live total = @history.sum(aired => aired.rating)
-  live honor = Honor.earned_by(@total)
+  live rosettes = @history.count(aired => aired.has_rosette())
+  live honor = Honor.earned_by(@total, @rosettes)
   live best_menu = @history.max_by(aired => aired.rating)?.dishes else []
   live showpiece = @best_menu.max_by(dish => dish.wow) else Dish.pie
 
@@ -76,9 +84,12 @@ pub view Finale() {
         "{@history.sum(aired => aired.copies).with_noun("thing", "things")} earlier."
       </p>
       <RatingsChart/>
-      if @honor.next() is some(next) {
-        <p class="note">"“{next.title}” takes {format.viewers(next.earned_at)}."</p>
-      }
+      <p id="honors" class="note">
+        if @honor.next() is some(next) and next != :legend {
+          "“{next.title}” takes {format.viewers(next.earned_at)}. "
+        }
+        "“{Honor.legend.title}” takes {format.viewers(Honor.legend.earned_at)} viewers and {Honor.legend.rosettes} rosettes, and you won {@rosettes.with_noun("rosette", "rosettes")}."
+      </p>
       <button class="cue" on.click={game.start_series()}>"Make another series"</button>
     </section>
   </main>

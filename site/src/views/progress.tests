@@ -1,5 +1,9 @@
-import test_tabs { css, open_tab }
-import ../playing { add_dish, air_at_once, new_game, skip_the_pies_waits, text_of }
+import json
+import test_tabs { css, open_tab, role }
+import ../playing { add_dish, air_at_once, new_game, resume, skip_the_pies_waits, text_of }
+import ../rules/commissions { Commission }
+import ../rules/series { Aired, Series, starting_cash }
+import ../rules/weeks { commissioned }
 
 with test_tabs
 
@@ -35,4 +39,82 @@ test "a pie and seven omelettes end the series, and another can begin" {
     == "Your 8 episodes drew 607,000 viewers in all. You spent £190.00, and made 3 things earlier."
   tab.click("Make another series")
   expect text_of(tab, "#top dd") == "1 of 8 | Tuesday lunchtime | 150,000 | £80.00"
+}
+
+test "the ratings chart has each episode's commission, and any rosette" {
+  set_time_limit(120s)
+  tab = resume(commissioned(:thrift, [:crumble, :tarts]))
+  air_at_once(tab)
+  tab.click("Plan episode 3")
+  add_dish(tab, "Cheese omelette")
+  tab.click("Not a moment wasted")
+  tab.click("Full table")
+  add_dish(tab, "Spaghetti")
+  add_dish(tab, "Pancakes")
+  for step in ["Sift the flour", "Whisk the batter", "Wait for bubbles"] {
+    tab.click("Skip: {step}")
+  }
+
+  air_at_once(tab)
+  tab.click("Plan episode 4")
+  tab.click("Ratings")
+  expect [1, 2, 3].map(row => text_of(tab, ".ratings li:nth-child({row}) small"))
+    == ["", "Thrift week", "Full table"]
+  expect tab.count(role(:img, "Rosette")) == 1
+    and tab.count(css(".ratings li:nth-child(2) .rosette")) == 1
+}
+
+// A finished series whose last seven episodes took commissions, at teatime. The first few won.
+fn finished_with(viewers: Int, rosettes: Int) -> Series {
+  (deck, taken) = (Commission.all[..3], Commission.all[3..])
+  var history = List<Aired>()
+  for week, commission in taken {
+    history.push(Aired {
+      slot: :teatime,
+      dishes: [:omelette],
+      copies: 0,
+      rating: if week < rosettes { 400_000 } else { 200_000 },
+      spent: u32(commission.advance),
+      earned: 0,
+      commission,
+      is_trailed: 0 < week <= rosettes,
+    })
+  }
+
+  rating = viewers - history.sum(aired => aired.rating)
+  history.insert(0, Aired {
+    slot: :lunchtime,
+    dishes: [:pie],
+    copies: 0,
+    rating,
+    spent: 0,
+    earned: 0,
+  })
+
+  json.decode<Series>(
+    json.fill(
+      `{"cash":?,"ovens":1,"larder":[],"history":?,"plan":{},"deck":?,"phase":"finished"}`,
+      starting_cash,
+      history,
+      deck,
+    )
+  )
+}
+
+test "a legend takes both the viewers and the rosettes, as the finale says" {
+  (viewers, rosettes, title, next) = each(
+    (6_500_000, 6, "A television legend", ""),
+    (6_500_000, 5, "Dame Marjorie", ""),
+    (6_499_000, 7, "A national treasure", "“Dame Marjorie” takes 6,500,000. "),
+  )
+  tab = resume(finished_with(viewers, rosettes))
+  expect text_of(tab, "main h2") == title and tab.count(role(:img, "Rosette")) == rosettes
+  expect text_of(tab, "#honors")
+    == "{next}“A television legend” takes 6,500,000 viewers and 6 rosettes, and you won {rosettes} rosettes."
+}
+
+test "the help explains commissions and rosettes" {
+  tab = new_game()
+  tab.click("How to play")
+  expect tab.is_visible("Take a commission.") and tab.is_visible("Win rosettes.")
 }
