@@ -12,7 +12,7 @@ test "the welcome shows once, and a half-made plan outlasts a reload" {
   tab.click("Plan the first episode")
   tab.click("Skip: Bake the pie")
   tab.reload()
-  expect text_of(tab, ".shelf li") == "1 baked pie"
+  expect text_of(tab, ".shelf li") == "Copy 1: baked pie"
 }
 
 test "the band stays muted after a reload" {

@@ -10,6 +10,7 @@
 .shelf li { --food-width: 4.5rem; display: flex; flex-direction: column; align-items: center; margin: 0 }
 .shelf li > :global(svg) { animation: arrive 0.35s ease-out }
 .shelf span { align-self: stretch; margin-top: -2px; padding: 0.15rem 0.2rem; border-top: 6px solid #c08a4e; font-size: 0.74rem; line-height: 1.15; text-align: center }
+.shelf b { display: block }
 .late > :global(svg) { opacity: 0.35 }
 .late strong { color: var(--tomato) }
 

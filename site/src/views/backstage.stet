@@ -89,7 +89,7 @@ view Shelf() {
         <li class.late={not is_ready}>
           <StepPicture dish={double.dish} step={double.step}/>
           <span>
-            <b>"{number + 1}"</b>
+            <b>"Copy {number + 1}:"</b>
             " {double.step.makes}"
             if not is_ready { <strong>" (not ready)"</strong> }
           </span>

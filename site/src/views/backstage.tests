@@ -12,7 +12,7 @@ test "each skip puts a copy under the counter, and on the timetable" {
   tab = new_game()
   expect tab.count(css(".job")) == 0
   tab.click("Skip: Chill the pastry")
-  expect text_of(tab, ".shelf li") == "1 chilled pastry"
+  expect text_of(tab, ".shelf li") == "Copy 1: chilled pastry"
 
   // It goes in after 45 minutes' work, for 90 of the 480.
   chilling = tab.attribute(css(".side-job"), "style") else ""
@@ -24,7 +24,8 @@ test "each skip puts a copy under the counter, and on the timetable" {
 test "with no assistant, no copy is ready" {
   tab = new_game()
   skip_the_pies_waits(tab)
-  expect text_of(tab, ".shelf li") == "1 chilled pastry | 2 pie filling | 3 baked pie"
+  expect text_of(tab, ".shelf li")
+    == "Copy 1: chilled pastry | Copy 2: pie filling | Copy 3: baked pie"
   tab.click("Send an assistant home")
   expect tab.count(css(".shelf .late")) == 3 and tab.is_disabled("Send an assistant home")
 }
@@ -36,7 +37,7 @@ test "a second oven rescues a late copy, and only a new oven can be canceled" {
   tab.click("Skip: Slice the onions")
 
   // It takes 102½ minutes of work, two braises of 135, and 110 to cool.
-  expect text_of(tab, ".shelf .late") == "4 pie filling (not ready)"
+  expect text_of(tab, ".shelf .late") == "Copy 4: pie filling (not ready)"
   expect tab.attribute(css(".job.late"), "aria-label") == "Cool the filling for copy 4: 1 h 50 min"
   expect tab.is_disabled("Cancel an oven")
   tab.click("Buy an oven")

@@ -65,7 +65,7 @@ view StepCard(course: Course, step: Step) {
       <strong>{step.label}</strong>
       <small id="about-{step.name}">
         if @copy_number is some(number) {
-          <b>"Copy {number + 1}"</b> " {step.makes}, {format.pounds(worth_of_copy(step))}"
+          <b>"Copy {number + 1}:"</b> " {step.makes}, {format.pounds(worth_of_copy(step))}"
         } else if not @is_shown {
           "Done backstage"
         } else if step.is_wait() {

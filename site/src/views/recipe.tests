@@ -25,7 +25,7 @@ test "the running order follows the cuts, with a reveal for each skip" {
     "Filling time, 1:50",
     "Credits, 0:20",
   ]
-  expect text_of(tab, "#about-chill_pastry") == "Copy 1 chilled pastry, £2.70"
+  expect text_of(tab, "#about-chill_pastry") == "Copy 1: chilled pastry, £2.70"
   expect text_of(tab, "#about-braise_beef") == "Done backstage"
 }
 
