@@ -33,7 +33,7 @@ ol li:focus-visible { z-index: 1; outline: 2px solid var(--cream) }
 
 .controls { display: flex; flex-wrap: wrap; align-items: center; justify-content: space-between; gap: 0.4rem 1.5rem }
 .checks { display: flex; gap: 0.5rem; margin: 0 }
-.checks div { min-width: 9.5rem; padding-left: 0.6rem; border-left: 3px solid; line-height: 1.25 }
+.checks div { min-width: 9.5rem; padding-inline: 0.6rem 0.3rem; border-left: 3px solid; line-height: 1.25 }
 .checks dt { display: flex; align-items: center; gap: 0.3rem; color: inherit; font-size: 0.7rem; letter-spacing: 0.08em; text-transform: uppercase }
 .checks dd { margin: 0; font-size: 1.1rem; font-weight: 700 }
 .good { color: #b5d66b }
@@ -41,17 +41,30 @@ ol li:focus-visible { z-index: 1; outline: 2px solid var(--cream) }
 .failing { color: #ff8d78 }
 
 .legend { display: flex; flex-wrap: wrap; gap: 0 0.8rem; font-size: 0.74rem }
+.desk .legend { flex: 1 1 0; justify-content: center }
 .legend i { display: inline-block; width: 0.65rem; height: 0.65rem; margin-right: 0.3rem; border-radius: 2px }
 
 @media (max-width: 1200px) {
   .desk .legend { display: none }
 }
 
+@media (max-width: 1050px) {
+  .checks div { min-width: 7.5rem }
+  .checks dd { font-size: 0.9rem }
+}
+
 @media (max-width: 700px) {
   .controls > * { flex: 1 1 100% }
-  .checks div { flex: 1 1 auto; min-width: 0; padding-left: 0.4rem }
+  .checks div { flex: 1 1 auto; min-width: 0; padding-inline: 0.4rem 0 }
   .checks dd { font-size: 0.8rem }
   ol { height: 1.6rem }
+}
+
+/* On a phone, the checks go two to a row. */
+@media (max-width: 560px) {
+  .checks { display: grid; grid-template-columns: 1fr 1fr; gap: 0.25rem 0.5rem }
+  .checks div { line-height: 1.15 }
+  .checks dt { font-size: 0.62rem; line-height: inherit }
 }
 
 @media (max-height: 480px) {

@@ -3,6 +3,7 @@ import ../playing {
   add_dish, air_at_once, go_on_air, new_game, resume, saturday_night, skip_the_pies_waits, text_of,
 }
 import ../rules/dishes { Dish }
+import ../rules/weeks { commissioned }
 
 with test_tabs
 
@@ -87,4 +88,22 @@ test "the running order is to scale, and its bars are lower for last week's dish
   tab.click("Plan episode 2")
   add_dish(tab, "Steak and ale pie")
   expect style_of(tab, rubbing).contains("height: 56%")
+}
+
+// The checks are narrowest at 320 pixels, and just above the widths where the layout changes.
+test "all four checks fit on the desk, with each line whole and clear of the next check" {
+  set_time_limit(120s)
+  tab = resume(
+    commissioned(:pastry, [:wellington, :alaska, :tower], slot: :prime_time, cash: 200_000)
+  )
+  for width in [320, 561, 701, 1051, 1201] {
+    tab.resize(width, 640)
+    checks = tab.bounding_boxes(css(".checks > div"))
+    expect checks.size == 4 and not tab.overflows_horizontally(css("html"))
+    expect tab.bounding_boxes(css(".checks :is(dt, dd)")).all(line => line.height < 24.0)
+    for at, check in checks {
+      expect not tab.overflows_horizontally(css(".checks > :nth-child({at + 1})"))
+      expect checks[..at].all(earlier => not earlier.overlaps(check))
+    }
+  }
 }
