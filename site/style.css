@@ -18,7 +18,7 @@
   --font-heading: "Cooper Black", "Bookman Old Style", Georgia, "DejaVu Serif", serif;
   --font-sans: "Avenir Next", "Segoe UI", "Helvetica Neue", Arial, sans-serif;
   --radius: 10px;
-  scroll-padding-bottom: 13rem;
+  scroll-padding-bottom: 14rem;
 }
 
 /* That padding keeps the focus clear of the desk, which the running order is on. */

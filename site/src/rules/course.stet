@@ -62,6 +62,10 @@ pub fn Scene.is_waiting(self) -> Bool {
   }
 }
 
+pub fn Scene.dish(self) -> Dish? {
+  if self is :cook(dish, _, _) | :reveal(dish, _) | :serve(dish) { dish } else { none }
+}
+
 // A copy of a dish that's prepared backstage from raw ingredients, up to and including `step`.
 pub data Double is Json { dish: Dish, step: Step }
 

@@ -9,7 +9,18 @@
   color: var(--cream);
 }
 
-ol { display: flex; align-items: end; height: 2.8rem; margin: 0; padding: 0; list-style: none }
+.order { --bars-height: 2.8rem; min-width: 0 }
+
+/* A dish that's too short for its name still has room for its picture. */
+.names { --food-width: 1.5rem; display: flex; height: 1.2rem; font-size: 0.75rem; line-height: 1.2rem }
+.names i { flex: none; transition: width 0.3s }
+.names span { display: flex; align-items: center; gap: 0.2rem; min-width: calc(var(--food-width) + 3px); padding-left: 3px; box-shadow: inset 2px 0 var(--cream); transition: width 0.3s }
+.names b { overflow: hidden; text-overflow: ellipsis; white-space: nowrap }
+
+/* A line rises from each dish's first bar to its name. */
+.begins::before { content: ""; position: absolute; bottom: 0; left: 0; height: var(--bars-height); border-left: 2px solid var(--cream); pointer-events: none }
+
+ol { display: flex; align-items: end; height: var(--bars-height); margin: 0; padding: 0; list-style: none }
 
 ol li {
   position: relative;
@@ -57,7 +68,9 @@ ol li:focus-visible { z-index: 1; outline: 2px solid var(--cream) }
   .controls > * { flex: 1 1 100% }
   .checks div { flex: 1 1 auto; min-width: 0; padding-inline: 0.4rem 0 }
   .checks dd { font-size: 0.8rem }
-  ol { height: 1.6rem }
+  .order { --bars-height: 1.6rem }
+  .names { --food-width: 1.25rem; font-size: 0.65rem }
+  .names span { gap: 0.1rem }
 }
 
 /* On a phone, the checks go two to a row. */

@@ -1,10 +1,12 @@
 // The desk along the bottom of the planner, which shows the running order against the slot.
 import icons { Icon }
+import ../art/plates { DishPicture }
 import ../captions { Mood, caption, mood }
 import ../format
 import ../game
 import ../rules/appeal { appeals }
-import ../rules/rundown { wrapped_up }
+import ../rules/course { Scene, titles_seconds }
+import ../rules/rundown { dishes_served, wrapped_up }
 import ./bars { Bars }
 
 pub view Desk() {
@@ -60,13 +62,21 @@ view RunningOrder() {
   live bars = Bars { name: "order", count: @scenes.size }
 
   <div class="order">
+    <DishNames scenes={@scenes} total={@total}/>
     <ol id="order" tabindex="0" aria-label="Scenes" on.keydown={@bars.move_focus(none, event)}>
       for index, scene in @scenes key index {
-        words = "{caption(scene)}, {format.clock(scene.seconds())}"
+        begun = if index > 0 and scene.dish() != @scenes[index - 1].dish() {
+          scene.dish()
+        } else {
+          none
+        }
+        opening = if begun is some(dish) { "{dish.label} begins. " } else { "" }
+        words = "{opening}{caption(scene)}, {format.clock(scene.seconds())}"
         <li
           id={@bars.id(index)}
           tabindex="-1"
           class.waiting={scene.is_waiting()}
+          class.begins={begun is not none}
           data-tip={words}
           style.width="{100.0 * F64(scene.seconds()) / @total}%"
           style.height="{min(22 + @scores[index] * 3 / 10, 100)}%"
@@ -81,4 +91,17 @@ view RunningOrder() {
       "Your slot, {format.clock(@slot.seconds)}"
     </p>
   </div>
+}
+
+// Each dish is named above its own bars, which also say where it begins for those who can't see.
+view DishNames(scenes: [Scene], total: F64) {
+  <p class="names" aria-hidden="true">
+    <i style.width="{100.0 * F64(titles_seconds) / total}%"></i>
+    for dish in dishes_served(scenes) {
+      seconds = scenes.filter(scene => scene.dish() == dish).sum(scene => scene.seconds())
+      <span style.width="{100.0 * F64(seconds) / total}%">
+        <DishPicture dish={dish}/><b>{dish.label}</b>
+      </span>
+    }
+  </p>
 }

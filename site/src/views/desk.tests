@@ -107,3 +107,38 @@ test "all four checks fit on the desk, with each line whole and clear of the nex
     }
   }
 }
+
+test "the running order names each dish where it begins" {
+  set_time_limit(120s)
+  tab = resume(saturday_night([:tarts, :omelette, :pizza]))
+  tab.click("Skip: Weigh the flour")
+  expect tab.texts(css(".order .begins")) == [
+    "Jam tarts begins. Made earlier: weighed flour, 0:10",
+    "Cheese omelette begins. Crack the eggs, 0:45",
+    "Pizza begins. Peel the garlic, 1:00",
+  ]
+  expect text_of(tab, ".names b") == "Jam tarts | Cheese omelette | Pizza"
+
+  // The bars slide to their new widths, so they're measured after a reload.
+  tab.reload()
+  for width in [1280, 320] {
+    tab.resize(width, 800)
+    bars = tab.bounding_boxes(css(".order .begins"))
+    for at, name in tab.bounding_boxes(css(".names span")) {
+      expect (name.x - bars[at].x).abs() < 1.0
+    }
+  }
+}
+
+test "five dishes can be told apart on a phone, even beside a very long wait" {
+  set_time_limit(120s)
+  var series = saturday_night([:wellington, :lemon_pie, :pie, :macaroni, :omelette])
+  if each(false, true) { series.change_plan(:toggle(:pie, :cool_filling)) }
+  tab = resume(series)
+  tab.resize(320, 640)
+  pictures = tab.bounding_boxes(css(".names svg"))
+  expect pictures.size == 5 and not tab.overflows_horizontally(css("html"))
+  for at, picture in pictures {
+    expect picture.width >= 20.0 and (at == 0 or not picture.overlaps(pictures[at - 1]))
+  }
+}
