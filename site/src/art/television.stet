@@ -2,6 +2,7 @@
 import ../captions { caption }
 import ../rules/course { Scene }
 import ../rules/dishes { Dish }
+import ../rules/slots { Slot }
 import ./half_made { HalfMade, color }
 import ./host { Arms, Body, Pose }
 import ./plates { Plated }
@@ -9,6 +10,7 @@ import ./set { Backdrop, Counter, Sunburst }
 
 // `served` has the dishes that are already finished, which stay on the counter.
 pub view Television(
+  slot: Slot,
   scene: Scene,
   subtitle: Str,
   second: Int = 0,
@@ -22,7 +24,7 @@ pub view Television(
           match scene {
             :titles => <TitleCard top="One I Made" bottom="Earlier"/>
             :credits => <TitleCard top="Until" bottom="next week"/>
-            else => <Studio scene={scene} second={second} served={served}/>
+            else => <Studio slot={slot} scene={scene} second={second} served={served}/>
           }
         </g>
       </svg>
@@ -50,13 +52,13 @@ fn pose_for(scene: Scene) -> Pose {
 
 const serving_places = [62, 578, 160, 480]
 
-view Studio(scene: Scene, second: Int, served: [Dish]) {
-  <Backdrop second={second} is_baking={scene is :cook(_, step, _) and step.action == :bake}/>
+view Studio(slot: Slot, scene: Scene, second: Int, served: [Dish]) {
+  <Backdrop slot={slot} second={second} is_baking={scene is :cook(_, step, _) and step.action == :bake}/>
   if scene is :reveal(_, _) {
     <g transform="translate(320 270)" opacity="0.55"><Sunburst color="#fffbe0"/></g>
   }
   <g transform="translate(320 290)"><Body pose={pose_for(scene)}/></g>
-  <Counter/>
+  <Counter slot={slot}/>
   for at, x in serving_places key at {
     if served.get(at) is some(dish) {
       <g class="served" transform="translate({x} 310) scale(0.7)"><Plated dish={dish}/></g>

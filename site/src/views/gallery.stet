@@ -58,6 +58,7 @@ pub view Gallery(broadcast: Broadcast, is_covered: Bool) {
   <main id="screen" class="gallery" tabindex="-1">
     <section class="floor" class.paused={@is_paused} aria-label="The program">
       <Television
+        slot={@rundown.slot}
         scene={@scene}
         subtitle={patter(@scene, @second - start_of(@rundown.scenes, @index), broadcast.sponsor)}
         second={@second}

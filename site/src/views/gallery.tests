@@ -1,6 +1,7 @@
 import test_tabs { BrowserTab, becomes_true, css, open_tab, wait }
 import ../playing { add_dish, go_on_air, new_game, resume, skip_the_pies_waits, text_of }
-import ../rules/weeks { commissioned }
+import ../rules/slots { Slot }
+import ../rules/weeks { commissioned, second_week }
 
 with test_tabs
 
@@ -154,4 +155,14 @@ test "the graph has a commission's target, and follows the average so far" {
   tab.click("Pause")
   expect text_of(tab, "#average") != "200,000"
   expect text_of(tab, ".level.average") == "Average {text_of(tab, "#average")}"
+}
+
+test "each slot's broadcast is on its own set" {
+  set_time_limit(120s)
+  slot = each(Slot.all)
+  tab = resume(second_week([:omelette], slot: slot))
+  tab.set_frame_rate(5)
+  go_on_air(tab)
+  wait(4s)
+  expect Slot.all.filter(it => tab.count(css(".set-{it.name}")) > 0) == [slot]
 }

@@ -72,6 +72,7 @@ pub view Finale() {
 
   <main id="screen" class="spread" tabindex="-1">
     <Television
+      slot={game.current.slot()}
       scene={:reveal(@showpiece, @showpiece.last)}
       subtitle={@honor.last_words}
       served={@best_menu.filter(dish => dish != @showpiece)}

@@ -21,7 +21,7 @@ pub view Welcome() {
   }
 
   <main id="screen" class="spread" tabindex="-1">
-    <Television scene={trailer[@shot].0} subtitle={trailer[@shot].1}/>
+    <Television slot={:lunchtime} scene={trailer[@shot].0} subtitle={trailer[@shot].1}/>
     <section>
       <h2>"The pie takes six hours. You have twelve minutes."</h2>
       <p>
