@@ -19,7 +19,9 @@ pub fn change_plan(change: Change) { @saved.change(it => it.change_plan(change))
 
 pub fn sign(sponsor: Sponsor?) { @saved.change(it => it.sign(sponsor)) }
 
-pub fn take_commission(commission: Commission?) { @saved.change(it => it.take_commission(commission)) }
+pub fn take_commission(commission: Commission?) {
+  @saved.change(it => it.take_commission(commission))
+}
 
 // The button is off for a plan that fails a check, so only another tab can cause a refusal.
 pub fn go_on_air() {

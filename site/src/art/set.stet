@@ -54,11 +54,26 @@ view Jars() {
 
 view Farmhouse(is_baking: Bool) {
   <rect width="640" height="300" fill="#e4efd9" stroke="none"/>
-  <path d="M0 150H640" stroke="#d2e4c2" stroke-width="300" stroke-dasharray="16 16" stroke-linecap="butt"/>
+  <path
+    d="M0 150H640"
+    stroke="#d2e4c2"
+    stroke-width="300"
+    stroke-dasharray="16 16"
+    stroke-linecap="butt"
+  />
   <rect x="-4" y="206" width="648" height="94" fill="#fffaf0"/>
-  <path d="M0 253H640" stroke="#e2d0ae" stroke-width="91" stroke-dasharray="2 22" stroke-linecap="butt"/>
+  <path
+    d="M0 253H640"
+    stroke="#e2d0ae"
+    stroke-width="91"
+    stroke-dasharray="2 22"
+    stroke-linecap="butt"
+  />
   for flag in 0..16 {
-    <path d="M{flag * 40 + 4} 12h32l-16 24Z" fill={if flag % 2 == 0 { "#e07a8c" } else { "#fbd04a" }}/>
+    <path
+      d="M{flag * 40 + 4} 12h32l-16 24Z"
+      fill={if flag % 2 == 0 { "#e07a8c" } else { "#fbd04a" }}
+    />
   }
   <path d="M0 12H640"/>
   <Dresser/>
@@ -90,7 +105,12 @@ view Penthouse(is_baking: Bool) {
   <rect width="640" height="300" fill="#6b3f66" stroke="none"/>
   <Skyline/>
   for x in [70, 150, 230] {
-    <path d="M{x - 20} 56L{x - 46} 150H{x + 46}L{x + 20} 56Z" fill="#fff3b0" stroke="none" opacity="0.22"/>
+    <path
+      d="M{x - 20} 56L{x - 46} 150H{x + 46}L{x + 20} 56Z"
+      fill="#fff3b0"
+      stroke="none"
+      opacity="0.22"
+    />
     <path d="M{x} 0V32"/>
     <path d="M{x - 22} 56a22 24 0 0 1 44 0Z" fill="#e6b54a"/>
   }
@@ -104,7 +124,14 @@ view Skyline() {
   <rect x="20" y="22" width="380" height="244" fill="#33478c"/>
   <path d="M112 92a20 20 0 1 0 16 30a24 24 0 0 1-16-30Z" fill="#fff3b0" stroke="none"/>
   for at, height in [96, 132, 78, 112, 150, 88, 124, 70, 140, 104] key at {
-    <rect x={20 + at * 38} y={266 - height} width="38" height={height} fill="#1c2450" stroke="none"/>
+    <rect
+      x={20 + at * 38}
+      y={266 - height}
+      width="38"
+      height={height}
+      fill="#1c2450"
+      stroke="none"
+    />
     <path
       d="M{32 + at * 38} {276 - height}V262M{46 + at * 38} {291 - height}V262"
       stroke="#fbd04a"
@@ -118,7 +145,13 @@ view Skyline() {
 
 view Theater(is_baking: Bool) {
   <rect width="640" height="300" fill="#a3172b" stroke="none"/>
-  <path d="M0 150H640" stroke="#7d0f22" stroke-width="300" stroke-dasharray="12 22" stroke-linecap="butt"/>
+  <path
+    d="M0 150H640"
+    stroke="#7d0f22"
+    stroke-width="300"
+    stroke-dasharray="12 22"
+    stroke-linecap="butt"
+  />
   <circle cx="320" cy="232" r="186" fill="#e6b54a"/>
   <circle cx="320" cy="232" r="162" fill="#2b1b52"/>
   for ray in 0..15 {
@@ -139,7 +172,11 @@ view Theater(is_baking: Bool) {
 
 // It hangs from the origin.
 view Chandelier() {
-  <path d="M0 0V100M-48 78q0 26 48 22q48 4 48-22M-24 72q0 24 24 24t24-24" stroke="#f6d778" stroke-width="5"/>
+  <path
+    d="M0 0V100M-48 78q0 26 48 22q48 4 48-22M-24 72q0 24 24 24t24-24"
+    stroke="#f6d778"
+    stroke-width="5"
+  />
   for arm in [-2, -1, 1, 2] {
     <g transform="translate({arm * 24} {66 + arm.abs() * 6})">
       <rect x="-4" y="-16" width="8" height="16" fill="#fffaf0" stroke-width="1.5"/>
@@ -167,16 +204,16 @@ view Oven(color: Literal, is_baking: Bool = false) {
 }
 
 table Finish | top: Literal | edge: Literal | front: Literal | grooves: Literal {
-  formica | "#f28a3c" | "#d9601f" | "#8a5228" | "#74421f"
-  pine | "#ecc98d" | "#c08a4e" | "#8fb8a0" | "#6f9c84"
-  marble | "#f1eeea" | "#c9c3bd" | "#22305e" | "#e6b54a"
-  gilt | "#fffaf0" | "#e6b54a" | "#7d0f22" | "#c9243b"
+  formica    | "#f28a3c"    | "#d9601f"     | "#8a5228"      | "#74421f"
+  pine       | "#ecc98d"    | "#c08a4e"     | "#8fb8a0"      | "#6f9c84"
+  marble     | "#f1eeea"    | "#c9c3bd"     | "#22305e"      | "#e6b54a"
+  gilt       | "#fffaf0"    | "#e6b54a"     | "#7d0f22"      | "#c9243b"
 }
 
 table finish_for(slot: Slot) -> Finish {
-  :lunchtime => :formica
-  :teatime => :pine
-  :evening => :marble
+  :lunchtime  => :formica
+  :teatime    => :pine
+  :evening    => :marble
   :prime_time => :gilt
 }
 

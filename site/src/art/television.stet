@@ -53,7 +53,11 @@ fn pose_for(scene: Scene) -> Pose {
 const serving_places = [62, 578, 160, 480]
 
 view Studio(slot: Slot, scene: Scene, second: Int, served: [Dish]) {
-  <Backdrop slot={slot} second={second} is_baking={scene is :cook(_, step, _) and step.action == :bake}/>
+  <Backdrop
+    slot={slot}
+    second={second}
+    is_baking={scene is :cook(_, step, _) and step.action == :bake}
+  />
   if scene is :reveal(_, _) {
     <g transform="translate(320 270)" opacity="0.55"><Sunburst color="#fffbe0"/></g>
   }

@@ -29,7 +29,11 @@ pub view Graph(broadcast: Broadcast, curve: [Size], now: Size) {
   live slot = @rundown.slot
   live scores = appeals(@rundown.scenes, broadcast.stale)
   live peak = curve[..now + 1].max() else 0
-  live scale = Scale { seconds: @slot.seconds, viewers: max(broadcast.opening_audience() * 2, @peak) }
+  live scale = Scale {
+    seconds: @slot.seconds,
+    viewers: max(broadcast.opening_audience() * 2, @peak),
+  }
+
   live begun = if now == 0 { 0 } else { @rundown.index_at(now - 1) + 1 }
   live bars = Bars { name: "scene", count: @begun }
 
