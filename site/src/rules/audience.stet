@@ -35,6 +35,7 @@ pub fn audience(
   is_trailed: Bool,
 ) -> List<Size> {
   claim result.size == rundown.slot.seconds + 1
+  claim result[0] == rundown.slot.opening_audience(is_trailed)
 
   // Every second of waiting loses viewers, for as long as there are any.
   claim every second in 0..rundown.slot.seconds {

@@ -1,4 +1,5 @@
 import random
+import ./bill { Bill }
 import ./course { Course, Pace }
 import ./rundown { script, wrapped_up }
 import ./timetable { Kitchen }
@@ -11,7 +12,7 @@ fn met_by(
   kitchen: Kitchen = usual_kitchen,
 ) -> List<Commission> {
   scenes = wrapped_up(script(menu), slot)
-  Commission.all.filter(it => it.is_met(scenes, slot, Bill(scenes, kitchen, Map(), 1)))
+  Commission.all.filter(it => it.is_met(scenes, slot, Bill(scenes, kitchen, Map(), 1).total()))
 }
 
 fn menu_of(dishes: [Dish]) -> List<Course> { dishes.map(Course.without_long_waits) }

@@ -25,7 +25,7 @@ pub type Episode {
 pub Episode is Json
 
 pub fn Episode.meets(self, commission: Commission) -> Bool {
-  commission.is_met(@rundown.scenes, @rundown.slot, @bill)
+  commission.is_met(@rundown.scenes, @rundown.slot, @bill.total())
 }
 
 pub type Refusal = nothing_to_cook | overruns | not_ready | terms_not_met | too_dear | not_planning
@@ -50,7 +50,7 @@ pub fn Draft.doubles(self) -> List<Double> { doubles_for(@scenes) }
 pub fn Draft.spare_seconds(self) -> Int { spare_seconds(@scenes, @slot) }
 
 pub fn Draft.meets(self, commission: Commission) -> Bool {
-  commission.is_met(wrapped_up(@scenes, @slot), @slot, @bill)
+  commission.is_met(wrapped_up(@scenes, @slot), @slot, @bill.total())
 }
 
 pub fn Draft.late_copies(self) -> Int {
@@ -94,6 +94,12 @@ pub fn Episode.produce(
 
   claim if Draft.new(menu, slot, kitchen, larder, ovens_owned) returns draft {
     if succeeds { identical(result.bill, draft.bill) }
+  }
+
+  claim if Draft.new(menu, slot, kitchen, larder, ovens_owned) returns draft {
+    if succeeds {
+      result.rundown.scenes == wrapped_up(draft.scenes, draft.slot)
+    }
   }
 
   if menu.is_empty() { fail Refusal.nothing_to_cook }

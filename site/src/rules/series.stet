@@ -4,7 +4,7 @@ import ./audience { audience, close_up_seconds, lost_by_waiting, max_close_ups, 
 import ./bill { Larder, is_leftover, leftovers_add_up, oven_price, stock }
 import ./commissions { Commission, advance_for }
 import ./course { Course }
-import ./deck { after_offering, offers, shuffled }
+import ./deck { after_offering, offers, only_the_taken_one_leaves, shuffled }
 import ./dishes { Dish }
 import ./episode { Draft, Episode, Refusal }
 import ./plan { Change, Plan }
@@ -34,13 +34,16 @@ pub type Broadcast {
   // The whole bill has been paid, even if the broadcast was read from a save.
   claim @paid == @episode.bill.amount_due()
   // A commission is only ever paid for a broadcast that meets its terms.
-  claim if @commission is some(commission) { @episode.meets(commission) }
+  claim if @commission is some(commission) {
+    commission.is_met(@episode.rundown.scenes, @episode.rundown.slot, @paid)
+  }
 
 pub Broadcast is Json
 
 // This is the curve that's drawn and rated.
 pub fn Broadcast.audience(self) -> List<Size> {
   claim result.size == @episode.rundown.slot.seconds + 1
+  claim result[0] * 10 == @episode.rundown.slot.lead_in * (if @is_trailed { 11 } else { 10 })
   claim every second in 0..@episode.rundown.slot.seconds {
     if @episode.rundown.scene_at(second).is_waiting() {
       result[second + 1] < result[second] or result[second + 1] == 0
@@ -151,6 +154,13 @@ pub type Series {
   claim every method except [go_on_air, wrap] {
     sponsor_on_air(@phase) == sponsor_on_air(old @phase)
   }
+  // Replanning never changes the offers, and only going on air moves the deck.
+  claim every method except [go_on_air, move_on] {
+    @commissions_offered() == (old self).commissions_offered()
+  }
+  claim every method except [go_on_air] { @deck == old @deck }
+  // Only the player takes a commission or gives it back.
+  claim every method except [take_commission, go_on_air] { @taken == old @taken }
   // The record changes only as a broadcast ends.
   claim every method except [wrap] { @history == old @history }
 
@@ -259,6 +269,13 @@ pub fn Series.commissions_offered(self) -> List<Commission> {
 
 // Takes one of the offers in place of any other, or gives it back.
 pub fn Series.take_commission(edit self, commission: Commission?) {
+  spec offered = (old self).commissions_offered()
+  spec is_allowed = if commission is some(wanted) { offered.has(wanted) } else { true }
+  claim identical(self, Series {
+    ..old self,
+    taken: if is_allowed { commission } else { old @taken },
+  })
+
   if commission is some(wanted) and not @commissions_offered().has(wanted) { return }
   @taken = commission
 }
@@ -302,6 +319,10 @@ pub fn Series.go_on_air(edit self) fails Refusal {
     broadcast.episode.bill.restocks(old @larder, broadcast.episode.rundown.scenes, @larder)
   }
 
+  // The commission that was taken is gone, and the other offers go to the bottom of the deck.
+  spec offered = (old self).commissions_offered()
+  claim if succeeds { @deck == after_offering(old @deck, offered, old @taken) }
+
   // A plan is refused only for a fault that its draft shows, and costs just what that said.
   claim if (old self).draft() returns draft {
     left = old @cash + advance_for(old @taken) - draft.bill.amount_due()
@@ -320,6 +341,7 @@ pub fn Series.go_on_air(edit self) fails Refusal {
   left = u32(@budget() - paid)
 
   // The deck moves on now, since the broadcast may earn a slot that would have had other offers.
+  proof only_the_taken_one_leaves(@deck, offered, commission)
   @deck = after_offering(@deck, @commissions_offered(), commission)
   @taken = none
   @cash = left
@@ -354,6 +376,12 @@ pub fn Series.wrap(edit self) {
   claim if old @phase is :on_air(ended) and @history.last() is some(latest) {
     curve = ended.audience()
     latest.rating == curve.sum() / curve.size / 1000 * 1000
+  }
+
+  // It wins a rosette just if it had a commission, and reached the target that it aired with.
+  claim if old @phase is :on_air(ended) and @history.last() is some(latest) {
+    latest.commission == ended.commission
+      and latest.has_rosette() == (ended.target() is some(target) and latest.rating >= target)
   }
 
   :on_air(broadcast) = copy @phase else return
