@@ -1,6 +1,7 @@
+import random
 import ./course { Pace }
 import ./timetable { Kitchen }
-import ./weeks { commissioned, second_week }
+import ./weeks { commissioned, second_week, with_on_top }
 
 fn with_pie_cut() -> Series {
   var series = Series()
@@ -375,4 +376,68 @@ test "the one episode after a rosette is trailed, and its rating counts as usual
   expect air_pizza_and_spaghetti(edit trailed).rating == 322_000
   expect untrailed.slot() == :teatime and trailed.slot() == :evening
   expect not trailed.is_trailed()
+}
+
+// Tries menus at random, until one can air with the commission that's been taken. Most have their
+// waits and dull steps cut, so that some win rosettes.
+fn try_to_meet_terms(edit series: Series, edit rng: random.Rng) -> Bool {
+  for _ in 0..12 {
+    var attempt = copy series
+    for dish in rng.sample(Dish.all, 2 + rng.below(8)) { attempt.change_plan(:add(dish)) }
+    cut_below = [0, 2, 3, 3][rng.below(4)]
+    for course in copy attempt.plan.menu {
+      for step in course.dish.steps() {
+        if course.shows(step) and step.stars < cut_below {
+          attempt.change_plan(:toggle(course.dish, step))
+        }
+      }
+    }
+
+    attempt.change_plan(:set_assistants(1 + rng.below(4)))
+    attempt.change_plan(:set_ovens(1 + rng.below(3)))
+    attempt.go_on_air() catch _ { continue }
+    series = attempt
+    return true
+  }
+
+  false
+}
+
+// The model deals the cards by hand, and keeps its own tin.
+test "a whole series of commissions agrees with a plain model" (seed: u32, first: Slot) {
+  set_time_limit(120s)
+  var rng = random.new(seed), deck = shuffled(seed), tin = 500_000, is_trailed = false
+  var series = with_on_top(second_week([], slot: first, cash: 500_000), deck)
+  while series.phase is :planning {
+    slot = series.slot()
+    var hand = List<Commission>(), rest = List<Commission>()
+    for card in deck {
+      if hand.size < 3 and Int(card.slot) <= Int(slot) { hand.push(card) } else { rest.push(card) }
+    }
+
+    expect series.commissions_offered() == hand and series.taken is none
+    var taken = hand.get(rng.below(4))
+    series.take_commission(taken)
+    series = json.decode<Series>(json.encode(series))
+    if not try_to_meet_terms(edit series, edit rng) {
+      taken = none
+      series.take_commission(none)
+      series.change_plan(:add(:omelette))
+      series.go_on_air()
+    }
+
+    series = json.decode<Series>(json.encode(series))
+    :on_air(broadcast) = copy series.phase else panic("it's on air")
+    tin += (taken?.advance else 0) - broadcast.paid
+    expect series.cash == tin
+    expect broadcast.audience()[0]
+      == slot.lead_in + (if is_trailed { slot.lead_in / 10 } else { 0 })
+    series.wrap()
+    aired = copy (series.history.last() else panic("it has aired"))
+    tin += 3500 + aired.rating / 1000 * 12
+    is_trailed = taken is some(card) and aired.rating >= card.target(slot, is_trailed)
+    expect series.cash == tin and aired.commission == taken and aired.has_rosette() == is_trailed
+    deck = rest + hand.filter(card => card != taken)
+    series.move_on()
+  }
 }

@@ -1,8 +1,10 @@
-import test_tabs { BrowserTab, css }
+import json
+import test_tabs { BrowserTab, css, open_tab }
 import ../playing {
   add_dish, air_at_once, go_on_air, new_game, resume, skip_the_pies_waits, text_of,
 }
 import ../rules/commissions { Commission }
+import ../rules/series { Aired, Series, starting_cash }
 import ../rules/weeks { commissioned, second_week, with_on_top }
 
 with test_tabs
@@ -158,4 +160,76 @@ test "the cookbook marks the dishes that count, on the menu or off" {
   tab = resume(commissioned(commission, [:lemon_pie], slot: :prime_time))
   tab.click("Add a dish")
   expect text_of(tab, ".dish:has(.counts) > strong") == marked_for(commission)
+}
+
+test "two tabs share one commission, and collect its advance once" {
+  set_time_limit(120s)
+  tab = resume(second_week([:tarts, :omelette]))
+  other = open_tab("/")
+  tab.click("Pastry week")
+  other.click("No cheating")
+  expect taken_on(tab) == "No cheating"
+  expect tab.is_visible("Pay £35.00 and go on air")
+  go_on_air(tab)
+  expect text_of(tab, "#cash") == "£480.00" and text_of(other, "#cash") == "£480.00"
+  other.click("To the end")
+  expect tab.texts(css(".ledger div")).has("The channel's advance £15.00")
+}
+
+// The plan for episode 8 of a series that stayed at lunchtime, and took this many commissions.
+fn last_lunchtime(commissions_taken: Size) -> Series {
+  cards = [Commission.pastry, :full_table, :thrift, :no_waiting, :masterclass, :no_cheating]
+  taken = cards[..commissions_taken]
+  history = List.filled_by(7, week => {
+    commission = if week == 0 { none } else { taken.get(week - 1) }
+    spent = u32(commission?.advance else 0)
+    Aired { slot: :lunchtime, dishes: [], copies: 0, rating: 100_000, spent, earned: 0, commission }
+  })
+
+  deck = Commission.all.filter(it => not taken.has(it))
+  json.decode<Series>(
+    json.fill(
+      `{"cash":?,"ovens":1,"larder":[],"history":?,"plan":{},"deck":?,"phase":"planning"}`,
+      starting_cash,
+      history,
+      deck,
+    )
+  )
+}
+
+test "the planner says when the slot has no commissions left" {
+  tab = resume(last_lunchtime(6))
+  expect offers_on(tab) == "" and tab.is_visible("The channel has no more for this slot.")
+}
+
+test "the last episode can win the last commission's rosette, and is promised no trailer" {
+  set_time_limit(120s)
+  var series = last_lunchtime(5)
+  expect series.commissions_offered() == [:no_cheating]
+  series.take_commission(:no_cheating)
+  series.change_plan(:add(:omelette))
+  series.change_plan(:add(:tarts))
+  series.change_plan(:set_pace(:tarts, :spoon_jam, :lingering))
+  series.go_on_air()
+  for second in [230, 260, 555] { series.call_close_up(second) }
+  series.wrap()
+  tab = resume(series)
+  expect text_of(tab, "#outcome :is(h2, p)")
+    == "A rosette for No cheating! | You reached its target of 135,000."
+}
+
+test "a commission's screens fit the narrowest phone, and its card keeps the focus" {
+  set_time_limit(120s)
+  tab = resume(with_on_top(second_week([:crumble, :tarts]), [:thrift, :no_waiting]))
+  tab.resize(320, 640)
+  tab.press_in("Thrift week", "enter")
+  expect tab.is_focused("Thrift week") and taken_on(tab) == "Thrift week"
+  for button in [
+    css("#go"), "To the end", "Plan episode 3", "Pudding week", "Ratings", "Add a dish",
+  ] {
+    tab.click(button)
+    expect not tab.overflows_horizontally(css("html"))
+  }
+
+  expect not tab.overflows_horizontally(css("dialog"))
 }
