@@ -14,7 +14,7 @@ It's a web page of HTML and SVG, written in Stet. Stet's pages are experimental,
 2. **Cut each recipe.** Click a step to skip it, or use − and + to rush it or linger. Each skip needs a copy that's been cooked that far. Skipped steps in a row are one skip.
 3. **Staff the kitchen.** Assistants are hired by the episode, and ovens are bought for good. They have eight hours to make every copy.
 4. **Pay, and go on air.** Watch the audience graph, and spend three close-ups on the best moments.
-5. **Read the ratings and the letters.** The average audience brings advertising, sponsors, longer slots and new dishes.
+5. **Read the ratings and the letters.** The average audience brings advertising, sponsors, longer slots and new dishes. From episode 2, it can also win a commission's rosette.
 
 To see what a bar is in the running order, the timetable or the audience graph, point at it, or Tab to its row and use ← and →.
 
@@ -49,14 +49,17 @@ Puddings are tarts, pancakes, crumble, lemon pie, trifle, Alaska and croquembouc
 | Rule | Proved | Only tested |
 |-|-|-|
 | The host reveals only what had time to be prepared. | In any episode that airs, each reveal has a copy of its own. Every step of that copy is done, begins after its inputs have ended, and ends by air time, at the backstage pace given below. That holds because each copy is checked before every broadcast, and the check is proved to pass just those copies. No timetable uses an oven or an assistant that the kitchen lacks, or gives one two jobs at once. | That the scheduler's timetables fail the check only by being late, that more help is never slower, and all that's said below of the floor manager. |
-| The host reveals only what was paid for. | Every broadcast has paid just what its bill comes to: its packs, assistants and new ovens. Going on air takes that from the cash, which can't go below zero, and a refusal changes nothing. The bill is for the kitchen that made the copies, and lets off only the ovens and the larder that the show had. The cash always equals the starting sum, plus what was earned, less what was spent. | The prices, and what an episode earns beyond the channel's fee. |
+| The host reveals only what was paid for. | Every broadcast has paid just what its bill comes to: its packs, assistants and new ovens. Going on air takes that from the cash and any advance, which can't go below zero, and a refusal changes nothing. The bill is for the kitchen that made the copies, and lets off only the ovens and the larder that the show had. The cash always equals the starting sum, plus what was earned and advanced, less what was spent. | The prices, and what an episode earns beyond the channel's fee. |
 | Each copy consumes its own full ingredients. | For every ingredient, the bill covers what's cooked on air plus a whole copy for each reveal, in the fewest packs that will do. A copy holds everything in every branch that leads to it. | That a step's amounts are those in its recipe. |
 | Leftovers are used once, and ovens are bought for good. | On going on air, the larder becomes what it had, plus what was bought, less what was used and whatever doesn't keep. The show keeps its ovens, and gains just those that it's charged for. Nothing else changes the larder or the ovens. | |
 | Viewers drift away during waiting, and nothing loses them faster. | Every second of baking, simmering, resting or filling time loses viewers, until there are none: one in 200, rounded up, or one in 100 during a close-up. No second loses more than that. The rating is that audience's average, to the thousand below. | What everything else gains or loses, within that limit. |
 | Every broadcast fits its slot to the second. | Its scenes add up to exactly the slot. A running order is refused for length if and only if it's too long, and is never trimmed. | How long each pace takes. That the scenes give the host each thing before she needs it, which is tried for every cut of every dish. |
-| What airs is the plan. | The broadcast has the plan's dishes in order, with their cuts and paces, and its kitchen and sponsor. Only the titles, any padding and the credits are added, and neither the episode nor its sponsor can change while it's on air. A plan airs if and only if it has a dish, fits the slot, has its copies ready on the scheduler's timetable and can be afforded, and it costs what the planner worked out. | That each change to a plan does what was asked, that a dropped dish comes back as it was, and that the planner's three checks, which turn the button on, agree with that rule. |
+| What airs is the plan. | The broadcast has the plan's dishes in order, with their cuts and paces, and its kitchen and sponsor. Only the titles, any padding and the credits are added, and neither the episode nor its sponsor can change while it's on air. A plan airs if and only if it has a dish, fits the slot, has its copies ready on the scheduler's timetable, meets the terms of any commission that it has taken and can be afforded, and it costs what the planner worked out. | That each change to a plan does what was asked, that a dropped dish comes back as it was, and that the planner's checks, which turn the button on, agree with that rule. |
 | Slots and sponsors are never taken away. | The slot is the best that any episode so far has earned, and a sponsor's offer is open just when some episode has reached its rating. Nothing in a series lowers the slot or closes an offer, and only the player ends a sponsorship. | Which offers are announced as new, and which dishes a slot allows. |
-| A series can always be finished. | Every episode earns at least the channel's fee, and only going on air spends anything. Each review leads to the next episode, until the eighth ends the series. | That the fee covers an omelette, and that one can always air. |
+| A commission pays once at most, and only for a broadcast that meets its terms. | Each commission is in just one place: the deck, the broadcast or one episode's record. Its advance is paid as it goes on air, and nothing takes it back. A broadcast has the commission that was taken, and its scenes and bill meet that commission's terms. The check of all ten is proved to pass just those that do. | The advances, and that the terms come to the same when they're read from the menu and its cuts. What the director says, and what the cookbook marks. |
+| A rosette needs its target reached. | An episode wins one if and only if it had a commission and its rating reached the target given above. A broadcast is trailed if and only if the episode before won one, and then opens with a tenth more viewers. A legend takes six rosettes and 6,500,000 viewers, and nothing more. | That the rest of a trailed broadcast is a tenth larger too, and the finale's count of rosettes and viewers. |
+| Neither reloading nor replanning changes the offers. | They're the top three in the deck that the slot allows, and nothing changes them while an episode is planned. Only an offer can be taken, only by the player, and never in episode 1. Only going on air moves the deck, and it loses just the commission that was taken. | Reloading, the deck's order afterward, and that new series get different decks. |
+| A series can always be finished. | Every episode earns at least the channel's fee, only going on air spends anything, and a commission can always be given back. Each review leads to the next episode, until the eighth ends the series. | That the fee covers an omelette, and that one can always air. |
 
 The proofs stop at the edge of site/src/rules, and don't say that nothing panics. What the page draws is only tested, as are saving and playback. The pictures were checked by eye, and nobody has listened to the sound.
 
@@ -64,7 +67,8 @@ The proofs stop at the edge of site/src/rules, and don't say that nothing panics
 
 - its books don't balance;
 - its broadcast doesn't fit its slot, reveals a copy that wasn't made in time, leaves something off the bill, or didn't pay just what the bill comes to;
-- its larder holds a whole pack or something that doesn't keep, its larder or ovens aren't what its broadcast left, or its first episode began with leftovers or a second oven.
+- its larder holds a whole pack or something that doesn't keep, its larder or ovens aren't what its broadcast left, or its first episode began with leftovers or a second oven;
+- a commission is missing or is there twice, it has taken one that isn't on offer, its broadcast doesn't meet its terms, or what's on air is trailed when it shouldn't be, or isn't when it should.
 
 ## How hard the floor manager tries
 
@@ -83,6 +87,9 @@ The work is handed out by a rule of thumb: whatever can start soonest, and of th
 - A dish that's dropped costs nothing and counts for nothing. If it's added back in the same episode, even after a reload, it comes last on the menu, with the cuts and paces that it had. In a new episode or series, a dish is added with its default cuts, which skip its long waits.
 - An overrun can't air. A short episode is padded before the credits, and the padding counts as waiting.
 - An assistant takes twenty times as long as the host, plus a quarter for each further copy in a batch. An oven holds one copy, and takes 45 minutes to heat for each.
+- When a commission's terms aren't met, the director says so before anything else, since they may call for another menu.
+- Masterclass counts a shared pastry or sauce for each dish, so it has to be shown again. Not a moment wasted allows no padding at all.
+- A trailer raises only the commissions' targets, and not the ratings that slots and sponsors ask for. A rosette in episode 8 counts, though there's nothing left to trail.
 - Slots and sponsors are never taken away, and the channel's fee always covers an omelette, so a series can always be finished.
 - A button that its own press can make unavailable, such as Close-up, keeps the keyboard's focus. While it's unavailable, it looks and is announced so, and does nothing.
 - The series is saved in the browser, and one that an earlier release saved still loads. Its recorded ratings stay as they are, though a review's graph and peak are drawn by today's rules.
@@ -91,15 +98,15 @@ The work is handed out by a rule of thumb: whatever can start soonest, and of th
 
 - **A reload may rewind a broadcast.** It goes back to its latest close-up, or to its start, and charges nothing, so close-ups can be placed with hindsight. So does a tab that wakes to find another episode on air.
 - **Each tab keeps its own clock,** so a broadcast that's paused in one window can be ended by another.
-- **An edited save gets no checks but those above,** since its player cheats only themselves. Earlier episodes are saved only as totals, so someone who edits their takings, ratings, leftovers or ovens consistently isn't caught. Nor are a save's menu, slot, sponsor and close-ups checked against what had been earned, or its broadcast against its plan.
+- **An edited save gets no checks but those above,** since its player cheats only themselves. Earlier episodes are saved only as totals, so someone who edits their takings, ratings, commissions, leftovers or ovens consistently isn't caught. Nor are a save's menu, slot, sponsor and close-ups checked against what had been earned, or its broadcast against its plan.
 
 ## The code
 
 | In site/src | What's there |
 |-|-|
-| rules/ | The game and its claims, with no vars or views. Start at series.stet and episode.stet. The floor manager is scheduler.stet, with chores.stet and search.stet. |
+| rules/ | The game and its claims, with no vars or views. Start at series.stet and episode.stet. Commissions are in commissions.stet and deck.stet. The floor manager is scheduler.stet, with chores.stet and search.stet. |
 | game.stet | The saved series, and the changes that the page can make to it. |
 | checks, letters, patter, captions, format | What the page says. |
 | views/, art/, band.stet | The screens, the drawings and the sound. |
 
-It uses Stet's look, icons, dialog, tabs, toasts, tooltips, list_keys, sortable (the menu) and data_table (the shopping list). The accounts aren't a data_table, since each is a few labeled sums and a total, and nor are the timetable and the ratings, which are charts. It leaves out shortcuts, since every command is a button on the screen, and undo, since a plan costs nothing to change until it airs, and a dropped dish can be added back as it was.
+It uses Stet's look, icons, dialog, tabs, toasts, tooltips, list_keys, sortable (the menu) and data_table (the shopping list). The accounts aren't a data_table, since each is a few labeled sums and a total, and nor are the timetable and the ratings, which are charts, or the three offers, which are buttons. It leaves out shortcuts, since every command is a button on the screen, and undo, since a plan costs nothing to change until it airs, and a dropped dish can be added back as it was.
