@@ -10,7 +10,7 @@ test "the running order follows the cuts, with a reveal for each skip" {
   skip_the_pies_waits(tab)
   expect tab.texts(css(".order li")) == [
     "Opening titles, 0:20",
-    "Weigh the flour, 0:45",
+    "Steak and ale pie begins. Weigh the flour, 0:45",
     "Rub in the butter, 1:30",
     "Made earlier: chilled pastry, 0:10",
     "Roll it out, 1:00",
