@@ -49,7 +49,7 @@ Puddings are tarts, pancakes, crumble, lemon pie, trifle, Alaska and croquembouc
 | Rule | Proved | Only tested |
 |-|-|-|
 | The host reveals only what had time to be prepared. | In any episode that airs, each reveal has a copy of its own. Every step of that copy is done, begins after its inputs have ended, and ends by air time, at the backstage pace given below. That holds because each copy is checked before every broadcast, and the check is proved to pass just those copies. No timetable uses an oven or an assistant that the kitchen lacks, or gives one two jobs at once. | That the scheduler's timetables fail the check only by being late, that more help is never slower, and all that's said below of the floor manager. |
-| The host reveals only what was paid for. | Every broadcast has paid just what its bill comes to: its packs, assistants and new ovens. Going on air takes that from the cash and any advance, which can't go below zero, and a refusal changes nothing. The bill is for the kitchen that made the copies, and lets off only the ovens and the larder that the show had. The cash always equals the starting sum, plus what was earned and advanced, less what was spent. | The prices, and what an episode earns beyond the channel's fee. |
+| The host reveals only what was paid for. | Every broadcast has paid just what its bill comes to: its packs, assistants and new ovens. Going on air adds any advance to the cash and takes the bill from it. The cash can't go below zero, and a refusal changes nothing. The bill is for the kitchen that made the copies, and lets off only the ovens and the larder that the show had. The cash always equals the starting sum, plus what was earned and advanced, less what was spent. | The prices, and what an episode earns beyond the channel's fee. |
 | Each copy consumes its own full ingredients. | For every ingredient, the bill covers what's cooked on air plus a whole copy for each reveal, in the fewest packs that will do. A copy holds everything in every branch that leads to it. | That a step's amounts are those in its recipe. |
 | Leftovers are used once, and ovens are bought for good. | On going on air, the larder becomes what it had, plus what was bought, less what was used and whatever doesn't keep. The show keeps its ovens, and gains just those that it's charged for. Nothing else changes the larder or the ovens. | |
 | Viewers drift away during waiting, and nothing loses them faster. | Every second of baking, simmering, resting or filling time loses viewers, until there are none: one in 200, rounded up, or one in 100 during a close-up. No second loses more than that. The rating is that audience's average, to the thousand below. | What everything else gains or loses, within that limit. |

@@ -264,6 +264,9 @@ pub fn Series.sign(edit self, sponsor: Sponsor?) {
 
 // The commissions that the episode being planned may take. The first episode has none.
 pub fn Series.commissions_offered(self) -> List<Commission> {
+  spec has_offers = @phase is :planning and @episode_number() >= 2
+  claim if has_offers { result == offers(@deck, @slot()) } else { result.is_empty() }
+
   if @phase is :planning and not @history.is_empty() { offers(@deck, @slot()) } else { [] }
 }
 
@@ -317,6 +320,11 @@ pub fn Series.go_on_air(edit self) fails Refusal {
 
   claim if succeeds and @phase is :on_air(broadcast) {
     broadcast.episode.bill.restocks(old @larder, broadcast.episode.rundown.scenes, @larder)
+  }
+
+  // Only the episode straight after a rosette is trailed.
+  claim if succeeds and @phase is :on_air(broadcast) {
+    broadcast.is_trailed == (@history.size > 0 and @history[@history.size - 1].has_rosette())
   }
 
   // The commission that was taken is gone, and the other offers go to the bottom of the deck.
