@@ -16,3 +16,7 @@ text { fill: #cdb69f; font-size: 12px }
 .average { color: #9fe0f5 }
 .rosette { color: #fbd04a }
 .rosette path { stroke-dasharray: 9 4 }
+
+@media (max-width: 500px) {
+  .level text { font-size: 19px }
+}

@@ -118,3 +118,10 @@ test "the help explains commissions and rosettes" {
   tab.click("How to play")
   expect tab.is_visible("Take a commission.") and tab.is_visible("Win rosettes.")
 }
+
+test "the help opens at its top on a phone" {
+  tab = new_game()
+  tab.resize(320, 640)
+  tab.click("How to play")
+  expect tab.bounding_box(css("dialog h2")).y > 0.0 and tab.is_focused("Back to the show")
+}
