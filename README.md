@@ -12,11 +12,19 @@ It's a web page of HTML and SVG, written in Stet. Stet's pages are experimental,
 
 1. **Choose dishes** from the cookbook, which grows from five to fifteen. A pastry or a sauce that they share is made in one batch backstage, and viewers need to see it only once.
 2. **Cut each recipe.** Click a step to skip it, or use − and + to rush it or linger. Each skip needs a copy that's been cooked that far. Skipped steps in a row are one skip.
-3. **Staff the kitchen.** Assistants are hired by the episode, and ovens are bought for good. They have eight hours to make every copy.
+3. **Staff the kitchen.** Assistants are hired by the episode, and ovens are bought for good. They have eight hours to make every copy, and 15 minutes' grace.
 4. **Pay, and go on air.** Watch the audience graph, and spend three close-ups on the best moments.
 5. **Read the ratings and the letters.** The average audience brings advertising, sponsors, longer slots and new dishes. From episode 2, it can also win a commission's rosette.
 
 To see what a bar is in the running order, the timetable or the audience graph, point at it, or Tab to its row and use ← and →.
+
+## The grace
+
+The assistants and ovens carry on for 15 minutes after air time, and a copy that's finished at exactly 15:00 is within that. The grace costs nothing, and changes no scene, bill, rating or timetable.
+
+- **A copy still has to be finished when its reveal begins,** or at that very second. The grace was asked for without this exception, but the brief says that the host reveals only what had time to be prepared, and the grace may not move a scene. So soufflé and then lemon pie, with one oven and one assistant, can't air: the soufflé is revealed at 8:05, and finished at 10:00. The other way round, they can.
+- **A plan that uses the grace** has an amber check such as "Done 4 min in", which is from air time to the last copy, rounded up. Each copy that's finished after air time is "(cutting it fine)", and the jobs that end after it are outlined in the timetable. The director mentions it unless a check is failing, or there's time to fill that's worth a warning.
+- **A plan that the grace can't save** is "17 min late", counted from air time, and every copy and job that ends after air time is shown as late. If it's within the 15 minutes, the director says which copy would miss its reveal.
 
 ## Commissions
 
