@@ -4,7 +4,6 @@ import ./rules/commissions { Commission, shortcuts, thrifty_bill }
 import ./rules/dishes { Dish }
 import ./rules/episode { Draft }
 import ./rules/rundown { dishes_served }
-import ./rules/timetable { prep_seconds }
 
 pub type Standing = good | doubtful | failing
 
@@ -75,14 +74,25 @@ fn backstage(draft: Draft) -> Check {
     }
   }
 
-  if draft.late_copies() == 0 {
+  overtime = draft.timetable.overtime()
+  is_ready = draft.late_copies() == 0
+  if is_ready and overtime > 0 {
+    return Check {
+      title,
+      standing: :doubtful,
+      verdict: "Done {format.span(overtime)} in",
+      advice: "Backstage will still be cooking as the program begins, but each copy will be there when Marjorie reaches for it.",
+    }
+  }
+
+  if is_ready {
     return Check { title, standing: :good, verdict: "{copies.with_noun("copy", "copies")} ready" }
   }
 
   Check {
     title,
     standing: :failing,
-    verdict: "{format.span(draft.timetable.finish() - prep_seconds)} late",
+    verdict: "{format.span(overtime)} late",
     advice: "The copies won't be ready. See which row is busiest backstage, and add an oven or an assistant, or make fewer.",
   }
 }

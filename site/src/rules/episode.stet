@@ -5,7 +5,9 @@ import ./bill { Bill, Larder, consumed, stock }
 import ./commissions { Commission }
 import ./course { Course, Double, Scene, credits_seconds }
 import ./ingredients { Ingredient }
-import ./rundown { Rundown, doubles_for, planned_script, script, spare_seconds, wrapped_up }
+import ./rundown {
+  Rundown, doubles_for, planned_script, script, spare_seconds, start_of, wrapped_up,
+}
 import ./scheduler { schedule }
 import ./slots { Slot }
 import ./timetable { Kitchen, Ovens, Timetable }
@@ -16,13 +18,17 @@ pub type Episode {
   pub readonly bill: Bill,
 }
   // Each reveal has a copy of its own, which had time to be prepared.
-  claim every number, double in doubles_for(@rundown.scenes) {
-    @timetable.prepares(number, double.step)
-  }
+  claim every index in 0..@rundown.scenes.size { is_supplied(@rundown.scenes, index, @timetable) }
   // The bill is for the kitchen that prepared the copies, and for all of their ingredients.
   claim @bill.kitchen == @timetable.kitchen and @bill.covers(@rundown.scenes)
 
 pub Episode is Json
+
+// Whether the copy that this scene reveals, if any, is ready as the scene begins.
+fn is_supplied(scenes: [Scene], index: Size, timetable: Timetable) -> Bool {
+  :reveal(_, step) = scenes[index] else return true
+  timetable.prepares(doubles_for(scenes[..index]).size, step, start_of(scenes, index))
+}
 
 pub fn Episode.meets(self, commission: Commission) -> Bool {
   commission.is_met(@rundown.scenes, @rundown.slot, @bill.total())
@@ -54,10 +60,7 @@ pub fn Draft.meets(self, commission: Commission) -> Bool {
 }
 
 pub fn Draft.late_copies(self) -> Int {
-  doubles = @doubles()
-  List
-    .filled_by(doubles.size, number => @timetable.prepares(number, doubles[number].step))
-    .count(it => not it)
+  List.filled_by(@scenes.size, index => is_supplied(@scenes, index, @timetable)).count(it => not it)
 }
 
 // Whether it fits its slot, and every copy is ready in time.
@@ -65,7 +68,7 @@ pub spec fn Draft.can_be_made(self) -> Bool {
   opaque
 
   @scenes.sum(scene => scene.seconds()) + credits_seconds <= @slot.seconds
-    and every number, double in doubles_for(@scenes) { @timetable.prepares(number, double.step) }
+    and every index in 0..@scenes.size { is_supplied(@scenes, index, @timetable) }
 }
 
 pub fn Episode.produce(
@@ -114,8 +117,8 @@ pub fn Episode.produce(
   }
 
   timetable = schedule(doubles, kitchen)
-  for number, double in doubles {
-    if not timetable.prepares(number, double.step) { fail Refusal.not_ready }
+  for index in 0..rundown.scenes.size {
+    if not is_supplied(rundown.scenes, index, timetable) { fail Refusal.not_ready }
   }
 
   Episode { bill: Bill(rundown.scenes, kitchen, larder, ovens_owned), rundown, timetable }

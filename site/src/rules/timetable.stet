@@ -6,6 +6,9 @@ import ./steps { Station, Step }
 // The kitchen opens eight hours before the broadcast.
 pub const prep_seconds = 28_800
 
+// It carries on for this long while the program goes out.
+pub const grace_seconds = 900
+
 // The host finds everything laid out in little bowls. An assistant has to fetch, weigh and wash up,
 // and takes this many times as long.
 const assistant_slowness = 20
@@ -112,32 +115,38 @@ pub fn Timetable.book(edit self, batch: Batch, lane: Size) {
   @jobs.push(Job { batch, lane, start: @earliest_start(batch, lane) })
 }
 
-// Whether a copy is taken from raw ingredients as far as `last` before the broadcast begins, with
-// each step waiting for the ones that it needs.
-pub fn Timetable.prepares(self, copy_number: Size, last: Step) -> Bool {
+// Whether a copy is taken from raw ingredients as far as `last`, with each step waiting for the
+// ones that it needs. It's wanted `cue` seconds into the broadcast, and has to be within the grace
+// too.
+pub fn Timetable.prepares(self, copy_number: Size, last: Step, cue: Int) -> Bool {
   // The host never brings out something that missed a step, or that's still in the oven, and a copy
   // that was properly made is never turned down.
-  claim result == every step in last.from_scratch() { is_done_in_turn(@jobs, step, copy_number) }
+  claim result
+    == every step in last.from_scratch() { is_done_in_turn(@jobs, step, copy_number, cue) }
 
+  deadline = prep_seconds + min(cue, grace_seconds)
   last.from_scratch().all(step => {
     @jobs.any(job => job.does(step, copy_number))
-      and @jobs.all(job => not job.does(step, copy_number) or @is_in_turn(job, copy_number))
+      and @jobs.all(
+        job => not job.does(step, copy_number) or @is_in_turn(job, copy_number, deadline)
+      )
   })
 }
 
-fn Timetable.is_in_turn(self, job: Job, copy_number: Size) -> Bool {
-  job.end() <= prep_seconds and job.batch.step.needs.all(input => {
+fn Timetable.is_in_turn(self, job: Job, copy_number: Size, deadline: Int) -> Bool {
+  job.end() <= deadline and job.batch.step.needs.all(input => {
     @jobs.all(other => not other.does(input, copy_number) or other.end() <= job.start)
   })
 }
 
 // A copy has this step done to it. That work begins after all the work on its inputs has ended, and
-// ends by air time, going at the backstage pace.
-pub spec fn is_done_in_turn(jobs: [Job], step: Step, copy_number: Size) -> Bool {
+// ends by its cue and by 15 minutes after air time, going at the backstage pace.
+pub spec fn is_done_in_turn(jobs: [Job], step: Step, copy_number: Size, cue: Int) -> Bool {
   (any job in jobs { job.batch.step == step and job.batch.copies.has(copy_number) })
     and every job in jobs {
       if job.batch.step == step and job.batch.copies.has(copy_number) {
-        job.start + backstage_seconds(job.batch) <= 8 * 60 * 60 and every input in jobs {
+        after_air_time = job.start + backstage_seconds(job.batch) - 8 * 60 * 60
+        after_air_time <= cue and after_air_time <= 15 * 60 and every input in jobs {
           if step.needs.has(input.batch.step) and input.batch.copies.has(copy_number) {
             input.start + backstage_seconds(input.batch) <= job.start
           }
@@ -157,6 +166,9 @@ pub spec fn backstage_seconds(batch: Batch) -> Int {
 }
 
 pub fn Timetable.finish(self) -> Int { @jobs.map(job => job.end()).max() else 0 }
+
+// How long the work goes on after air time. It's negative if there's time to spare.
+pub fn Timetable.overtime(self) -> Int { @finish() - prep_seconds }
 
 // How many places on the side are used.
 pub fn Timetable.places_on_the_side(self) -> Int {

@@ -9,8 +9,8 @@ fn read_back(jobs: List<Job>) -> Timetable? {
   json.try_decode<Timetable>("\{\"kitchen\":{kitchen},\"jobs\":{json.encode(jobs)}}")
 }
 
-fn is_prepared(last: Step, jobs: List<Job>) -> Bool {
-  (read_back(jobs) else panic("no jobs clash")).prepares(0, last)
+fn is_prepared(last: Step, jobs: List<Job>, cue: Int = 0) -> Bool {
+  (read_back(jobs) else panic("no jobs clash")).prepares(0, last, cue)
 }
 
 test "a step waits for its input's backstage time, to the second" {
@@ -25,9 +25,16 @@ test "a step waits for every branch, and another copy's won't do" {
   expect not is_prepared(:swirl_eggs, [eggs, job(:grate_cheese, 0, lane: 1, copies: [1]), swirl])
 }
 
-test "a copy may be finished just as the broadcast begins, but not a second later" {
-  expect is_prepared(:weigh_flour, [job(:weigh_flour, 28_800 - 900)])
-  expect not is_prepared(:weigh_flour, [job(:weigh_flour, 28_800 - 899)])
+test "a copy may be finished just as it's wanted, but not a second later" {
+  cue = each(0, 20, 899)
+  expect is_prepared(:weigh_flour, [job(:weigh_flour, 28_800 - 900 + cue)], cue: cue)
+  expect not is_prepared(:weigh_flour, [job(:weigh_flour, 28_800 - 899 + cue)], cue: cue)
+}
+
+test "however late a copy is wanted, it has just 15 minutes' grace" {
+  cue = each(900, 901, 1500)
+  expect is_prepared(:weigh_flour, [job(:weigh_flour, 28_800)], cue: cue)
+  expect not is_prepared(:weigh_flour, [job(:weigh_flour, 28_801)], cue: cue)
 }
 
 test "doing a step again, in order, doesn't excuse having done it too soon" {

@@ -85,7 +85,7 @@ view Shelf() {
   } else {
     <ol class="shelf">
       for number, double in @doubles key double {
-        is_ready = game.draft.timetable.prepares(number, double.step)
+        is_ready = game.draft.timetable.prepares(number, double.step, 0)
         <li class.late={not is_ready}>
           <StepPicture dish={double.dish} step={double.step}/>
           <span>

@@ -29,7 +29,8 @@ test "the desk says how late and how dear a plan is" {
   skip_the_pies_waits(tab)
   tab.click("Skip: Trim the beef")
   tab.click("Skip: Slice the onions")
-  expect text_of(tab, ".checks .failing dd") == "3 min late"
+  expect text_of(tab, ".checks .doubtful:nth-child(2) dd") == "Done 3 min in"
+  expect text_of(tab, ".checks .failing dd") == ""
   tab.click("Buy an oven")
   expect text_of(tab, ".checks .failing dd") == "£18.50 short"
   tab.click("Send an assistant home")

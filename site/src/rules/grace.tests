@@ -1,0 +1,99 @@
+// Which plans may air while backstage is still cooking.
+import json
+import random
+import ./course { Course }
+import ./dishes { Dish }
+import ./episode { Draft, Episode, Refusal }
+import ./timetable { Kitchen }
+
+const small = Kitchen { ovens: 1, assistants: 1 }
+
+fn usual(dishes: [Dish]) -> List<Course> { dishes.map(Course.without_long_waits) }
+
+fn produce(menu: [Course], kitchen: Kitchen) -> Episode {
+  Episode.produce(menu, :prime_time, kitchen, Map(), 1)
+}
+
+test "a copy that's within the grace can't be revealed while it's still in the oven" {
+  // The soufflé is finished at 10:00, and would be revealed at 8:05 or at 17:35.
+  expect produce(usual([:souffle, :lemon_pie]), small) fails Refusal.not_ready
+  expect produce(usual([:lemon_pie, :souffle]), small).timetable.overtime() == 600
+}
+
+test "tarts that are finished at 15:00 can be revealed then, but no sooner" {
+  var menu = usual([:lemon_pie, :tarts])
+  expect produce(menu, small).timetable.overtime() == 900
+
+  // The reveal would now begin five seconds before they're finished, and end five seconds after.
+  menu[0].paces[:rub_pastry] = :rushed
+  menu[0].paces[:pile_meringue] = :lingering
+  expect Draft(menu, :prime_time, small, Map(), 1).spare_seconds() == 1500 - 970
+  expect produce(menu, small) fails Refusal.not_ready
+}
+
+test "a saved episode can use the grace, unless it's been edited to reveal a copy too soon" {
+  second = each(Dish.tarts, Dish.souffle)
+  episode = produce(usual([:lemon_pie, second]), small)
+  saved = json.encode(episode)
+  expect json.decode<Episode>(saved) == episode
+
+  // This brings every reveal 20 seconds forward, which only the soufflé can afford.
+  forged = saved.replace(`["titles",`, "[").replace(`"credits"]`, `"credits","titles"]`)
+  expect forged != saved and (json.try_decode<Episode>(forged) is none) == (second == :tarts)
+}
+
+// A model, from README.md's words. It plays the program against the kitchen's clock.
+fn can_air(draft: Draft) -> Bool {
+  air_time = 8 * 60 * 60
+  var now = air_time, revealed = 0
+  for scene in draft.scenes {
+    if scene is :reveal(_, _) {
+      work = draft.timetable.jobs.filter(job => job.batch.copies.has(revealed))
+      if work.any(job => job.end() > now or job.end() > air_time + 15 * 60) { return false }
+      revealed += 1
+    }
+
+    now += scene.seconds()
+  }
+
+  true
+}
+
+fn airs(menu: [Course], kitchen: Kitchen) -> Bool {
+  _ = produce(menu, kitchen) catch _ { return false }
+  true
+}
+
+// A plan that fits the slot, and whose last copy is finished within 20 minutes of air time.
+fn close_call(edit rng: random.Rng) -> (List<Course>, Kitchen) {
+  loop {
+    var menu = usual(rng.sample(Dish.all, 2 + rng.below(2)))
+    for edit course in menu {
+      for step in course.dish.steps() {
+        if course.shows(step) and rng.chance(0.125) { course.toggle(step) }
+      }
+    }
+
+    kitchen = Kitchen { ovens: 1 + rng.below(2), assistants: 1 + rng.below(2) }
+    draft = Draft(menu, :prime_time, kitchen, Map(), 1)
+    if draft.spare_seconds() >= 0 and draft.timetable.overtime().abs() <= 1200 {
+      return (menu, kitchen)
+    }
+  }
+}
+
+test "close calls air just when the model says so, and the planner agrees" {
+  set_time_limit(120s)
+  var rng = random.new(1), outcomes = Set<(Bool, Bool, Bool)>()
+  for _ in 0..100 {
+    (menu, kitchen) = close_call(edit rng)
+    draft = Draft(menu, :prime_time, kitchen, Map(), 1)
+    expect airs(menu, kitchen) == can_air(draft)
+    expect (draft.late_copies() == 0) == can_air(draft)
+    overtime = draft.timetable.overtime()
+    outcomes.add((overtime > 0, overtime > 900, can_air(draft)))
+  }
+
+  // Some were ready, some used the grace, some missed a reveal, and some were too late.
+  expect outcomes.size == 4
+}

@@ -1,0 +1,109 @@
+// What the page shows and does when backstage is still cooking at air time.
+import test_tabs { BrowserTab, css }
+import ../playing { air_at_once, go_on_air, resume, text_of }
+import ../rules/dishes { Dish }
+import ../rules/series { Series }
+import ../rules/timetable { Assistants, Ovens }
+import ../rules/weeks { commissioned, second_week }
+
+with test_tabs
+
+fn saturday(dishes: [Dish], ovens: Ovens, assistants: Assistants, cash: u32 = 50_000) -> Series {
+  var series = second_week(dishes, slot: :prime_time, cash: cash)
+  series.change_plan(:set_ovens(ovens))
+  series.change_plan(:set_assistants(assistants))
+  series
+}
+
+// The Backstage check, if it has this standing.
+fn backstage(tab: BrowserTab, standing: Str) -> Text {
+  text_of(tab, ".checks > .{standing}:nth-child(2) dd")
+}
+
+fn rating_for(tab: BrowserTab, bill: Str) -> Text {
+  tab.click("Pay {bill} and go on air")
+  tab.click("To the end")
+  text_of(tab, "#rating")
+}
+
+test "two pies air four minutes before they're done, and carry on after a reload" {
+  set_time_limit(120s)
+  tab = resume(saturday([:pie, :lemon_pie], 2, 1, cash: 12_500))
+  expect backstage(tab, "doubtful") == "Done 4 min in"
+  expect text_of(tab, ".checks dd") == "5:20 to fill | Done 4 min in | £0.00 to spare"
+  expect text_of(tab, "#advice").starts_with("We're short")
+  go_on_air(tab)
+  tab.reload()
+  tab.click("To the end")
+  expect text_of(tab, "#rating") == "848,000" and text_of(tab, "#cash") == "£136.76"
+  tab.reload()
+  expect text_of(tab, "#rating") == "848,000" and text_of(tab, "#cash") == "£136.76"
+}
+
+test "a second assistant has the two pies ready, for a wage and the same rating" {
+  set_time_limit(120s)
+  tab = resume(saturday([:pie, :lemon_pie], 2, 2))
+  expect backstage(tab, "good") == "6 copies ready"
+  expect rating_for(tab, "£137.00") == "848,000"
+}
+
+test "the grace doesn't make up for having no assistant, or too few ovens" {
+  (ovens, assistants, verdict) = each((2, 0, "Nobody there"), (1, 1, "3 h 35 min late"))
+  tab = resume(saturday([:pie, :lemon_pie], ovens, assistants))
+  expect backstage(tab, "failing") == verdict and tab.is_disabled(css("#go"))
+}
+
+test "the director mentions the grace when nothing else is wrong, and it all fits a phone" {
+  set_time_limit(120s)
+  tab = resume(saturday([:pie, :spaghetti, :lemon_pie], 2, 1))
+  expect text_of(tab, ".checks dd") == "To the second | Done 9 min in | £359.50 to spare"
+  expect text_of(tab, "#advice")
+    .starts_with("Backstage will still be cooking as the program begins")
+  tab.resize(320, 640)
+  expect not tab.overflows_horizontally(css("html"))
+  expect tab.bounding_boxes(css(".checks :is(dt, dd)")).all(line => line.height < 24.0)
+  for at in 1..=3 {
+    expect not tab.overflows_horizontally(css(".checks > :nth-child({at})"))
+  }
+
+  expect rating_for(tab, "£140.50") == "907,000"
+}
+
+test "the director mentions a failing check before the grace" {
+  tab = resume(saturday([:pie, :spaghetti, :lemon_pie], 2, 1, cash: 14_049))
+  expect backstage(tab, "doubtful") == "Done 9 min in" and tab.is_disabled(css("#go"))
+  expect text_of(tab, "#advice").starts_with("We can't afford it")
+}
+
+test "exactly 15 minutes is within the grace" {
+  set_time_limit(120s)
+  tab = resume(saturday([:lasagne, :wellington], 1, 2))
+  expect backstage(tab, "doubtful") == "Done 12 min in"
+  tab.click("Skip: Melt the butter")
+  expect backstage(tab, "doubtful") == "Done 15 min in"
+  expect rating_for(tab, "£270.50") == "1,006,000"
+}
+
+test "a plan that's any later is late from air time, and can't air" {
+  tab = resume(saturday([:lasagne, :wellington], 1, 2))
+  tab.click("Skip: Peel the garlic")
+  expect backstage(tab, "failing") == "17 min late" and tab.is_disabled(css("#go"))
+  expect text_of(tab, "#advice").starts_with("The copies won't be ready")
+}
+
+test "a commission's plan can use the grace" {
+  set_time_limit(120s)
+  tab = resume(commissioned(:meringue, [:lemon_pie, :souffle], slot: :evening, cash: 2100))
+  expect text_of(tab, ".checks dd") == "0:40 to fill | Done 10 min in | £0.00 to spare | Terms met"
+  air_at_once(tab)
+  expect text_of(tab, "#rating") == "514,000" and text_of(tab, "#cash") == "£96.68"
+  tab.click("Plan episode 3")
+  expect tab.count(css("#trailer")) == 0
+}
+
+test "a plan that's ready by air time is as it was" {
+  set_time_limit(120s)
+  tab = resume(second_week([:crumble, :tarts]))
+  expect backstage(tab, "good") == "4 copies ready"
+  expect rating_for(tab, "£60.00") == "298,000"
+}
