@@ -75,8 +75,7 @@ fn backstage(draft: Draft) -> Check {
   }
 
   overtime = draft.timetable.overtime()
-  is_ready = draft.late_copies() == 0
-  if is_ready and overtime > 0 {
+  if draft.uses_grace() {
     return Check {
       title,
       standing: :doubtful,
@@ -85,7 +84,7 @@ fn backstage(draft: Draft) -> Check {
     }
   }
 
-  if is_ready {
+  if draft.late_copies() == 0 {
     return Check { title, standing: :good, verdict: "{copies.with_noun("copy", "copies")} ready" }
   }
 

@@ -10,7 +10,7 @@ import ./rundown {
 }
 import ./scheduler { schedule }
 import ./slots { Slot }
-import ./timetable { Kitchen, Ovens, Timetable }
+import ./timetable { Kitchen, Ovens, Timetable, grace_seconds }
 
 pub type Episode {
   pub readonly rundown: Rundown,
@@ -61,6 +61,11 @@ pub fn Draft.meets(self, commission: Commission) -> Bool {
 
 pub fn Draft.late_copies(self) -> Int {
   List.filled_by(@scenes.size, index => is_supplied(@scenes, index, @timetable)).count(it => not it)
+}
+
+// Whether every copy is ready in time, but only because backstage carries on after air time.
+pub fn Draft.uses_grace(self) -> Bool {
+  0 < @timetable.overtime() <= grace_seconds and @late_copies() == 0
 }
 
 // Whether it fits its slot, and every copy is ready in time.

@@ -11,6 +11,7 @@
 .shelf li > :global(svg) { animation: arrive 0.35s ease-out }
 .shelf span { align-self: stretch; margin-top: -2px; padding: 0.15rem 0.2rem; border-top: 6px solid #c08a4e; font-size: 0.74rem; line-height: 1.15; text-align: center }
 .shelf b { display: block }
+.shelf strong { color: #8f5b00 }
 .late > :global(svg) { opacity: 0.35 }
 .late strong { color: var(--tomato) }
 

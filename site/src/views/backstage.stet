@@ -9,6 +9,7 @@ import ./prep_chart { PrepChart }
 
 pub view Backstage() {
   live kitchen = game.current.plan.kitchen
+  live uses_grace = game.draft.uses_grace()
 
   <div class="kit">
     <Stepper
@@ -40,8 +41,8 @@ pub view Backstage() {
       <Icon name={icons.microwave}/>
     </Stepper>
   </div>
-  <Shelf/>
-  <PrepChart timetable={game.draft.timetable}/>
+  <Shelf uses_grace={@uses_grace}/>
+  <PrepChart timetable={game.draft.timetable} uses_grace={@uses_grace}/>
 }
 
 view Stepper(
@@ -76,7 +77,7 @@ view Stepper(
   </div>
 }
 
-view Shelf() {
+view Shelf(uses_grace: Bool) {
   live doubles = game.draft.doubles()
 
   <h3>"Under the counter"</h3>
@@ -85,13 +86,17 @@ view Shelf() {
   } else {
     <ol class="shelf">
       for number, double in @doubles key double {
-        is_ready = game.draft.timetable.prepares(number, double.step, 0)
-        <li class.late={not is_ready}>
+        misses_air_time = not game.draft.timetable.prepares(number, double.step, 0)
+        <li class.late={misses_air_time and not uses_grace}>
           <StepPicture dish={double.dish} step={double.step}/>
           <span>
             <b>"Copy {number + 1}:"</b>
             " {double.step.makes}"
-            if not is_ready { <strong>" (not ready)"</strong> }
+            if misses_air_time {
+              <strong>
+                if uses_grace { " (cutting it fine)" } else { " (not ready)" }
+              </strong>
+            }
           </span>
         </li>
       }

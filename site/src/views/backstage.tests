@@ -30,18 +30,19 @@ test "with no assistant, no copy is ready" {
   expect tab.count(css(".shelf .late")) == 3 and tab.is_disabled("Send an assistant home")
 }
 
-test "a second oven rescues a late copy, and only a new oven can be canceled" {
+test "a second oven rescues a copy that's cutting it fine, and only a new oven can be canceled" {
   tab = new_game()
   skip_the_pies_waits(tab)
   tab.click("Skip: Trim the beef")
   tab.click("Skip: Slice the onions")
 
   // It takes 102½ minutes of work, two braises of 135, and 110 to cool.
-  expect text_of(tab, ".shelf .late") == "Copy 4: pie filling (not ready)"
-  expect tab.attribute(css(".job.late"), "aria-label") == "Cool the filling for copy 4: 1 h 50 min"
+  expect text_of(tab, ".shelf li:has(strong)") == "Copy 4: pie filling (cutting it fine)"
+  expect tab.attribute(css(".job.in-grace"), "aria-label")
+    == "Cool the filling for copy 4: 1 h 50 min (cutting it fine)"
   expect tab.is_disabled("Cancel an oven")
   tab.click("Buy an oven")
-  expect tab.count(css(".late")) == 0 and tab.is_visible("Oven 2")
+  expect tab.count(css(".late, .in-grace, .shelf strong")) == 0 and tab.is_visible("Oven 2")
   tab.click("Cancel an oven")
   expect tab.is_visible("1 oven")
 }

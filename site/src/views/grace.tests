@@ -20,6 +20,8 @@ fn backstage(tab: BrowserTab, standing: Str) -> Text {
   text_of(tab, ".checks > .{standing}:nth-child(2) dd")
 }
 
+fn marked_copies(tab: BrowserTab) -> Text { text_of(tab, ".shelf li:has(strong)") }
+
 fn rating_for(tab: BrowserTab, bill: Str) -> Text {
   tab.click("Pay {bill} and go on air")
   tab.click("To the end")
@@ -32,6 +34,8 @@ test "two pies air four minutes before they're done, and carry on after a reload
   expect backstage(tab, "doubtful") == "Done 4 min in"
   expect text_of(tab, ".checks dd") == "5:20 to fill | Done 4 min in | £0.00 to spare"
   expect text_of(tab, "#advice").starts_with("We're short")
+  expect marked_copies(tab) == "Copy 6: lemon pie (cutting it fine)"
+  expect text_of(tab, ".job.in-grace") == "Brown the peaks" and tab.count(css(".late")) == 0
   go_on_air(tab)
   tab.reload()
   tab.click("To the end")
@@ -43,7 +47,7 @@ test "two pies air four minutes before they're done, and carry on after a reload
 test "a second assistant has the two pies ready, for a wage and the same rating" {
   set_time_limit(120s)
   tab = resume(saturday([:pie, :lemon_pie], 2, 2))
-  expect backstage(tab, "good") == "6 copies ready"
+  expect backstage(tab, "good") == "6 copies ready" and marked_copies(tab) == ""
   expect rating_for(tab, "£137.00") == "848,000"
 }
 
@@ -59,6 +63,8 @@ test "the director mentions the grace when nothing else is wrong, and it all fit
   expect text_of(tab, ".checks dd") == "To the second | Done 9 min in | £359.50 to spare"
   expect text_of(tab, "#advice")
     .starts_with("Backstage will still be cooking as the program begins")
+  expect marked_copies(tab)
+    == "Copy 3: baked pie (cutting it fine) | Copy 8: lemon pie (cutting it fine)"
   tab.resize(320, 640)
   expect not tab.overflows_horizontally(css("html"))
   expect tab.bounding_boxes(css(".checks :is(dt, dd)")).all(line => line.height < 24.0)
@@ -89,6 +95,17 @@ test "a plan that's any later is late from air time, and can't air" {
   tab.click("Skip: Peel the garlic")
   expect backstage(tab, "failing") == "17 min late" and tab.is_disabled(css("#go"))
   expect text_of(tab, "#advice").starts_with("The copies won't be ready")
+  expect marked_copies(tab) == "Copy 7: roast Wellington (not ready)"
+  expect tab.attribute(css(".job.late"), "aria-label") == "Roast it for copy 7: 1 h 45 min"
+  expect tab.count(css(".in-grace")) == 0
+}
+
+test "a plan that's too late reads as it did, even for a copy that's done five minutes in" {
+  tab = resume(saturday([:spaghetti, :wellington, :trifle], 1, 1))
+  expect backstage(tab, "failing") == "20 min late"
+  expect marked_copies(tab)
+    == "Copy 5: roast Wellington (not ready) | Copy 8: set trifle (not ready)"
+  expect tab.count(css(".job.late")) == 2 and tab.count(css(".in-grace")) == 0
 }
 
 test "a commission's plan can use the grace" {
@@ -104,6 +121,6 @@ test "a commission's plan can use the grace" {
 test "a plan that's ready by air time is as it was" {
   set_time_limit(120s)
   tab = resume(second_week([:crumble, :tarts]))
-  expect backstage(tab, "good") == "4 copies ready"
+  expect backstage(tab, "good") == "4 copies ready" and marked_copies(tab) == ""
   expect rating_for(tab, "£60.00") == "298,000"
 }

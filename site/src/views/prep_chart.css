@@ -20,6 +20,7 @@
 .hands-job { background: var(--avocado) }
 .oven-job { background: var(--mustard); color: var(--ink) }
 .side-job { background: var(--teal) }
+.in-grace::after { content: ""; position: absolute; inset: 0; border: 2px dashed var(--ink); border-radius: inherit }
 .late { background: repeating-linear-gradient(135deg, var(--tomato) 0 6px, #92231a 0 12px); color: white }
 
 .hours { position: absolute; inset: 0 0 0 5rem; color: var(--faded); pointer-events: none }

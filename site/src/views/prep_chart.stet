@@ -4,7 +4,7 @@ import ../rules/steps { Station }
 import ../rules/timetable { Job, Timetable, prep_seconds }
 import ./bars { Bars }
 
-pub view PrepChart(timetable: Timetable) {
+pub view PrepChart(timetable: Timetable, uses_grace: Bool) {
   live length = max(prep_seconds, timetable.finish())
 
   <h3>"The eight hours before"</h3>
@@ -15,6 +15,7 @@ pub view PrepChart(timetable: Timetable) {
         name="assistant-{lane}"
         jobs={jobs_in(timetable, :hands, lane)}
         length={@length}
+        uses_grace={uses_grace}
       />
     }
     for lane in 0..timetable.kitchen.ovens {
@@ -23,6 +24,7 @@ pub view PrepChart(timetable: Timetable) {
         name="oven-{lane}"
         jobs={jobs_in(timetable, :oven, lane)}
         length={@length}
+        uses_grace={uses_grace}
       />
     }
     for lane in 0..max(timetable.places_on_the_side(), 1) {
@@ -31,6 +33,7 @@ pub view PrepChart(timetable: Timetable) {
         name="side-{lane}"
         jobs={jobs_in(timetable, :side, lane)}
         length={@length}
+        uses_grace={uses_grace}
       />
     }
     <div class="hours" aria-hidden="true">
@@ -57,7 +60,7 @@ fn describe(job: Job) -> Text {
   "{job.batch.step.label} for {noun} {numbers}: {format.span(job.batch.seconds())}"
 }
 
-view Lane(label: Str, name: HtmlName, jobs: [Job], length: Int) {
+view Lane(label: Str, name: HtmlName, jobs: [Job], length: Int, uses_grace: Bool) {
   live bars = Bars { name, count: jobs.size }
 
   <span class="who">{label}</span>
@@ -70,14 +73,17 @@ view Lane(label: Str, name: HtmlName, jobs: [Job], length: Int) {
   >
     for index, job in jobs key index {
       width = percent(job.batch.seconds(), length)
+      is_in_grace = job.end() > prep_seconds and uses_grace
+      words = describe(job) + (if is_in_grace { " (cutting it fine)" } else { "" })
       <div
         id={@bars.id(index)}
         tabindex="-1"
         class="job {job.station().name}-job"
-        class.late={job.end() > prep_seconds}
+        class.late={job.end() > prep_seconds and not uses_grace}
+        class.in-grace={is_in_grace}
         role="img"
-        aria-label={describe(job)}
-        data-tip={describe(job)}
+        aria-label={words}
+        data-tip={words}
         style.left="{percent(job.start, length)}%"
         style.width="{width}%"
         on.keydown={@bars.move_focus(index, event)}
