@@ -3,7 +3,8 @@ import ./format
 import ./rules/commissions { Commission, shortcuts, thrifty_bill }
 import ./rules/dishes { Dish }
 import ./rules/episode { Draft }
-import ./rules/rundown { dishes_served }
+import ./rules/rundown { dishes_served, doubles_for, start_of }
+import ./rules/timetable { grace_seconds }
 
 pub type Standing = good | doubtful | failing
 
@@ -88,12 +89,22 @@ fn backstage(draft: Draft) -> Check {
     return Check { title, standing: :good, verdict: "{copies.with_noun("copy", "copies")} ready" }
   }
 
-  Check {
-    title,
-    standing: :failing,
-    verdict: "{format.span(overtime)} late",
-    advice: "The copies won't be ready. See which row is busiest backstage, and add an oven or an assistant, or make fewer.",
+  advice = if overtime <= grace_seconds {
+    missed_reveal(draft)
+  } else {
+    "The copies won't be ready. See which row is busiest backstage, and add an oven or an assistant, or make fewer."
   }
+
+  Check { title, standing: :failing, verdict: "{format.span(overtime)} late", advice }
+}
+
+// Why a plan can't air, though its work is all done within the grace.
+fn missed_reveal(draft: Draft) -> Text {
+  index = draft.late_reveals().first() else panic("some copy is late")
+  number = doubles_for(draft.scenes[..index]).size
+  wanted = format.clock(start_of(draft.scenes, index))
+  done = format.clock(draft.timetable.overtime_for(number))
+  "Marjorie needs copy {number + 1} at {wanted}, but it isn't done until {done}. Put its dish later, linger before its reveal, or add an oven or an assistant."
 }
 
 fn budget(draft: Draft, cash: Int) -> Check {

@@ -59,9 +59,14 @@ pub fn Draft.meets(self, commission: Commission) -> Bool {
   commission.is_met(wrapped_up(@scenes, @slot), @slot, @bill.total())
 }
 
-pub fn Draft.late_copies(self) -> Int {
-  List.filled_by(@scenes.size, index => is_supplied(@scenes, index, @timetable)).count(it => not it)
+// The index of each scene that would reveal a copy that isn't ready.
+pub fn Draft.late_reveals(self) -> List<Size> {
+  List
+    .filled_by(@scenes.size, index => Size(index))
+    .filter(index => not is_supplied(@scenes, index, @timetable))
 }
+
+pub fn Draft.late_copies(self) -> Int { @late_reveals().size }
 
 // Whether every copy is ready in time, but only because backstage carries on after air time.
 pub fn Draft.uses_grace(self) -> Bool {

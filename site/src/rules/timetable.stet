@@ -170,6 +170,12 @@ pub fn Timetable.finish(self) -> Int { @jobs.map(job => job.end()).max() else 0 
 // How long the work goes on after air time. It's negative if there's time to spare.
 pub fn Timetable.overtime(self) -> Int { @finish() - prep_seconds }
 
+// The same, for the work on one copy.
+pub fn Timetable.overtime_for(self, copy_number: Size) -> Int {
+  work = @jobs.filter(job => job.batch.copies.has(copy_number))
+  (work.map(job => job.end()).max() else 0) - prep_seconds
+}
+
 // How many places on the side are used.
 pub fn Timetable.places_on_the_side(self) -> Int {
   @jobs.filter(job => job.station() == :side).map(job => job.lane + 1).max() else 0

@@ -1,6 +1,6 @@
 // What the page shows and does when backstage is still cooking at air time.
 import test_tabs { BrowserTab, css }
-import ../playing { air_at_once, go_on_air, resume, text_of }
+import ../playing { add_dish, air_at_once, go_on_air, resume, text_of }
 import ../rules/dishes { Dish }
 import ../rules/series { Series }
 import ../rules/timetable { Assistants, Ovens }
@@ -106,6 +106,30 @@ test "a plan that's too late reads as it did, even for a copy that's done five m
   expect marked_copies(tab)
     == "Copy 5: roast Wellington (not ready) | Copy 8: set trifle (not ready)"
   expect tab.count(css(".job.late")) == 2 and tab.count(css(".in-grace")) == 0
+}
+
+test "a plan can't air if a copy would miss its reveal, and the director says which" {
+  set_time_limit(120s)
+  tab = resume(saturday([:souffle, :lemon_pie], 1, 1))
+  expect backstage(tab, "failing") == "10 min late" and tab.is_disabled(css("#go"))
+  expect marked_copies(tab) == "Copy 1: risen soufflé (not ready)"
+  expect text_of(tab, "#advice")
+    == "Marjorie needs copy 1 at 8:05, but it isn't done until 10:00. Put its dish later, linger before its reveal, or add an oven or an assistant."
+  tab.click("Drop Cheese soufflé")
+  add_dish(tab, "Cheese soufflé")
+  expect backstage(tab, "doubtful") == "Done 10 min in" and tab.is_enabled(css("#go"))
+}
+
+test "ten seconds to spare before a reveal can be rushed away, and lingered back" {
+  set_time_limit(120s)
+  tab = resume(saturday([:lemon_pie, :spaghetti, :pie], 2, 1))
+  expect backstage(tab, "doubtful") == "Done 9 min in"
+  tab.click("Quicker: Weigh the flour")
+  expect backstage(tab, "failing") == "9 min late"
+  expect text_of(tab, "#advice")
+    .starts_with("Marjorie needs copy 3 at 8:40, but it isn't done until 8:45.")
+  tab.click("Slower: Roll it out")
+  expect backstage(tab, "doubtful") == "Done 9 min in"
 }
 
 test "a commission's plan can use the grace" {
