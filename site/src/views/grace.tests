@@ -148,3 +148,9 @@ test "a plan that's ready by air time is as it was" {
   expect backstage(tab, "good") == "4 copies ready" and marked_copies(tab) == ""
   expect rating_for(tab, "£60.00") == "298,000"
 }
+
+test "the help explains the grace" {
+  tab = resume(second_week([]))
+  tab.click("How to play")
+  expect tab.has_text(css("dialog"), "Backstage has 15 minutes' grace after air time")
+}

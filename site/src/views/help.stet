@@ -31,6 +31,10 @@ pub view Help(on.close) {
       "Assistants and ovens have eight hours to make every copy. When copies share a step, each extra one adds only a quarter to an assistant's work."
     </p>
     <p>
+      <strong>"Cut it fine. "</strong>
+      "Backstage has 15 minutes' grace after air time, which costs nothing. Each copy must still be finished by the time that Marjorie brings it out, so the order of the dishes can matter."
+    </p>
+    <p>
       <strong>"Hold the audience. "</strong>
       "They like steps and dishes with stars, and a serving that they've seen being made. They leave during waits, dull steps, repeats, and two reveals in a row."
     </p>
