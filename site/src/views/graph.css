@@ -8,6 +8,8 @@ text { fill: #cdb69f; font-size: 12px }
 .grid { stroke: #ffffff1f }
 .target { stroke: white; stroke-dasharray: 5 4 }
 .goal { fill: white; stroke: var(--night); stroke-width: 3; paint-order: stroke }
+.next-slot { pointer-events: none }
+.next-slot path { fill: none; stroke: white }
 .count { text-anchor: end }
 .time { text-anchor: middle }
 .level path { stroke: currentColor; stroke-width: 2; filter: drop-shadow(0 1px var(--night)) }
@@ -19,4 +21,5 @@ text { fill: #cdb69f; font-size: 12px }
 
 @media (max-width: 500px) {
   .level text { font-size: 19px }
+  .next-slot text { font-size: 17px }
 }

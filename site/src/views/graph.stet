@@ -63,12 +63,13 @@ pub view Graph(broadcast: Broadcast, curve: [Size], now: Size) {
     <polyline class="trace" points={@scale.points(curve, 0, now)}/>
     if @slot.next() is some(next) {
       <path class="target" d="M0 {@scale.y(next.earned_at)}H{width}"/>
-      <text class="goal" x="4" y={@scale.y(next.earned_at) - 6.0}>
-        if broadcast.commission is none { "Target average" } else { "Next slot" }
-      </text>
+      if broadcast.commission is none {
+        <text class="goal" x="4" y={@scale.y(next.earned_at) - 6.0}>"Target average"</text>
+      }
     }
     if broadcast.target() is some(target) {
       <Race scale={@scale} target={target} average={rating(curve[..now + 1])}/>
+      if @slot.next() is some(next) { <NextSlot scale={@scale} viewers={next.earned_at}/> }
     }
     <circle cx={@scale.x(now)} cy={@scale.y(curve[now])} r="5"/>
   </svg>
@@ -81,6 +82,16 @@ view Race(scale: Scale, target: Int, average: Int) {
 
   <Level name="average" scale={scale} label="Average" viewers={average} is_above={@is_ahead}/>
   <Level name="rosette" scale={scale} label="Rosette at" viewers={target} is_above={not @is_ahead}/>
+}
+
+// The rosette's line and the average's can be on either side of the next slot's, and leave no room
+// for words. So its label keeps to the top of the graph, and points down to it.
+view NextSlot(scale: Scale, viewers: Int) {
+  <g class="next-slot">
+    <path d="M18 4H10V{scale.y(viewers)}"/>
+    <circle cx="10" cy={scale.y(viewers)} r="3"/>
+    <text class="goal" x="22" y="8">"Next slot at {format.viewers(viewers)}"</text>
+  </g>
 }
 
 view Level(name: Literal, scale: Scale, label: Str, viewers: Int, is_above: Bool) {

@@ -1,5 +1,8 @@
 import test_tabs { css, open_tab }
 import ../playing { add_dish, air_at_once, new_game, resume, skip_the_pies_waits, text_of }
+import ../rules/commissions { Commission }
+import ../rules/dishes { Dish }
+import ../rules/slots { Slot }
 import ../rules/weeks { commissioned }
 
 with test_tabs
@@ -95,4 +98,26 @@ test "a shortfall is announced, and the advance is kept" {
   expect text_of(tab, "#outcome :is(h2, p)")
     == "No rosette for Thrift week | You were 1,000 short of its target of 297,000. You keep the advance."
   expect text_of(tab, "#cash") == "£70.52"
+}
+
+test "the next slot's label is clear of the other lines, and points to its own" {
+  set_time_limit(120s)
+  plans: List<(Commission, List<Dish>, Slot, Text)> = [
+    (:meringue, [:lemon_pie, :souffle], :evening, "580,000"),
+    (:pudding, [:crumble, :tarts], :teatime, "320,000"),
+    (:thrift, [:crumble, :tarts], :teatime, "320,000"),
+    (:no_cheating, [:omelette], :lunchtime, "150,000"),
+  ]
+  (commission, dishes, slot, viewers) = each(plans)
+  tab = resume(commissioned(commission, dishes, slot: slot))
+  air_at_once(tab)
+  expect text_of(tab, ".goal") == "Next slot at {viewers}"
+  dot = tab.attribute(css(".next-slot circle"), "cy") else panic("it has a height")
+  expect tab.attribute(css(".graph .target"), "d") == "M0 {dot}H480"
+  for width in [1280, 320] {
+    tab.resize(width, 800)
+    label = tab.bounding_box(css(".goal"))
+    expect label.y >= tab.bounding_box(css(".graph")).y - 1.0
+    for other in tab.bounding_boxes(css(".level path")) { expect label.y + label.height < other.y }
+  }
 }
