@@ -79,6 +79,21 @@ fn cut_to(menu: [(Dish, List<Step>)], ovens: Ovens) -> Series {
   series
 }
 
+test "however late a plan is, “On air” is at its line and clear of the hours" {
+  set_time_limit(120s)
+  (dishes, count) = ([Dish.pie, :lemon_pie, :lasagne, :wellington, :alaska], each(1, 2, 5))
+  var series = cut_to(dishes[..count].map(dish => (dish, every_other_step(dish.last))), 1)
+  series.change_plan(:set_assistants(1))
+  air_time = 28_800.0 / F64(max(series.draft().timetable.finish(), 28_800))
+  tab = resume(series)
+  for width in [320, 601, 901, 1280] {
+    tab.resize(width, 800)
+    (label, chart) = (tab.bounding_box(css(".hours strong")), tab.bounding_box(css(".hours")))
+    expect (label.x + label.width - chart.x - chart.width * air_time).abs() < 1.0
+    expect tab.bounding_boxes(css(".hours span, .lane")).all(other => not other.overlaps(label))
+  }
+}
+
 // `stet profile site/src/views/backstage.tests --only planned` times these two in Chromium.
 test "five dishes and 31 copies can be planned in the biggest kitchen" {
   set_time_limit(120s)

@@ -1,4 +1,4 @@
-.chart { position: relative; display: grid; grid-template-columns: 5rem 1fr; gap: 3px 0; padding-top: 1.3rem; font-size: 0.76rem; line-height: 1.4rem }
+.chart { position: relative; display: grid; grid-template-columns: 5rem 1fr; gap: 3px 0; padding-block: 1.3rem; font-size: 0.76rem; line-height: 1.4rem }
 .who { color: var(--faded) }
 .lane { position: relative; height: 1.4rem; border-radius: 4px; background: var(--paper) }
 
@@ -24,9 +24,13 @@
 .late { background: repeating-linear-gradient(135deg, var(--tomato) 0 6px, #92231a 0 12px); color: white }
 
 .hours { position: absolute; inset: 0 0 0 5rem; color: var(--faded); pointer-events: none }
-.hours > * { position: absolute; height: 100%; padding: 0 0.2rem; white-space: nowrap }
-.hours span { border-left: 1px solid #33211a22 }
-.hours strong { border-right: 2px solid var(--tomato); color: var(--tomato); text-align: right }
+.hours > * { position: absolute; padding: 0 0.2rem; white-space: nowrap }
+.hours span { inset-block: 0 1.3rem; border-left: 1px solid #33211a22 }
+.squeezed span:nth-child(even) { color: transparent }
+
+/* A late plan squeezes the hours together, so "On air" and its line keep below their labels. */
+.hours i { inset-block: 1.3rem 0; border-right: 2px solid var(--tomato) }
+.hours strong { bottom: 0; padding-right: 0.35rem; color: var(--tomato); line-height: 1.2rem }
 
 @media (max-width: 600px) {
   .hours span:nth-child(even) { color: transparent }

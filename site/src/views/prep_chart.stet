@@ -36,11 +36,12 @@ pub view PrepChart(timetable: Timetable, uses_grace: Bool) {
         uses_grace={uses_grace}
       />
     }
-    <div class="hours" aria-hidden="true">
+    <div class="hours" class.squeezed={@length > 2 * prep_seconds} aria-hidden="true">
       for hours in [8, 6, 4, 2] {
         <span style.left="{percent(prep_seconds - hours * 3600, @length)}%">"−{hours} h"</span>
       }
-      <strong style.width="{percent(prep_seconds, @length)}%">"On air"</strong>
+      <i style.right="{percent(@length - prep_seconds, @length)}%"></i>
+      <strong style.right="{percent(@length - prep_seconds, @length)}%">"On air"</strong>
     </div>
   </div>
   <p class="note">
