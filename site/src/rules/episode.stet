@@ -10,7 +10,7 @@ import ./rundown {
 }
 import ./scheduler { schedule }
 import ./slots { Slot }
-import ./timetable { Kitchen, Ovens, Timetable, grace_seconds }
+import ./timetable { Kitchen, Ovens, Timetable, backstage_seconds, grace_seconds, is_done_in_turn }
 
 pub type Episode {
   pub readonly rundown: Rundown,
@@ -26,8 +26,42 @@ pub Episode is Json
 
 // Whether the copy that this scene reveals, if any, is ready as the scene begins.
 fn is_supplied(scenes: [Scene], index: Size, timetable: Timetable) -> Bool {
+  spec number = scenes[..index].count(scene => scene is :reveal(_, _))
+  spec cue = scenes[..index].sum(scene => scene.seconds())
+  claim result
+    == if scenes[index] is :reveal(_, last) {
+      every step in last.from_scratch() { is_done_in_turn(timetable.jobs, step, number, cue) }
+    } else {
+      true
+    }
+
   :reveal(_, step) = scenes[index] else return true
   timetable.prepares(doubles_for(scenes[..index]).size, step, start_of(scenes, index))
+}
+
+// At no second of a broadcast is the host showing a copy that backstage is still cooking.
+pub proof fn nothing_is_shown_half_cooked(episode: Episode, second: Int) {
+  require 0 <= second < episode.rundown.slot.seconds
+
+  spec index = episode.rundown.index_at(second)
+  spec number = episode.rundown.scenes[..index].count(scene => scene is :reveal(_, _))
+  claim if episode.rundown.scenes[index] is :reveal(_, last) {
+    every job in episode.timetable.jobs {
+      if last.from_scratch().has(job.batch.step) and job.batch.copies.has(number) {
+        job.start + backstage_seconds(job.batch) <= 8 * 60 * 60 + second
+      }
+    }
+  }
+
+  prove is_supplied(episode.rundown.scenes, index, episode.timetable)
+}
+
+// Copies that are all ready by air time are in time for their reveals, wherever those come.
+pub proof fn ready_by_air_time_is_enough(scenes: [Scene], index: Size, timetable: Timetable) {
+  require index < scenes.size
+  require every number, double in doubles_for(scenes) { timetable.prepares(number, double.step, 0) }
+
+  claim is_supplied(scenes, index, timetable)
 }
 
 pub fn Episode.meets(self, commission: Commission) -> Bool {
@@ -81,6 +115,20 @@ pub spec fn Draft.can_be_made(self) -> Bool {
     and every index in 0..@scenes.size { is_supplied(@scenes, index, @timetable) }
 }
 
+// The padding and the credits reveal nothing, and move no reveal.
+proof fn endings_need_no_copies(scenes: [Scene], rundown: Rundown, timetable: Timetable) {
+  require rundown.follows(scenes)
+
+  claim every index in 0..rundown.scenes.size {
+    is_supplied(rundown.scenes, index, timetable)
+      == (index >= scenes.size or is_supplied(scenes, index, timetable))
+  }
+
+  prove every index in 0..scenes.size {
+    rundown.scenes[..index] == scenes[..index] and rundown.scenes[index] == scenes[index]
+  }
+}
+
 pub fn Episode.produce(
   menu: [Course],
   slot: Slot,
@@ -127,6 +175,7 @@ pub fn Episode.produce(
   }
 
   timetable = schedule(doubles, kitchen)
+  proof endings_need_no_copies(script(menu), rundown, timetable)
   for index in 0..rundown.scenes.size {
     if not is_supplied(rundown.scenes, index, timetable) { fail Refusal.not_ready }
   }
