@@ -123,10 +123,6 @@ proof fn endings_need_no_copies(scenes: [Scene], rundown: Rundown, timetable: Ti
     is_supplied(rundown.scenes, index, timetable)
       == (index >= scenes.size or is_supplied(scenes, index, timetable))
   }
-
-  prove every index in 0..scenes.size {
-    rundown.scenes[..index] == scenes[..index] and rundown.scenes[index] == scenes[index]
-  }
 }
 
 pub fn Episode.produce(
