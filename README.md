@@ -23,7 +23,7 @@ To see what a bar is in the running order, the timetable or the audience graph, 
 The assistants and ovens carry on for 15 minutes after air time, and a copy that's finished at exactly 15:00 is within that. The grace costs nothing, and changes no scene, bill, rating or timetable.
 
 - **A copy still has to be finished when its reveal begins,** or at that very second. The grace was asked for without this exception, but the brief says that the host reveals only what had time to be prepared, and the grace may not move a scene. So soufflé and then lemon pie, with one oven and one assistant, can't air: the soufflé is revealed at 8:05, and finished at 10:00. The other way round, they can.
-- **A plan that uses the grace** has an amber check such as "Done 4 min in", which is from air time to the last copy, rounded up. Each copy that's finished after air time is "(cutting it fine)", and the jobs that end after it are outlined in the timetable. The director mentions it unless a check is failing, or there's time to fill that's worth a warning.
+- **A plan that uses the grace** has an amber check such as "Done 4 min in", which is from air time to the last copy, rounded up. Each copy that's finished after air time is "(cutting it fine)", and the jobs that end after it have a dashed outline in the timetable. The director mentions it unless a check is failing, or there's time to fill that's worth a warning.
 - **A plan that the grace can't save** is "17 min late", counted from air time, and every copy and job that ends after air time is shown as late. If it's within the 15 minutes, the director says which copy would miss its reveal.
 
 ## Commissions
@@ -56,13 +56,13 @@ Puddings are tarts, pancakes, crumble, lemon pie, trifle, Alaska and croquembouc
 
 | Rule | Proved | Only tested |
 |-|-|-|
-| The host reveals only what had time to be prepared. | In any episode that airs, each reveal has a copy of its own. Every step of that copy is done, begins after its inputs have ended, and ends by air time, at the backstage pace given below. That holds because each copy is checked before every broadcast, and the check is proved to pass just those copies. No timetable uses an oven or an assistant that the kitchen lacks, or gives one two jobs at once. | That the scheduler's timetables fail the check only by being late, that more help is never slower, and all that's said below of the floor manager. |
+| The host reveals only what had time to be prepared. | In any episode that airs, each reveal has a copy of its own. Every step of that copy is done, begins after its inputs have ended, and ends by the start of that reveal and by 15 minutes after air time, at the backstage pace given below. That holds because each copy is checked before every broadcast, and the check is proved to pass just those copies. Copies that are ready by air time always pass. No timetable uses an oven or an assistant that the kitchen lacks, or gives one two jobs at once. | That the scheduler's timetables fail the check only by being late, that more help never makes the last copy later, what the desk and the director say of the grace, and all that's said below of the floor manager. |
 | The host reveals only what was paid for. | Every broadcast has paid just what its bill comes to: its packs, assistants and new ovens. Going on air adds any advance to the cash and takes the bill from it. The cash can't go below zero, and a refusal changes nothing. The bill is for the kitchen that made the copies, and lets off only the ovens and the larder that the show had. The cash always equals the starting sum, plus what was earned and advanced, less what was spent. | The prices, and what an episode earns beyond the channel's fee. |
 | Each copy consumes its own full ingredients. | For every ingredient, the bill covers what's cooked on air plus a whole copy for each reveal, in the fewest packs that will do. A copy holds everything in every branch that leads to it. | That a step's amounts are those in its recipe. |
 | Leftovers are used once, and ovens are bought for good. | On going on air, the larder becomes what it had, plus what was bought, less what was used and whatever doesn't keep. The show keeps its ovens, and gains just those that it's charged for. Nothing else changes the larder or the ovens. | |
 | Viewers drift away during waiting, and nothing loses them faster. | Every second of baking, simmering, resting or filling time loses viewers, until there are none: one in 200, rounded up, or one in 100 during a close-up. No second loses more than that. The rating is that audience's average, to the thousand below. | What everything else gains or loses, within that limit. |
 | Every broadcast fits its slot to the second. | Its scenes add up to exactly the slot. A running order is refused for length if and only if it's too long, and is never trimmed. | How long each pace takes. That the scenes give the host each thing before she needs it, which is tried for every cut of every dish. |
-| What airs is the plan. | The broadcast has the plan's dishes in order, with their cuts and paces, and its kitchen and sponsor. Only the titles, any padding and the credits are added, and neither the episode nor its sponsor can change while it's on air. A plan airs if and only if it has a dish, fits the slot, has its copies ready on the scheduler's timetable, meets the terms of any commission that it has taken and can be afforded, and it costs what the planner worked out. | That each change to a plan does what was asked, that a dropped dish comes back as it was, and that the planner's checks, which turn the button on, agree with that rule. |
+| What airs is the plan. | The broadcast has the plan's dishes in order, with their cuts and paces, and its kitchen and sponsor. Only the titles, any padding and the credits are added, and neither the episode nor its sponsor can change while it's on air. A plan airs if and only if it has a dish, fits the slot, has its copies ready in time on the scheduler's timetable, meets the terms of any commission that it has taken and can be afforded, and it costs what the planner worked out. | That each change to a plan does what was asked, that a dropped dish comes back as it was, and that the planner's checks, which turn the button on, agree with that rule. |
 | Slots and sponsors are never taken away. | The slot is the best that any episode so far has earned, and a sponsor's offer is open just when some episode has reached its rating. Nothing in a series lowers the slot or closes an offer, and only the player ends a sponsorship. | Which offers are announced as new, and which dishes a slot allows. |
 | A commission pays once at most, and only for a broadcast that meets its terms. | Each commission is in just one place: the deck, the broadcast or one episode's record. Its advance is paid as it goes on air, and nothing takes it back. A broadcast has the commission that was taken, and its scenes and bill meet that commission's terms. The check of all ten is proved to pass just those that do. | The advances, and that the terms come to the same when they're read from the menu and its cuts. What the director says, and what the cookbook marks. |
 | A rosette needs its target reached. | An episode wins one if and only if it had a commission and its rating reached the target given above. A broadcast is trailed if and only if the episode before won one, and then opens with a tenth more viewers. A legend takes six rosettes and 6,500,000 viewers, and nothing more. | That the rest of a trailed broadcast is a tenth larger too, and the finale's count of rosettes and viewers. |
@@ -74,19 +74,20 @@ The proofs stop at the edge of site/src/rules, and don't say that nothing panics
 **A save is checked as it's read.** It's refused if:
 
 - its books don't balance;
-- its broadcast doesn't fit its slot, reveals a copy that wasn't made in time, leaves something off the bill, or didn't pay just what the bill comes to;
+- its broadcast doesn't fit its slot, reveals a copy that wasn't made by then and within the grace, leaves something off the bill, or didn't pay just what the bill comes to;
 - its larder holds a whole pack or something that doesn't keep, its larder or ovens aren't what its broadcast left, or its first episode began with leftovers or a second oven;
 - a commission is missing or is there twice, it has taken one that isn't on offer, its broadcast doesn't meet its terms, or what's on air is trailed when it shouldn't be, or isn't when it should.
 
 ## How hard the floor manager tries
 
-The work is handed out by a rule of thumb: whatever can start soonest, and of those whatever the most is waiting on. If that's late, a search works backward from air time for a timetable that's ready.
+The work is handed out by a rule of thumb: whatever can start soonest, and of those whatever the most is waiting on. If that ends after air time, a search works backward from air time for a timetable that's ready. The floor manager takes no account of the grace, so in this section "ready" means by air time, and anything else is "late".
 
 - **One or two dishes with their default cuts** are late only if no timetable has them ready. Ending just at air time is ready. A test compares every such menu, in every kitchen, with a model that tries the jobs in every order.
 - **The search gives up after 2,000 tries,** where a try is one look at a partly made timetable. It has that many for the kitchen, and again for each smaller kitchen that might do better, so 32,000 at most.
 - **It misses about one plan in 14,000.** Of 100,000 random plans of two to five dishes, it had 84,675 ready. Given 2,000,000 tries on each of the rest, the same search had 6 more ready, showed that 15,235 can't be, and left 84 undecided. If those 84 were all misses too, that would be one in 940. slow/misses.stet measures this.
 - **The order of the dishes makes no difference** to when any copy is finished, and no plan is slower than the first release had it in any order.
-- **How late a plan is** comes from the rule of thumb, so another timetable might be less late.
+- **How late a plan is** comes from the rule of thumb, so another timetable might be less late, or be within the grace and in time for its reveals.
+- **More help can change which copy is finished last.** So now and then it makes a plan that used the grace miss a reveal, until the help is canceled or the menu is changed.
 - **A click takes about an eighth of a second at worst,** as timed in Chromium on five dishes with 31 copies, and on the slowest menu that a random search found. No test checks the time.
 
 ## Where the brief was silent
@@ -96,6 +97,7 @@ The work is handed out by a rule of thumb: whatever can start soonest, and of th
 - An overrun can't air. A short episode is padded before the credits, and the padding counts as waiting.
 - An assistant takes twenty times as long as the host, plus a quarter for each further copy in a batch. An oven holds one copy, and takes 45 minutes to heat for each.
 - When a commission's terms aren't met, the director says so before anything else, since they may call for another menu.
+- With a commission, the graph's "Next slot" label gives its figure, and keeps to the top corner with a pointer to its line.
 - Masterclass counts a shared pastry or sauce for each dish, so it has to be shown again. Not a moment wasted allows no padding at all.
 - A trailer raises only the commissions' targets, and not the ratings that slots and sponsors ask for. A rosette in episode 8 counts, though there's nothing left to trail.
 - Slots and sponsors are never taken away, and the channel's fee always covers an omelette, so a series can always be finished.
