@@ -6,7 +6,7 @@
 
 ### What was tried
 
-- **Play.** 167 broadcasts on the built page in Chromium, in every slot: six whole series, and plans made by random clicks. A separate model agreed with each one's length, bill, cash, larder and timetable. None of them used the grace, which was tried as below.
+- **Play.** 171 broadcasts on the built page in Chromium, in every slot: six whole series, four plans that use the grace, and plans made by random clicks. A separate model agreed with each one's length, bill, cash, larder and timetable.
 - **The floor manager.** Every ordered menu of two or three dishes that fits Saturday's slot with its default cuts, in all 16 kitchens (28,608 plans). None was late that a longer search had ready by air time. In 20,000 more with random cuts, neither more help nor reversing the menu made the last copy later. The plans named below were then made on the page.
 - **Saves.** Reloads at every stage, the five older saves, one cut short, ten that break a rule (all refused), full storage, two tabs on one broadcast, Back after another tab had played on, and starting over on air.
 - **The page.** Double clicks and double taps on buttons that change the screen or the menu, dragging five dishes about, a plan that's 17 hours late, and widths from 320 to 1,920 pixels.
