@@ -54,22 +54,26 @@ Puddings are tarts, pancakes, crumble, lemon pie, trifle, Alaska and croquembouc
 
 ## The rules that it keeps
 
+The proofs cover the game's rules, in site/src/rules. They don't say that nothing crashes or hangs. These are only tested, for every rule below:
+
+- **The page:** what it shows, what its buttons do, playback, saving and reloading. The pictures were checked by eye, and nobody has listened to the sound.
+- **The figures:** the prices, the recipes' amounts, how long each pace takes, the advances, and what an episode earns beyond the channel's fee.
+
 | Rule | Proved | Only tested |
 |-|-|-|
-| The host reveals only what had time to be prepared. | In any episode that airs, each reveal has a copy of its own. Every step of that copy is done, begins after its inputs have ended, and ends by the start of that reveal and by 15 minutes after air time, at the backstage pace given below. That holds because each copy is checked before every broadcast, and the check is proved to pass just those copies. Copies that are ready by air time always pass. No timetable uses an oven or an assistant that the kitchen lacks, or gives one two jobs at once. | That the scheduler's timetables fail the check only by being late, that more help never makes the last copy later, what the desk and the director say of the grace, and all that's said below of the floor manager. |
-| The host reveals only what was paid for. | Every broadcast has paid just what its bill comes to: its packs, assistants and new ovens. Going on air adds any advance to the cash and takes the bill from it. The cash can't go below zero, and a refusal changes nothing. The bill is for the kitchen that made the copies, and lets off only the ovens and the larder that the show had. The cash always equals the starting sum, plus what was earned and advanced, less what was spent. | The prices, and what an episode earns beyond the channel's fee. |
-| Each copy consumes its own full ingredients. | For every ingredient, the bill covers what's cooked on air plus a whole copy for each reveal, in the fewest packs that will do. A copy holds everything in every branch that leads to it. | That a step's amounts are those in its recipe. |
-| Leftovers are used once, and ovens are bought for good. | On going on air, the larder becomes what it had, plus what was bought, less what was used and whatever doesn't keep. The show keeps its ovens, and gains just those that it's charged for. Nothing else changes the larder or the ovens. | |
-| Viewers drift away during waiting, and nothing loses them faster. | Every second of baking, simmering, resting or filling time loses viewers, until there are none: one in 200, rounded up, or one in 100 during a close-up. No second loses more than that. The rating is that audience's average, to the thousand below. | What everything else gains or loses, within that limit. |
-| Every broadcast fits its slot to the second. | Its scenes add up to exactly the slot. A running order is refused for length if and only if it's too long, and is never trimmed. | How long each pace takes. That the scenes give the host each thing before she needs it, which is tried for every cut of every dish. |
-| What airs is the plan. | The broadcast has the plan's dishes in order, with their cuts and paces, and its kitchen and sponsor. Only the titles, any padding and the credits are added, and neither the episode nor its sponsor can change while it's on air. A plan airs if and only if it has a dish, fits the slot, has its copies ready in time on the scheduler's timetable, meets the terms of any commission that it has taken and can be afforded, and it costs what the planner worked out. | That each change to a plan does what was asked, that a dropped dish comes back as it was, and that the planner's checks, which turn the button on, agree with that rule. |
-| Slots and sponsors are never taken away. | The slot is the best that any episode so far has earned, and a sponsor's offer is open just when some episode has reached its rating. Nothing in a series lowers the slot or closes an offer, and only the player ends a sponsorship. | Which offers are announced as new, and which dishes a slot allows. |
-| A commission pays once at most, and only for a broadcast that meets its terms. | Each commission is in just one place: the deck, the broadcast or one episode's record. Its advance is paid as it goes on air, and nothing takes it back. A broadcast has the commission that was taken, and its scenes and bill meet that commission's terms. The check of all ten is proved to pass just those that do. | The advances, and that the terms come to the same when they're read from the menu and its cuts. What the director says, and what the cookbook marks. |
-| A rosette needs its target reached. | An episode wins one if and only if it had a commission and its rating reached the target given above. A broadcast is trailed if and only if the episode before won one, and then opens with a tenth more viewers. A legend takes six rosettes and 6,500,000 viewers, and nothing more. | That the rest of a trailed broadcast is a tenth larger too, and the finale's count of rosettes and viewers. |
-| Neither reloading nor replanning changes the offers. | They're the top three in the deck that the slot allows, and nothing changes them while an episode is planned. Only an offer can be taken, only by the player, and never in episode 1. Only going on air moves the deck, and it loses just the commission that was taken. | Reloading, the deck's order afterward, and that new series get different decks. |
+| The host reveals only what had time to be prepared. | Each reveal has its own copy, with every step done in order and given its full time. The copy is finished by its reveal, and within the grace. This is checked before every broadcast, and the check is proved to pass just those copies. No timetable uses an oven or an assistant that the kitchen lacks, or gives one two jobs at once. | How good a timetable the floor manager finds, which the next section describes. That more help never makes the last copy later. |
+| The host reveals only what was paid for. | Going on air pays the whole bill, for packs, assistants and new ovens, and a plan that's refused costs nothing. The cash never goes below zero. It's always the starting sum, plus earnings and advances, less what was spent. | |
+| Each copy consumes its own full ingredients. | The bill covers what's cooked on air, plus everything that goes into each copy. It uses the larder first, and then the fewest packs that will do. | |
+| Leftovers are used once, and ovens are bought for good. | After an episode, the larder has just what's left of the things that keep. The show keeps its ovens, and gains just those that it pays for. Only going on air changes either. | |
+| Viewers drift away during waiting, and nothing loses them faster. | Every second of baking, simmering, resting or padding loses viewers, until there are none. No second loses more than one in 200, rounded up, or one in 100 during a close-up. The rating is the average audience, rounded down to a thousand. | That a broadcast's waits lose that full share, and that its close-ups take effect. What other scenes gain or lose. |
+| Every broadcast fits its slot to the second. | Its scenes add up to exactly the slot. A plan that's too long is refused, and is never trimmed. | That the host has each thing before she needs it, which is tried for every cut of every dish. |
+| What airs is the plan. | The broadcast has the plan's dishes, order, cuts, paces, kitchen and sponsor, and none of them can change on air. Only the titles, any padding and the credits are added. It costs what the planner worked out. | That each change to a plan does what was asked, and that a dropped dish comes back as it was. |
+| A plan is refused only for a reason. | It airs if, and only if, it has a dish, fits the slot, can be afforded, meets its commission's terms, and has every copy in time on the floor manager's timetable. | That the desk's checks, which turn the button on, agree. |
+| Slots and sponsors are never taken away. | The show has the best slot that any episode has earned, and an offer from just those sponsors whose rating it has ever reached. Only the player ends a sponsorship. | Which offers are announced as new, and which dishes a slot allows. |
+| A commission pays once at most, and only if its terms are met. | Its advance is paid as it goes on air, and it's never offered again in that series. For all ten, the terms that are checked are those given above. | |
+| A rosette needs its target reached. | An episode wins one if, and only if, it had a commission and reached the target given above. Only the episode straight after is trailed, and it opens with a tenth more viewers. A legend takes six rosettes and 6,500,000 viewers. | That the rest of a trailed broadcast is a tenth larger too, and that the finale counts the rosettes and viewers correctly. |
+| Neither reloading nor replanning changes the commissions on offer. | From episode 2, they're the top three in the deck that the slot allows, and replanning never changes them. Only those can be taken, and only by the player. Only going on air moves the deck, which loses just the one taken. | Reloading, the deck's order afterward, and that new series get different decks. |
 | A series can always be finished. | Every episode earns at least the channel's fee, only going on air spends anything, and a commission can always be given back. Each review leads to the next episode, until the eighth ends the series. | That the fee covers an omelette, and that one can always air. |
-
-The proofs stop at the edge of site/src/rules, and don't say that nothing panics. What the page draws is only tested, as are saving and playback. The pictures were checked by eye, and nobody has listened to the sound.
 
 **A save is checked as it's read.** It's refused if:
 
