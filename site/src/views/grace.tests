@@ -142,6 +142,17 @@ test "a commission's plan can use the grace" {
   expect tab.count(css("#trailer")) == 0
 }
 
+test "a plan that airs with two assistants airs with three, or four" {
+  set_time_limit(120s)
+  (assistants, bill) = each((2, "£225.50"), (3, "£237.50"), (4, "£249.50"))
+  tab = resume(saturday([:wellington, :lasagne], 1, assistants))
+  for step in ["Weigh the flour", "Roll it out", "Lay the lattice"] { tab.click("Skip: {step}") }
+  tab.click("Lasagne")
+  for step in ["Peel the garlic", "Whisk in the milk"] { tab.click("Skip: {step}") }
+  expect text_of(tab, ".checks > :nth-child(2) dd") == "Done 10 min in"
+  expect rating_for(tab, bill) == "821,000"
+}
+
 test "a plan that's ready by air time is as it was" {
   set_time_limit(120s)
   tab = resume(second_week([:crumble, :tarts]))
