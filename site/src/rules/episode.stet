@@ -115,6 +115,24 @@ pub spec fn Draft.can_be_made(self) -> Bool {
     and every index in 0..@scenes.size { is_supplied(@scenes, index, @timetable) }
 }
 
+// Paying for another oven or assistant never makes a plan too late to air.
+pub proof fn more_help_never_stops_a_plan(
+  menu: [Course],
+  slot: Slot,
+  kitchen: Kitchen,
+  larger: Kitchen,
+  larder: Larder,
+  ovens_owned: Ovens,
+) {
+  require larger.ovens >= kitchen.ovens and larger.assistants >= kitchen.assistants
+
+  claim if Draft.new(menu, slot, kitchen, larder, ovens_owned) returns before {
+    if Draft.new(menu, slot, larger, larder, ovens_owned) returns after {
+      if before.can_be_made() { after.can_be_made() }
+    }
+  }
+}
+
 // The padding and the credits reveal nothing, and move no reveal.
 proof fn endings_need_no_copies(scenes: [Scene], rundown: Rundown, timetable: Timetable) {
   require rundown.follows(scenes)

@@ -97,3 +97,31 @@ test "close calls air just when the model says so, and the planner agrees" {
   // Some were ready, some used the grace, some missed a reveal, and some were too late.
   expect outcomes.size == 4
 }
+
+fn expect_no_worse(before: Draft, after: Draft) {
+  expect can_air(after) or not can_air(before)
+  expect after.timetable.finish() <= before.timetable.finish()
+    or (can_air(after) and not can_air(before))
+}
+
+// Tries one more oven, and one more assistant, in every kitchen.
+fn expect_help_to_help(menu: [Course]) {
+  drafts = [1, 2, 3, 4].map(ovens => {
+    [1, 2, 3, 4].map(
+      assistants => Draft(menu, :prime_time, Kitchen { ovens, assistants }, Map(), 1)
+    )
+  })
+
+  for row in 0..4 {
+    for at in 1..4 {
+      expect_no_worse(drafts[row][at - 1], drafts[row][at])
+      expect_no_worse(drafts[at - 1][row], drafts[at][row])
+    }
+  }
+}
+
+test "more help stops no close call, and makes one later only to let it air" (seed: u32) {
+  set_time_limit(120s)
+  var rng = random.new(seed)
+  expect_help_to_help(close_call(edit rng).0)
+}
