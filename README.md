@@ -91,7 +91,7 @@ The work is handed out by a rule of thumb: whatever can start soonest, and of th
 - **It misses about one plan in 14,000.** Of 100,000 random plans of two to five dishes, it had 84,675 ready. Given 2,000,000 tries on each of the rest, the same search had 6 more ready, showed that 15,235 can't be, and left 84 undecided. If those 84 were all misses too, that would be one in 940. slow/misses.stet measures this.
 - **The order of the dishes makes no difference** to when any copy is finished, and no plan is slower than the first release had it in any order.
 - **How late a plan is** comes from the rule of thumb, so another timetable might be less late, or be within the grace and in time for its reveals.
-- **More help can change which copy is finished last.** So now and then it makes a plan that used the grace miss a reveal, until the help is canceled or the menu is changed.
+- **More help never makes a plan too late to air,** since the floor manager also tries leaving some of the kitchen idle. It makes the last copy later only where that lets a refused plan air.
 - **A click takes about an eighth of a second at worst,** as timed in Chromium on five dishes with 31 copies, and on the slowest menu that a random search found. No test checks the time.
 
 ## Where the brief was silent

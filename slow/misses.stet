@@ -26,7 +26,7 @@ fn main() {
 
     doubles = doubles_for(script(menu))
     kitchen = Kitchen { ovens: 1 + rng.below(4), assistants: 1 + rng.below(4) }
-    if schedule(doubles, kitchen).finish() <= prep_seconds {
+    if schedule(script(menu), kitchen).finish() <= prep_seconds {
       ready += 1
       continue
     }

@@ -8,9 +8,11 @@ import ./ingredients { Ingredient }
 import ./rundown {
   Rundown, doubles_for, planned_script, script, spare_seconds, start_of, wrapped_up,
 }
-import ./scheduler { schedule }
+import ./scheduler { more_help_meets_every_reveal, schedule }
 import ./slots { Slot }
-import ./timetable { Kitchen, Ovens, Timetable, backstage_seconds, grace_seconds, is_done_in_turn }
+import ./timetable {
+  Job, Kitchen, Ovens, Timetable, backstage_seconds, grace_seconds, is_done_in_turn,
+}
 
 pub type Episode {
   pub readonly rundown: Rundown,
@@ -37,6 +39,30 @@ fn is_supplied(scenes: [Scene], index: Size, timetable: Timetable) -> Bool {
 
   :reveal(_, step) = scenes[index] else return true
   timetable.prepares(doubles_for(scenes[..index]).size, step, start_of(scenes, index))
+}
+
+// Whether every copy that these scenes reveal is ready when it's wanted.
+pub fn is_in_time(scenes: [Scene], timetable: Timetable) -> Bool {
+  claim result == meet_every_reveal(timetable.jobs, scenes)
+
+  for index in 0..scenes.size {
+    if not is_supplied(scenes, index, timetable) { return false }
+  }
+
+  true
+}
+
+// That depends only on the jobs, and not on how much of the kitchen is idle.
+pub spec fn meet_every_reveal(jobs: [Job], scenes: [Scene]) -> Bool {
+  opaque
+
+  every index, scene in scenes {
+    if scene is :reveal(_, last) {
+      number = scenes[..index].count(it => it is :reveal(_, _))
+      cue = scenes[..index].sum(it => it.seconds())
+      every step in last.from_scratch() { is_done_in_turn(jobs, step, number, cue) }
+    }
+  }
 }
 
 // At no second of a broadcast is the host showing a copy that backstage is still cooking.
@@ -82,7 +108,7 @@ pub fn Draft.new(
 ) -> Draft {
   scenes = script(menu)
   bill = Bill(scenes, kitchen, larder, ovens_owned)
-  Draft { slot, timetable: schedule(doubles_for(scenes), kitchen), scenes, bill }
+  Draft { slot, timetable: schedule(scenes, kitchen), scenes, bill }
 }
 
 pub fn Draft.doubles(self) -> List<Double> { doubles_for(@scenes) }
@@ -131,6 +157,15 @@ pub proof fn more_help_never_stops_a_plan(
       if before.can_be_made() { after.can_be_made() }
     }
   }
+
+  more_help_meets_every_reveal(script(menu), kitchen, larger)
+  if Draft.new(menu, slot, kitchen, larder, ovens_owned) returns draft { what_can_be_made(draft) }
+  if Draft.new(menu, slot, larger, larder, ovens_owned) returns draft { what_can_be_made(draft) }
+}
+
+proof fn what_can_be_made(draft: Draft) {
+  spec fits = draft.scenes.sum(scene => scene.seconds()) + credits_seconds <= draft.slot.seconds
+  claim draft.can_be_made() == (fits and meet_every_reveal(draft.timetable.jobs, draft.scenes))
 }
 
 // The padding and the credits reveal nothing, and move no reveal.
@@ -179,16 +214,14 @@ pub fn Episode.produce(
 
   if menu.is_empty() { fail Refusal.nothing_to_cook }
   rundown = Rundown.fit(script(menu), slot) else fail Refusal.overruns
-  doubles = doubles_for(rundown.scenes)
 
-  // A draft leaves out the padding and the credits, which need no copies or ingredients.
-  prove doubles == doubles_for(script(menu))
+  // A draft leaves out the padding and the credits, which need no ingredients.
   prove every ingredient: Ingredient {
     rundown.scenes.sum(scene => consumed(scene, ingredient))
       == script(menu).sum(scene => consumed(scene, ingredient))
   }
 
-  timetable = schedule(doubles, kitchen)
+  timetable = schedule(script(menu), kitchen)
   proof endings_need_no_copies(script(menu), rundown, timetable)
   for index in 0..rundown.scenes.size {
     if not is_supplied(rundown.scenes, index, timetable) { fail Refusal.not_ready }

@@ -1,9 +1,12 @@
 // The floor manager, who hands out the backstage work. This only proposes. A Timetable can't hold a
 // clash, and each copy is checked against it before a broadcast.
 import ./chores { Chore, Lanes, chores_for, copies_by_dish, places }
-import ./course { Double }
+import ./course { Double, Scene }
+import ./episode { is_in_time, meet_every_reveal }
+import ./rundown { doubles_for }
 import ./search { might_finish, search }
-import ./timetable { Batch, Kitchen, Timetable, prep_seconds }
+import ./steps { histories_are_whole }
+import ./timetable { Batch, Job, Kitchen, Timetable, prep_seconds }
 
 // The search gives up on a kitchen after this many tries. README.md says how often that's too soon.
 const max_tries = 2000
@@ -11,27 +14,117 @@ const max_tries = 2000
 // The chores in the order that they start, and when the last of them ends.
 data Attempt { order: List<Size>, finish: Int }
 
-// The rule of thumb and the search can both do worse with more help. So this also tries leaving
-// some of the kitchen idle, and paying for an oven or an assistant never makes the copies later.
-pub fn schedule(doubles: [Double], kitchen: Kitchen) -> Timetable {
+// The work that a plan's copies need, whichever kitchen does it.
+data Work { chores: List<Chore>, rankings: List<List<Size>> }
+
+fn Work.new(doubles: [Double]) -> Work {
+  chores = chores_for(doubles)
+  Work { rankings: rankings_for(chores, doubles), chores }
+}
+
+pub fn schedule(scenes: [Scene], kitchen: Kitchen) -> Timetable {
   claim result.kitchen == kitchen
 
-  // Every recipe begins with work for a pair of hands.
-  if kitchen.assistants == 0 { return Timetable(kitchen) }
+  Work(doubles_for(scenes)).best(scenes, kitchen)
+}
 
-  chores = chores_for(doubles)
-  rankings = rankings_for(chores, doubles)
-  var best = book_all(chores, order_for(chores, rankings, kitchen), kitchen, kitchen)
-  for ovens in 1..=kitchen.ovens {
-    for assistants in 1..=kitchen.assistants {
-      in_use = Kitchen { ovens, assistants }
-      if in_use == kitchen or not might_finish(chores, in_use, best.finish() - 1) { continue }
-      tried = book_all(chores, order_for(chores, rankings, in_use), kitchen, in_use)
-      if tried.finish() < best.finish() { best = tried }
+pub proof fn more_help_meets_every_reveal(scenes: [Scene], kitchen: Kitchen, larger: Kitchen) {
+  require larger.includes(kitchen)
+
+  claim if schedule(scenes, kitchen) returns before {
+    if schedule(scenes, larger) returns after {
+      if meet_every_reveal(before.jobs, scenes) { meet_every_reveal(after.jobs, scenes) }
+    }
+  }
+
+  if schedule(scenes, larger) returns after { no_work_is_for_no_reveals(scenes, after.jobs) }
+}
+
+// What can air with no assistant has no reveals, so any timetable will do for it.
+proof fn no_work_is_for_no_reveals(scenes: [Scene], jobs: [Job]) {
+  claim if meet_every_reveal([], scenes) { meet_every_reveal(jobs, scenes) }
+
+  histories_are_whole()
+}
+
+// The quickest timetable, if that's ready by air time or nothing can air. Otherwise it's the first
+// to finish of those that can air, in any part of the kitchen, so more help only adds to the
+// choice.
+fn Work.best(self, scenes: [Scene], kitchen: Kitchen) -> Timetable {
+  spec quickest = @quickest(kitchen)
+  spec quickest_airs = meet_every_reveal(quickest.jobs, scenes)
+  spec result_airs = meet_every_reveal(result.jobs, scenes)
+  claim result.kitchen == kitchen
+  claim if quickest_airs { result_airs and result.finish() <= quickest.finish() }
+  claim if quickest_airs and quickest.overtime() <= 0 { result == quickest }
+  claim if not result_airs { result == quickest }
+  claim if kitchen.assistants == 0 {
+    result.jobs.is_empty()
+  } else {
+    result_airs == @has_enough(kitchen, scenes)
+  }
+
+  var best = @quickest(kitchen), can_air = is_in_time(scenes, best)
+  if can_air and best.overtime() <= 0 { return best }
+  parts = kitchen.parts()
+  for at, in_use in parts {
+    invariant best.kitchen == kitchen and can_air == meet_every_reveal(best.jobs, scenes)
+    invariant if quickest_airs { can_air and best.finish() <= quickest.finish() }
+    invariant if can_air and kitchen.assistants > 0 { @has_enough(kitchen, scenes) }
+    invariant can_air or best == quickest
+    invariant can_air or every part in parts[..at] { not @airs_in(part, scenes) }
+
+    if can_air and not might_finish(@chores, in_use, best.finish() - 1) { continue }
+    tried = @for_air_time(in_use)
+    if is_in_time(scenes, tried) and (not can_air or tried.finish() < best.finish()) {
+      best = tried.moved_to(kitchen)
+      can_air = true
     }
   }
 
   best
+}
+
+// Whether some part of the kitchen can be given a timetable that airs.
+spec fn Work.has_enough(self, kitchen: Kitchen, scenes: [Scene]) -> Bool {
+  any part: Kitchen {
+    kitchen.includes(part) and part.assistants > 0 and @airs_in(part, scenes)
+  }
+}
+
+spec fn Work.airs_in(self, in_use: Kitchen, scenes: [Scene]) -> Bool {
+  @for_air_time(in_use) returns _ and meet_every_reveal(@for_air_time(in_use).jobs, scenes)
+}
+
+// This takes no account of the grace or the reveals. The rule of thumb and the search can both do
+// worse with more help, so it also tries leaving some of the kitchen idle.
+fn Work.quickest(self, kitchen: Kitchen) -> Timetable {
+  claim result.kitchen == kitchen
+  claim if kitchen.assistants == 0 {
+    result.jobs.is_empty()
+  } else {
+    any part in kitchen.parts() {
+      @for_air_time(part) returns _ and @for_air_time(part).jobs == result.jobs
+    }
+  }
+
+  // Every recipe begins with work for a pair of hands.
+  if kitchen.assistants == 0 { return Timetable(kitchen) }
+
+  var best = @for_air_time(kitchen)
+  for in_use in kitchen.parts() {
+    if in_use == kitchen or not might_finish(@chores, in_use, best.finish() - 1) { continue }
+    tried = @for_air_time(in_use)
+    if tried.finish() < best.finish() { best = tried.moved_to(kitchen) }
+  }
+
+  best
+}
+
+fn Work.for_air_time(self, in_use: Kitchen) -> Timetable {
+  claim result.kitchen == in_use
+
+  book_all(@chores, order_for(@chores, @rankings, in_use), in_use)
 }
 
 fn order_for(chores: [Chore], rankings: [List<Size>], in_use: Kitchen) -> List<Size> {
@@ -98,22 +191,22 @@ fn hand_out(chores: [Chore], ranks: [Size], in_use: Kitchen) -> Attempt {
   }
 }
 
-fn book_all(chores: [Chore], order: [Size], kitchen: Kitchen, in_use: Kitchen) -> Timetable {
+fn book_all(chores: [Chore], order: [Size], kitchen: Kitchen) -> Timetable {
   claim result.kitchen == kitchen
 
   var booked = Timetable(kitchen)
   for at in order {
-    booked.book(chores[at].batch, best_lane(booked, chores[at].batch, in_use))
+    booked.book(chores[at].batch, best_lane(booked, chores[at].batch))
   }
 
   booked
 }
 
 // The lane where a batch can start soonest.
-fn best_lane(booked: Timetable, batch: Batch, in_use: Kitchen) -> Size {
+fn best_lane(booked: Timetable, batch: Batch) -> Size {
   lanes = match batch.step.action.station {
-    :hands => in_use.assistants
-    :oven => in_use.ovens
+    :hands => booked.kitchen.assistants
+    :oven => booked.kitchen.ovens
     :side => booked.places_on_the_side() + 1
   }
 

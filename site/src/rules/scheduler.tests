@@ -3,15 +3,18 @@ import ./course { Course }
 import ./dishes { Dish }
 import ./every_timetable { can_be_ready }
 import ./first_scheduler { first_schedule }
-import ./rundown { doubles_for, script }
+import ./rundown { script }
 import ./steps { Step }
 import ./timetable { Assistants, Ovens, prep_seconds }
 
 const small = Kitchen { ovens: 1, assistants: 1 }
 
 fn planned(steps: [Step], kitchen: Kitchen) -> Timetable {
-  schedule(steps.map(step => Double { dish: :pie, step }), kitchen)
+  schedule(steps.map(step => Scene.reveal(:pie, step)), kitchen)
 }
+
+// The timetable that a plan has if it's ready by air time, or refused.
+fn quickest(doubles: [Double], kitchen: Kitchen) -> Timetable { Work(doubles).quickest(kitchen) }
 
 fn minutes(steps: [Step], kitchen: Kitchen) -> Int { planned(steps, kitchen).finish() / 60 }
 
@@ -61,9 +64,10 @@ test "copies fail their check only by being late" (steps: [Step; 6], kitchen: Ki
 
 test "more help is never slower" (steps: [Step; 5], ovens: Ovens, assistants: Assistants) {
   if assistants < 2 { return }
-  finish = planned(steps, Kitchen { ovens, assistants }).finish()
-  expect finish <= planned(steps, Kitchen { ovens, assistants: assistants - 1 }).finish()
-  expect finish <= planned(steps, Kitchen { ovens: max(ovens - 1, 1), assistants }).finish()
+  doubles = steps.map(step => Double { dish: :pie, step })
+  finish = quickest(doubles, Kitchen { ovens, assistants }).finish()
+  expect finish <= quickest(doubles, Kitchen { ovens, assistants: assistants - 1 }).finish()
+  expect finish <= quickest(doubles, Kitchen { ovens: max(ovens - 1, 1), assistants }).finish()
 }
 
 test "each copy has each of its steps done once" (steps: [Step; 6], kitchen: Kitchen) {
@@ -97,7 +101,7 @@ fn copies_for(menu: [Course]) -> List<Double> { doubles_for(script(menu)) }
 // When each copy is finished, whatever its number.
 fn finishing_times(menu: [Course], kitchen: Kitchen) -> Map<Double, List<Int>> {
   doubles = copies_for(menu)
-  booked = schedule(doubles, kitchen)
+  booked = quickest(doubles, kitchen)
   var times = Map<Double, List<Int>>()
   for number, double in doubles {
     times[double] = booked.jobs.filter(job => job.does(double.step, number)).map(job => job.end())
@@ -119,7 +123,7 @@ test "no plan is slower than the first release had it, in any order" (seed: u32)
   set_time_limit(120s)
   var rng = random.new(seed), menu = drawn_menu(edit rng)
   kitchen = drawn_kitchen(edit rng)
-  finish = schedule(copies_for(menu), kitchen).finish()
+  finish = quickest(copies_for(menu), kitchen).finish()
   for _ in 0..3 {
     rng.shuffle(edit menu)
     expect finish <= first_schedule(copies_for(menu), kitchen).finish()
@@ -128,7 +132,7 @@ test "no plan is slower than the first release had it, in any order" (seed: u32)
 
 // Whether the scheduler's timetable passes the check that's made before a broadcast.
 fn is_ready(doubles: [Double], kitchen: Kitchen) -> Bool {
-  booked = schedule(doubles, kitchen)
+  booked = quickest(doubles, kitchen)
   List
     .filled_by(doubles.size, number => booked.prepares(number, doubles[number].step, 0))
     .all(it => it)
@@ -163,11 +167,11 @@ test "a whole menu is never slower with more help, and ready if it ends in time"
   var rng = random.new(seed)
   doubles = copies_for(drawn_menu(edit rng))
   kitchen = drawn_kitchen(edit rng)
-  finish = schedule(doubles, kitchen).finish()
+  finish = quickest(doubles, kitchen).finish()
   expect is_ready(doubles, kitchen) == (finish <= prep_seconds)
-  expect schedule(doubles, Kitchen { ..kitchen, ovens: min(kitchen.ovens + 1, 4) }).finish()
+  expect quickest(doubles, Kitchen { ..kitchen, ovens: min(kitchen.ovens + 1, 4) }).finish()
     <= finish
-  expect schedule(doubles, Kitchen { ..kitchen, assistants: min(kitchen.assistants + 1, 4) })
+  expect quickest(doubles, Kitchen { ..kitchen, assistants: min(kitchen.assistants + 1, 4) })
       .finish()
     <= finish
 }

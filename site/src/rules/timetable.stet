@@ -36,6 +36,29 @@ pub fn Kitchen.has(self, station: Station, lane: Size) -> Bool {
   }
 }
 
+// Whether this kitchen has at least the ovens and the assistants of another.
+pub fn Kitchen.includes(self, other: Kitchen) -> Bool {
+  other.ovens <= @ovens and other.assistants <= @assistants
+}
+
+// Each kitchen that can work inside this one, by leaving none or some of it idle.
+pub fn Kitchen.parts(self) -> List<Kitchen> {
+  claim every part: Kitchen {
+    result.has(part) == (@includes(part) and part.assistants > 0)
+  }
+
+  var parts = List<Kitchen>()
+  for ovens in 1..=@ovens {
+    invariant every part: Kitchen {
+      parts.has(part) == (part.ovens < ovens and 0 < part.assistants <= @assistants)
+    }
+
+    for assistants in 1..=@assistants { parts.push(Kitchen { ovens, assistants }) }
+  }
+
+  parts
+}
+
 // One step, done for several copies at once. A copy is known by its place in the order of reveals.
 pub data Batch is Json { step: Step, copies: List<Size> }
   where copies.size >= 1 and (copies.size == 1 or not step.is_wait())
@@ -113,6 +136,13 @@ pub fn Timetable.book(edit self, batch: Batch, lane: Size) {
   claim @kitchen == old @kitchen
 
   @jobs.push(Job { batch, lane, start: @earliest_start(batch, lane) })
+}
+
+// The same work in a larger kitchen, the rest of which is left idle.
+pub fn Timetable.moved_to(self, kitchen: Kitchen) -> Timetable {
+  require kitchen.includes(@kitchen)
+
+  Timetable { kitchen, jobs: @jobs }
 }
 
 // Whether a copy is taken from raw ingredients as far as `last`, with each step waiting for the
