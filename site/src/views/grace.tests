@@ -142,6 +142,42 @@ test "a commission's plan can use the grace" {
   expect tab.count(css("#trailer")) == 0
 }
 
+test "tarts and then lemon pie air, with the pie finished at the very second of its reveal" {
+  set_time_limit(120s)
+  series = saturday([:tarts, :lemon_pie], 1, 1)
+  tab = resume(series)
+  expect backstage(tab, "doubtful") == "Done 15 min in"
+  expect marked_copies(tab) == "Copy 5: lemon pie (cutting it fine)"
+  expect series.draft().timetable.overtime_for(4) == 900
+  tab.click("Pay £57.00 and go on air")
+  tab.reload()
+  tab.click("To the end")
+  expect text_of(tab, "#rating") == "717,000"
+}
+
+test "Meringue week can have its soufflé first" {
+  set_time_limit(120s)
+  tab = resume(commissioned(:meringue, [:souffle, :lemon_pie], slot: :evening, cash: 2100))
+  expect backstage(tab, "doubtful").starts_with("Done ")
+  air_at_once(tab)
+  expect text_of(tab, "#rating") == "515,000" and text_of(tab, "#cash") == "£96.80"
+}
+
+test "crumble, lemon pie and pizza need no more help" {
+  set_time_limit(120s)
+  tab = resume(saturday([:crumble, :lemon_pie, :pizza], 1, 1))
+  expect backstage(tab, "doubtful").starts_with("Done ")
+  expect rating_for(tab, "£107.50") == "1,008,000"
+}
+
+test "lasagne with its garlic skipped, and then Wellington, airs within the grace" {
+  set_time_limit(120s)
+  tab = resume(saturday([:lasagne, :wellington], 1, 2))
+  tab.click("Skip: Peel the garlic")
+  expect backstage(tab, "doubtful").starts_with("Done ")
+  expect rating_for(tab, "£270.50") == "1,017,000"
+}
+
 test "a plan that airs with two assistants airs with three, or four" {
   set_time_limit(120s)
   (assistants, bill) = each((2, "£225.50"), (3, "£237.50"), (4, "£249.50"))
