@@ -4,6 +4,7 @@ import random
 import ./course { Course }
 import ./dishes { Dish }
 import ./episode { Draft, Episode, Refusal }
+import ./every_timetable { could_air }
 import ./timetable { Kitchen }
 
 const small = Kitchen { ovens: 1, assistants: 1 }
@@ -96,6 +97,21 @@ test "close calls air just when the model says so, and the planner agrees" {
 
   // Some were ready, some used the grace, some missed a reveal, and some were too late.
   expect outcomes.size == 4
+}
+
+test "one or two dishes with their default cuts are refused only if no timetable would do" {
+  set_time_limit(5m)
+  first = each(Dish.all)
+  for second in Dish.all {
+    menu = if first == second { usual([first]) } else { usual([first, second]) }
+    for ovens in 1..=4 {
+      for assistants in 0..=4 {
+        kitchen = Kitchen { ovens, assistants }
+        draft = Draft(menu, :prime_time, kitchen, Map(), 1)
+        expect (draft.late_copies() == 0) == could_air(draft.scenes, kitchen)
+      }
+    }
+  }
 }
 
 fn expect_no_worse(before: Draft, after: Draft) {
