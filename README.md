@@ -20,9 +20,9 @@ To see what a bar is in the running order, the timetable or the audience graph, 
 
 ## The grace
 
-The assistants and ovens carry on for 15 minutes after air time, and a copy that's finished at exactly 15:00 is within that. The grace costs nothing, and changes no scene, bill, rating or timetable.
+The assistants and ovens carry on for 15 minutes after air time, and a copy that's finished at exactly 15:00 is within that. The grace costs nothing, and changes no scene, bill or rating.
 
-- **A copy still has to be finished when its reveal begins,** or at that very second. The grace was asked for without this exception, but the brief says that the host reveals only what had time to be prepared, and the grace may not move a scene. So soufflé and then lemon pie, with one oven and one assistant, can't air: the soufflé is revealed at 8:05, and finished at 10:00. The other way round, they can.
+- **A copy still has to be finished when its reveal begins,** or at that very second. The brief says that the host reveals only what had time to be prepared, and the grace may not move a scene. So the dishes' order, cuts and paces decide when each copy is due, and can change the timetable of a plan that isn't ready by air time.
 - **A plan that uses the grace** has an amber check such as "Done 4 min in", which is from air time to the last copy, rounded up. Each copy that's finished after air time is "(cutting it fine)", and the jobs that end after it have a dashed outline in the timetable. The director mentions it unless a check is failing, or there's time to fill that's worth a warning.
 - **A plan that the grace can't save** is "17 min late", counted from air time, and every copy and job that ends after air time is shown as late. If it's within the 15 minutes, the director says which copy would miss its reveal.
 
@@ -84,15 +84,17 @@ The proofs cover the game's rules, in site/src/rules. They don't say that nothin
 
 ## How hard the floor manager tries
 
-The work is handed out by a rule of thumb: whatever can start soonest, and of those whatever the most is waiting on. If that ends after air time, a search works backward from air time for a timetable that's ready. The floor manager takes no account of the grace, so in this section "ready" means by air time, and anything else is "late".
+The work is handed out by a rule of thumb: whatever can start soonest, and of those whatever the most is waiting on. If that ends after air time, a search works backward from air time for a timetable that's ready. The best of these is the *quickest* timetable, and a plan keeps it if it's ready by air time.
 
-- **One or two dishes with their default cuts** are late only if no timetable has them ready. Ending just at air time is ready. A test compares every such menu, in every kitchen, with a model that tries the jobs in every order.
-- **The search gives up after 2,000 tries,** where a try is one look at a partly made timetable. It has that many for the kitchen, and again for each smaller kitchen that might do better, so 32,000 at most.
-- **It misses about one plan in 14,000.** Of 100,000 random plans of two to five dishes, it had 84,675 ready. Given 2,000,000 tries on each of the rest, the same search had 6 more ready, showed that 15,235 can't be, and left 84 undecided. If those 84 were all misses too, that would be one in 940. slow/misses.stet measures this.
-- **The order of the dishes makes no difference** to when any copy is finished, and no plan is slower than the first release had it in any order.
-- **How late a plan is** comes from the rule of thumb, so another timetable might be less late, or be within the grace and in time for its reveals.
-- **More help never makes a plan too late to air,** since the floor manager also tries leaving some of the kitchen idle. It makes the last copy later only where that lets a refused plan air.
-- **A click takes about an eighth of a second at worst,** as timed in Chromium on five dishes with 31 copies, and on the slowest menu that a random search found. No test checks the time.
+Otherwise the floor manager also searches for timetables that have each copy finished by its reveal and within the grace. The plan gets the first to finish of those that can air. Each of these steps is tried on the whole kitchen, and on every smaller one that it holds.
+
+- **One or two dishes with their default cuts and paces** are refused as late only if no timetable would let them air, and use the grace only if none has them ready by air time. Tests compare every such menu, in every kitchen, with a model that tries the jobs in every order.
+- **Each search gives up after 2,000 tries,** where a try is one look at a partly made timetable. A kitchen gets three searches at most, two for air time and one for the reveals. So with all 16 kitchens, the limit is 96,000 tries.
+- **It misses about one plan in 10,000.** Of 100,000 random plans of two to five dishes, 84,648 were ready by air time and 1,689 used the grace. Given 2,000,000 tries on each of the rest, the same search aired 10 more, showed that 13,587 can't air, and left 66 undecided. If those 66 were all misses too, that would be one in 1,300. slow/misses.stet measures this.
+- **More help never makes a plan too late to air.** It makes the last copy later only where that lets a refused plan air. To keep to that, a timetable from the search for the reveals is put off if it would end before air time.
+- **The order of the dishes makes no difference** to when the quickest timetable finishes any copy, and it's no slower than the first release had it in any order.
+- **How late a refused plan is** comes from the quickest timetable, so another might be less late. A plan that uses the grace gets a timetable that's in time, which may not be the earliest that there is.
+- **A click takes about a tenth of a second at worst,** as timed in Chromium on five dishes with 31 copies, and on the slowest menus that a search found. No test checks the time.
 
 ## Where the brief was silent
 

@@ -1,7 +1,8 @@
 // The work that a plan's copies need, laid out so that many timetables can be tried quickly.
-import ./course { Double }
+import ./course { Double, Scene }
+import ./rundown { start_of }
 import ./steps { Station, Step }
-import ./timetable { Batch, Kitchen }
+import ./timetable { Batch, Kitchen, grace_seconds, prep_seconds }
 
 // A chore is known by its place in a list, where it's after its `inputs` and before its `outputs`.
 // `run_up` is the longest chain of work before its start, and `lead` is the longest from there on.
@@ -49,6 +50,19 @@ pub fn chores_for(doubles: [Double]) -> List<Chore> {
   }
 
   chores
+}
+
+pub fn due_at_air_time(chores: [Chore]) -> List<Int> { chores.map(_ => prep_seconds) }
+
+// Each chore is due at the first reveal that it's for, or as the grace ends if that's sooner.
+pub fn due_at_reveals(chores: [Chore], scenes: [Scene]) -> List<Int> {
+  var cues = List<Int>()
+  for index, scene in scenes {
+    if scene is :reveal(_, _) { cues.push(start_of(scenes, index)) }
+  }
+
+  // A batch lists its copies in the order that they're revealed.
+  chores.map(chore => prep_seconds + min(cues[chore.batch.copies[0]], grace_seconds))
 }
 
 // An assistant does a step for every copy that needs it in one batch, whichever dish it's for. An

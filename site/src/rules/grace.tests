@@ -5,6 +5,7 @@ import ./course { Course }
 import ./dishes { Dish }
 import ./episode { Draft, Episode, Refusal }
 import ./every_timetable { could_air }
+import ./rundown { script }
 import ./timetable { Kitchen }
 
 const small = Kitchen { ovens: 1, assistants: 1 }
@@ -16,9 +17,14 @@ fn produce(menu: [Course], kitchen: Kitchen) -> Episode {
 }
 
 test "a copy that's within the grace can't be revealed while it's still in the oven" {
-  // The soufflé is finished at 10:00, and would be revealed at 8:05 or at 17:35.
-  expect produce(usual([:souffle, :lemon_pie]), small) fails Refusal.not_ready
+  // The quickest timetable finishes the soufflé at 10:00, and it's revealed at 17:35 or at 8:05.
   expect produce(usual([:lemon_pie, :souffle]), small).timetable.overtime() == 600
+  expect produce(usual([:souffle, :lemon_pie]), small).timetable.overtime_for(0) <= 485
+
+  // Either the tarts or the lemon pie is finished at 15:00, and both would be wanted sooner.
+  var menu = usual([:tarts, :lemon_pie])
+  menu[0].toggle(:spoon_jam)
+  expect not could_air(script(menu), small) and produce(menu, small) fails Refusal.not_ready
 }
 
 test "tarts that are finished at 15:00 can be revealed then, but no sooner" {
@@ -140,4 +146,16 @@ test "more help stops no close call, and makes one later only to let it air" (se
   set_time_limit(120s)
   var rng = random.new(seed)
   expect_help_to_help(close_call(edit rng).0)
+}
+
+// Only the search for the reveals has this ready, and it would be five minutes early.
+test "a lucky timetable ends at air time, so that no larger kitchen's can be later" {
+  set_time_limit(120s)
+  var menu = usual([:pie, :macaroni, :lasagne, :souffle, :trifle])
+  menu[0].toggle(:rub_pastry)
+  menu[1].toggle(:thicken_sauce)
+  menu[4].toggle(:soak_sponge)
+  draft = Draft(menu, :prime_time, Kitchen { ovens: 2, assistants: 3 }, Map(), 1)
+  expect can_air(draft) and draft.timetable.overtime() == 0
+  expect_help_to_help(menu)
 }

@@ -1,6 +1,8 @@
 // The floor manager, who hands out the backstage work. This only proposes. A Timetable can't hold a
 // clash, and each copy is checked against it before a broadcast.
-import ./chores { Chore, Lanes, chores_for, copies_by_dish, places }
+import ./chores {
+  Chore, Lanes, chores_for, copies_by_dish, due_at_air_time, due_at_reveals, places,
+}
 import ./course { Double, Scene }
 import ./episode { is_in_time, meet_every_reveal }
 import ./rundown { doubles_for }
@@ -8,7 +10,8 @@ import ./search { might_finish, search }
 import ./steps { histories_are_whole }
 import ./timetable { Batch, Job, Kitchen, Timetable, prep_seconds }
 
-// The search gives up on a kitchen after this many tries. README.md says how often that's too soon.
+// Each search gives up on a kitchen after this many tries. README.md says how often that's too
+// soon.
 const max_tries = 2000
 
 // The chores in the order that they start, and when the last of them ends.
@@ -75,7 +78,7 @@ fn Work.best(self, scenes: [Scene], kitchen: Kitchen) -> Timetable {
     invariant can_air or every part in parts[..at] { not @airs_in(part, scenes) }
 
     if can_air and not might_finish(@chores, in_use, best.finish() - 1) { continue }
-    tried = @for_air_time(in_use)
+    tried = @for_reveals(in_use, scenes)
     if is_in_time(scenes, tried) and (not can_air or tried.finish() < best.finish()) {
       best = tried.moved_to(kitchen)
       can_air = true
@@ -93,7 +96,9 @@ spec fn Work.has_enough(self, kitchen: Kitchen, scenes: [Scene]) -> Bool {
 }
 
 spec fn Work.airs_in(self, in_use: Kitchen, scenes: [Scene]) -> Bool {
-  @for_air_time(in_use) returns _ and meet_every_reveal(@for_air_time(in_use).jobs, scenes)
+  (@for_air_time(in_use) returns _ and meet_every_reveal(@for_air_time(in_use).jobs, scenes))
+    or (@for_reveals(in_use, scenes) returns _
+      and meet_every_reveal(@for_reveals(in_use, scenes).jobs, scenes))
 }
 
 // This takes no account of the grace or the reveals. The rule of thumb and the search can both do
@@ -127,11 +132,30 @@ fn Work.for_air_time(self, in_use: Kitchen) -> Timetable {
   book_all(@chores, order_for(@chores, @rankings, in_use), in_use)
 }
 
+// If the timetable that aims at air time can't air, this searches for one that can.
+fn Work.for_reveals(self, in_use: Kitchen, scenes: [Scene]) -> Timetable {
+  claim result.kitchen == in_use
+
+  usual = @for_air_time(in_use)
+  if is_in_time(scenes, usual) { return usual }
+  due = due_at_reveals(@chores, scenes)
+  :ready(order) = search(@chores, due, in_use, max_tries) else return usual
+  found = book_all(@chores, order, in_use)
+
+  // A larger kitchen that's ready by air time keeps its timetable, and more help mustn't make the
+  // last copy later. So this one, which could by luck be the quicker, ends no sooner than air time.
+  found.put_off(max(-found.overtime(), 0))
+}
+
 fn order_for(chores: [Chore], rankings: [List<Size>], in_use: Kitchen) -> List<Size> {
   attempts = rankings.map(ranks => hand_out(chores, ranks, in_use))
   best = attempts.min_by(attempt => attempt.finish) else panic("every menu has an order")
   if best.finish <= prep_seconds { return best.order }
-  if search(chores, in_use, max_tries) is :ready(order) { order } else { best.order }
+  if search(chores, due_at_air_time(chores), in_use, max_tries) is :ready(order) {
+    order
+  } else {
+    best.order
+  }
 }
 
 // A ranking gives each chore a rank, beginning with the one that the most is waiting on. Ties go to

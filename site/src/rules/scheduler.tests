@@ -1,7 +1,7 @@
 import random
-import ./course { Course }
+import ./course { Course, Pace }
 import ./dishes { Dish }
-import ./every_timetable { can_be_ready }
+import ./every_timetable { can_be_ready, could_air }
 import ./first_scheduler { first_schedule }
 import ./rundown { script }
 import ./steps { Step }
@@ -157,9 +157,30 @@ test "the search agrees with the model on any three copies" (steps: [Step; 3], o
   set_time_limit(120s)
   kitchen = Kitchen { ovens, assistants: each(1, 2) }
   doubles = steps.map(step => Double { dish: :pie, step })
-  finding = search(chores_for(doubles), kitchen, 1_000_000)
+  chores = chores_for(doubles)
+  finding = search(chores, due_at_air_time(chores), kitchen, 1_000_000)
   expect finding is not :undecided
   expect (finding is :ready(_)) == can_be_ready(steps, kitchen)
+}
+
+test "on close calls with any cuts and paces, two dishes air just if the model can air them" {
+  set_time_limit(5m)
+  var rng = random.new(each(0..4)), rescued = 0, refused = 0
+  while rescued < 5 or refused < 5 {
+    var menu = drawn_menu(edit rng)
+    menu.truncate(2)
+    for edit course in menu {
+      for step in course.dish.steps() { course.paces[step] = Pace.all[rng.below(3)] }
+    }
+
+    (scenes, kitchen) = (script(menu), Kitchen { ovens: 1, assistants: 1 + rng.below(2) })
+    chores = chores_for(doubles_for(scenes))
+    if chores.size > 24 or not might_finish(chores, kitchen, prep_seconds + 900) { continue }
+    if is_in_time(scenes, quickest(doubles_for(scenes), kitchen)) { continue }
+    airs = is_in_time(scenes, schedule(scenes, kitchen))
+    expect airs == could_air(scenes, kitchen)
+    if airs { rescued += 1 } else { refused += 1 }
+  }
 }
 
 test "a whole menu is never slower with more help, and ready if it ends in time" (seed: u32) {
@@ -182,6 +203,8 @@ test "the search and its first look never rule out a timetable that exists" (see
   doubles = copies_for(drawn_menu(edit rng))
   kitchen = drawn_kitchen(edit rng)
   finish = first_schedule(doubles, kitchen).finish()
-  expect might_finish(chores_for(doubles), kitchen, finish)
-  expect finish > prep_seconds or search(chores_for(doubles), kitchen, max_tries) is not :impossible
+  chores = chores_for(doubles)
+  expect might_finish(chores, kitchen, finish)
+  expect finish > prep_seconds
+    or search(chores, due_at_air_time(chores), kitchen, max_tries) is not :impossible
 }

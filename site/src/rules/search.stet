@@ -1,9 +1,9 @@
-// The search for a timetable that's ready, where the rule of thumb is late. It works backward from
-// air time, since each recipe ends in a few long waits, and placing those first soon shows what
-// can't fit. So times here are seconds before the deadline, and a lane is free up to its time.
+// The search for a timetable that's in time, where the rule of thumb is late. It works backward
+// from the deadline, since each recipe ends in a few long waits, and placing those first soon shows
+// what can't fit. So times here are seconds before the deadline, and a lane is free up to its time.
 import ./chores { Chore, Lanes, places }
 import ./steps { Station }
-import ./timetable { Kitchen, prep_seconds }
+import ./timetable { Kitchen }
 
 // `ready` has the chores in the order that they start.
 pub type Finding = ready(List<Size>) | impossible | undecided
@@ -11,20 +11,24 @@ pub type Finding = ready(List<Size>) | impossible | undecided
 // A chore on the side needs no lane, so it's `settled` as soon as all that it feeds is.
 type Standing = open | settled | placed
 
-// `starts` has when each chore starts, or for one that's open, the latest that it could.
+// `starts` has when each chore starts, or for one that's open, the latest that it could. The
+// deadline is when the last chore is due, and `margins` has how much sooner each one is.
 type Search {
   chores: [Chore],
   deadline: Int,
+  margins: List<Int>,
   longest_run_up_first: List<Size>,
   standings: List<Standing>,
   starts: List<Int>,
   tries_left: Int,
 }
 
-fn Search.new(chores: [Chore], deadline: Int, tries: Int) -> Search {
+fn Search.new(chores: [Chore], due: [Int], tries: Int) -> Search {
+  deadline = due.max() else 0
   Search {
     chores,
     deadline,
+    margins: due.map(time => deadline - time),
     longest_run_up_first: places(chores).sorted_by(at => -chores[at].run_up),
     standings: List.filled(chores.size, Standing.open),
     starts: List.filled(chores.size, 0),
@@ -32,10 +36,11 @@ fn Search.new(chores: [Chore], deadline: Int, tries: Int) -> Search {
   }
 }
 
-// A try is one look at a partly made timetable. Each round allows one more departure from the
-// likeliest choice, so that a bad early choice can't use up all the tries.
-pub fn search(chores: [Chore], kitchen: Kitchen, tries: Int) -> Finding {
-  var state = Search(chores, prep_seconds, tries), detours = 0
+// `due` has when each chore has to end, in seconds since the kitchen opened. A try is one look at a
+// partly made timetable. Each round allows one more departure from the likeliest choice, so that a
+// bad early choice can't use up all the tries.
+pub fn search(chores: [Chore], due: [Int], kitchen: Kitchen, tries: Int) -> Finding {
+  var state = Search(chores, due, tries), detours = 0
   loop {
     finding = state.place_the_rest(Lanes(kitchen), detours)
     if finding is not :undecided or state.tries_left == 0 { return finding }
@@ -45,7 +50,7 @@ pub fn search(chores: [Chore], kitchen: Kitchen, tries: Int) -> Finding {
 
 // If this is false, no timetable finishes by the deadline.
 pub fn might_finish(chores: [Chore], kitchen: Kitchen, deadline: Int) -> Bool {
-  var state = Search(chores, deadline, 0)
+  var state = Search(chores, chores.map(_ => deadline), 0)
   state.placeable(Lanes(kitchen)) is not none
 }
 
@@ -94,7 +99,7 @@ fn Search.placeable(edit self, lanes: Lanes) -> List<Size>? {
   var placeable = List<Size>()
   for at, chore in reverse @chores {
     if @standings[at] == :placed { continue }
-    var end = lanes.soonest(chore.station), feeds_open = false
+    var end = max(lanes.soonest(chore.station), @margins[at]), feeds_open = false
     for output in chore.outputs {
       end = max(end, @starts[output])
       if @standings[output] == :open { feeds_open = true }

@@ -145,6 +145,11 @@ pub fn Timetable.moved_to(self, kitchen: Kitchen) -> Timetable {
   Timetable { kitchen, jobs: @jobs }
 }
 
+// The same work, all begun this much later.
+pub fn Timetable.put_off(self, seconds: Size) -> Timetable {
+  Timetable { kitchen: @kitchen, jobs: @jobs.map(job => Job { ..job, start: job.start + seconds }) }
+}
+
 // Whether a copy is taken from raw ingredients as far as `last`, with each step waiting for the
 // ones that it needs. It's wanted `cue` seconds into the broadcast, and has to be within the grace
 // too.

@@ -1,6 +1,6 @@
 // What the page shows and does when backstage is still cooking at air time.
 import test_tabs { BrowserTab, css }
-import ../playing { add_dish, air_at_once, go_on_air, resume, text_of }
+import ../playing { air_at_once, go_on_air, resume, text_of }
 import ../rules/dishes { Dish }
 import ../rules/series { Series }
 import ../rules/timetable { Assistants, Ovens }
@@ -91,12 +91,11 @@ test "exactly 15 minutes is within the grace" {
 }
 
 test "a plan that's any later is late from air time, and can't air" {
-  tab = resume(saturday([:lasagne, :wellington], 1, 2))
-  tab.click("Skip: Peel the garlic")
+  tab = resume(saturday([:lasagne, :wellington], 2, 1))
   expect backstage(tab, "failing") == "17 min late" and tab.is_disabled(css("#go"))
   expect text_of(tab, "#advice").starts_with("The copies won't be ready")
-  expect marked_copies(tab) == "Copy 7: roast Wellington (not ready)"
-  expect tab.attribute(css(".job.late"), "aria-label") == "Roast it for copy 7: 1 h 45 min"
+  expect marked_copies(tab) == "Copy 3: baked lasagne (not ready)"
+  expect tab.attribute(css(".job.late"), "aria-label") == "Bake the lasagne for copy 3: 1 h 45 min"
   expect tab.count(css(".in-grace")) == 0
 }
 
@@ -110,26 +109,35 @@ test "a plan that's too late reads as it did, even for a copy that's done five m
 
 test "a plan can't air if a copy would miss its reveal, and the director says which" {
   set_time_limit(120s)
-  tab = resume(saturday([:souffle, :lemon_pie], 1, 1))
-  expect backstage(tab, "failing") == "10 min late" and tab.is_disabled(css("#go"))
-  expect marked_copies(tab) == "Copy 1: risen soufflé (not ready)"
+  tab = resume(saturday([:tarts, :lemon_pie], 1, 1))
+  tab.click("Skip: Dollop the jam")
+  expect backstage(tab, "failing") == "15 min late" and tab.is_disabled(css("#go"))
+  expect marked_copies(tab) == "Copy 2: baked tarts (not ready)"
   expect text_of(tab, "#advice")
-    == "Marjorie needs copy 1 at 8:05, but it isn't done until 10:00. Put its dish later, linger before its reveal, or add an oven or an assistant."
-  tab.click("Drop Cheese soufflé")
-  add_dish(tab, "Cheese soufflé")
-  expect backstage(tab, "doubtful") == "Done 10 min in" and tab.is_enabled(css("#go"))
+    == "Marjorie needs copy 2 at 4:30, but it isn't done until 15:00. Put its dish later, linger before its reveal, or add an oven or an assistant."
+  tab.click("Buy an oven")
+  expect backstage(tab, "good") == "5 copies ready" and tab.is_enabled(css("#go"))
 }
 
-test "ten seconds to spare before a reveal can be rushed away, and lingered back" {
+test "the last seconds before a reveal can be rushed away, and lingered back" {
+  set_time_limit(120s)
+  tab = resume(saturday([:lemon_pie, :tarts], 1, 1))
+  expect backstage(tab, "doubtful") == "Done 15 min in"
+  tab.click("Quicker: Weigh the flour")
+  expect backstage(tab, "failing") == "15 min late"
+  expect text_of(tab, "#advice")
+    .starts_with("Marjorie needs copy 5 at 14:45, but it isn't done until 15:00.")
+  tab.click("Slower: Roll it out")
+  expect backstage(tab, "doubtful") == "Done 15 min in"
+}
+
+test "if a reveal is rushed forward, the work is handed out again to meet it" {
   set_time_limit(120s)
   tab = resume(saturday([:lemon_pie, :spaghetti, :pie], 2, 1))
   expect backstage(tab, "doubtful") == "Done 9 min in"
+  expect marked_copies(tab).contains("Copy 3: lemon pie")
   tab.click("Quicker: Weigh the flour")
-  expect backstage(tab, "failing") == "9 min late"
-  expect text_of(tab, "#advice")
-    .starts_with("Marjorie needs copy 3 at 8:40, but it isn't done until 8:45.")
-  tab.click("Slower: Roll it out")
-  expect backstage(tab, "doubtful") == "Done 9 min in"
+  expect backstage(tab, "doubtful").starts_with("Done ") and tab.is_enabled(css("#go"))
 }
 
 test "a commission's plan can use the grace" {
