@@ -113,6 +113,20 @@ test "a legend takes both the viewers and the rosettes, as the finale says" {
     == "{next}“A television legend” takes 6,500,000 viewers and 6 rosettes, and you won {rosettes} rosettes."
 }
 
+test "making another series asks first, and declining leaves the finale as it was" {
+  tab = resume(finished_with(6_500_000, 6))
+  (finale, saved) = (tab.screen(), tab.stored(:local, "series"))
+  tab.click("Make another series")
+  expect tab.stored(:local, "series") == saved and tab.is_visible("Start a new series?")
+  if each(true, false) { tab.click("Cancel") } else { tab.press("escape") }
+  expect tab.screen() == finale and tab.is_focused("Make another series")
+  tab.reload()
+  expect tab.screen() == finale
+  tab.click("Make another series")
+  tab.click("Wipe it")
+  expect text_of(tab, "#top dd") == "1 of 8 | Tuesday lunchtime | 150,000 | £80.00"
+}
+
 test "the help explains commissions and rosettes" {
   tab = new_game()
   tab.click("How to play")
