@@ -10,6 +10,11 @@ import ./views/progress { Finale }
 import ./views/review { Review }
 import ./views/welcome { Welcome }
 
+// No screen wipes a series unless the player has just agreed to that.
+claim before game.start_series() {
+  dialog.confirm returned true or game.has_series returned false
+}
+
 live is_planning = game.is_started and game.current.phase is :planning
 live is_reviewing = game.current.phase is :reviewing(_)
 

@@ -36,4 +36,11 @@ pub fn wrap() { @saved.change(it => it.wrap()) }
 
 pub fn move_on() { @saved.change(it => it.move_on()) }
 
+// This looks in the storage, since a tab that was asleep may not have heard of another's series.
+pub fn has_series() -> Bool {
+  @saved.read_again()
+  @saved.found is not none
+}
+
+// This replaces whatever was saved, and is the only change that does.
 pub fn start_series() { @saved.set(Series.dealt(Random.below(1_000_000_000))) }
