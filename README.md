@@ -108,6 +108,7 @@ Otherwise the floor manager also searches for timetables that have each copy fin
 - A trailer raises only the commissions' targets, and not the ratings that slots and sponsors ask for. A rosette in episode 8 counts, though there's nothing left to trail.
 - Slots and sponsors are never taken away, and the channel's fee always covers an omelette, so a series can always be finished.
 - A button that its own press can make unavailable, such as Close-up, keeps the keyboard's focus. While it's unavailable, it looks and is announced so, and does nothing.
+- "Start over" and "Make another series" both ask before they wipe a series.
 - The series is saved in the browser, and one that an earlier release saved still loads. Its recorded ratings stay as they are, though a review's graph and peak are drawn by today's rules.
 
 ## Limits

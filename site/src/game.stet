@@ -1,5 +1,6 @@
 // The series that's being played, which is saved in the browser at every change.
 import storage
+import widgets/dialog
 import widgets/toasts
 import ./checks { checks }
 import ./rules/commissions { Commission }
@@ -37,10 +38,26 @@ pub fn wrap() { @saved.change(it => it.wrap()) }
 pub fn move_on() { @saved.change(it => it.move_on()) }
 
 // This looks in the storage, since a tab that was asleep may not have heard of another's series.
-pub fn has_series() -> Bool {
+fn has_series() -> Bool {
   @saved.read_again()
   @saved.found is not none
 }
 
 // This replaces whatever was saved, and is the only change that does.
-pub fn start_series() { @saved.set(Series.dealt(Random.below(1_000_000_000))) }
+fn start_series() { @saved.set(Series.dealt(Random.below(1_000_000_000))) }
+
+pub fn start_first_series() {
+  if not has_series() { start_series() }
+}
+
+// Returns false if the player would rather keep this series.
+pub fn start_over() -> Bool {
+  is_wanted = await dialog.confirm(
+    "Start a new series?",
+    detail: "This one will be wiped.",
+    accept: "Wipe it",
+    is_destructive: true,
+  )
+  if is_wanted { start_series() }
+  is_wanted
+}

@@ -5,15 +5,7 @@ pub view Help(on.close) {
   action start_over() {
     skip if running
 
-    if await dialog.confirm(
-      "Start a new series?",
-      detail: "This one will be wiped.",
-      accept: "Wipe it",
-      is_destructive: true,
-    ) {
-      game.start_series()
-      await on.close()
-    }
+    if await game.start_over() { await on.close() }
   }
 
   <dialog.Dialog class="help" aria-label="How to play" on.close={on.close()}>

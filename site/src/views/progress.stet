@@ -63,12 +63,22 @@ view RatingsChart() {
 }
 
 pub view Finale() {
+  var is_asking = false
   live history = game.current.history
   live total = @history.sum(aired => aired.rating)
   live rosettes = @history.count(aired => aired.has_rosette())
   live honor = Honor.earned_by(@total, @rosettes)
   live best_menu = @history.max_by(aired => aired.rating)?.dishes else []
   live showpiece = @best_menu.max_by(dish => dish.wow) else Dish.pie
+
+  // A task stops with its view, so the question can't wipe a series that another tab has just
+  // begun.
+  task ask_to_start_over {
+    run while @is_asking
+
+    _ = await game.start_over()
+    @is_asking = false
+  }
 
   <main id="screen" class="spread" tabindex="-1">
     <Television
@@ -91,7 +101,7 @@ pub view Finale() {
         }
         "“{Honor.legend.title}” takes {format.viewers(Honor.legend.earned_at)} viewers and {Honor.legend.rosettes} rosettes, and you won {@rosettes.with_noun("rosette", "rosettes")}."
       </p>
-      <button class="cue" on.click={game.start_series()}>"Make another series"</button>
+      <button class="cue" on.click={@is_asking = true}>"Make another series"</button>
     </section>
   </main>
 }

@@ -38,6 +38,7 @@ test "a pie and seven omelettes end the series, and another can begin" {
   expect text_of(tab, "#summary")
     == "Your 8 episodes drew 607,000 viewers in all. You spent £190.00, and made 3 things earlier."
   tab.click("Make another series")
+  tab.click("Wipe it")
   expect text_of(tab, "#top dd") == "1 of 8 | Tuesday lunchtime | 150,000 | £80.00"
 }
 
@@ -125,6 +126,22 @@ test "making another series asks first, and declining leaves the finale as it wa
   tab.click("Make another series")
   tab.click("Wipe it")
   expect text_of(tab, "#top dd") == "1 of 8 | Tuesday lunchtime | 150,000 | £80.00"
+}
+
+test "the question goes if another tab has already begun the next series" {
+  tab = resume(finished_with(6_500_000, 6))
+  tab.click("Make another series")
+  expect tab.count(css("dialog")) == 1
+  tab.store(:local, "series", json.encode(Series()))
+  expect tab.count(css("dialog")) == 0 and text_of(tab, "#episode") == "1 of 8"
+}
+
+test "a welcome that slept through another tab's series doesn't wipe it" {
+  tab = open_tab("/")
+  saved = json.encode(finished_with(6_500_000, 6))
+  tab.store(:local, "series", saved, is_heard: false)
+  tab.click("Plan the first episode")
+  expect tab.stored(:local, "series") == saved and tab.is_visible("Make another series")
 }
 
 test "the help explains commissions and rosettes" {

@@ -35,7 +35,7 @@ pub view Welcome() {
           "Your saved series couldn't be read, so this will be a new one."
         </p>
       }
-      <button class="cue" on.click={game.start_series()}>"Plan the first episode"</button>
+      <button class="cue" on.click={game.start_first_series()}>"Plan the first episode"</button>
     </section>
   </main>
 }
