@@ -1,7 +1,7 @@
 // Reading the charts with a finger.
 import json
 import test_tabs { BrowserTab, css, open_blank_tab, role, wait }
-import ../playing { air_at_once, saturday_night }
+import ../playing { air_at_once, go_on_air, saturday_night }
 import ../rules/dishes { Dish }
 
 with test_tabs
@@ -31,4 +31,42 @@ test "a tap says what a bar is, until the next tap" {
   air_at_once(tab)
   tab.tap(css("#scene-2"))
   expect tips(tab) == ["Rub in the butter"]
+}
+
+const rows: List<Text> = [
+  "order", "assistant-0", "oven-0", "oven-1", "side-0", "side-1", "side-2", "side-3", "scene",
+]
+
+// The last count fails for a chart that's added later, until its row is listed above.
+test "on every screen, a tap shows all that pointing does, on the screen, and changes nothing" {
+  set_time_limit(5m)
+  tab = on_a_phone([:pie, :lemon_pie])
+  tab.set_frame_rate(2)
+  match each("planner", "on air", "review") {
+    "on air" => {
+      go_on_air(tab)
+      wait(30s)
+      tab.click("Pause")
+    }
+    "review" => air_at_once(tab)
+    else => {}
+  }
+
+  saved = tab.stored(:local, "series")
+  var tapped = 0
+  for row in rows {
+    for index in 0..tab.count(css("[id^={row}-][data-tip]")) {
+      bar = css("#{row}-{index}")
+      tab.tap(bar)
+      expect tips(tab) == [tab.attribute(bar, "data-tip") else ""]
+      tip = tab.bounding_box(role(:tooltip))
+      expect tip.x >= 0.0 and tip.x + tip.width <= 320.0
+      expect tip.y >= 0.0 and tip.y + tip.height <= 640.0
+      tapped += 1
+    }
+  }
+
+  expect tab.stored(:local, "series") == saved
+  expect tapped > 5
+    and tapped == tab.count(css("[data-tip]:not(button), [title], svg :has(> title)"))
 }
