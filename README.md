@@ -16,7 +16,7 @@ It's a web page of HTML and SVG, written in Stet. Stet's pages are experimental,
 4. **Pay, and go on air.** Watch the audience graph, and spend three close-ups on the best moments.
 5. **Read the ratings and the letters.** The average audience brings advertising, sponsors, longer slots and new dishes. From episode 2, it can also win a commission's rosette.
 
-To see what a bar is in the running order, the timetable or the audience graph, point at it, or Tab to its row and use ← and →.
+To see what a bar is in the running order, the timetable or the audience graph, tap it, point at it, or Tab to its row and use ← and →. After a tap, the words stay until you tap again, scroll or use the keys.
 
 ## The grace
 
@@ -126,4 +126,4 @@ Otherwise the floor manager also searches for timetables that have each copy fin
 | checks, letters, patter, captions, format | What the page says. |
 | views/, art/, band.stet | The screens, the drawings and the sound. |
 
-It uses Stet's look, icons, dialog, tabs, toasts, tooltips, list_keys, sortable (the menu) and data_table (the shopping list). The accounts aren't a data_table, since each is a few labeled sums and a total, and nor are the timetable and the ratings, which are charts, or the three offers, which are buttons. It leaves out shortcuts, since every command is a button on the screen, and undo, since a plan costs nothing to change until it airs, and a dropped dish can be added back as it was.
+It uses Stet's look, icons, dialog, tabs, toasts, tooltips, floating (for a tapped bar, since tooltips ignores a finger), list_keys, sortable (the menu) and data_table (the shopping list). The accounts aren't a data_table, since each is a few labeled sums and a total, and nor are the timetable and the ratings, which are charts, or the three offers, which are buttons. It leaves out shortcuts, since every command is a button on the screen, and undo, since a plan costs nothing to change until it airs, and a dropped dish can be added back as it was.

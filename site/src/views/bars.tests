@@ -1,7 +1,7 @@
 // Reading the charts with a finger.
 import json
-import test_tabs { BrowserTab, css, open_blank_tab, role, wait }
-import ../playing { air_at_once, go_on_air, saturday_night }
+import test_tabs { BrowserTab, becomes_true, css, open_blank_tab, role, wait }
+import ../playing { air_at_once, go_on_air, saturday_night, text_of }
 import ../rules/dishes { Dish }
 
 with test_tabs
@@ -33,9 +33,8 @@ test "a tap says what a bar is, until the next tap" {
   expect tips(tab) == ["Rub in the butter"]
 }
 
-const rows: List<Text> = [
-  "order", "assistant-0", "oven-0", "oven-1", "side-0", "side-1", "side-2", "side-3", "scene",
-]
+const rows: List<Text> =
+  ["order", "scene", "assistant-0", "oven-0", "oven-1"] + List.filled_by(8, lane => "side-{lane}")
 
 // The last count fails for a chart that's added later, until its row is listed above.
 test "on every screen, a tap shows all that pointing does, on the screen, and changes nothing" {
@@ -45,7 +44,7 @@ test "on every screen, a tap shows all that pointing does, on the screen, and ch
   match each("planner", "on air", "review") {
     "on air" => {
       go_on_air(tab)
-      wait(30s)
+      wait(40s)
       tab.click("Pause")
     }
     "review" => air_at_once(tab)
@@ -69,4 +68,61 @@ test "on every screen, a tap shows all that pointing does, on the screen, and ch
   expect tab.stored(:local, "series") == saved
   expect tapped > 5
     and tapped == tab.count(css("[data-tip]:not(button), [title], svg :has(> title)"))
+}
+
+test "a swipe from a chart scrolls the page, which puts the words away" {
+  set_time_limit(120s)
+  tab = on_a_phone([:pie, :lemon_pie])
+  bar = each("#order-2", "#assistant-0-1", "#scene-2")
+  if bar == "#scene-2" { air_at_once(tab) }
+  tab.tap(css(bar))
+  top = tab.bounding_box(css("#top")).y
+  box = tab.bounding_box(css(bar))
+  (x, y) = (box.width / 2.0, box.height - 5.0)
+  tab.finger_down(css(bar), x, y)
+  tab.finger_move(css(bar), x, if top < 0.0 { y + 90.0 } else { y - 90.0 })
+  tab.finger_up()
+  expect (tab.bounding_box(css("#top")).y - top).abs() > 30.0 and tips(tab).is_empty()
+}
+
+test "the words go at a scroll or a tap on them, and a mouse's click leaves none" {
+  set_time_limit(120s)
+  tab = on_a_phone([:pie, :lemon_pie])
+  tab.tap(css("#order-2"))
+  expect tips(tab).size == 1
+  match each("scroll", "tap", "click") {
+    "scroll" => tab.scroll_by(css("h1"), 0.0, 100.0)
+    "tap" => tab.tap(role(:tooltip))
+    else => tab.click(css("#order-4"))
+  }
+
+  expect tips(tab).is_empty()
+}
+
+test "the keys can go on from a tapped bar, with one tooltip at a time" {
+  tab = on_a_phone([:pie, :lemon_pie])
+  tab.tap(css("#order-2"))
+  tab.press("right")
+  expect tips(tab) == ["Made earlier: chilled pastry, 0:10"]
+}
+
+test "the words stay while the broadcast plays on, and go with it" {
+  set_time_limit(120s)
+  tab = on_a_phone([:pie, :lemon_pie])
+  tab.set_frame_rate(4)
+  go_on_air(tab)
+  wait(15s)
+  tab.tap(css("#scene-2"))
+  remaining = text_of(tab, "#remaining")
+  wait(20s)
+  expect tips(tab) == ["Rub in the butter"] and text_of(tab, "#remaining") != remaining
+  expect text_of(tab, "#close-ups") == "3 left"
+  expect becomes_true(3m, () => tab.count(css("#rating")) == 1)
+  expect tips(tab).is_empty()
+}
+
+test "the help mentions tapping" {
+  tab = on_a_phone([])
+  tab.click("How to play")
+  expect tab.has_text(css("dialog"), "Tap a bar or point at it")
 }

@@ -6,8 +6,9 @@ import ../format
 import ../game
 import ../rules/appeal { appeals }
 import ../rules/course { Scene, titles_seconds }
+import ../rules/dishes { Dish }
 import ../rules/rundown { dishes_served, wrapped_up }
-import ./bars { Bars }
+import ./bars { Bars, TappedBar }
 
 pub view Desk() {
   <section class="desk" aria-label="Running order">
@@ -53,40 +54,50 @@ pub view Legend() {
   </p>
 }
 
+// The dish that begins with this scene, if any.
+fn begun(scenes: [Scene], index: Size) -> Dish? {
+  dish = scenes[index].dish()
+  if index > 0 and dish != scenes[index - 1].dish() { dish } else { none }
+}
+
+fn describe(scenes: [Scene], index: Size) -> Text {
+  opening = if begun(scenes, index) is some(dish) { "{dish.label} begins. " } else { "" }
+  "{opening}{caption(scenes[index])}, {format.clock(scenes[index].seconds())}"
+}
+
 // A bar's width is its scene's length, and its height is how good the scene is to watch.
 view RunningOrder() {
+  var tapped: Size? = none
   live slot = game.draft.slot
   live scenes = wrapped_up(game.draft.scenes, @slot)
   live scores = appeals(@scenes, game.current.stale())
   live total = F64(@scenes.sum(scene => scene.seconds()))
-  live bars = Bars { name: "order", count: @scenes.size }
+  live bars = Bars.for_scenes("order", @scenes, @scenes.sum(scene => scene.seconds()))
 
   <div class="order">
     <DishNames scenes={@scenes} total={@total}/>
     <ol id="order" tabindex="0" aria-label="Scenes" on.keydown={@bars.move_focus(none, event)}>
       for index, scene in @scenes key index {
-        begun = if index > 0 and scene.dish() != @scenes[index - 1].dish() {
-          scene.dish()
-        } else {
-          none
-        }
-        opening = if begun is some(dish) { "{dish.label} begins. " } else { "" }
-        words = "{opening}{caption(scene)}, {format.clock(scene.seconds())}"
+        words = describe(@scenes, index)
         <li
           id={@bars.id(index)}
           tabindex="-1"
           class.waiting={scene.is_waiting()}
-          class.begins={begun is not none}
+          class.begins={begun(@scenes, index) is not none}
           data-tip={words}
           style.width="{100.0 * F64(scene.seconds()) / @total}%"
           style.height="{min(22 + @scores[index] * 3 / 10, 100)}%"
           style.background-color={mood(scene, @scores[index]).color}
           on.keydown={@bars.move_focus(index, event)}
+          on.pointerup={@tapped = @bars.tapped(index, event)}
         >
           <span class="sr-only">{words}</span>
         </li>
       }
     </ol>
+    if @tapped is some(index) and index < @scenes.size {
+      <TappedBar bar={@bars.id(index)} words={describe(@scenes, index)} on.leave={@tapped = none}/>
+    }
     <p class="slot" style.width="{100.0 * F64(@slot.seconds) / @total}%">
       "Your slot, {format.clock(@slot.seconds)}"
     </p>

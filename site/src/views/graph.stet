@@ -3,9 +3,8 @@ import ../captions { caption, mood }
 import ../format
 import ../rules/appeal { appeals }
 import ../rules/audience { rating }
-import ../rules/rundown { start_of }
 import ../rules/series { Broadcast }
-import ./bars { Bars }
+import ./bars { Bars, TappedBar }
 import ./desk { Legend }
 
 const width = 480.0
@@ -25,6 +24,7 @@ fn Scale.points(self, curve: [Size], from: Int, to: Int) -> Text {
 }
 
 pub view Graph(broadcast: Broadcast, curve: [Size], now: Size) {
+  var tapped: Size? = none
   live rundown = broadcast.episode.rundown
   live slot = @rundown.slot
   live scores = appeals(@rundown.scenes, broadcast.stale)
@@ -34,8 +34,7 @@ pub view Graph(broadcast: Broadcast, curve: [Size], now: Size) {
     viewers: max(broadcast.opening_audience() * 2, @peak),
   }
 
-  live begun = if now == 0 { 0 } else { @rundown.index_at(now - 1) + 1 }
-  live bars = Bars { name: "scene", count: @begun }
+  live bars = Bars.for_scenes("scene", @rundown.scenes, now)
 
   <svg
     class="graph"
@@ -46,9 +45,8 @@ pub view Graph(broadcast: Broadcast, curve: [Size], now: Size) {
     on.keydown={@bars.move_focus(none, event)}
   >
     <Axes scale={@scale} step={@slot.lead_in / 2}/>
-    for index, scene in @rundown.scenes[..@begun] key index {
-      start = start_of(@rundown.scenes, index)
-      end = min(start + scene.seconds(), now)
+    for index, (start, end) in @bars.spans key index {
+      scene = @rundown.scenes[index]
       <polygon
         id={@bars.id(index)}
         tabindex="-1"
@@ -58,6 +56,7 @@ pub view Graph(broadcast: Broadcast, curve: [Size], now: Size) {
         points="{@scale.x(start)},{height} {@scale.points(curve, start, end)} {@scale.x(end)},{height}"
         fill={mood(scene, @scores[index]).color}
         on.keydown={@bars.move_focus(index, event)}
+        on.pointerup={@tapped = @bars.tapped(index, event)}
       />
     }
     <polyline class="trace" points={@scale.points(curve, 0, now)}/>
@@ -73,6 +72,9 @@ pub view Graph(broadcast: Broadcast, curve: [Size], now: Size) {
     }
     <circle cx={@scale.x(now)} cy={@scale.y(curve[now])} r="5"/>
   </svg>
+  if @tapped is some(index) and @rundown.scenes.get(index) is some(scene) {
+    <TappedBar bar={@bars.id(index)} words={caption(scene)} on.leave={@tapped = none}/>
+  }
   <Legend/>
 }
 

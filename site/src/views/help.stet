@@ -44,7 +44,7 @@ pub view Help(on.close) {
     </p>
     <p>
       <strong>"Read the charts. "</strong>
-      "Point at a bar to see what it is, or Tab to its row and use ← and →."
+      "Tap a bar or point at it to see what it is, or Tab to its row and use ← and →."
     </p>
     <footer>
       <button class="ghost" on.click={start_over()}>"Start over"</button>

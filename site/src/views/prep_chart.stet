@@ -2,7 +2,7 @@
 import ../format
 import ../rules/steps { Station }
 import ../rules/timetable { Job, Timetable, prep_seconds }
-import ./bars { Bars }
+import ./bars { Bars, TappedBar }
 
 pub view PrepChart(timetable: Timetable, uses_grace: Bool) {
   live length = max(prep_seconds, timetable.finish())
@@ -55,14 +55,18 @@ fn jobs_in(timetable: Timetable, station: Station, lane: Int) -> List<Job> {
   timetable.jobs.filter(job => job.station() == station and job.lane == lane)
 }
 
-fn describe(job: Job) -> Text {
+fn is_in_grace(job: Job, uses_grace: Bool) -> Bool { job.end() > prep_seconds and uses_grace }
+
+fn describe(job: Job, uses_grace: Bool) -> Text {
   noun = if job.batch.copies.size == 1 { "copy" } else { "copies" }
   numbers = job.batch.copies.map(number => "{number + 1}").join(", ")
-  "{job.batch.step.label} for {noun} {numbers}: {format.span(job.batch.seconds())}"
+  warning = if is_in_grace(job, uses_grace) { " (cutting it fine)" } else { "" }
+  "{job.batch.step.label} for {noun} {numbers}: {format.span(job.batch.seconds())}{warning}"
 }
 
 view Lane(label: Str, name: HtmlName, jobs: [Job], length: Int, uses_grace: Bool) {
-  live bars = Bars { name, count: jobs.size }
+  var tapped: Size? = none
+  live bars = Bars { name, spans: jobs.map(job => (job.start, job.end())) }
 
   <span class="who">{label}</span>
   <div
@@ -74,23 +78,33 @@ view Lane(label: Str, name: HtmlName, jobs: [Job], length: Int, uses_grace: Bool
   >
     for index, job in jobs key index {
       width = percent(job.batch.seconds(), length)
-      is_in_grace = job.end() > prep_seconds and uses_grace
-      words = describe(job) + (if is_in_grace { " (cutting it fine)" } else { "" })
+      words = describe(job, uses_grace)
       <div
         id={@bars.id(index)}
         tabindex="-1"
         class="job {job.station().name}-job"
         class.late={job.end() > prep_seconds and not uses_grace}
-        class.in-grace={is_in_grace}
+        class.in-grace={is_in_grace(job, uses_grace)}
         role="img"
         aria-label={words}
         data-tip={words}
         style.left="{percent(job.start, length)}%"
         style.width="{width}%"
         on.keydown={@bars.move_focus(index, event)}
+        on.pointerup={@tapped = @bars.tapped(index, event)}
       >
         if width >= 8.0 { {job.batch.step.label} }
       </div>
     }
   </div>
+
+  // The words go above the row, where they don't cover the rows that are still to be read.
+  if @tapped is some(index) and jobs.get(index) is some(job) {
+    <TappedBar
+      bar={@bars.id(index)}
+      words={describe(job, uses_grace)}
+      side={:top}
+      on.leave={@tapped = none}
+    />
+  }
 }
