@@ -26,13 +26,16 @@ HIDE_WORDS = """selector => {
         range.selectNode(node);
         places.push({ name: node.data, box: range.getBoundingClientRect() });
         const wrapper = document.createElementNS(node.parentNode.namespaceURI, isDrawn ? 'tspan' : 'span');
-        wrapper.style.cssText = 'display: contents; forced-color-adjust: none; fill: none';
+        wrapper.style.cssText = isDrawn ? 'fill: none' : 'display: contents; forced-color-adjust: none';
         wrapper.style.setProperty('color', 'transparent', 'important');
-        node.replaceWith(wrapper);
-        wrapper.append(node);
+        // The page keeps track of its own nodes, so this one stays where it is.
+        wrapper.append(node.data);
+        node.after(wrapper);
+        node.data = '';
         wrappers.push(wrapper);
     }
-    return { places, undo: () => wrappers.forEach(it => it.replaceWith(it.firstChild)) };
+    const undo = () => wrappers.forEach((it, at) => { words[at].data = it.textContent; it.remove() });
+    return { places, undo };
 }"""
 
 HIDE_SHAPES = """selector => {
@@ -43,6 +46,26 @@ HIDE_SHAPES = """selector => {
     for (const shape of shapes) shape.style.visibility = 'hidden';
     return { places, undo: () => shapes.forEach(it => it.style.visibility = '') };
 }"""
+
+HIDE_STATES = """selector => {
+    const states = [...document.querySelectorAll(selector)].flatMap(control =>
+        ['aria-pressed', 'aria-selected', 'aria-disabled']
+            .filter(state => control.getAttribute(state) == 'true').map(state => ({ control, state })));
+    const places = states.map(({ control, state }) => ({
+        name: `${state} on ${control.ariaLabel ?? control.textContent}`,
+        box: (control.closest('li, .step') ?? control).getBoundingClientRect(),
+    }));
+    const set = value => states.forEach(({ control, state }) => control.setAttribute(state, value));
+    set('false');
+    return { places, undo: () => set('true') };
+}"""
+
+# A bar is anything that has a tooltip and isn't a button, or is empty and has a color of its own.
+TAG_BARS = """() => document.querySelectorAll('body *').forEach(it => it.toggleAttribute(
+    'data-bar',
+    it.matches('[data-tip]:not(button)')
+        || it.matches(':empty') && getComputedStyle(it).backgroundColor.startsWith('rgb('),
+))"""
 
 COMPARE = """async (...pictures) => {
     const [shown, hidden] = await Promise.all(pictures.map(async picture => {
@@ -79,11 +102,11 @@ def expect(is_right, fault):
         faults.append(fault)
 
 
-def look(tab, hide, selector):
+def look(tab, hide, selector, picture=None):
     """The name, the contrast and the commonest color of each thing that matches."""
-    shown = tab.picture()
-    tab.run(f"selector => {{ window.hiding = ({hide})(selector) }}", selector)
-    return tab.run(COMPARE, shown, tab.picture())
+    shown = picture or tab.picture()
+    count = tab.run(f"selector => (window.hiding = ({hide})(selector)).places.length", selector)
+    return tab.run(COMPARE, shown, tab.picture()) if count else []
 
 
 def stars(tab, card):
@@ -114,10 +137,91 @@ def check_the_first_episode(tab, theme):
     expect(counts == [1, 3], f"{theme}: the omelette and the pie have {counts} stars")
 
 
+# What a screen can tell a player by: how to hide each kind, which they are, and the contrast that's enough.
+KINDS = {
+    "words": (HIDE_WORDS, "*", READABLE),
+    "bar": (HIDE_SHAPES, "[data-bar]", FAINT),
+    "icon or line": (HIDE_SHAPES, ":is(.glyph, .graph :is(path, polyline, circle))", 3),
+    "state": (HIDE_STATES, "*", FAINT),
+}
+
+
+def survey(tab, theme):
+    tab.force_colors(theme)
+    picture = tab.picture()
+    within = tab.run("() => document.querySelector('dialog') ? 'dialog' : 'body'")
+    return {kind: look(tab, hide, f"{within} {which}", picture) for kind, (hide, which, _) in KINDS.items()}
+
+
+def check_screen(tab, screen, width=1280):
+    """With forced colors, all that shows in the page's own has to show, and no word that doesn't."""
+    tab.force_colors(None)
+    tab.resize(width, 600)
+    tab.resize(width, tab.run("() => document.documentElement.scrollHeight") + 100)
+    tab.run(TAG_BARS)
+    usual = survey(tab, None)
+    expect(any(it["contrast"] >= READABLE for it in usual["words"]), f"{screen}: nothing was seen")
+    for theme in THEMES:
+        forced = survey(tab, theme)
+        for kind, (_, _, enough) in KINDS.items():
+            for before, after in zip(usual[kind], forced[kind], strict=True):
+                said = f"{screen}, {theme}: {kind} {before['name']!r} has a contrast of {after['contrast']:.1f}"
+                if before["contrast"] >= FAINT:
+                    # The edges of small letters are blurred, so a tenth is let off.
+                    expect(after["contrast"] >= min(0.9 * before["contrast"], enough), said)
+                elif kind == "words":
+                    expect(after["contrast"] < FAINT, f"{said}, and should be hidden")
+
+        bars = zip(usual["bar"], forced["bar"])
+        colors = {(before["color"], after["color"]) for before, after in bars if before["contrast"] >= FAINT}
+        expect(len({after for _, after in colors}) == len(colors), f"{screen}, {theme}: unlike bars look alike")
+
+
+def series(ratings, phase="planning"):
+    """A save with an omelette for each of these ratings, which has earned plenty of cash."""
+    history = [
+        {"slot": "lunchtime", "dishes": ["omelette"], "copies": 0, "rating": it, "spent": 0, "earned": 50000}
+        for it in ratings
+    ]
+    cash = 8000 + 50000 * len(ratings)
+    return {"cash": cash, "ovens": 1, "larder": [], "history": history, "plan": {}, "phase": phase}
+
+
+def check_every_screen(tab):
+    tab.open()
+    check_screen(tab, "the welcome")
+    tab.open(series([120_000, 320_000]))
+    tab.click("Pastry week", "Add a dish", "Add Steak and ale pie", "Add a dish")
+    check_screen(tab, "the cookbook")
+    tab.click("Add Lemon meringue pie", "Buy an oven", "Quicker: Weigh the flour", "Mute")
+    check_screen(tab, "a plan that uses the grace")
+    tab.click("Cancel an oven", "Skip: Chill the pastry")
+    check_screen(tab, "a late plan on a phone", width=360)
+    tab.click("Skip: Chill the pastry", "Buy an oven", "Sponsor", "Buttercup Dairy")
+    check_screen(tab, "the sponsors")
+    tab.click("Bill")
+    check_screen(tab, "the bill")
+    tab.click("Ratings")
+    check_screen(tab, "the ratings")
+    tab.click("Pay", "Fast")
+    tab.wait_until("() => document.querySelector('#scene-2') != null")
+    tab.click("Pause", "Close-up")
+    check_screen(tab, "a broadcast")
+    tab.click("To the end")
+    check_screen(tab, "the review")
+    tab.click("How to play")
+    check_screen(tab, "the help")
+    tab.open(series([100_000 * week for week in range(1, 9)], phase="finished"))
+    check_screen(tab, "the finale")
+    tab.click("Make another series")
+    check_screen(tab, "the question")
+
+
 with open_tab() as tab:
     tab.resize(1280, 1200)
     for theme in THEMES:
         check_the_first_episode(tab, theme)
+    check_every_screen(tab)
 
 print("\n".join(faults))
 sys.exit(1 if faults else 0)
