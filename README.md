@@ -6,6 +6,7 @@ It's a web page of HTML and SVG, written in Stet. Stet's pages are experimental,
 
     stet run --watch    # serves it on this machine, and prints the address
     stet test           # runs the tests, some of which need Chromium
+    stet test --scripts # also checks every screen with high-contrast colors
     stet prove          # proves the claims
 
 ## How to play
@@ -17,6 +18,8 @@ It's a web page of HTML and SVG, written in Stet. Stet's pages are experimental,
 5. **Read the ratings and the letters.** The average audience brings advertising, sponsors, longer slots and new dishes. From episode 2, it can also win a commission's rosette.
 
 To see what a bar is in the running order, the timetable or the audience graph, tap it, point at it, or Tab to its row and use ← and →. After a tap, the words stay until you tap again, scroll or use the keys.
+
+With a high-contrast theme, the words and buttons take its colors, whatever is chosen is highlighted, and only the stars that were earned are shown. The charts keep their own colors, which their keys explain.
 
 ## The grace
 

@@ -84,6 +84,15 @@ button.cue:is(:disabled, [aria-disabled="true"]) { background: #5a4438; box-shad
   * { animation: none !important; transition: none !important }
 }
 
+/* A contrast theme replaces every color, except in a pressed button, which the look paints itself.
+   The views' own colors must never be mixed into that. Only the charts keep theirs. */
+@media (forced-colors: active) {
+  button[aria-pressed="true"] { border-color: ButtonText !important; background: Highlight !important; color: HighlightText !important }
+  button[aria-pressed="true"] * { background: none !important; color: inherit !important }
+  button[aria-disabled="true"] { border-color: GrayText !important; color: GrayText !important }
+  .monitor { border: 1px solid }
+}
+
 /* Drawings have a felt-pen outline, and a few of their parts move. */
 .food { display: block; flex: none; width: var(--food-width, 4rem); height: auto }
 .inked { fill: none; stroke: var(--ink); stroke-width: 2.5; stroke-linecap: round; stroke-linejoin: round }

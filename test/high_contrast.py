@@ -41,7 +41,7 @@ HIDE_WORDS = """selector => {
 HIDE_SHAPES = """selector => {
     const shapes = [...document.querySelectorAll(selector)];
     const places = shapes.map(it => ({
-        name: it.dataset.tip ?? it.parentNode.textContent, box: it.getBoundingClientRect(),
+        name: it.dataset.tip ?? it.parentNode.textContent, kind: it.dataset.bar, box: it.getBoundingClientRect(),
     }));
     for (const shape of shapes) shape.style.visibility = 'hidden';
     return { places, undo: () => shapes.forEach(it => it.style.visibility = '') };
@@ -61,11 +61,13 @@ HIDE_STATES = """selector => {
 }"""
 
 # A bar is anything that has a tooltip and isn't a button, or is empty and has a color of its own.
-TAG_BARS = """() => document.querySelectorAll('body *').forEach(it => it.toggleAttribute(
-    'data-bar',
-    it.matches('[data-tip]:not(button)')
-        || it.matches(':empty') && getComputedStyle(it).backgroundColor.startsWith('rgb('),
-))"""
+# It's tagged with the color that the page's styles give it, which tells its kind.
+TAG_BARS = """() => document.querySelectorAll('body *').forEach(it => {
+    const { backgroundColor, fill } = getComputedStyle(it);
+    if (it.matches('[data-tip]:not(button)') || it.matches(':empty') && backgroundColor.startsWith('rgb(')) {
+        it.dataset.bar = it instanceof SVGElement ? fill : backgroundColor;
+    }
+})"""
 
 COMPARE = """async (...pictures) => {
     const [shown, hidden] = await Promise.all(pictures.map(async picture => {
@@ -78,7 +80,7 @@ COMPARE = """async (...pictures) => {
     const light = ({ data }, at) =>
         0.05 + 0.2126 * linear[data[at]] + 0.7152 * linear[data[at + 1]] + 0.0722 * linear[data[at + 2]];
     hiding.undo();
-    return hiding.places.map(({ name, box }) => {
+    return hiding.places.map(({ name, kind, box }) => {
         const colors = new Map();
         let contrast = 1;
         for (let y = Math.max(Math.ceil(box.top), 0); y < Math.min(box.bottom - 1, shown.height); y++) {
@@ -90,7 +92,7 @@ COMPARE = """async (...pictures) => {
                 colors.set(color, (colors.get(color) ?? 0) + 1);
             }
         }
-        return { name, contrast, color: [...colors].sort((a, b) => b[1] - a[1])[0]?.[0] ?? null };
+        return { name, kind, contrast, color: [...colors].sort((a, b) => b[1] - a[1])[0]?.[0] ?? null };
     });
 }"""
 
@@ -137,11 +139,11 @@ def check_the_first_episode(tab, theme):
     expect(counts == [1, 3], f"{theme}: the omelette and the pie have {counts} stars")
 
 
-# What a screen can tell a player by: how to hide each kind, which they are, and the contrast that's enough.
-KINDS = {
+# What a screen can tell a player by: how to hide each sort, which they are, and the contrast that's enough.
+SORTS = {
     "words": (HIDE_WORDS, "*", READABLE),
     "bar": (HIDE_SHAPES, "[data-bar]", FAINT),
-    "icon or line": (HIDE_SHAPES, ":is(.glyph, .graph :is(path, polyline, circle))", 3),
+    "icon or line": (HIDE_SHAPES, ":is(.glyph, button:empty, .graph :is(path, polyline, circle))", 3),
     "state": (HIDE_STATES, "*", FAINT),
 }
 
@@ -150,7 +152,7 @@ def survey(tab, theme):
     tab.force_colors(theme)
     picture = tab.picture()
     within = tab.run("() => document.querySelector('dialog') ? 'dialog' : 'body'")
-    return {kind: look(tab, hide, f"{within} {which}", picture) for kind, (hide, which, _) in KINDS.items()}
+    return {sort: look(tab, hide, f"{within} {which}", picture) for sort, (hide, which, _) in SORTS.items()}
 
 
 def check_screen(tab, screen, width=1280):
@@ -163,18 +165,18 @@ def check_screen(tab, screen, width=1280):
     expect(any(it["contrast"] >= READABLE for it in usual["words"]), f"{screen}: nothing was seen")
     for theme in THEMES:
         forced = survey(tab, theme)
-        for kind, (_, _, enough) in KINDS.items():
-            for before, after in zip(usual[kind], forced[kind], strict=True):
-                said = f"{screen}, {theme}: {kind} {before['name']!r} has a contrast of {after['contrast']:.1f}"
+        for sort, (_, _, enough) in SORTS.items():
+            for before, after in zip(usual[sort], forced[sort], strict=True):
+                said = f"{screen}, {theme}: {sort} {before['name']!r} has a contrast of {after['contrast']:.1f}"
                 if before["contrast"] >= FAINT:
                     # The edges of small letters are blurred, so a tenth is let off.
                     expect(after["contrast"] >= min(0.9 * before["contrast"], enough), said)
-                elif kind == "words":
+                elif sort == "words":
                     expect(after["contrast"] < FAINT, f"{said}, and should be hidden")
 
         bars = zip(usual["bar"], forced["bar"])
-        colors = {(before["color"], after["color"]) for before, after in bars if before["contrast"] >= FAINT}
-        expect(len({after for _, after in colors}) == len(colors), f"{screen}, {theme}: unlike bars look alike")
+        colors = {(after["kind"], after["color"]) for before, after in bars if before["contrast"] >= FAINT}
+        expect(len({color for _, color in colors}) == len(colors), f"{screen}, {theme}: unlike bars look alike")
 
 
 def series(ratings, phase="planning"):

@@ -27,3 +27,7 @@ small { color: var(--faded); font-size: 0.76rem }
 .tags .shared { background: var(--avocado); color: white }
 .tags .stale { background: var(--tomato); color: white }
 .counts { justify-self: center; padding: 0 0.45rem; border-radius: 0.6rem; background: var(--mustard); color: var(--ink); font-weight: 700 }
+
+@media (forced-colors: active) {
+  .tags small, .counts { border: 1px solid }
+}

@@ -83,3 +83,12 @@ ol li:focus-visible { z-index: 1; outline: 2px solid var(--cream) }
 @media (max-height: 480px) {
   .desk { position: static }
 }
+
+/* A bar's color is its kind, so the bars keep their own colors and the dark behind them. */
+@media (forced-colors: active) {
+  .desk { border-top: 1px solid }
+  .names span { padding-left: 1px; border-left: 2px solid }
+  ol { forced-color-adjust: none; background: var(--night) }
+  ol:focus-visible { outline-color: Highlight }
+  .legend i { forced-color-adjust: none; outline: 1px solid CanvasText }
+}

@@ -24,3 +24,9 @@ text { fill: #cdb69f; font-size: 12px }
   .level text { font-size: 19px }
   .next-slot text { font-size: 17px }
 }
+
+/* A contrast theme doesn't recolor a drawing, so this one keeps the dark that it's drawn for. */
+@media (forced-colors: active) {
+  .graph { forced-color-adjust: none; border-radius: 8px; background: var(--night) }
+  .graph:focus-visible { outline-color: Highlight }
+}

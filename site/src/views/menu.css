@@ -10,3 +10,8 @@
 @media (max-width: 600px) {
   .name { --food-width: 1.8rem; font-size: 0.8rem }
 }
+
+@media (forced-colors: active) {
+  .courses :global(.sortable-handle) { color: ButtonText }
+  .name { padding-inline: 0.3rem; border: 0; border-radius: 8px }
+}

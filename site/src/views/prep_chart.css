@@ -35,3 +35,13 @@
 @media (max-width: 600px) {
   .hours span:nth-child(even) { color: transparent }
 }
+
+@media (forced-colors: active) {
+  .job { forced-color-adjust: none; box-shadow: 0 0 0 1px CanvasText }
+  .job:focus-visible { outline: 3px solid Highlight }
+
+  /* Otherwise the hours that there's no room for would be shown. */
+  .hours { forced-color-adjust: none; color: CanvasText }
+  .hours span { border-left: 1px dotted GrayText }
+  .hours strong { color: inherit }
+}

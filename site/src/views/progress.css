@@ -9,3 +9,8 @@ ol li { display: grid; align-items: center; gap: 0.5rem; margin: 0 }
 .ladder li { grid-template-columns: 1fr 1.2fr 1fr; padding: 0.35rem 0.6rem; border-radius: 8px }
 .ladder li > :last-child { text-align: right }
 .current { background: var(--teal); color: white }
+
+@media (forced-colors: active) {
+  .track i { background: CanvasText }
+  .current { outline: 2px solid Highlight }
+}

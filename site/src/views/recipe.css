@@ -84,3 +84,15 @@ header { display: flex; flex-wrap: wrap; align-items: baseline; justify-content:
   .cut small { font-size: 0.72rem }
   .serving { padding-inline: 0.4rem; font-size: 0.72rem }
 }
+
+@media (forced-colors: active) {
+  .stars i { visibility: hidden }
+  .cut { border: 0; border-radius: 8px }
+  .skipped .length { forced-color-adjust: none; color: HighlightText }
+  .step::after { forced-color-adjust: none; border-top-color: CanvasText }
+  .serving { border: 2px solid }
+
+  /* The director calls them the red waits. */
+  .wait:not(.skipped) { forced-color-adjust: none; border-color: #e8573f; background: none }
+  .wait:not(.skipped) > * { forced-color-adjust: auto }
+}

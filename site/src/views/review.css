@@ -35,3 +35,9 @@ footer { color: var(--faded); font-size: 0.8rem }
 @media (max-width: 900px) {
   .review { grid-template-columns: minmax(0, 1fr); padding: 0.6rem }
 }
+
+/* A stamp's color tells praise from a complaint. */
+@media (forced-colors: active) {
+  blockquote { border: 1px solid }
+  blockquote::after { forced-color-adjust: none; border-color: Canvas }
+}
