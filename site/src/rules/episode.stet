@@ -160,7 +160,6 @@ pub proof fn more_help_never_stops_a_plan(
 
   more_help_meets_every_reveal(script(menu), kitchen, larger)
   if Draft.new(menu, slot, kitchen, larder, ovens_owned) returns draft { what_can_be_made(draft) }
-  if Draft.new(menu, slot, larger, larder, ovens_owned) returns draft { what_can_be_made(draft) }
 }
 
 proof fn what_can_be_made(draft: Draft) {

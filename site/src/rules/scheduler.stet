@@ -7,7 +7,6 @@ import ./course { Double, Scene }
 import ./episode { is_in_time, meet_every_reveal }
 import ./rundown { doubles_for }
 import ./search { might_finish, search }
-import ./steps { histories_are_whole }
 import ./timetable { Batch, Job, Kitchen, Timetable, prep_seconds }
 
 // Each search gives up on a kitchen after this many tries. README.md says how often that's too
@@ -46,8 +45,6 @@ pub proof fn more_help_meets_every_reveal(scenes: [Scene], kitchen: Kitchen, lar
 // What can air with no assistant has no reveals, so any timetable will do for it.
 proof fn no_work_is_for_no_reveals(scenes: [Scene], jobs: [Job]) {
   claim if meet_every_reveal([], scenes) { meet_every_reveal(jobs, scenes) }
-
-  histories_are_whole()
 }
 
 // The quickest timetable, if that's ready by air time or nothing can air. Otherwise it's the first
