@@ -57,14 +57,16 @@ Puddings are tarts, pancakes, crumble, lemon pie, trifle, Alaska and croquembouc
 
 ## The rules that it keeps
 
-The proofs cover the game's rules, in site/src/rules. They don't say that nothing crashes or hangs. These are only tested, for every rule below:
+The proofs cover the game's rules, in site/src/rules, and for the last row below, the page's handlers. They don't say that nothing crashes or hangs. These are only tested, for every rule below:
 
-- **The page:** what it shows, what its buttons do, playback, saving and reloading. The pictures were checked by eye, and nobody has listened to the sound.
+- **The page:** what it shows, what its buttons do, playback, saving and reloading. Taps and high-contrast colors are tested in Chromium's emulation, and not on a phone or on Windows. The pictures were checked by eye, and nobody has listened to the sound.
 - **The figures:** the prices, the recipes' amounts, how long each pace takes, the advances, and what an episode earns beyond the channel's fee.
 
 | Rule | Proved | Only tested |
 |-|-|-|
-| The host reveals only what had time to be prepared. | Each reveal has its own copy, with every step done in order and given its full time. The copy is finished by its reveal, and within the grace. This is checked before every broadcast, and the check is proved to pass just those copies. No timetable uses an oven or an assistant that the kitchen lacks, or gives one two jobs at once. | How good a timetable the floor manager finds, which the next section describes. That more help never makes the last copy later. |
+| The host reveals only what had time to be prepared. | Each reveal has its own copy, with every step done in order and given its full time. The copy is finished by its reveal, and within the grace. This is checked before every broadcast, and the check is proved to pass just those copies. No timetable uses an oven or an assistant that the kitchen lacks, or gives one two jobs at once. | How good a timetable the floor manager finds, which the next section describes. |
+| More help never makes a plan too late to air. | If a plan has every copy in time, it also does with more ovens or assistants. | That more help makes the last copy later only where that lets a refused plan air. |
+| Looking for a timetable that airs never harms a plan. | A plan keeps its quickest timetable if that has every copy ready by air time, or if no timetable that was found can air. If the quickest could air, the plan's own can, and its last copy is no later. | That the quickest timetable is any good, and that a search finds what it should. |
 | The host reveals only what was paid for. | Going on air pays the whole bill, for packs, assistants and new ovens, and a plan that's refused costs nothing. The cash never goes below zero. It's always the starting sum, plus earnings and advances, less what was spent. | |
 | Each copy consumes its own full ingredients. | The bill covers what's cooked on air, plus everything that goes into each copy. It uses the larder first, and then the fewest packs that will do. | |
 | Leftovers are used once, and ovens are bought for good. | After an episode, the larder has just what's left of the things that keep. The show keeps its ovens, and gains just those that it pays for. Only going on air changes either. | |
@@ -77,6 +79,7 @@ The proofs cover the game's rules, in site/src/rules. They don't say that nothin
 | A rosette needs its target reached. | An episode wins one if, and only if, it had a commission and reached the target given above. Only the episode straight after is trailed, and it opens with a tenth more viewers. A legend takes six rosettes and 6,500,000 viewers. | That the rest of a trailed broadcast is a tenth larger too, and that the finale counts the rosettes and viewers correctly. |
 | Neither reloading nor replanning changes the commissions on offer. | From episode 2, they're the top three in the deck that the slot allows, and replanning never changes them. Only those can be taken, and only by the player. Only going on air moves the deck, which loses just the one taken. | Reloading, the deck's order afterward, and that new series get different decks. |
 | A series can always be finished. | Every episode earns at least the channel's fee, only going on air spends anything, and a commission can always be given back. Each review leads to the next episode, until the eighth ends the series. | That the fee covers an omelette, and that one can always air. |
+| A series isn't wiped without asking. | No screen starts a new series unless the player has said yes to a question, or a look in the browser's storage has found none. | What the question says, that the look finds a saved series, and that no other change replaces one. |
 
 **A save is checked as it's read.** It's refused if:
 
@@ -97,7 +100,7 @@ Otherwise the floor manager also searches for timetables that have each copy fin
 - **More help never makes a plan too late to air.** It makes the last copy later only where that lets a refused plan air. To keep to that, a timetable from the search for the reveals is put off if it would end before air time.
 - **The order of the dishes makes no difference** to when the quickest timetable finishes any copy, and it's no slower than the first release had it in any order.
 - **How late a refused plan is** comes from the quickest timetable, so another might be less late. A plan that uses the grace gets a timetable that's in time, which may not be the earliest that there is.
-- **A click takes about a tenth of a second at worst,** as timed in Chromium on five dishes with 31 copies, and on the slowest menus that a search found. No test checks the time.
+- **A click takes about an eighth of a second at worst,** as timed in Chromium on five dishes with 31 copies, and on the slowest menus that a search found. No test checks the time.
 
 ## Where the brief was silent
 
@@ -128,5 +131,7 @@ Otherwise the floor manager also searches for timetables that have each copy fin
 | game.stet | The saved series, and the changes that the page can make to it. |
 | checks, letters, patter, captions, format | What the page says. |
 | views/, art/, band.stet | The screens, the drawings and the sound. |
+
+test/high_contrast.py drives Chromium itself, since Stet's page tests can't force colors.
 
 It uses Stet's look, icons, dialog, tabs, toasts, tooltips, floating (for a tapped bar, since tooltips ignores a finger), list_keys, sortable (the menu) and data_table (the shopping list). The accounts aren't a data_table, since each is a few labeled sums and a total, and nor are the timetable and the ratings, which are charts, or the three offers, which are buttons. It leaves out shortcuts, since every command is a button on the screen, and undo, since a plan costs nothing to change until it airs, and a dropped dish can be added back as it was.
