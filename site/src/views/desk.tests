@@ -1,4 +1,4 @@
-import test_tabs { BrowserTab, css }
+import test_tabs { BrowserTab, css, open_tab }
 import ../playing {
   add_dish, air_at_once, go_on_air, new_game, resume, saturday_night, skip_the_pies_waits, text_of,
 }
@@ -35,6 +35,40 @@ test "the desk says how late and how dear a plan is" {
   expect text_of(tab, ".checks .failing dd") == "£18.50 short"
   tab.click("Send an assistant home")
   expect text_of(tab, ".checks .failing dd") == "Nobody there | £6.50 short"
+}
+
+test "with no wait left to skip, the director suggests other ways to save time" {
+  tab = new_game()
+  skip_the_pies_waits(tab)
+  add_dish(tab, "Spaghetti")
+  expect text_of(tab, ".checks dd") == "3:30 over | 5 copies ready | £6.00 to spare"
+  expect text_of(tab, "#advice")
+    == "We're over time. Skip the duller steps, hurry some with −, or drop a dish."
+}
+
+test "the director asks for an assistant only while there are copies to make" {
+  tab = new_game()
+  skip_the_pies_waits(tab)
+  tab.click("Send an assistant home")
+  expect text_of(tab, ".checks dd") == "1:50 to fill | Nobody there | £33.50 to spare"
+  expect text_of(tab, "#advice") == "Those copies won't make themselves. Hire an assistant."
+  tab.click("Drop Steak and ale pie")
+  expect text_of(tab, ".checks dd") == "Nothing to cook | No copies | £80.00 to spare"
+  expect text_of(tab, "#advice") == "We need a menu. Add a dish or two."
+}
+
+test "a tab that slept while its plan was spoiled pays nothing, and says why" {
+  tab = new_game()
+  skip_the_pies_waits(tab)
+
+  // A sleeping tab hears of no change, so this one is made in another browser.
+  other = open_tab("/", browser: "other")
+  other.store(:local, "series", tab.stored(:local, "series"))
+  other.click("Send an assistant home")
+  tab.store(:local, "series", other.stored(:local, "series"), is_heard: false)
+  tab.click("Pay £58.50 and go on air")
+  expect tab.is_visible("The plan has changed in another tab, so nothing was paid.")
+  expect text_of(tab, ".checks .failing dd") == "Nobody there" and text_of(tab, "#cash") == "£80.00"
 }
 
 fn backstage_verdict(tab: BrowserTab) -> Text { text_of(tab, ".checks > :nth-child(2) dd") }

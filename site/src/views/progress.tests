@@ -114,6 +114,26 @@ test "a legend takes both the viewers and the rosettes, as the finale says" {
     == "{next}“A television legend” takes 6,500,000 viewers and 6 rosettes, and you won {rosettes} rosettes."
 }
 
+test "a cult following takes 1,500,000 viewers, and Marjorie has the last word" {
+  (viewers, title, last_words, next) = each(
+    (
+      1_499_000,
+      "A gap in the schedule",
+      "They've taped over us, dear.",
+      "“A cult following” takes 1,500,000.",
+    ),
+    (
+      1_500_000,
+      "A cult following",
+      "Somebody knew me at the bus stop!",
+      "“A household name” takes 3,000,000.",
+    ),
+  )
+  tab = resume(finished_with(viewers, 0))
+  expect text_of(tab, "main h2") == title and text_of(tab, "#subtitle") == last_words
+  expect text_of(tab, "#honors").starts_with(next) and tab.count(role(:img, "Rosette")) == 0
+}
+
 test "making another series asks first, and declining leaves the finale as it was" {
   tab = resume(finished_with(6_500_000, 6))
   (finale, saved) = (tab.screen(), tab.stored(:local, "series"))

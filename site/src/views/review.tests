@@ -3,7 +3,7 @@ import ../playing { add_dish, air_at_once, new_game, resume, skip_the_pies_waits
 import ../rules/commissions { Commission }
 import ../rules/dishes { Dish }
 import ../rules/slots { Slot }
-import ../rules/weeks { commissioned }
+import ../rules/weeks { commissioned, second_week }
 
 with test_tabs
 
@@ -30,6 +30,43 @@ test "the review has the rating, the graph and the accounts" {
   expect tab.is_visible(
     "The channel wants an average of 150,000 before it gives you Wednesday teatime."
   )
+}
+
+test "an episode that earns no better slot is shown its target, and has signed letters" {
+  tab = new_game()
+  skip_the_pies_waits(tab)
+  air_at_once(tab)
+  expect text_of(tab, "#channel h2") == "Same time next week"
+  expect text_of(tab, ".graph .goal") == "Target average"
+  expect text_of(tab, "blockquote footer")
+    == "Doreen, Stockport | Disgusted, Tunbridge Wells | Miss Pym, Bath"
+}
+
+test "Saturday night has no slot to aim for, and a flop leaves its best average standing" {
+  tab = resume(second_week([:omelette], slot: :prime_time, cash: 30_000))
+  air_at_once(tab)
+  expect text_of(tab, "#rating") == "194,000" and text_of(tab, "#cash") == "£336.28"
+  expect text_of(tab, "#channel h2") == "Saturday night is yours"
+  expect tab.is_visible("There's no better slot. Your best average so far is 580,000.")
+  expect tab.count(css(".graph :is(.target, .goal, .next-slot)")) == 0
+  expect text_of(tab, "#top dt") == "Episode | Slot | In the tin"
+}
+
+test "a sponsored hit on Saturday night is the best average so far, and is in the accounts" {
+  tab = resume(second_week([:trifle, :alaska], slot: :prime_time, cash: 30_000))
+  tab.click("Sponsor Offers")
+  tab.click(css("#offer-brandy"))
+  air_at_once(tab)
+  expect text_of(tab, "#rating") == "886,000" and text_of(tab, "#cash") == "£358.32"
+  expect tab.is_visible("There's no better slot. Your best average so far is 886,000.")
+  expect tab.texts(css(".ledger div")) == [
+    "The channel's fee £35.00",
+    "Advertising £106.32",
+    "Admiral Brandy £70.00",
+    "Ingredients −£141.00",
+    "Assistants −£12.00",
+    "On the episode £58.32",
+  ]
 }
 
 test "the next episode has the leftovers, and remembers last week's dish" {
