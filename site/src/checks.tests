@@ -2,17 +2,10 @@ import json
 import random
 import ./rules/commissions { Commission }
 import ./rules/dishes { Dish }
-import ./rules/series { Series, episodes_in_series }
+import ./rules/samples { commissioned, second_episode }
+import ./rules/series { Series, episodes_in_series, starting_cash }
 import ./rules/slots { Slot }
 import ./rules/sponsors { Sponsor }
-import ./rules/weeks { commissioned }
-
-// Random plans seldom earn a promotion, so this begins after a first episode that did.
-fn promoted_to(slot: Slot) -> Series {
-  record = `{"slot":"lunchtime","dishes":[],"copies":0,"rating":RATING,"spent":0,"earned":0}`
-  history = "\"history\":[{record.replace("RATING", "{slot.earned_at}")}]"
-  json.decode<Series>(json.encode(Series()).replace(`"history":[]`, history))
-}
 
 fn clear_menu(edit series: Series) {
   for dish in Dish.all { series.change_plan(:remove(dish)) }
@@ -46,7 +39,9 @@ fn try_to_air(edit series: Series) -> Bool {
 test "all series long, a plan airs just when its checks pass, and an omelette can" (seed: u32) {
   set_time_limit(120s)
   slot = each(Slot.all)
-  var series = promoted_to(slot)
+
+  // Random plans seldom earn a promotion, so this begins after a first episode that did.
+  var series = second_episode([], slot: slot, cash: starting_cash)
   for week in 1..episodes_in_series {
     plan_at_random(edit series, u64(Int(seed) * episodes_in_series + week))
     passes = checks_on(series).all(check => check.standing != :failing)

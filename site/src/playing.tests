@@ -1,26 +1,12 @@
 // Steps that several page tests share.
 import json
 import test_tabs { BrowserTab, css, open_blank_tab, open_tab }
-import ./rules/dishes { Dish }
 import ./rules/series { Series }
-import ./rules/timetable { Assistants, Ovens }
 
 pub fn new_game() -> BrowserTab {
   tab = open_tab("/")
   tab.click("Plan the first episode")
   tab
-}
-
-// A plan for the second episode, after a first that won the best slot and plenty of cash.
-pub fn saturday_night(dishes: [Dish], ovens: Ovens = 1, assistants: Assistants = 1) -> Series {
-  hit = `{"slot":"lunchtime","dishes":[],"copies":0,"rating":580000,"spent":0,"earned":92000}`
-  var series = json.decode<Series>(
-    "\{\"cash\":100000,\"ovens\":1,\"larder\":[],\"history\":[{hit}],\"plan\":\{},\"phase\":\"planning\"}"
-  )
-  for dish in dishes { series.change_plan(:add(dish)) }
-  series.change_plan(:set_ovens(ovens))
-  series.change_plan(:set_assistants(assistants))
-  series
 }
 
 pub fn resume(series: Series) -> BrowserTab {
@@ -31,6 +17,14 @@ pub fn resume(series: Series) -> BrowserTab {
 }
 
 pub fn text_of(tab: BrowserTab, selector: Str) -> Text { tab.texts(css(selector)).join(" | ") }
+
+// How the Backstage check is marked, and what it says, as in "good: 3 copies ready".
+pub fn backstage_check(tab: BrowserTab) -> Text {
+  mark = ["good", "doubtful", "failing"].filter(
+    it => tab.count(css(".checks > .{it}:nth-child(2)")) == 1
+  )
+  "{mark.join(" ")}: {text_of(tab, ".checks > :nth-child(2) dd")}"
+}
 
 pub fn skip_the_pies_waits(tab: BrowserTab) {
   for step in ["Chill the pastry", "Braise slowly", "Cool the filling", "Bake the pie"] {

@@ -1,10 +1,9 @@
 import ./course { Course }
 import ./rundown { script }
+import ./samples { menu_of, small_kitchen }
 import ./series { channel_fee }
 
-fn pie_bill(larder: Larder) -> Bill {
-  Bill(script([Course.without_long_waits(:pie)]), Kitchen { ovens: 1, assistants: 1 }, larder, 1)
-}
+fn pie_bill(larder: Larder) -> Bill { Bill(script(menu_of([:pie])), small_kitchen, larder, 1) }
 
 fn bought(bill: Bill) -> List<Text> {
   lines = bill.purchases.filter(line => line.needed > 0)

@@ -1,21 +1,19 @@
 import random
 import ./bill { Bill }
-import ./course { Course, Pace }
+import ./course { Course }
+import ./random_plans { drawn_menu }
 import ./rundown { script, wrapped_up }
+import ./samples { menu_of, small_kitchen }
 import ./timetable { Kitchen }
-
-const usual_kitchen = Kitchen { ovens: 1, assistants: 1 }
 
 fn met_by(
   menu: [Course],
   slot: Slot = :teatime,
-  kitchen: Kitchen = usual_kitchen,
+  kitchen: Kitchen = small_kitchen,
 ) -> List<Commission> {
   scenes = wrapped_up(script(menu), slot)
   Commission.all.filter(it => it.is_met(scenes, slot, Bill(scenes, kitchen, Map(), 1).total()))
 }
-
-fn menu_of(dishes: [Dish]) -> List<Course> { dishes.map(Course.without_long_waits) }
 
 test "tarts and an omelette meet No cheating with two copies, and not with three" {
   var menu = menu_of([:tarts, :omelette])
@@ -94,16 +92,9 @@ fn model_meets(commission: Commission, menu: [Course], slot: Slot, bill: Int) ->
 
 test "the terms agree with a plain model, for any menu, cuts and paces" (seed: u32, slot: Slot) {
   var rng = random.new(seed)
-  var menu = menu_of(rng.sample(Dish.all, rng.below(slot.max_dishes + 1)))
-  chance = [0.0, 0.05, 0.3][rng.below(3)]
-  for edit course in menu {
-    for step in course.dish.steps() {
-      if rng.chance(chance) { course.toggle(step) }
-      if rng.chance(chance) { course.paces[step] = Pace.all[rng.below(3)] }
-    }
-  }
-
-  bill = Bill(script(menu), usual_kitchen, Map(), 1).total()
+  chances = [0.0, 0.05, 0.3]
+  menu = drawn_menu(edit rng, fewest_dishes: 0, most_dishes: slot.max_dishes, chances: chances)
+  bill = Bill(script(menu), small_kitchen, Map(), 1).total()
   expect met_by(menu, slot: slot) == Commission.all.filter(it => model_meets(it, menu, slot, bill))
 }
 

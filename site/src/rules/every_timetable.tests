@@ -1,6 +1,7 @@
 // A slow model of backstage, which tries the jobs in every order. It's written from README.md's
 // rules, and shares no code with the scheduler.
 import ./course { Scene }
+import ./samples { small_kitchen }
 import ./steps { Station, Step }
 import ./timetable { Kitchen }
 
@@ -114,8 +115,6 @@ fn can_go_on(jobs: [Job], take day: Day) -> Bool {
   })
 }
 
-const small = Kitchen { ovens: 1, assistants: 1 }
-
 expect Step.all.all(step => step.needs.all(input => Int(input) < Int(step)))
-expect can_be_ready([:braise_beef, :braise_beef], small)
-expect not can_be_ready([:braise_beef, :braise_beef, :braise_beef], small)
+expect can_be_ready([:braise_beef, :braise_beef], small_kitchen)
+expect not can_be_ready([:braise_beef, :braise_beef, :braise_beef], small_kitchen)

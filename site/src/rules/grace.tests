@@ -6,11 +6,8 @@ import ./dishes { Dish }
 import ./episode { Draft, Episode, Refusal }
 import ./every_timetable { could_air }
 import ./rundown { script }
+import ./samples { menu_of, small_kitchen }
 import ./timetable { Kitchen }
-
-const small = Kitchen { ovens: 1, assistants: 1 }
-
-fn usual(dishes: [Dish]) -> List<Course> { dishes.map(Course.without_long_waits) }
 
 fn produce(menu: [Course], kitchen: Kitchen) -> Episode {
   Episode.produce(menu, :prime_time, kitchen, Map(), 1)
@@ -18,29 +15,30 @@ fn produce(menu: [Course], kitchen: Kitchen) -> Episode {
 
 test "a copy that's within the grace can't be revealed while it's still in the oven" {
   // The quickest timetable finishes the soufflé at 10:00, and it's revealed at 17:35 or at 8:05.
-  expect produce(usual([:lemon_pie, :souffle]), small).timetable.overtime() == 600
-  expect produce(usual([:souffle, :lemon_pie]), small).timetable.overtime_for(0) <= 485
+  expect produce(menu_of([:lemon_pie, :souffle]), small_kitchen).timetable.overtime() == 600
+  expect produce(menu_of([:souffle, :lemon_pie]), small_kitchen).timetable.overtime_for(0) <= 485
 
   // Either the tarts or the lemon pie is finished at 15:00, and both would be wanted sooner.
-  var menu = usual([:tarts, :lemon_pie])
+  var menu = menu_of([:tarts, :lemon_pie])
   menu[0].toggle(:spoon_jam)
-  expect not could_air(script(menu), small) and produce(menu, small) fails Refusal.not_ready
+  expect not could_air(script(menu), small_kitchen)
+    and produce(menu, small_kitchen) fails Refusal.not_ready
 }
 
 test "tarts that are finished at 15:00 can be revealed then, but no sooner" {
-  var menu = usual([:lemon_pie, :tarts])
-  expect produce(menu, small).timetable.overtime() == 900
+  var menu = menu_of([:lemon_pie, :tarts])
+  expect produce(menu, small_kitchen).timetable.overtime() == 900
 
   // The reveal would now begin five seconds before they're finished, and end five seconds after.
   menu[0].paces[:rub_pastry] = :rushed
   menu[0].paces[:pile_meringue] = :lingering
-  expect Draft(menu, :prime_time, small, Map(), 1).spare_seconds() == 1500 - 970
-  expect produce(menu, small) fails Refusal.not_ready
+  expect Draft(menu, :prime_time, small_kitchen, Map(), 1).spare_seconds() == 1500 - 970
+  expect produce(menu, small_kitchen) fails Refusal.not_ready
 }
 
 test "a saved episode can use the grace, unless it's been edited to reveal a copy too soon" {
   second = each(Dish.tarts, Dish.souffle)
-  episode = produce(usual([:lemon_pie, second]), small)
+  episode = produce(menu_of([:lemon_pie, second]), small_kitchen)
   saved = json.encode(episode)
   expect json.decode<Episode>(saved) == episode
 
@@ -74,7 +72,7 @@ fn airs(menu: [Course], kitchen: Kitchen) -> Bool {
 // A plan that fits the slot, and whose last copy is finished within 20 minutes of air time.
 fn close_call(edit rng: random.Rng) -> (List<Course>, Kitchen) {
   loop {
-    var menu = usual(rng.sample(Dish.all, 2 + rng.below(2)))
+    var menu = menu_of(rng.sample(Dish.all, 2 + rng.below(2)))
     for edit course in menu {
       for step in course.dish.steps() {
         if course.shows(step) and rng.chance(0.125) { course.toggle(step) }
@@ -109,7 +107,7 @@ test "one or two dishes with their default cuts are refused only if no timetable
   set_time_limit(5m)
   first = each(Dish.all)
   for second in Dish.all {
-    menu = if first == second { usual([first]) } else { usual([first, second]) }
+    menu = if first == second { menu_of([first]) } else { menu_of([first, second]) }
     for ovens in 1..=4 {
       for assistants in 0..=4 {
         kitchen = Kitchen { ovens, assistants }
@@ -151,7 +149,7 @@ test "more help stops no close call, and makes one later only to let it air" (se
 // Only the search for the reveals has this ready, and it would be five minutes early.
 test "a lucky timetable ends at air time, so that no larger kitchen's can be later" {
   set_time_limit(120s)
-  var menu = usual([:pie, :macaroni, :lasagne, :souffle, :trifle])
+  var menu = menu_of([:pie, :macaroni, :lasagne, :souffle, :trifle])
   menu[0].toggle(:rub_pastry)
   menu[1].toggle(:thicken_sauce)
   menu[4].toggle(:soak_sponge)

@@ -1,9 +1,8 @@
 // What's read back from the browser's storage, and what's refused.
 import json
 import ./commissions { Commission }
-import ./dishes { Dish }
+import ./samples { commissioned, cut_pie }
 import ./series { Series }
-import ./weeks { commissioned }
 
 // The first release wrote these, so don't make them afresh. They follow a second episode, of jam
 // tarts at teatime, with a sponsor, a new oven and a close-up.
@@ -80,20 +79,18 @@ fn is_refused(saved: Str, edits: [(Str, Str)]) -> Bool {
   json.try_decode<Series>(forged) is none
 }
 
-fn first_pie() -> Text {
-  var series = Series()
-  for step in Dish.pie.steps() {
-    if step.is_wait() { series.change_plan(:toggle(:pie, step)) }
-  }
-
+fn saved_on_air(take series: Series) -> Text {
   series.go_on_air()
   json.encode(series)
 }
 
-// Changes what the first pie cost, and keeps the books in balance.
+// Changes what the cut pie cost, and keeps the books in balance.
 fn is_refused_at(paid: Int, edits: [(Str, Str)] = []) -> Bool {
   (payment, cash) = ("\"paid\":{paid}", "\"cash\":{8000 - paid}")
-  is_refused(first_pie(), edits + [(`"paid":5850`, payment[..]), (`"cash":2150`, cash[..])])
+  is_refused(
+    saved_on_air(cut_pie()),
+    edits + [(`"paid":5850`, payment[..]), (`"cash":2150`, cash[..])],
+  )
 }
 
 test "a broadcast is read back only if it paid just what its bill comes to" {
@@ -113,7 +110,10 @@ test "the first episode can't have had leftovers, or a second oven" {
     (`900,"in_larder":0`, `900,"in_larder":400`),
     (`["flour",100],`, ""),
   ])
-  expect is_refused(first_pie(), [(`"ovens":1`, `"ovens":2`), (`_owned":1`, `_owned":2`)])
+  expect is_refused(saved_on_air(cut_pie()), [
+    (`"ovens":1`, `"ovens":2`),
+    (`_owned":1`, `_owned":2`),
+  ])
   expect is_refused(json.encode(Series()), [(`"ovens":1`, `"ovens":2`)])
   expect is_refused(json.encode(Series()), [(`"larder":[]`, `"larder":[["flour",1]]`)])
 }
@@ -141,9 +141,7 @@ test "a save can't have taken a commission that isn't on offer" {
 }
 
 test "a saved broadcast's commission has had its terms met, and has left the deck" {
-  var series = commissioned(:pudding, [:crumble, :tarts])
-  series.go_on_air()
-  saved = json.encode(series)
+  saved = saved_on_air(commissioned(:pudding, [:crumble, :tarts]))
   expect is_refused(saved, [(`"deck":[`, `"deck":["pudding",`)])
 
   // These two have the same advance.

@@ -3,11 +3,11 @@ import ./course { Course, Pace }
 import ./dishes { Dish }
 import ./every_timetable { can_be_ready, could_air }
 import ./first_scheduler { first_schedule }
+import ./random_plans { drawn_kitchen, drawn_menu }
 import ./rundown { script }
+import ./samples { menu_of, small_kitchen }
 import ./steps { Step }
 import ./timetable { Assistants, Ovens, prep_seconds }
-
-const small = Kitchen { ovens: 1, assistants: 1 }
 
 fn planned(steps: [Step], kitchen: Kitchen) -> Timetable {
   schedule(steps.map(step => Scene.reveal(:pie, step)), kitchen)
@@ -19,34 +19,34 @@ fn quickest(doubles: [Double], kitchen: Kitchen) -> Timetable { Work(doubles).qu
 fn minutes(steps: [Step], kitchen: Kitchen) -> Int { planned(steps, kitchen).finish() / 60 }
 
 test "chilled pastry takes 15 minutes to weigh, 30 to rub and 90 to chill" {
-  expect minutes([:chill_pastry], small) == 135
+  expect minutes([:chill_pastry], small_kitchen) == 135
 }
 
 test "a second pastry in the batch adds a quarter to the work, and chills beside the first" {
-  expect planned([:chill_pastry, :chill_pastry], small).finish() == 2700 * 5 / 4 + 5400
+  expect planned([:chill_pastry, :chill_pastry], small_kitchen).finish() == 2700 * 5 / 4 + 5400
 }
 
 test "two braises queue for one oven, and go side by side in two" {
   work = 75 * 5 / 4
-  expect minutes([:braise_beef, :braise_beef], small) == work + 2 * (45 + 90)
+  expect minutes([:braise_beef, :braise_beef], small_kitchen) == work + 2 * (45 + 90)
   expect minutes([:braise_beef, :braise_beef], Kitchen { ovens: 2, assistants: 1 })
     == work + 45 + 90
 }
 
 test "a copy that's still in the oven at air time isn't prepared, though the others are" {
-  booked = planned([:braise_beef, :braise_beef, :braise_beef], small)
+  booked = planned([:braise_beef, :braise_beef, :braise_beef], small_kitchen)
   expect [0, 1, 2].map(number => booked.prepares(number, :braise_beef, 0)) == [true, true, false]
 }
 
 test "a copy is prepared only as far as it was taken, and only if someone was there to make it" {
-  expect not planned([:chill_pastry], small).prepares(0, :roll_pastry, 0)
-  expect not planned([:chill_pastry], small).prepares(1, :chill_pastry, 0)
+  expect not planned([:chill_pastry], small_kitchen).prepares(0, :roll_pastry, 0)
+  expect not planned([:chill_pastry], small_kitchen).prepares(1, :chill_pastry, 0)
   expect not planned([:chill_pastry], Kitchen { ovens: 1, assistants: 0 })
     .prepares(0, :chill_pastry, 0)
 }
 
 test "pastry that's chilled before it's mixed isn't prepared" {
-  var booked = Timetable(small)
+  var booked = Timetable(small_kitchen)
   for step in [Step.chill_pastry, Step.weigh_flour, Step.rub_pastry] {
     booked.book(Batch { step, copies: [0] }, 0)
   }
@@ -77,23 +77,6 @@ test "each copy has each of its steps done once" (steps: [Step; 6], kitchen: Kit
     done = booked.jobs.filter(job => job.batch.copies.has(number)).map(job => Int(job.batch.step))
     expect done.sorted() == last.from_scratch().map(step => Int(step)).sorted()
   }
-}
-
-// Two to five dishes. The menus range from the default cuts to a toss of a coin for each step.
-fn drawn_menu(edit rng: random.Rng) -> List<Course> {
-  chance = [0.0, 0.125, 0.25, 0.5][rng.below(4)]
-  var menu = rng.sample(Dish.all, 2 + rng.below(4)).map(Course.without_long_waits)
-  for edit course in menu {
-    for step in course.dish.steps() {
-      if rng.chance(chance) { course.toggle(step) }
-    }
-  }
-
-  menu
-}
-
-fn drawn_kitchen(edit rng: random.Rng) -> Kitchen {
-  Kitchen { ovens: 1 + rng.below(4), assistants: 1 + rng.below(4) }
 }
 
 fn copies_for(menu: [Course]) -> List<Double> { doubles_for(script(menu)) }
@@ -143,7 +126,7 @@ test "one or two dishes with their default cuts are late only if no timetable ha
   first = each(Dish.all)
   for second in Dish.all[Int(first)..] {
     dishes: List<Dish> = if first == second { [first] } else { [first, second] }
-    doubles = copies_for(dishes.map(Course.without_long_waits))
+    doubles = copies_for(menu_of(dishes))
     for ovens in 1..=4 {
       for assistants in 1..=4 {
         kitchen = Kitchen { ovens, assistants }
@@ -167,8 +150,7 @@ test "on close calls with any cuts and paces, two dishes air just if the model c
   set_time_limit(5m)
   var rng = random.new(each(0..4)), rescued = 0, refused = 0
   while rescued < 5 or refused < 5 {
-    var menu = drawn_menu(edit rng)
-    menu.truncate(2)
+    var menu = drawn_menu(edit rng, most_dishes: 2)
     for edit course in menu {
       for step in course.dish.steps() { course.paces[step] = Pace.all[rng.below(3)] }
     }

@@ -1,19 +1,10 @@
 import random
 import ./course { Pace }
+import ./samples { commissioned, cut_pie, second_episode, with_on_top }
 import ./timetable { Kitchen }
-import ./weeks { commissioned, second_week, with_on_top }
-
-fn with_pie_cut() -> Series {
-  var series = Series()
-  for step in Dish.pie.steps() {
-    if step.is_wait() { series.change_plan(:toggle(:pie, step)) }
-  }
-
-  series
-}
 
 test "an episode is paid for once, and paid out once" {
-  var series = with_pie_cut()
+  var series = cut_pie()
   series.go_on_air()
   expect series.cash == 8000 - 5850
   expect series.go_on_air() fails Refusal.not_planning
@@ -25,7 +16,7 @@ test "an episode is paid for once, and paid out once" {
 }
 
 test "a plan that costs more than there is can't air" {
-  var series = with_pie_cut()
+  var series = cut_pie()
   series.change_plan(:set_ovens(2))
   expect series.go_on_air() fails Refusal.too_dear
 }
@@ -45,7 +36,7 @@ test "an oven is bought once, and is there for later episodes" {
 }
 
 test "close-ups can't overlap, and there are three" {
-  var series = with_pie_cut()
+  var series = cut_pie()
   series.go_on_air()
   for second in [720, 10, 34, 5, 35, 100, 200] { series.call_close_up(second) }
   expect series.phase is :on_air(broadcast) and broadcast.close_ups == [10, 35, 100]
@@ -76,7 +67,7 @@ test "the fee alone pays for an omelette, so a series can always be finished" {
 }
 
 test "a plan airs just when its draft says so, at the draft's price" (changes: List<Change>) {
-  var series = with_pie_cut()
+  var series = cut_pie()
   for change in changes { series.change_plan(change) }
   draft = series.draft()
   looks_fine = not series.plan.menu.is_empty()
@@ -93,7 +84,7 @@ test "a plan airs just when its draft says so, at the draft's price" (changes: L
 }
 
 test "a sponsor can be signed only once it has made an offer, and its money reaches the tin" {
-  var series = with_pie_cut()
+  var series = cut_pie()
   series.sign(:dairy)
   expect series.sponsor is none
   series.go_on_air()
@@ -110,7 +101,7 @@ test "a sponsor can be signed only once it has made an offer, and its money reac
 }
 
 fn pie_rating(close_ups: [Size]) -> Int {
-  var series = with_pie_cut()
+  var series = cut_pie()
   series.go_on_air()
   for second in close_ups { series.call_close_up(second) }
   series.wrap()
@@ -131,7 +122,7 @@ fn air(edit series: Series, close_ups: [Size] = []) {
 }
 
 test "a flop after a hit loses neither the slot, the offer nor the sponsor" {
-  var series = with_pie_cut()
+  var series = cut_pie()
   air(edit series, close_ups: [285, 405, 460])
   expect series.slot() == :teatime and series.new_offers() == [:dairy]
   series.sign(:dairy)
@@ -145,7 +136,7 @@ test "a flop after a hit loses neither the slot, the offer nor the sponsor" {
 }
 
 test "leftovers are used up, and then bought again" {
-  var series = with_pie_cut(), larders = List<Text>()
+  var series = cut_pie(), larders = List<Text>()
   for _ in 0..5 {
     air(edit series)
     larders.push(series.larder.map((it, amount) => "{it.name} {amount}").join(", "))
@@ -284,14 +275,14 @@ test "a dish keeps its cuts and paces all episode, on the menu or off" (moves: L
 }
 
 test "the first episode has no offers, and leaves the deck as it was" {
-  var series = with_pie_cut()
+  var series = cut_pie()
   expect series.commissions_offered().is_empty()
   air(edit series)
   expect series.commissions_offered() == [:pastry, :no_cheating, :full_table]
 }
 
 test "it's the offers of the slot that aired that go to the bottom, and not those of a new slot" {
-  var series = with_pie_cut()
+  var series = cut_pie()
   for _ in 0..2 {
     air(edit series)
     series.change_plan(:add(if series.history.size == 1 { :omelette } else { :pie }))
@@ -304,7 +295,7 @@ test "it's the offers of the slot that aired that go to the bottom, and not thos
 }
 
 test "only an offer can be taken, and it can be swapped or given back for nothing" {
-  var series = second_week([:omelette])
+  var series = second_episode([:omelette])
   before = copy series
   series.take_commission(:thrift)
   expect series.taken is none
@@ -369,7 +360,7 @@ fn air_pizza_and_spaghetti(edit series: Series) -> Aired {
 }
 
 test "the one episode after a rosette is trailed, and its rating counts as usual" {
-  var trailed = thrift_week_with([]), untrailed = second_week([:crumble, :tarts])
+  var trailed = thrift_week_with([]), untrailed = second_episode([:crumble, :tarts])
   air(edit untrailed)
   expect untrailed.history[1].rating == 298_000 and not untrailed.history[1].has_rosette()
   expect air_pizza_and_spaghetti(edit untrailed).rating == 293_000
@@ -407,7 +398,7 @@ fn try_to_meet_terms(edit series: Series, edit rng: random.Rng) -> Bool {
 test "a whole series of commissions agrees with a plain model" (seed: u32, first: Slot) {
   set_time_limit(120s)
   var rng = random.new(seed), deck = shuffled(seed), tin = 500_000, is_trailed = false
-  var series = with_on_top(second_week([], slot: first, cash: 500_000), deck)
+  var series = with_on_top(second_episode([], slot: first, cash: 500_000), deck)
   while series.phase is :planning {
     slot = series.slot()
     var hand = List<Commission>(), rest = List<Commission>()

@@ -1,7 +1,8 @@
 import test_tabs { css, open_tab, role }
-import ../playing { new_game, resume, saturday_night, skip_the_pies_waits, text_of }
+import ../playing { new_game, resume, skip_the_pies_waits, text_of }
 import ../rules/course { Course }
 import ../rules/dishes { Dish }
+import ../rules/samples { second_episode }
 import ../rules/series { Series }
 import ../rules/steps { Step }
 import ../rules/timetable { Ovens }
@@ -67,7 +68,8 @@ fn every_other_step(last: Step) -> List<Step> {
 
 // A plan for these dishes that skips just these steps.
 fn cut_to(menu: [(Dish, List<Step>)], ovens: Ovens) -> Series {
-  var series = saturday_night(menu.map(((dish, _)) => dish), ovens: ovens, assistants: 3)
+  var series =
+    second_episode(menu.map(((dish, _)) => dish), slot: :prime_time, ovens: ovens, assistants: 3)
   for (dish, skips) in menu {
     for step in dish.steps() {
       if Course.without_long_waits(dish).shows(step) == skips.has(step) {

@@ -1,8 +1,9 @@
 // Reading the charts with a finger.
 import json
 import test_tabs { BrowserTab, becomes_true, css, open_blank_tab, role, wait }
-import ../playing { air_at_once, go_on_air, saturday_night, text_of }
+import ../playing { air_at_once, go_on_air, text_of }
 import ../rules/dishes { Dish }
+import ../rules/samples { second_episode }
 
 with test_tabs
 
@@ -11,7 +12,7 @@ fn on_a_phone(dishes: [Dish]) -> BrowserTab {
   tab = open_blank_tab()
   tab.add_touch_screen()
   tab.resize(320, 640)
-  tab.store(:local, "series", json.encode(saturday_night(dishes, ovens: 2)))
+  tab.store(:local, "series", json.encode(second_episode(dishes, slot: :prime_time, ovens: 2)))
   tab.visit("/")
   tab
 }

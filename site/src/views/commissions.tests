@@ -1,11 +1,10 @@
-import json
 import test_tabs { BrowserTab, css, open_tab }
 import ../playing {
   add_dish, air_at_once, go_on_air, new_game, resume, skip_the_pies_waits, text_of,
 }
 import ../rules/commissions { Commission }
-import ../rules/series { Aired, Series, starting_cash }
-import ../rules/weeks { commissioned, second_week, with_on_top }
+import ../rules/samples { commissioned, second_episode, series_after, with_on_top }
+import ../rules/series { Aired, Series }
 
 with test_tabs
 
@@ -19,7 +18,7 @@ fn budget_on(tab: BrowserTab) -> Text { text_of(tab, ".checks > :nth-child(3) dd
 
 test "an older save's offers come round in order, whatever is reloaded or replanned" {
   set_time_limit(120s)
-  tab = resume(second_week([]))
+  tab = resume(second_episode([]))
   expect offers_on(tab) == "Pastry week | No cheating | Full table"
   expect text_of(tab, "#terms-no_cheating > span")
     == "No more copies than dishes | Advance £15.00 Target 297,000"
@@ -40,7 +39,7 @@ test "an older save's offers come round in order, whatever is reloaded or replan
 }
 
 test "Saturday night is offered the banquet" {
-  tab = resume(second_week([], slot: :prime_time))
+  tab = resume(second_episode([], slot: :prime_time))
   expect offers_on(tab) == "Pastry week | No cheating | The banquet"
   expect text_of(tab, "#terms-banquet b") == "£100.00 | 1,100,000"
 }
@@ -64,7 +63,7 @@ test "a first episode has no offers, and new series don't all get the same ones"
 
 test "the advance counts in the budget, and doesn't lower the bill" {
   set_time_limit(120s)
-  tab = resume(with_on_top(second_week([:crumble, :tarts], cash: 4500), [:thrift]))
+  tab = resume(with_on_top(second_episode([:crumble, :tarts], cash: 4500), [:thrift]))
   tab.click("Thrift week")
   expect terms_on(tab) == "Terms met" and budget_on(tab) == "£0.00 to spare"
   expect tab.is_visible("Bill £60.00") and tab.is_enabled("Pay £60.00 and go on air")
@@ -164,7 +163,7 @@ test "the cookbook marks the dishes that count, on the menu or off" {
 
 test "two tabs share one commission, and collect its advance once" {
   set_time_limit(120s)
-  tab = resume(second_week([:tarts, :omelette]))
+  tab = resume(second_episode([:tarts, :omelette]))
   other = open_tab("/")
   tab.click("Pastry week")
   other.click("No cheating")
@@ -186,15 +185,7 @@ fn last_lunchtime(commissions_taken: Size) -> Series {
     Aired { slot: :lunchtime, dishes: [], copies: 0, rating: 100_000, spent, earned: 0, commission }
   })
 
-  deck = Commission.all.filter(it => not taken.has(it))
-  json.decode<Series>(
-    json.fill(
-      `{"cash":?,"ovens":1,"larder":[],"history":?,"plan":{},"deck":?,"phase":"planning"}`,
-      starting_cash,
-      history,
-      deck,
-    )
-  )
+  series_after(history)
 }
 
 test "the planner says when the slot has no commissions left" {
@@ -220,7 +211,7 @@ test "the last episode can win the last commission's rosette, and is promised no
 
 test "a commission's screens fit the narrowest phone, and its card keeps the focus" {
   set_time_limit(120s)
-  tab = resume(with_on_top(second_week([:crumble, :tarts]), [:thrift, :no_waiting]))
+  tab = resume(with_on_top(second_episode([:crumble, :tarts]), [:thrift, :no_waiting]))
   tab.resize(320, 640)
   tab.press_in("Thrift week", "enter")
   expect tab.is_focused("Thrift week") and taken_on(tab) == "Thrift week"

@@ -1,9 +1,9 @@
 import test_tabs { BrowserTab, css, open_tab }
 import ../playing {
-  add_dish, air_at_once, go_on_air, new_game, resume, saturday_night, skip_the_pies_waits, text_of,
+  add_dish, air_at_once, backstage_check, go_on_air, new_game, resume, skip_the_pies_waits, text_of,
 }
 import ../rules/dishes { Dish }
-import ../rules/weeks { commissioned }
+import ../rules/samples { commissioned, second_episode }
 
 with test_tabs
 
@@ -29,7 +29,7 @@ test "the desk says how late and how dear a plan is" {
   skip_the_pies_waits(tab)
   tab.click("Skip: Trim the beef")
   tab.click("Skip: Slice the onions")
-  expect text_of(tab, ".checks .doubtful:nth-child(2) dd") == "Done 3 min in"
+  expect backstage_check(tab) == "doubtful: Done 3 min in"
   expect text_of(tab, ".checks .failing dd") == ""
   tab.click("Buy an oven")
   expect text_of(tab, ".checks .failing dd") == "£18.50 short"
@@ -71,41 +71,41 @@ test "a tab that slept while its plan was spoiled pays nothing, and says why" {
   expect text_of(tab, ".checks .failing dd") == "Nobody there" and text_of(tab, "#cash") == "£80.00"
 }
 
-fn backstage_verdict(tab: BrowserTab) -> Text { text_of(tab, ".checks > :nth-child(2) dd") }
-
 test "pizza, crumble and soufflé are ready in all six orders" {
   set_time_limit(120s)
   var dishes: List<Dish> = [:pizza, :crumble, :souffle]
   dishes.swap(0, each(0..3))
   dishes.swap(1, each(1..3))
-  expect backstage_verdict(resume(saturday_night(dishes))) == "6 copies ready"
+  expect backstage_check(resume(second_episode(dishes, slot: :prime_time)))
+    == "good: 6 copies ready"
 }
 
 test "crumble and lemon pie need no more help, and go on air" {
-  tab = resume(saturday_night([:crumble, :lemon_pie]))
-  expect backstage_verdict(tab) == "5 copies ready"
+  tab = resume(second_episode([:crumble, :lemon_pie], slot: :prime_time))
+  expect backstage_check(tab) == "good: 5 copies ready"
   go_on_air(tab)
   expect tab.is_visible("To the end")
 }
 
 test "pie and trifle need two ovens, however many assistants there are" {
-  expect backstage_verdict(resume(saturday_night([:pie, :trifle], ovens: 2, assistants: 2)))
-    == "6 copies ready"
-  tab = resume(saturday_night([:pie, :trifle], assistants: 4))
-  expect backstage_verdict(tab).ends_with(" late") and tab.is_disabled(css("#go"))
+  expect backstage_check(
+    resume(second_episode([:pie, :trifle], slot: :prime_time, ovens: 2, assistants: 2))
+  ) == "good: 6 copies ready"
+  tab = resume(second_episode([:pie, :trifle], slot: :prime_time, assistants: 4))
+  expect backstage_check(tab).ends_with(" late") and tab.is_disabled(css("#go"))
 }
 
 test "macaroni and lemon pie are ready, though they end just at air time" {
-  series = saturday_night([:macaroni, :lemon_pie])
-  expect backstage_verdict(resume(series)) == "5 copies ready"
+  series = second_episode([:macaroni, :lemon_pie], slot: :prime_time)
+  expect backstage_check(resume(series)) == "good: 5 copies ready"
   expect series.draft().timetable.finish() == 8 * 60 * 60
 }
 
 test "pie and pizza are late with one oven, and ready with two" {
-  tab = resume(saturday_night([:pie, :pizza]))
-  expect backstage_verdict(tab).ends_with(" late")
+  tab = resume(second_episode([:pie, :pizza], slot: :prime_time))
+  expect backstage_check(tab).ends_with(" late")
   tab.click("Buy an oven")
-  expect backstage_verdict(tab) == "6 copies ready"
+  expect backstage_check(tab) == "good: 6 copies ready"
 }
 
 fn style_of(tab: BrowserTab, selector: Str) -> Text {
@@ -145,7 +145,7 @@ test "all four checks fit on the desk, with each line whole and clear of the nex
 
 test "the running order names each dish where it begins" {
   set_time_limit(120s)
-  tab = resume(saturday_night([:tarts, :omelette, :pizza]))
+  tab = resume(second_episode([:tarts, :omelette, :pizza], slot: :prime_time))
   tab.click("Skip: Weigh the flour")
   expect tab.texts(css(".order .begins")) == [
     "Jam tarts begins. Made earlier: weighed flour, 0:10",
@@ -167,7 +167,8 @@ test "the running order names each dish where it begins" {
 
 test "five dishes can be told apart on a phone, even beside a very long wait" {
   set_time_limit(120s)
-  var series = saturday_night([:wellington, :lemon_pie, :pie, :macaroni, :omelette])
+  var series =
+    second_episode([:wellington, :lemon_pie, :pie, :macaroni, :omelette], slot: :prime_time)
   if each(false, true) { series.change_plan(:toggle(:pie, :cool_filling)) }
   tab = resume(series)
   tab.resize(320, 640)

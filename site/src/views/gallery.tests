@@ -1,7 +1,7 @@
 import test_tabs { BrowserTab, becomes_true, css, open_tab, wait }
 import ../playing { add_dish, go_on_air, new_game, resume, skip_the_pies_waits, text_of }
+import ../rules/samples { commissioned, second_episode }
 import ../rules/slots { Slot }
-import ../rules/weeks { commissioned, second_week }
 
 with test_tabs
 
@@ -160,7 +160,7 @@ test "the graph has a commission's target, and follows the average so far" {
 test "each slot's broadcast is on its own set" {
   set_time_limit(120s)
   slot = each(Slot.all)
-  tab = resume(second_week([:omelette], slot: slot))
+  tab = resume(second_episode([:omelette], slot: slot))
   tab.set_frame_rate(5)
   go_on_air(tab)
   wait(4s)

@@ -1,24 +1,9 @@
 // What the page shows and does when backstage is still cooking at air time.
 import test_tabs { BrowserTab, css }
-import ../playing { air_at_once, go_on_air, resume, text_of }
-import ../rules/dishes { Dish }
-import ../rules/series { Series }
-import ../rules/timetable { Assistants, Ovens }
-import ../rules/weeks { commissioned, second_week }
+import ../playing { air_at_once, backstage_check, go_on_air, resume, text_of }
+import ../rules/samples { commissioned, second_episode }
 
 with test_tabs
-
-fn saturday(dishes: [Dish], ovens: Ovens, assistants: Assistants, cash: u32 = 50_000) -> Series {
-  var series = second_week(dishes, slot: :prime_time, cash: cash)
-  series.change_plan(:set_ovens(ovens))
-  series.change_plan(:set_assistants(assistants))
-  series
-}
-
-// The Backstage check, if it has this standing.
-fn backstage(tab: BrowserTab, standing: Str) -> Text {
-  text_of(tab, ".checks > .{standing}:nth-child(2) dd")
-}
 
 fn marked_copies(tab: BrowserTab) -> Text { text_of(tab, ".shelf li:has(strong)") }
 
@@ -30,8 +15,8 @@ fn rating_for(tab: BrowserTab, bill: Str) -> Text {
 
 test "two pies air four minutes before they're done, and carry on after a reload" {
   set_time_limit(120s)
-  tab = resume(saturday([:pie, :lemon_pie], 2, 1, cash: 12_500))
-  expect backstage(tab, "doubtful") == "Done 4 min in"
+  tab = resume(second_episode([:pie, :lemon_pie], slot: :prime_time, cash: 12_500, ovens: 2))
+  expect backstage_check(tab) == "doubtful: Done 4 min in"
   expect text_of(tab, ".checks dd") == "5:20 to fill | Done 4 min in | £0.00 to spare"
   expect text_of(tab, "#advice").starts_with("We're short")
   expect marked_copies(tab) == "Copy 6: lemon pie (cutting it fine)"
@@ -46,20 +31,22 @@ test "two pies air four minutes before they're done, and carry on after a reload
 
 test "a second assistant has the two pies ready, for a wage and the same rating" {
   set_time_limit(120s)
-  tab = resume(saturday([:pie, :lemon_pie], 2, 2))
-  expect backstage(tab, "good") == "6 copies ready" and marked_copies(tab) == ""
+  tab = resume(second_episode([:pie, :lemon_pie], slot: :prime_time, ovens: 2, assistants: 2))
+  expect backstage_check(tab) == "good: 6 copies ready" and marked_copies(tab) == ""
   expect rating_for(tab, "£137.00") == "848,000"
 }
 
 test "the grace doesn't make up for having no assistant, or too few ovens" {
   (ovens, assistants, verdict) = each((2, 0, "Nobody there"), (1, 1, "3 h 35 min late"))
-  tab = resume(saturday([:pie, :lemon_pie], ovens, assistants))
-  expect backstage(tab, "failing") == verdict and tab.is_disabled(css("#go"))
+  tab = resume(
+    second_episode([:pie, :lemon_pie], slot: :prime_time, ovens: ovens, assistants: assistants)
+  )
+  expect backstage_check(tab) == "failing: {verdict}" and tab.is_disabled(css("#go"))
 }
 
 test "the director mentions the grace when nothing else is wrong, and it all fits a phone" {
   set_time_limit(120s)
-  tab = resume(saturday([:pie, :spaghetti, :lemon_pie], 2, 1))
+  tab = resume(second_episode([:pie, :spaghetti, :lemon_pie], slot: :prime_time, ovens: 2))
   expect text_of(tab, ".checks dd") == "To the second | Done 9 min in | £359.50 to spare"
   expect text_of(tab, "#advice")
     .starts_with("Backstage will still be cooking as the program begins")
@@ -76,23 +63,25 @@ test "the director mentions the grace when nothing else is wrong, and it all fit
 }
 
 test "the director mentions a failing check before the grace" {
-  tab = resume(saturday([:pie, :spaghetti, :lemon_pie], 2, 1, cash: 14_049))
-  expect backstage(tab, "doubtful") == "Done 9 min in" and tab.is_disabled(css("#go"))
+  tab = resume(
+    second_episode([:pie, :spaghetti, :lemon_pie], slot: :prime_time, cash: 14_049, ovens: 2)
+  )
+  expect backstage_check(tab) == "doubtful: Done 9 min in" and tab.is_disabled(css("#go"))
   expect text_of(tab, "#advice").starts_with("We can't afford it")
 }
 
 test "exactly 15 minutes is within the grace" {
   set_time_limit(120s)
-  tab = resume(saturday([:lasagne, :wellington], 1, 2))
-  expect backstage(tab, "doubtful") == "Done 12 min in"
+  tab = resume(second_episode([:lasagne, :wellington], slot: :prime_time, assistants: 2))
+  expect backstage_check(tab) == "doubtful: Done 12 min in"
   tab.click("Skip: Melt the butter")
-  expect backstage(tab, "doubtful") == "Done 15 min in"
+  expect backstage_check(tab) == "doubtful: Done 15 min in"
   expect rating_for(tab, "£270.50") == "1,006,000"
 }
 
 test "a plan that's any later is late from air time, and can't air" {
-  tab = resume(saturday([:lasagne, :wellington], 2, 1))
-  expect backstage(tab, "failing") == "17 min late" and tab.is_disabled(css("#go"))
+  tab = resume(second_episode([:lasagne, :wellington], slot: :prime_time, ovens: 2))
+  expect backstage_check(tab) == "failing: 17 min late" and tab.is_disabled(css("#go"))
   expect text_of(tab, "#advice").starts_with("The copies won't be ready")
   expect marked_copies(tab) == "Copy 3: baked lasagne (not ready)"
   expect tab.attribute(css(".job.late"), "aria-label") == "Bake the lasagne for copy 3: 1 h 45 min"
@@ -100,8 +89,8 @@ test "a plan that's any later is late from air time, and can't air" {
 }
 
 test "a plan that's too late reads as it did, even for a copy that's done five minutes in" {
-  tab = resume(saturday([:spaghetti, :wellington, :trifle], 1, 1))
-  expect backstage(tab, "failing") == "20 min late"
+  tab = resume(second_episode([:spaghetti, :wellington, :trifle], slot: :prime_time))
+  expect backstage_check(tab) == "failing: 20 min late"
   expect marked_copies(tab)
     == "Copy 5: roast Wellington (not ready) | Copy 8: set trifle (not ready)"
   expect tab.count(css(".job.late")) == 2 and tab.count(css(".in-grace")) == 0
@@ -109,35 +98,35 @@ test "a plan that's too late reads as it did, even for a copy that's done five m
 
 test "a plan can't air if a copy would miss its reveal, and the director says which" {
   set_time_limit(120s)
-  tab = resume(saturday([:tarts, :lemon_pie], 1, 1))
+  tab = resume(second_episode([:tarts, :lemon_pie], slot: :prime_time))
   tab.click("Skip: Dollop the jam")
-  expect backstage(tab, "failing") == "15 min late" and tab.is_disabled(css("#go"))
+  expect backstage_check(tab) == "failing: 15 min late" and tab.is_disabled(css("#go"))
   expect marked_copies(tab) == "Copy 2: baked tarts (not ready)"
   expect text_of(tab, "#advice")
     == "Marjorie needs copy 2 at 4:30, but it isn't done until 15:00. Put its dish later, linger before its reveal, or add an oven or an assistant."
   tab.click("Buy an oven")
-  expect backstage(tab, "good") == "5 copies ready" and tab.is_enabled(css("#go"))
+  expect backstage_check(tab) == "good: 5 copies ready" and tab.is_enabled(css("#go"))
 }
 
 test "the last seconds before a reveal can be rushed away, and lingered back" {
   set_time_limit(120s)
-  tab = resume(saturday([:lemon_pie, :tarts], 1, 1))
-  expect backstage(tab, "doubtful") == "Done 15 min in"
+  tab = resume(second_episode([:lemon_pie, :tarts], slot: :prime_time))
+  expect backstage_check(tab) == "doubtful: Done 15 min in"
   tab.click("Quicker: Weigh the flour")
-  expect backstage(tab, "failing") == "15 min late"
+  expect backstage_check(tab) == "failing: 15 min late"
   expect text_of(tab, "#advice")
     .starts_with("Marjorie needs copy 5 at 14:45, but it isn't done until 15:00.")
   tab.click("Slower: Roll it out")
-  expect backstage(tab, "doubtful") == "Done 15 min in"
+  expect backstage_check(tab) == "doubtful: Done 15 min in"
 }
 
 test "if a reveal is rushed forward, the work is handed out again to meet it" {
   set_time_limit(120s)
-  tab = resume(saturday([:lemon_pie, :spaghetti, :pie], 2, 1))
-  expect backstage(tab, "doubtful") == "Done 9 min in"
+  tab = resume(second_episode([:lemon_pie, :spaghetti, :pie], slot: :prime_time, ovens: 2))
+  expect backstage_check(tab) == "doubtful: Done 9 min in"
   expect marked_copies(tab).contains("Copy 3: lemon pie")
   tab.click("Quicker: Weigh the flour")
-  expect backstage(tab, "doubtful").starts_with("Done ") and tab.is_enabled(css("#go"))
+  expect backstage_check(tab).starts_with("doubtful: Done ") and tab.is_enabled(css("#go"))
 }
 
 test "a commission's plan can use the grace" {
@@ -152,9 +141,9 @@ test "a commission's plan can use the grace" {
 
 test "tarts and then lemon pie air, with the pie finished at the very second of its reveal" {
   set_time_limit(120s)
-  series = saturday([:tarts, :lemon_pie], 1, 1)
+  series = second_episode([:tarts, :lemon_pie], slot: :prime_time)
   tab = resume(series)
-  expect backstage(tab, "doubtful") == "Done 15 min in"
+  expect backstage_check(tab) == "doubtful: Done 15 min in"
   expect marked_copies(tab) == "Copy 5: lemon pie (cutting it fine)"
   expect series.draft().timetable.overtime_for(4) == 900
   tab.click("Pay £57.00 and go on air")
@@ -166,46 +155,46 @@ test "tarts and then lemon pie air, with the pie finished at the very second of 
 test "Meringue week can have its soufflé first" {
   set_time_limit(120s)
   tab = resume(commissioned(:meringue, [:souffle, :lemon_pie], slot: :evening, cash: 2100))
-  expect backstage(tab, "doubtful").starts_with("Done ")
+  expect backstage_check(tab).starts_with("doubtful: Done ")
   air_at_once(tab)
   expect text_of(tab, "#rating") == "515,000" and text_of(tab, "#cash") == "£96.80"
 }
 
 test "crumble, lemon pie and pizza need no more help" {
   set_time_limit(120s)
-  tab = resume(saturday([:crumble, :lemon_pie, :pizza], 1, 1))
-  expect backstage(tab, "doubtful").starts_with("Done ")
+  tab = resume(second_episode([:crumble, :lemon_pie, :pizza], slot: :prime_time))
+  expect backstage_check(tab).starts_with("doubtful: Done ")
   expect rating_for(tab, "£107.50") == "1,008,000"
 }
 
 test "lasagne with its garlic skipped, and then Wellington, airs within the grace" {
   set_time_limit(120s)
-  tab = resume(saturday([:lasagne, :wellington], 1, 2))
+  tab = resume(second_episode([:lasagne, :wellington], slot: :prime_time, assistants: 2))
   tab.click("Skip: Peel the garlic")
-  expect backstage(tab, "doubtful").starts_with("Done ")
+  expect backstage_check(tab).starts_with("doubtful: Done ")
   expect rating_for(tab, "£270.50") == "1,017,000"
 }
 
 test "a plan that airs with two assistants airs with three, or four" {
   set_time_limit(120s)
   (assistants, bill) = each((2, "£225.50"), (3, "£237.50"), (4, "£249.50"))
-  tab = resume(saturday([:wellington, :lasagne], 1, assistants))
+  tab = resume(second_episode([:wellington, :lasagne], slot: :prime_time, assistants: assistants))
   for step in ["Weigh the flour", "Roll it out", "Lay the lattice"] { tab.click("Skip: {step}") }
   tab.click("Lasagne")
   for step in ["Peel the garlic", "Whisk in the milk"] { tab.click("Skip: {step}") }
-  expect text_of(tab, ".checks > :nth-child(2) dd") == "Done 10 min in"
+  expect backstage_check(tab) == "doubtful: Done 10 min in"
   expect rating_for(tab, bill) == "821,000"
 }
 
 test "a plan that's ready by air time is as it was" {
   set_time_limit(120s)
-  tab = resume(second_week([:crumble, :tarts]))
-  expect backstage(tab, "good") == "4 copies ready" and marked_copies(tab) == ""
+  tab = resume(second_episode([:crumble, :tarts]))
+  expect backstage_check(tab) == "good: 4 copies ready" and marked_copies(tab) == ""
   expect rating_for(tab, "£60.00") == "298,000"
 }
 
 test "the help explains the grace" {
-  tab = resume(second_week([]))
+  tab = resume(second_episode([]))
   tab.click("How to play")
   expect tab.has_text(css("dialog"), "Backstage has 15 minutes' grace after air time")
 }

@@ -2,8 +2,8 @@ import json
 import test_tabs { css, open_tab, role }
 import ../playing { add_dish, air_at_once, new_game, resume, skip_the_pies_waits, text_of }
 import ../rules/commissions { Commission }
-import ../rules/series { Aired, Series, starting_cash }
-import ../rules/weeks { commissioned }
+import ../rules/samples { commissioned, series_after }
+import ../rules/series { Aired, Series }
 
 with test_tabs
 
@@ -67,9 +67,8 @@ test "the ratings chart has each episode's commission, and any rosette" {
 
 // A finished series whose last seven episodes took commissions, at teatime. The first few won.
 fn finished_with(viewers: Int, rosettes: Int) -> Series {
-  (deck, taken) = (Commission.all[..3], Commission.all[3..])
   var history = List<Aired>()
-  for week, commission in taken {
+  for week, commission in Commission.all[3..] {
     history.push(Aired {
       slot: :teatime,
       dishes: [:omelette],
@@ -92,14 +91,7 @@ fn finished_with(viewers: Int, rosettes: Int) -> Series {
     earned: 0,
   })
 
-  json.decode<Series>(
-    json.fill(
-      `{"cash":?,"ovens":1,"larder":[],"history":?,"plan":{},"deck":?,"phase":"finished"}`,
-      starting_cash,
-      history,
-      deck,
-    )
-  )
+  series_after(history, phase: :finished)
 }
 
 test "a legend takes both the viewers and the rosettes, as the finale says" {

@@ -1,6 +1,7 @@
 import test_tabs { BoundingBox, css, open_tab }
-import ../playing { new_game, resume, saturday_night, skip_the_pies_waits, text_of }
+import ../playing { new_game, resume, skip_the_pies_waits, text_of }
 import ../rules/dishes { Dish }
+import ../rules/samples { second_episode }
 
 with test_tabs
 
@@ -57,7 +58,7 @@ fn is_inside(inner: BoundingBox, outer: BoundingBox) -> Bool {
 
 test "the lemon pie's − stays in its card on a screen 320 pixels wide" {
   set_time_limit(120s)
-  tab = resume(saturday_night([:lemon_pie]))
+  tab = resume(second_episode([:lemon_pie], slot: :prime_time))
   tab.resize(320, 640)
   expect is_inside(
     tab.bounding_box("Quicker: Stir the curd"),
@@ -70,7 +71,7 @@ test "in every recipe, each part of a pace is inside its card, and clear of the 
   set_time_limit(5m)
   dish = each(Dish.all)
   steps = dish.steps().filter(step => not step.is_wait())
-  var series = saturday_night([dish])
+  var series = second_episode([dish], slot: :prime_time)
 
   // "lingering" is the widest thing that goes between the buttons.
   for step in steps { series.change_plan(:set_pace(dish, step, :lingering)) }

@@ -2,8 +2,8 @@ import test_tabs { css, open_tab }
 import ../playing { add_dish, air_at_once, new_game, resume, skip_the_pies_waits, text_of }
 import ../rules/commissions { Commission }
 import ../rules/dishes { Dish }
+import ../rules/samples { commissioned, second_episode }
 import ../rules/slots { Slot }
-import ../rules/weeks { commissioned, second_week }
 
 with test_tabs
 
@@ -43,7 +43,7 @@ test "an episode that earns no better slot is shown its target, and has signed l
 }
 
 test "Saturday night has no slot to aim for, and a flop leaves its best average standing" {
-  tab = resume(second_week([:omelette], slot: :prime_time, cash: 30_000))
+  tab = resume(second_episode([:omelette], slot: :prime_time, cash: 30_000))
   air_at_once(tab)
   expect text_of(tab, "#rating") == "194,000" and text_of(tab, "#cash") == "£336.28"
   expect text_of(tab, "#channel h2") == "Saturday night is yours"
@@ -53,7 +53,7 @@ test "Saturday night has no slot to aim for, and a flop leaves its best average 
 }
 
 test "a sponsored hit on Saturday night is the best average so far, and is in the accounts" {
-  tab = resume(second_week([:trifle, :alaska], slot: :prime_time, cash: 30_000))
+  tab = resume(second_episode([:trifle, :alaska], slot: :prime_time, cash: 30_000))
   tab.click("Sponsor Offers")
   tab.click(css("#offer-brandy"))
   air_at_once(tab)
