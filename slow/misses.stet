@@ -2,8 +2,8 @@
 // README.md. It takes a few minutes: `stet build slow/misses.stet && tmp/misses`.
 import random
 import /site/src/rules/chores { chores_for, due_at_reveals }
-import /site/src/rules/episode { is_in_time }
 import /site/src/rules/random_plans { drawn_kitchen, drawn_menu }
+import /site/src/rules/readiness { Readiness }
 import /site/src/rules/rundown { doubles_for, script }
 import /site/src/rules/scheduler { schedule }
 import /site/src/rules/search { search }
@@ -16,17 +16,17 @@ fn main() {
   for _ in 0..plans {
     scenes = script(drawn_menu(edit rng))
     kitchen = drawn_kitchen(edit rng)
-    timetable = schedule(scenes, kitchen)
-    if is_in_time(scenes, timetable) {
-      if timetable.overtime() <= 0 { ready += 1 } else { in_grace += 1 }
-      continue
-    }
-
-    chores = chores_for(doubles_for(scenes))
-    match search(chores, due_at_reveals(chores, scenes), kitchen, slower_tries) {
-      :ready(_) => missed += 1
-      :impossible => impossible += 1
-      :undecided => undecided += 1
+    match Readiness.of(scenes, schedule(scenes, kitchen)) {
+      :ready => ready += 1
+      :cutting_it_fine => in_grace += 1
+      :late => {
+        chores = chores_for(doubles_for(scenes))
+        match search(chores, due_at_reveals(chores, scenes), kitchen, slower_tries) {
+          :ready(_) => missed += 1
+          :impossible => impossible += 1
+          :undecided => undecided += 1
+        }
+      }
     }
   }
 

@@ -3,6 +3,7 @@ import ./format
 import ./rules/commissions { Commission, shortcuts, thrifty_bill }
 import ./rules/dishes { Dish }
 import ./rules/episode { Draft }
+import ./rules/readiness { first_missed_reveal }
 import ./rules/rundown { dishes_served, doubles_for, start_of }
 import ./rules/timetable { grace_seconds }
 
@@ -76,31 +77,34 @@ fn backstage(draft: Draft) -> Check {
   }
 
   overtime = draft.timetable.overtime()
-  if draft.uses_grace() {
-    return Check {
+  match draft.readiness {
+    :ready => Check {
+      title,
+      standing: :good,
+      verdict: "{copies.with_noun("copy", "copies")} ready",
+    }
+    :cutting_it_fine => Check {
       title,
       standing: :doubtful,
       verdict: "Done {format.span(overtime)} in",
       advice: "Backstage will still be cooking as the program begins, but each copy will be there when Marjorie reaches for it.",
     }
+    :late => Check {
+      title,
+      standing: :failing,
+      verdict: "{format.span(overtime)} late",
+      advice: if overtime <= grace_seconds {
+        missed_reveal(draft)
+      } else {
+        "The copies won't be ready. See which row is busiest backstage, and add an oven or an assistant, or make fewer."
+      },
+    }
   }
-
-  if draft.late_copies() == 0 {
-    return Check { title, standing: :good, verdict: "{copies.with_noun("copy", "copies")} ready" }
-  }
-
-  advice = if overtime <= grace_seconds {
-    missed_reveal(draft)
-  } else {
-    "The copies won't be ready. See which row is busiest backstage, and add an oven or an assistant, or make fewer."
-  }
-
-  Check { title, standing: :failing, verdict: "{format.span(overtime)} late", advice }
 }
 
 // Why a plan can't air, though its work is all done within the grace.
 fn missed_reveal(draft: Draft) -> Text {
-  index = draft.late_reveals().first() else panic("some copy is late")
+  index = first_missed_reveal(draft.scenes, draft.timetable) else panic("some copy is late")
   number = doubles_for(draft.scenes[..index]).size
   wanted = format.clock(start_of(draft.scenes, index))
   done = format.clock(draft.timetable.overtime_for(number))

@@ -5,14 +5,11 @@ import ./bill { Bill, Larder, consumed, stock }
 import ./commissions { Commission }
 import ./course { Course, Double, Scene, credits_seconds }
 import ./ingredients { Ingredient }
-import ./rundown {
-  Rundown, doubles_for, planned_script, script, spare_seconds, start_of, wrapped_up,
-}
+import ./readiness { Readiness, endings_need_no_copies, is_in_time, meet_every_reveal }
+import ./rundown { Rundown, doubles_for, planned_script, script, spare_seconds, wrapped_up }
 import ./scheduler { more_help_meets_every_reveal, schedule }
 import ./slots { Slot }
-import ./timetable {
-  Job, Kitchen, Ovens, Timetable, backstage_seconds, grace_seconds, is_done_in_turn,
-}
+import ./timetable { Job, Kitchen, Ovens, Timetable, backstage_seconds, prep_seconds }
 
 pub type Episode {
   pub readonly rundown: Rundown,
@@ -20,50 +17,11 @@ pub type Episode {
   pub readonly bill: Bill,
 }
   // Each reveal has a copy of its own, which had time to be prepared.
-  claim every index in 0..@rundown.scenes.size { is_supplied(@rundown.scenes, index, @timetable) }
+  claim is_in_time(@rundown.scenes, @timetable)
   // The bill is for the kitchen that prepared the copies, and for all of their ingredients.
   claim @bill.kitchen == @timetable.kitchen and @bill.covers(@rundown.scenes)
 
 pub Episode is Json
-
-// Whether the copy that this scene reveals, if any, is ready as the scene begins.
-fn is_supplied(scenes: [Scene], index: Size, timetable: Timetable) -> Bool {
-  spec number = scenes[..index].count(scene => scene is :reveal(_, _))
-  spec cue = scenes[..index].sum(scene => scene.seconds())
-  claim result
-    == if scenes[index] is :reveal(_, last) {
-      every step in last.from_scratch() { is_done_in_turn(timetable.jobs, step, number, cue) }
-    } else {
-      true
-    }
-
-  :reveal(_, step) = scenes[index] else return true
-  timetable.prepares(doubles_for(scenes[..index]).size, step, start_of(scenes, index))
-}
-
-// Whether every copy that these scenes reveal is ready when it's wanted.
-pub fn is_in_time(scenes: [Scene], timetable: Timetable) -> Bool {
-  claim result == meet_every_reveal(timetable.jobs, scenes)
-
-  for index in 0..scenes.size {
-    if not is_supplied(scenes, index, timetable) { return false }
-  }
-
-  true
-}
-
-// That depends only on the jobs, and not on how much of the kitchen is idle.
-pub spec fn meet_every_reveal(jobs: [Job], scenes: [Scene]) -> Bool {
-  opaque
-
-  every index, scene in scenes {
-    if scene is :reveal(_, last) {
-      number = scenes[..index].count(it => it is :reveal(_, _))
-      cue = scenes[..index].sum(it => it.seconds())
-      every step in last.from_scratch() { is_done_in_turn(jobs, step, number, cue) }
-    }
-  }
-}
 
 // At no second of a broadcast is the host showing a copy that backstage is still cooking.
 pub proof fn nothing_is_shown_half_cooked(episode: Episode, second: Int) {
@@ -79,25 +37,23 @@ pub proof fn nothing_is_shown_half_cooked(episode: Episode, second: Int) {
     }
   }
 
-  prove is_supplied(episode.rundown.scenes, index, episode.timetable)
-}
-
-// Copies that are all ready by air time are in time for their reveals, wherever those come.
-pub proof fn ready_by_air_time_is_enough(scenes: [Scene], index: Size, timetable: Timetable) {
-  require index < scenes.size
-  require every number, double in doubles_for(scenes) { timetable.prepares(number, double.step, 0) }
-
-  claim is_supplied(scenes, index, timetable)
+  prove meet_every_reveal(episode.timetable.jobs, episode.rundown.scenes)
 }
 
 pub fn Episode.meets(self, commission: Commission) -> Bool {
   commission.is_met(@rundown.scenes, @rundown.slot, @bill.total())
 }
 
-pub type Refusal = nothing_to_cook | overruns | not_ready | terms_not_met | too_dear | not_planning
+pub type Refusal = nothing_to_cook | overruns | too_late | terms_not_met | too_dear | not_planning
 
 // What a menu would come to. It may well be too long, too slow or too dear.
-pub data Draft { slot: Slot, scenes: List<Scene>, timetable: Timetable, bill: Bill }
+pub data Draft {
+  slot: Slot,
+  scenes: List<Scene>,
+  timetable: Timetable,
+  readiness: Readiness,
+  bill: Bill,
+}
 
 pub fn Draft.new(
   menu: [Course],
@@ -108,7 +64,8 @@ pub fn Draft.new(
 ) -> Draft {
   scenes = script(menu)
   bill = Bill(scenes, kitchen, larder, ovens_owned)
-  Draft { slot, timetable: schedule(scenes, kitchen), scenes, bill }
+  timetable = schedule(scenes, kitchen)
+  Draft { slot, readiness: Readiness.of(scenes, timetable), scenes, timetable, bill }
 }
 
 pub fn Draft.doubles(self) -> List<Double> { doubles_for(@scenes) }
@@ -119,26 +76,22 @@ pub fn Draft.meets(self, commission: Commission) -> Bool {
   commission.is_met(wrapped_up(@scenes, @slot), @slot, @bill.total())
 }
 
-// The index of each scene that would reveal a copy that isn't ready.
-pub fn Draft.late_reveals(self) -> List<Size> {
-  List
-    .filled_by(@scenes.size, index => Size(index))
-    .filter(index => not is_supplied(@scenes, index, @timetable))
+// A copy or a job that's still going at air time is as late as the whole plan, and any other is
+// ready.
+pub fn Draft.readiness_of_copy(self, number: Size, double: Double) -> Readiness {
+  if @timetable.has_ready(number, double.step) { :ready } else { @readiness }
 }
 
-pub fn Draft.late_copies(self) -> Int { @late_reveals().size }
-
-// Whether every copy is ready in time, but only because backstage carries on after air time.
-pub fn Draft.uses_grace(self) -> Bool {
-  0 < @timetable.overtime() <= grace_seconds and @late_copies() == 0
+pub fn Draft.readiness_of_job(self, job: Job) -> Readiness {
+  if job.end() <= prep_seconds { :ready } else { @readiness }
 }
 
-// Whether it fits its slot, and every copy is ready in time.
+// Whether it fits its slot, and every copy is in time.
 pub spec fn Draft.can_be_made(self) -> Bool {
   opaque
 
   @scenes.sum(scene => scene.seconds()) + credits_seconds <= @slot.seconds
-    and every index in 0..@scenes.size { is_supplied(@scenes, index, @timetable) }
+    and meet_every_reveal(@timetable.jobs, @scenes)
 }
 
 // Paying for another oven or assistant never makes a plan too late to air.
@@ -159,22 +112,6 @@ pub proof fn more_help_never_stops_a_plan(
   }
 
   more_help_meets_every_reveal(script(menu), kitchen, larger)
-  if Draft.new(menu, slot, kitchen, larder, ovens_owned) returns draft { what_can_be_made(draft) }
-}
-
-proof fn what_can_be_made(draft: Draft) {
-  spec fits = draft.scenes.sum(scene => scene.seconds()) + credits_seconds <= draft.slot.seconds
-  claim draft.can_be_made() == (fits and meet_every_reveal(draft.timetable.jobs, draft.scenes))
-}
-
-// The padding and the credits reveal nothing, and move no reveal.
-proof fn endings_need_no_copies(scenes: [Scene], rundown: Rundown, timetable: Timetable) {
-  require rundown.follows(scenes)
-
-  claim every index in 0..rundown.scenes.size {
-    is_supplied(rundown.scenes, index, timetable)
-      == (index >= scenes.size or is_supplied(scenes, index, timetable))
-  }
 }
 
 pub fn Episode.produce(
@@ -222,9 +159,6 @@ pub fn Episode.produce(
 
   timetable = schedule(script(menu), kitchen)
   proof endings_need_no_copies(script(menu), rundown, timetable)
-  for index in 0..rundown.scenes.size {
-    if not is_supplied(rundown.scenes, index, timetable) { fail Refusal.not_ready }
-  }
-
+  if not is_in_time(rundown.scenes, timetable) { fail Refusal.too_late }
   Episode { bill: Bill(rundown.scenes, kitchen, larder, ovens_owned), rundown, timetable }
 }

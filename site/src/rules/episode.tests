@@ -10,7 +10,7 @@ test "an episode needs a dish, and has to fit" {
 }
 
 test "copies need an assistant, but a dish that's cooked live doesn't" {
-  expect produce([Course.without_long_waits(:pie)], assistants: 0) fails Refusal.not_ready
+  expect produce([Course.without_long_waits(:pie)], assistants: 0) fails Refusal.too_late
   expect produce([Course { dish: :omelette }], assistants: 0).timetable.jobs.is_empty()
 }
 

@@ -22,7 +22,7 @@ test "a copy that's within the grace can't be revealed while it's still in the o
   var menu = menu_of([:tarts, :lemon_pie])
   menu[0].toggle(:spoon_jam)
   expect not could_air(script(menu), small_kitchen)
-    and produce(menu, small_kitchen) fails Refusal.not_ready
+    and produce(menu, small_kitchen) fails Refusal.too_late
 }
 
 test "tarts that are finished at 15:00 can be revealed then, but no sooner" {
@@ -33,7 +33,7 @@ test "tarts that are finished at 15:00 can be revealed then, but no sooner" {
   menu[0].paces[:rub_pastry] = :rushed
   menu[0].paces[:pile_meringue] = :lingering
   expect Draft(menu, :prime_time, small_kitchen, Map(), 1).spare_seconds() == 1500 - 970
-  expect produce(menu, small_kitchen) fails Refusal.not_ready
+  expect produce(menu, small_kitchen) fails Refusal.too_late
 }
 
 test "a saved episode can use the grace, unless it's been edited to reveal a copy too soon" {
@@ -94,8 +94,9 @@ test "close calls air just when the model says so, and the planner agrees" {
     (menu, kitchen) = close_call(edit rng)
     draft = Draft(menu, :prime_time, kitchen, Map(), 1)
     expect airs(menu, kitchen) == can_air(draft)
-    expect (draft.late_copies() == 0) == can_air(draft)
+    expect (draft.readiness != :late) == can_air(draft)
     overtime = draft.timetable.overtime()
+    expect (draft.readiness == :cutting_it_fine) == (can_air(draft) and overtime > 0)
     outcomes.add((overtime > 0, overtime > 900, can_air(draft)))
   }
 
@@ -112,7 +113,7 @@ test "one or two dishes with their default cuts are refused only if no timetable
       for assistants in 0..=4 {
         kitchen = Kitchen { ovens, assistants }
         draft = Draft(menu, :prime_time, kitchen, Map(), 1)
-        expect (draft.late_copies() == 0) == could_air(draft.scenes, kitchen)
+        expect (draft.readiness != :late) == could_air(draft.scenes, kitchen)
       }
     }
   }

@@ -4,7 +4,7 @@ import ./chores {
   Chore, Lanes, chores_for, copies_by_dish, due_at_air_time, due_at_reveals, places,
 }
 import ./course { Double, Scene }
-import ./episode { is_in_time, meet_every_reveal }
+import ./readiness { is_in_time, meet_every_reveal }
 import ./rundown { doubles_for }
 import ./search { might_finish, search }
 import ./timetable { Batch, Job, Kitchen, Timetable, prep_seconds }

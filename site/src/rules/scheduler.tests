@@ -35,14 +35,14 @@ test "two braises queue for one oven, and go side by side in two" {
 
 test "a copy that's still in the oven at air time isn't prepared, though the others are" {
   booked = planned([:braise_beef, :braise_beef, :braise_beef], small_kitchen)
-  expect [0, 1, 2].map(number => booked.prepares(number, :braise_beef, 0)) == [true, true, false]
+  expect [0, 1, 2].map(number => booked.has_ready(number, :braise_beef)) == [true, true, false]
 }
 
 test "a copy is prepared only as far as it was taken, and only if someone was there to make it" {
-  expect not planned([:chill_pastry], small_kitchen).prepares(0, :roll_pastry, 0)
-  expect not planned([:chill_pastry], small_kitchen).prepares(1, :chill_pastry, 0)
+  expect not planned([:chill_pastry], small_kitchen).has_ready(0, :roll_pastry)
+  expect not planned([:chill_pastry], small_kitchen).has_ready(1, :chill_pastry)
   expect not planned([:chill_pastry], Kitchen { ovens: 1, assistants: 0 })
-    .prepares(0, :chill_pastry, 0)
+    .has_ready(0, :chill_pastry)
 }
 
 test "pastry that's chilled before it's mixed isn't prepared" {
@@ -51,14 +51,13 @@ test "pastry that's chilled before it's mixed isn't prepared" {
     booked.book(Batch { step, copies: [0] }, 0)
   }
 
-  expect booked.prepares(0, :rub_pastry, 0) and not booked.prepares(0, :chill_pastry, 0)
+  expect booked.has_ready(0, :rub_pastry) and not booked.has_ready(0, :chill_pastry)
 }
 
 test "copies fail their check only by being late" (steps: [Step; 6], kitchen: Kitchen) {
   if kitchen.assistants == 0 { return }
   booked = planned(steps, kitchen)
-  are_all_ready =
-    List.filled_by(6, number => booked.prepares(number, steps[number], 0)).all(it => it)
+  are_all_ready = List.filled_by(6, number => booked.has_ready(number, steps[number])).all(it => it)
   expect are_all_ready == (booked.finish() <= prep_seconds)
 }
 
@@ -117,7 +116,7 @@ test "no plan is slower than the first release had it, in any order" (seed: u32)
 fn is_ready(doubles: [Double], kitchen: Kitchen) -> Bool {
   booked = quickest(doubles, kitchen)
   List
-    .filled_by(doubles.size, number => booked.prepares(number, doubles[number].step, 0))
+    .filled_by(doubles.size, number => booked.has_ready(number, doubles[number].step))
     .all(it => it)
 }
 

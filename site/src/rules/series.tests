@@ -72,7 +72,7 @@ test "a plan airs just when its draft says so, at the draft's price" (changes: L
   draft = series.draft()
   looks_fine = not series.plan.menu.is_empty()
     and draft.spare_seconds() >= 0
-    and draft.late_copies() == 0
+    and draft.readiness != :late
     and draft.bill.total() <= 8000
   series.go_on_air() catch _ {
     expect not looks_fine

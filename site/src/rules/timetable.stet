@@ -168,6 +168,11 @@ pub fn Timetable.prepares(self, copy_number: Size, last: Step, cue: Int) -> Bool
   })
 }
 
+// Whether a copy is prepared by air time, which is as soon as any reveal could want it.
+pub fn Timetable.has_ready(self, copy_number: Size, last: Step) -> Bool {
+  @prepares(copy_number, last, 0)
+}
+
 fn Timetable.is_in_turn(self, job: Job, copy_number: Size, deadline: Int) -> Bool {
   job.end() <= deadline and job.batch.step.needs.all(input => {
     @jobs.all(other => not other.does(input, copy_number) or other.end() <= job.start)

@@ -9,7 +9,6 @@ import ./prep_chart { PrepChart }
 
 pub view Backstage() {
   live kitchen = game.current.plan.kitchen
-  live uses_grace = game.draft.uses_grace()
 
   <div class="kit">
     <Stepper
@@ -41,8 +40,8 @@ pub view Backstage() {
       <Icon name={icons.microwave}/>
     </Stepper>
   </div>
-  <Shelf uses_grace={@uses_grace}/>
-  <PrepChart timetable={game.draft.timetable} uses_grace={@uses_grace}/>
+  <Shelf/>
+  <PrepChart draft={game.draft}/>
 }
 
 view Stepper(
@@ -77,7 +76,7 @@ view Stepper(
   </div>
 }
 
-view Shelf(uses_grace: Bool) {
+view Shelf() {
   live doubles = game.draft.doubles()
 
   <h3>"Under the counter"</h3>
@@ -86,15 +85,15 @@ view Shelf(uses_grace: Bool) {
   } else {
     <ol class="shelf">
       for number, double in @doubles key double {
-        misses_air_time = not game.draft.timetable.prepares(number, double.step, 0)
-        <li class.late={misses_air_time and not uses_grace}>
+        readiness = game.draft.readiness_of_copy(number, double)
+        <li class.late={readiness == :late}>
           <StepPicture dish={double.dish} step={double.step}/>
           <span>
             <b>"Copy {number + 1}:"</b>
             " {double.step.makes}"
-            if misses_air_time {
+            if readiness != :ready {
               <strong>
-                if uses_grace { " (cutting it fine)" } else { " (not ready)" }
+                if readiness == :late { " (not ready)" } else { " (cutting it fine)" }
               </strong>
             }
           </span>

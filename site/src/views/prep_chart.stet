@@ -1,41 +1,21 @@
 // The backstage timetable, with a row for each assistant, each oven and the side.
 import ../format
+import ../rules/episode { Draft }
+import ../rules/readiness { Readiness }
 import ../rules/steps { Station }
-import ../rules/timetable { Job, Timetable, prep_seconds }
+import ../rules/timetable { Job, prep_seconds }
 import ./bars { Bars, TappedBar }
 
-pub view PrepChart(timetable: Timetable, uses_grace: Bool) {
-  live length = max(prep_seconds, timetable.finish())
+// One row of the chart. `name` is unique on the page.
+data Lane { key name: HtmlName, label: Text, jobs: List<(Job, Readiness)> }
+
+pub view PrepChart(draft: Draft) {
+  live length = max(prep_seconds, draft.timetable.finish())
+  live lanes = lanes_of(draft)
 
   <h3>"The eight hours before"</h3>
   <div class="chart">
-    for lane in 0..timetable.kitchen.assistants {
-      <Lane
-        label="Assistant {lane + 1}"
-        name="assistant-{lane}"
-        jobs={jobs_in(timetable, :hands, lane)}
-        length={@length}
-        uses_grace={uses_grace}
-      />
-    }
-    for lane in 0..timetable.kitchen.ovens {
-      <Lane
-        label="Oven {lane + 1}"
-        name="oven-{lane}"
-        jobs={jobs_in(timetable, :oven, lane)}
-        length={@length}
-        uses_grace={uses_grace}
-      />
-    }
-    for lane in 0..max(timetable.places_on_the_side(), 1) {
-      <Lane
-        label={if lane == 0 { "Hob, fridge" } else { "" }}
-        name="side-{lane}"
-        jobs={jobs_in(timetable, :side, lane)}
-        length={@length}
-        uses_grace={uses_grace}
-      />
-    }
+    for lane in @lanes { <LaneRow lane={lane} length={@length}/> }
     <div class="hours" class.squeezed={@length > 2 * prep_seconds} aria-hidden="true">
       for hours in [8, 6, 4, 2] {
         <span style.left="{percent(prep_seconds - hours * 3600, @length)}%">"−{hours} h"</span>
@@ -51,40 +31,59 @@ pub view PrepChart(timetable: Timetable, uses_grace: Bool) {
 
 fn percent(seconds: Int, length: Int) -> F64 { 100.0 * F64(seconds) / F64(length) }
 
-fn jobs_in(timetable: Timetable, station: Station, lane: Int) -> List<Job> {
-  timetable.jobs.filter(job => job.station() == station and job.lane == lane)
+fn lanes_of(draft: Draft) -> List<Lane> {
+  kitchen = draft.timetable.kitchen
+  List.filled_by(kitchen.assistants, number => lane_at(draft, :hands, number))
+    + List.filled_by(kitchen.ovens, number => lane_at(draft, :oven, number))
+    + List.filled_by(
+      max(draft.timetable.places_on_the_side(), 1),
+      number => lane_at(draft, :side, number),
+    )
 }
 
-fn is_in_grace(job: Job, uses_grace: Bool) -> Bool { job.end() > prep_seconds and uses_grace }
+fn lane_at(draft: Draft, station: Station, number: Size) -> Lane {
+  jobs = draft.timetable.jobs
+    .filter(job => job.station() == station and job.lane == number)
+    .map(job => (job, draft.readiness_of_job(job)))
+  match station {
+    :hands => Lane { name: "assistant-{number}", label: "Assistant {number + 1}", jobs }
+    :oven => Lane { name: "oven-{number}", label: "Oven {number + 1}", jobs }
+    :side => Lane {
+      name: "side-{number}",
+      label: if number == 0 { "Hob, fridge" } else { "" },
+      jobs,
+    }
+  }
+}
 
-fn describe(job: Job, uses_grace: Bool) -> Text {
+fn describe(job: Job, readiness: Readiness) -> Text {
   noun = if job.batch.copies.size == 1 { "copy" } else { "copies" }
   numbers = job.batch.copies.map(number => "{number + 1}").join(", ")
-  warning = if is_in_grace(job, uses_grace) { " (cutting it fine)" } else { "" }
+  warning = if readiness == :cutting_it_fine { " (cutting it fine)" } else { "" }
   "{job.batch.step.label} for {noun} {numbers}: {format.span(job.batch.seconds())}{warning}"
 }
 
-view Lane(label: Str, name: HtmlName, jobs: [Job], length: Int, uses_grace: Bool) {
+view LaneRow(lane: Lane, length: Int) {
   var tapped: Size? = none
-  live bars = Bars { name, spans: jobs.map(job => (job.start, job.end())) }
+  live bars = Bars { name: lane.name, spans: lane.jobs.map(((job, _)) => (job.start, job.end())) }
 
-  <span class="who">{label}</span>
+  <span class="who">{lane.label}</span>
   <div
     class="lane"
     role="group"
-    aria-label={label}
-    tabindex={if jobs.is_empty() { -1 } else { 0 }}
+    aria-label={lane.label}
+    tabindex={if lane.jobs.is_empty() { -1 } else { 0 }}
     on.keydown={@bars.move_focus(none, event)}
   >
-    for index, job in jobs key index {
+    for index, (job, readiness) in lane.jobs key index {
       width = percent(job.batch.seconds(), length)
-      words = describe(job, uses_grace)
+      words = describe(job, readiness)
       <div
         id={@bars.id(index)}
         tabindex="-1"
         class="job {job.station().name}-job"
-        class.late={job.end() > prep_seconds and not uses_grace}
-        class.in-grace={is_in_grace(job, uses_grace)}
+        class.late={readiness == :late}
+        class.in-grace={readiness == :cutting_it_fine}
         role="img"
         aria-label={words}
         data-tip={words}
@@ -99,10 +98,10 @@ view Lane(label: Str, name: HtmlName, jobs: [Job], length: Int, uses_grace: Bool
   </div>
 
   // The words go above the row, where they don't cover the rows that are still to be read.
-  if @tapped is some(index) and jobs.get(index) is some(job) {
+  if @tapped is some(index) and lane.jobs.get(index) is some((job, readiness)) {
     <TappedBar
       bar={@bars.id(index)}
-      words={describe(job, uses_grace)}
+      words={describe(job, readiness)}
       side={:top}
       on.leave={@tapped = none}
     />
