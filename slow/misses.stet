@@ -1,12 +1,12 @@
 // Measures how often the floor manager calls a plan late that a slower search can air, for
 // README.md. It takes a few minutes: `stet build slow/misses.stet && tmp/misses`.
 import random
-import /site/src/rules/chores { chores_for, due_at_reveals }
+import /site/src/rules/floor_manager/chores { chores_for, due_at_reveals }
+import /site/src/rules/floor_manager/scheduler { schedule }
+import /site/src/rules/floor_manager/search { search }
 import /site/src/rules/random_plans { drawn_kitchen, drawn_menu }
 import /site/src/rules/readiness { Readiness }
 import /site/src/rules/rundown { doubles_for, script }
-import /site/src/rules/scheduler { schedule }
-import /site/src/rules/search { search }
 
 const plans = 100_000
 const slower_tries = 2_000_000

@@ -4,10 +4,10 @@ import json { Json }
 import ./bill { Bill, Larder, consumed, stock }
 import ./commissions { Commission }
 import ./course { Course, Double, Scene, credits_seconds }
+import ./floor_manager/scheduler { more_help_meets_every_reveal, schedule }
 import ./ingredients { Ingredient }
 import ./readiness { Readiness, endings_need_no_copies, is_in_time, meet_every_reveal }
 import ./rundown { Rundown, doubles_for, planned_script, script, spare_seconds, wrapped_up }
-import ./scheduler { more_help_meets_every_reveal, schedule }
 import ./slots { Slot }
 import ./timetable { Job, Kitchen, Ovens, Timetable, backstage_seconds, prep_seconds }
 

@@ -4,7 +4,7 @@ import random
 import ./course { Course }
 import ./dishes { Dish }
 import ./episode { Draft, Episode, Refusal }
-import ./every_timetable { could_air }
+import ./floor_manager/every_timetable { could_air }
 import ./rundown { script }
 import ./samples { menu_of, small_kitchen }
 import ./timetable { Kitchen }

@@ -1,13 +1,13 @@
 // The floor manager, who hands out the backstage work. This only proposes. A Timetable can't hold a
 // clash, and each copy is checked against it before a broadcast.
+import ../course { Double, Scene }
+import ../readiness { is_in_time, meet_every_reveal }
+import ../rundown { doubles_for }
+import ../timetable { Batch, Job, Kitchen, Timetable, prep_seconds }
 import ./chores {
   Chore, Lanes, chores_for, copies_by_dish, due_at_air_time, due_at_reveals, places,
 }
-import ./course { Double, Scene }
-import ./readiness { is_in_time, meet_every_reveal }
-import ./rundown { doubles_for }
 import ./search { might_finish, search }
-import ./timetable { Batch, Job, Kitchen, Timetable, prep_seconds }
 
 // Each search gives up on a kitchen after this many tries. README.md says how often that's too
 // soon.

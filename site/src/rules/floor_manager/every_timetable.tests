@@ -1,9 +1,9 @@
 // A slow model of backstage, which tries the jobs in every order. It's written from README.md's
 // rules, and shares no code with the scheduler.
-import ./course { Scene }
-import ./samples { small_kitchen }
-import ./steps { Station, Step }
-import ./timetable { Kitchen }
+import ../course { Scene }
+import ../samples { small_kitchen }
+import ../steps { Station, Step }
+import ../timetable { Kitchen }
 
 const eight_hours = 8 * 60 * 60
 const grace = 15 * 60

@@ -1,8 +1,8 @@
 // The first release's scheduler, which is kept as it was. Players have plans that it had ready, so
 // today's is tested never to do worse.
-import ./course { Double }
-import ./steps { Step }
-import ./timetable { Batch, Kitchen, Timetable }
+import ../course { Double }
+import ../steps { Step }
+import ../timetable { Batch, Kitchen, Timetable }
 
 data Pending { batch: Batch, lead: Int }
 

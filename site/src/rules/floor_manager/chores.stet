@@ -1,8 +1,8 @@
 // The work that a plan's copies need, laid out so that many timetables can be tried quickly.
-import ./course { Double, Scene }
-import ./rundown { start_of }
-import ./steps { Station, Step }
-import ./timetable { Batch, Kitchen, grace_seconds, prep_seconds }
+import ../course { Double, Scene }
+import ../rundown { start_of }
+import ../steps { Station, Step }
+import ../timetable { Batch, Kitchen, grace_seconds, prep_seconds }
 
 // A chore is known by its place in a list, where it's after its `inputs` and before its `outputs`.
 // `run_up` is the longest chain of work before its start, and `lead` is the longest from there on.

@@ -1,13 +1,13 @@
 import random
-import ./course { Course, Pace }
-import ./dishes { Dish }
+import ../course { Course, Pace }
+import ../dishes { Dish }
+import ../random_plans { drawn_kitchen, drawn_menu }
+import ../rundown { script }
+import ../samples { menu_of, small_kitchen }
+import ../steps { Step }
+import ../timetable { Assistants, Ovens, prep_seconds }
 import ./every_timetable { can_be_ready, could_air }
 import ./first_scheduler { first_schedule }
-import ./random_plans { drawn_kitchen, drawn_menu }
-import ./rundown { script }
-import ./samples { menu_of, small_kitchen }
-import ./steps { Step }
-import ./timetable { Assistants, Ovens, prep_seconds }
 
 fn planned(steps: [Step], kitchen: Kitchen) -> Timetable {
   schedule(steps.map(step => Scene.reveal(:pie, step)), kitchen)

@@ -1,9 +1,9 @@
 // The search for a timetable that's in time, where the rule of thumb is late. It works backward
 // from the deadline, since each recipe ends in a few long waits, and placing those first soon shows
 // what can't fit. So times here are seconds before the deadline, and a lane is free up to its time.
+import ../steps { Station }
+import ../timetable { Kitchen }
 import ./chores { Chore, Lanes, places }
-import ./steps { Station }
-import ./timetable { Kitchen }
 
 // `ready` has the chores in the order that they start.
 pub type Finding = ready(List<Size>) | impossible | undecided
