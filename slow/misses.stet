@@ -22,7 +22,7 @@ fn main() {
       :late => {
         chores = chores_for(doubles_for(scenes))
         match search(chores, due_at_reveals(chores, scenes), kitchen, slower_tries) {
-          :ready(_) => missed += 1
+          :found(_) => missed += 1
           :impossible => impossible += 1
           :undecided => undecided += 1
         }

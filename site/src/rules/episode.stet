@@ -4,7 +4,8 @@ import json { Json }
 import ./bill { Bill, Larder, consumed, stock }
 import ./commissions { Commission }
 import ./course { Course, Double, Scene, credits_seconds }
-import ./floor_manager/scheduler { more_help_meets_every_reveal, schedule }
+import ./floor_manager/more_help { more_help_meets_every_reveal }
+import ./floor_manager/scheduler { schedule }
 import ./ingredients { Ingredient }
 import ./readiness { Readiness, endings_need_no_copies, is_in_time, meet_every_reveal }
 import ./rundown { Rundown, doubles_for, planned_script, script, spare_seconds, wrapped_up }

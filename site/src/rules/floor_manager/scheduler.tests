@@ -1,20 +1,26 @@
 import random
-import ../course { Course, Pace }
+import ../course { Course, Double, Pace }
 import ../dishes { Dish }
 import ../random_plans { drawn_kitchen, drawn_menu }
+import ../readiness { is_in_time }
 import ../rundown { script }
 import ../samples { menu_of, small_kitchen }
 import ../steps { Step }
-import ../timetable { Assistants, Ovens, prep_seconds }
+import ../timetable { Assistants, Batch, Ovens, prep_seconds }
+import ./chores { chores_for, due_at_air_time }
 import ./every_timetable { can_be_ready, could_air }
 import ./first_scheduler { first_schedule }
+import ./search { search }
+import ./work { max_tries }
 
 fn planned(steps: [Step], kitchen: Kitchen) -> Timetable {
   schedule(steps.map(step => Scene.reveal(:pie, step)), kitchen)
 }
 
 // The timetable that a plan has if it's ready by air time, or refused.
-fn quickest(doubles: [Double], kitchen: Kitchen) -> Timetable { Work(doubles).quickest(kitchen) }
+fn quickest(doubles: [Double], kitchen: Kitchen) -> Timetable {
+  quickest_for_air_time(Work(doubles), kitchen)
+}
 
 fn minutes(steps: [Step], kitchen: Kitchen) -> Int { planned(steps, kitchen).finish() / 60 }
 
@@ -142,7 +148,7 @@ test "the search agrees with the model on any three copies" (steps: [Step; 3], o
   chores = chores_for(doubles)
   finding = search(chores, due_at_air_time(chores), kitchen, 1_000_000)
   expect finding is not :undecided
-  expect (finding is :ready(_)) == can_be_ready(steps, kitchen)
+  expect (finding is :found(_)) == can_be_ready(steps, kitchen)
 }
 
 test "on close calls with any cuts and paces, two dishes air just if the model can air them" {
