@@ -26,6 +26,9 @@ pub fn backstage_check(tab: BrowserTab) -> Text {
   "{mark.join(" ")}: {text_of(tab, ".checks > :nth-child(2) dd")}"
 }
 
+// The copies under the counter that aren't ready by air time.
+pub fn marked_copies(tab: BrowserTab) -> Text { text_of(tab, ".shelf li:has(strong)") }
+
 pub fn skip_the_pies_waits(tab: BrowserTab) {
   for step in ["Chill the pastry", "Braise slowly", "Cool the filling", "Bake the pie"] {
     tab.click("Skip: {step}")
@@ -42,4 +45,11 @@ pub fn go_on_air(tab: BrowserTab) { tab.click(css("#go")) }
 pub fn air_at_once(tab: BrowserTab) {
   go_on_air(tab)
   tab.click("To the end")
+}
+
+// Airs a plan that has this bill.
+pub fn rating_for(tab: BrowserTab, bill: Str) -> Text {
+  tab.click("Pay {bill} and go on air")
+  tab.click("To the end")
+  text_of(tab, "#rating")
 }

@@ -25,7 +25,7 @@ fn with_offers_passed_over(saved: Str) -> Series {
   json.decode<Series>(saved.replace(`"phase":`, "\"deck\":{json.encode(deck)},\"phase\":"))
 }
 
-test "a series that the first release saved plays on as it did then" {
+test "a plan that the first release saved airs with the same bill and timetable, and is rated afresh" {
   var series = json.decode<Series>(planning)
   series.go_on_air()
   series.call_close_up(100)
@@ -39,7 +39,7 @@ test "a series that the first release saved plays on as it did then" {
   expect series == with_offers_passed_over(rerated)
 }
 
-test "a rating that's been recorded stays as it was" {
+test "an older save's review keeps its recorded rating" {
   var series = json.decode<Series>(reviewing)
   series.wrap()
   series.move_on()
@@ -53,7 +53,7 @@ test "a series that was finished reads back with its ratings" {
     == [153, 194, 132, 100, 100, 100, 100, 100]
 }
 
-test "a broadcast from before commissions ends with the rating and earnings that it would have" {
+test "a broadcast that was saved without a deck ends with its usual rating and earnings" {
   var series = json.decode<Series>(third_on_air)
   series.wrap()
   expect series.history[2].rating == 281_000 and series.history[2].earned == 8072

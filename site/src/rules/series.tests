@@ -274,7 +274,7 @@ test "a dish keeps its cuts and paces all episode, on the menu or off" (moves: L
   }
 }
 
-test "the first episode has no offers, and leaves the deck as it was" {
+test "the first episode has no offers, and doesn't move the deck" {
   var series = cut_pie()
   expect series.commissions_offered().is_empty()
   air(edit series)

@@ -16,7 +16,7 @@ fn terms_on(tab: BrowserTab) -> Text { text_of(tab, ".checks > :nth-child(4) dd"
 
 fn budget_on(tab: BrowserTab) -> Text { text_of(tab, ".checks > :nth-child(3) dd") }
 
-test "an older save's offers come round in order, whatever is reloaded or replanned" {
+test "the offers come round in the deck's order, whatever is reloaded or replanned" {
   set_time_limit(120s)
   tab = resume(second_episode([]))
   expect offers_on(tab) == "Pastry week | No cheating | Full table"

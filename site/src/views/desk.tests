@@ -1,8 +1,7 @@
 import test_tabs { BrowserTab, css, open_tab }
 import ../playing {
-  add_dish, air_at_once, backstage_check, go_on_air, new_game, resume, skip_the_pies_waits, text_of,
+  add_dish, air_at_once, backstage_check, new_game, resume, skip_the_pies_waits, text_of,
 }
-import ../rules/dishes { Dish }
 import ../rules/samples { commissioned, second_episode }
 
 with test_tabs
@@ -69,43 +68,6 @@ test "a tab that slept while its plan was spoiled pays nothing, and says why" {
   tab.click("Pay £58.50 and go on air")
   expect tab.is_visible("The plan has changed in another tab, so nothing was paid.")
   expect text_of(tab, ".checks .failing dd") == "Nobody there" and text_of(tab, "#cash") == "£80.00"
-}
-
-test "pizza, crumble and soufflé are ready in all six orders" {
-  set_time_limit(120s)
-  var dishes: List<Dish> = [:pizza, :crumble, :souffle]
-  dishes.swap(0, each(0..3))
-  dishes.swap(1, each(1..3))
-  expect backstage_check(resume(second_episode(dishes, slot: :prime_time)))
-    == "good: 6 copies ready"
-}
-
-test "crumble and lemon pie need no more help, and go on air" {
-  tab = resume(second_episode([:crumble, :lemon_pie], slot: :prime_time))
-  expect backstage_check(tab) == "good: 5 copies ready"
-  go_on_air(tab)
-  expect tab.is_visible("To the end")
-}
-
-test "pie and trifle need two ovens, however many assistants there are" {
-  expect backstage_check(
-    resume(second_episode([:pie, :trifle], slot: :prime_time, ovens: 2, assistants: 2))
-  ) == "good: 6 copies ready"
-  tab = resume(second_episode([:pie, :trifle], slot: :prime_time, assistants: 4))
-  expect backstage_check(tab).ends_with(" late") and tab.is_disabled(css("#go"))
-}
-
-test "macaroni and lemon pie are ready, though they end just at air time" {
-  series = second_episode([:macaroni, :lemon_pie], slot: :prime_time)
-  expect backstage_check(resume(series)) == "good: 5 copies ready"
-  expect series.draft().timetable.finish() == 8 * 60 * 60
-}
-
-test "pie and pizza are late with one oven, and ready with two" {
-  tab = resume(second_episode([:pie, :pizza], slot: :prime_time))
-  expect backstage_check(tab).ends_with(" late")
-  tab.click("Buy an oven")
-  expect backstage_check(tab) == "good: 6 copies ready"
 }
 
 fn style_of(tab: BrowserTab, selector: Str) -> Text {

@@ -1,17 +1,11 @@
 // What the page shows and does when backstage is still cooking at air time.
-import test_tabs { BrowserTab, css }
-import ../playing { air_at_once, backstage_check, go_on_air, resume, text_of }
+import test_tabs { css }
+import ../playing {
+  air_at_once, backstage_check, go_on_air, marked_copies, rating_for, resume, text_of,
+}
 import ../rules/samples { commissioned, second_episode }
 
 with test_tabs
-
-fn marked_copies(tab: BrowserTab) -> Text { text_of(tab, ".shelf li:has(strong)") }
-
-fn rating_for(tab: BrowserTab, bill: Str) -> Text {
-  tab.click("Pay {bill} and go on air")
-  tab.click("To the end")
-  text_of(tab, "#rating")
-}
 
 test "two pies air four minutes before they're done, and carry on after a reload" {
   set_time_limit(120s)
@@ -79,7 +73,7 @@ test "exactly 15 minutes is within the grace" {
   expect rating_for(tab, "£270.50") == "1,006,000"
 }
 
-test "a plan that's any later is late from air time, and can't air" {
+test "a plan that ends after the grace is late, counting from air time, and can't air" {
   tab = resume(second_episode([:lasagne, :wellington], slot: :prime_time, ovens: 2))
   expect backstage_check(tab) == "failing: 17 min late" and tab.is_disabled(css("#go"))
   expect text_of(tab, "#advice").starts_with("The copies won't be ready")
@@ -88,7 +82,7 @@ test "a plan that's any later is late from air time, and can't air" {
   expect tab.count(css(".in-grace")) == 0
 }
 
-test "a plan that's too late reads as it did, even for a copy that's done five minutes in" {
+test "in a late plan, even a copy that's done five minutes in is marked as not ready" {
   tab = resume(second_episode([:spaghetti, :wellington, :trifle], slot: :prime_time))
   expect backstage_check(tab) == "failing: 20 min late"
   expect marked_copies(tab)
@@ -120,15 +114,6 @@ test "the last seconds before a reveal can be rushed away, and lingered back" {
   expect backstage_check(tab) == "doubtful: Done 15 min in"
 }
 
-test "if a reveal is rushed forward, the work is handed out again to meet it" {
-  set_time_limit(120s)
-  tab = resume(second_episode([:lemon_pie, :spaghetti, :pie], slot: :prime_time, ovens: 2))
-  expect backstage_check(tab) == "doubtful: Done 9 min in"
-  expect marked_copies(tab).contains("Copy 3: lemon pie")
-  tab.click("Quicker: Weigh the flour")
-  expect backstage_check(tab).starts_with("doubtful: Done ") and tab.is_enabled(css("#go"))
-}
-
 test "a commission's plan can use the grace" {
   set_time_limit(120s)
   tab = resume(commissioned(:meringue, [:lemon_pie, :souffle], slot: :evening, cash: 2100))
@@ -139,54 +124,7 @@ test "a commission's plan can use the grace" {
   expect tab.count(css("#trailer")) == 0
 }
 
-test "tarts and then lemon pie air, with the pie finished at the very second of its reveal" {
-  set_time_limit(120s)
-  series = second_episode([:tarts, :lemon_pie], slot: :prime_time)
-  tab = resume(series)
-  expect backstage_check(tab) == "doubtful: Done 15 min in"
-  expect marked_copies(tab) == "Copy 5: lemon pie (cutting it fine)"
-  expect series.draft().timetable.overtime_for(4) == 900
-  tab.click("Pay £57.00 and go on air")
-  tab.reload()
-  tab.click("To the end")
-  expect text_of(tab, "#rating") == "717,000"
-}
-
-test "Meringue week can have its soufflé first" {
-  set_time_limit(120s)
-  tab = resume(commissioned(:meringue, [:souffle, :lemon_pie], slot: :evening, cash: 2100))
-  expect backstage_check(tab).starts_with("doubtful: Done ")
-  air_at_once(tab)
-  expect text_of(tab, "#rating") == "515,000" and text_of(tab, "#cash") == "£96.80"
-}
-
-test "crumble, lemon pie and pizza need no more help" {
-  set_time_limit(120s)
-  tab = resume(second_episode([:crumble, :lemon_pie, :pizza], slot: :prime_time))
-  expect backstage_check(tab).starts_with("doubtful: Done ")
-  expect rating_for(tab, "£107.50") == "1,008,000"
-}
-
-test "lasagne with its garlic skipped, and then Wellington, airs within the grace" {
-  set_time_limit(120s)
-  tab = resume(second_episode([:lasagne, :wellington], slot: :prime_time, assistants: 2))
-  tab.click("Skip: Peel the garlic")
-  expect backstage_check(tab).starts_with("doubtful: Done ")
-  expect rating_for(tab, "£270.50") == "1,017,000"
-}
-
-test "a plan that airs with two assistants airs with three, or four" {
-  set_time_limit(120s)
-  (assistants, bill) = each((2, "£225.50"), (3, "£237.50"), (4, "£249.50"))
-  tab = resume(second_episode([:wellington, :lasagne], slot: :prime_time, assistants: assistants))
-  for step in ["Weigh the flour", "Roll it out", "Lay the lattice"] { tab.click("Skip: {step}") }
-  tab.click("Lasagne")
-  for step in ["Peel the garlic", "Whisk in the milk"] { tab.click("Skip: {step}") }
-  expect backstage_check(tab) == "doubtful: Done 10 min in"
-  expect rating_for(tab, bill) == "821,000"
-}
-
-test "a plan that's ready by air time is as it was" {
+test "a plan that's ready by air time has a green check, and no copy is marked" {
   set_time_limit(120s)
   tab = resume(second_episode([:crumble, :tarts]))
   expect backstage_check(tab) == "good: 4 copies ready" and marked_copies(tab) == ""

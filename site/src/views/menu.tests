@@ -49,7 +49,7 @@ fn pie_recut() -> BrowserTab {
   tab
 }
 
-test "a dish that's dropped comes back as it was, even after a reload" {
+test "a dish that's dropped comes back with its cuts and paces, even after a reload" {
   set_time_limit(120s)
   tab = pie_recut()
   expect text_of(tab, ".checks dd").starts_with("2:00 to fill | 4 copies ready")

@@ -126,7 +126,7 @@ test "a cult following takes 1,500,000 viewers, and Marjorie has the last word" 
   expect text_of(tab, "#honors").starts_with(next) and tab.count(role(:img, "Rosette")) == 0
 }
 
-test "making another series asks first, and declining leaves the finale as it was" {
+test "making another series asks first, and declining keeps the finale and its save" {
   tab = resume(finished_with(6_500_000, 6))
   (finale, saved) = (tab.screen(), tab.stored(:local, "series"))
   tab.click("Make another series")

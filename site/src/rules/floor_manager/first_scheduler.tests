@@ -1,4 +1,4 @@
-// The first release's scheduler, which is kept as it was. Players have plans that it had ready, so
+// The first release's scheduler, which mustn't be changed. Players have plans that it had ready, so
 // today's is tested never to do worse.
 import ../course { Double }
 import ../steps { Step }

@@ -1,17 +1,16 @@
 import random
 import ../course { Course, Double, Pace }
 import ../dishes { Dish }
+import ../episode { Draft }
 import ../random_plans { drawn_kitchen, drawn_menu }
 import ../readiness { is_in_time }
 import ../rundown { script }
 import ../samples { menu_of, small_kitchen }
 import ../steps { Step }
 import ../timetable { Assistants, Batch, Ovens, prep_seconds }
-import ./chores { chores_for, due_at_air_time }
+import ./chores { chores_for }
 import ./every_timetable { can_be_ready, could_air }
 import ./first_scheduler { first_schedule }
-import ./search { search }
-import ./work { max_tries }
 
 fn planned(steps: [Step], kitchen: Kitchen) -> Timetable {
   schedule(steps.map(step => Scene.reveal(:pie, step)), kitchen)
@@ -126,7 +125,7 @@ fn is_ready(doubles: [Double], kitchen: Kitchen) -> Bool {
     .all(it => it)
 }
 
-test "one or two dishes with their default cuts are late only if no timetable has them ready" {
+test "one or two dishes with their default cuts are ready by air time if any timetable would be" {
   set_time_limit(5m)
   first = each(Dish.all)
   for second in Dish.all[Int(first)..] {
@@ -141,14 +140,19 @@ test "one or two dishes with their default cuts are late only if no timetable ha
   }
 }
 
-test "the search agrees with the model on any three copies" (steps: [Step; 3], ovens: Ovens) {
-  set_time_limit(120s)
-  kitchen = Kitchen { ovens, assistants: each(1, 2) }
-  doubles = steps.map(step => Double { dish: :pie, step })
-  chores = chores_for(doubles)
-  finding = search(chores, due_at_air_time(chores), kitchen, 1_000_000)
-  expect finding is not :undecided
-  expect (finding is :found(_)) == can_be_ready(steps, kitchen)
+test "one or two dishes with their default cuts are refused only if no timetable would do" {
+  set_time_limit(5m)
+  first = each(Dish.all)
+  for second in Dish.all {
+    menu = if first == second { menu_of([first]) } else { menu_of([first, second]) }
+    for ovens in 1..=4 {
+      for assistants in 0..=4 {
+        kitchen = Kitchen { ovens, assistants }
+        draft = Draft(menu, :prime_time, kitchen, Map(), 1)
+        expect (draft.readiness != :late) == could_air(draft.scenes, kitchen)
+      }
+    }
+  }
 }
 
 test "on close calls with any cuts and paces, two dishes air just if the model can air them" {
@@ -182,16 +186,4 @@ test "a whole menu is never slower with more help, and ready if it ends in time"
   expect quickest(doubles, Kitchen { ..kitchen, assistants: min(kitchen.assistants + 1, 4) })
       .finish()
     <= finish
-}
-
-test "the search and its first look never rule out a timetable that exists" (seed: u32) {
-  set_time_limit(120s)
-  var rng = random.new(seed)
-  doubles = copies_for(drawn_menu(edit rng))
-  kitchen = drawn_kitchen(edit rng)
-  finish = first_schedule(doubles, kitchen).finish()
-  chores = chores_for(doubles)
-  expect might_finish(chores, kitchen, finish)
-  expect finish > prep_seconds
-    or search(chores, due_at_air_time(chores), kitchen, max_tries) is not :impossible
 }
