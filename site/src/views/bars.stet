@@ -5,45 +5,66 @@ import widgets/floating
 import widgets/list_keys
 import ../rules/course { Scene }
 
-// `name` is unique on the page, and `spans` has the seconds at which each bar starts and ends.
-pub data Bars { name: HtmlName, spans: List<(Int, Int)> }
+// A bar stands for the seconds from `start` to `end`. Its `words` say what it is.
+pub data Bar { start: Int, end: Int, words: Text }
 
-// A bar for each scene, up to this second.
-pub fn Bars.for_scenes(name: HtmlName, scenes: [Scene], until: Int) -> Bars {
-  var spans = List<(Int, Int)>(), start = 0
-  for scene in scenes {
-    if start < until { spans.push((start, min(start + scene.seconds(), until))) }
+// A bar for each scene that has begun by this second. `words_for` is given the scene's index.
+pub fn scene_bars(scenes: [Scene], until: Int, words_for: fn(Size) -> Text) -> List<Bar> {
+  var bars = List<Bar>(), start = 0
+  for index, scene in scenes {
+    if start >= until { break }
+    bars.push(Bar { start, end: min(start + scene.seconds(), until), words: words_for(index) })
     start += scene.seconds()
   }
 
-  Bars { name, spans }
+  bars
 }
 
-pub fn Bars.id(self, index: Size) -> HtmlName { "{@name}-{index}" }
+// What every chart's row knows and does. The charts draw their bars with different tags, so each
+// passes its own keys and taps on to this. `name` is unique on the page.
+pub helper bar_row(name: HtmlName, bars: [Bar]) {
+  pub var tapped: Size? = none
 
-// `from` is the bar that has the focus, or none if the row has it.
-pub fn Bars.move_focus(self, from: Size?, event: KeyEvent) {
-  // The row hears its bars' keys too. Alt and an arrow is the browser's Back or Forward.
-  if not event.target_is_self or event.alt or event.meta { return }
-  move = list_keys.move_for(event.key, :row) else return
-  event.prevent_default()
-  if list_keys.item_after(move, from, @spans.size, :stop, _ => true) is some(to) {
-    Window.focus(@id(to))
+  pub fn id(index: Size) -> HtmlName { "{name}-{index}" }
+
+  // This is none for a bar that has since gone.
+  pub fn words(index: Size) -> Text? { bars.get(index)?.words }
+
+  // `from` is the bar that has the focus, or none if the row has it.
+  pub fn move_focus(from: Size?, event: KeyEvent) {
+    // The row hears its bars' keys too. Alt and an arrow is the browser's Back or Forward.
+    if not event.target_is_self or event.alt or event.meta { return }
+    move = list_keys.move_for(event.key, :row) else return
+    event.prevent_default()
+    if list_keys.item_after(move, from, bars.size, :stop, _ => true) is some(to) {
+      Window.focus(id(to))
+    }
+  }
+
+  // Takes a `pointerup` on the bar at `index`. A swipe has no such event.
+  pub fn tap(index: Size, event: PointerEvent) {
+    @tapped = if event.touch or event.pen { under_finger(bars, index, event) } else { none }
+  }
+
+  pub fn put_words_away() { @tapped = none }
+}
+
+// The browser may give a thin bar's tap to a wider neighbor, so this goes by where the finger was.
+fn under_finger(bars: [Bar], hit: Size, event: PointerEvent) -> Size {
+  second = F64(bars[hit].start) + F64(bars[hit].end - bars[hit].start) * event.x / event.width
+  bars.find_where(bar => F64(bar.start) <= second < F64(bar.end)) else hit
+}
+
+// Shows the words of whichever bar in the row has been tapped.
+pub view TappedBar(row: bar_row, side: floating.Side = :bottom) {
+  if row.tapped is some(index) and row.words(index) is some(words) {
+    <Tip bar={row.id(index)} words={words} side={side} on.leave={row.put_words_away()}/>
   }
 }
 
-// Which bar was tapped, given a `pointerup` on the one at `index`. A swipe has no such event. The
-// browser may give a thin bar's tap to a wider neighbor, so this goes by where the finger was.
-pub fn Bars.tapped(self, index: Size, event: PointerEvent) -> Size? {
-  if not event.touch and not event.pen { return none }
-  (from, to) = @spans[index]
-  second = F64(from) + F64(to - from) * event.x / event.width
-  @spans.find_where(((start, end)) => F64(start) <= second < F64(end)) else index
-}
-
-// The tooltip of a bar that's been tapped, which widgets/tooltips doesn't show. A tap on the words
-// puts them away only once it's over, so that it can't press a button that they cover.
-pub view TappedBar(bar: HtmlName, words: Str, side: floating.Side = :bottom, on.leave) {
+// A tooltip for a finger, which widgets/tooltips ignores. A tap on the words puts them away only
+// once it's over, so that it can't press a button that they cover.
+view Tip(bar: HtmlName, words: Str, side: floating.Side, on.leave) {
   task leave_at_a_press {
     await Window.wait_for_press_outside("#tapped-bar")
     await on.leave()

@@ -5,7 +5,7 @@ import ../format
 import ../game
 import ../rules/bill { worth_of_copy }
 import ../rules/dishes { Base, Dish }
-import ./recipe { Stars }
+import ./stars { Stars }
 
 pub view Cookbook(on.choose: Dish, on.close) {
   <dialog.Dialog class="cookbook" aria-label="Cookbook" on.close={on.close()}>

@@ -51,12 +51,10 @@ ol li:focus-visible { z-index: 1; outline: 2px solid var(--cream) }
 .doubtful { color: var(--mustard) }
 .failing { color: #ff8d78 }
 
-.legend { display: flex; flex-wrap: wrap; gap: 0 0.8rem; font-size: 0.74rem }
-.desk .legend { flex: 1 1 0; justify-content: center }
-.legend i { display: inline-block; width: 0.65rem; height: 0.65rem; margin-right: 0.3rem; border-radius: 2px }
+.desk :global(.legend) { flex: 1 1 0; justify-content: center }
 
 @media (max-width: 1200px) {
-  .desk .legend { display: none }
+  .desk :global(.legend) { display: none }
 }
 
 @media (max-width: 1050px) {
@@ -90,5 +88,4 @@ ol li:focus-visible { z-index: 1; outline: 2px solid var(--cream) }
   .names span { padding-left: 1px; border-left: 2px solid }
   ol { forced-color-adjust: none; background: var(--night) }
   ol:focus-visible { outline-color: Highlight }
-  .legend i { forced-color-adjust: none; outline: 1px solid CanvasText }
 }

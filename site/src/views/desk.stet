@@ -1,14 +1,15 @@
 // The desk along the bottom of the planner, which shows the running order against the slot.
 import icons { Icon }
 import ../art/plates { DishPicture }
-import ../captions { Mood, caption, mood }
+import ../captions { caption, mood }
 import ../format
 import ../game
 import ../rules/appeal { appeals }
 import ../rules/course { Scene, titles_seconds }
 import ../rules/dishes { Dish }
 import ../rules/rundown { dishes_served, wrapped_up }
-import ./bars { Bars, TappedBar }
+import ./bars { TappedBar, bar_row, scene_bars }
+import ./legend { Legend }
 
 pub view Desk() {
   <section class="desk" aria-label="Running order">
@@ -46,14 +47,6 @@ view Checks() {
   </dl>
 }
 
-pub view Legend() {
-  <p class="legend">
-    for it in Mood.all {
-      <span><i style.background-color={it.color}></i>{it.label}</span>
-    }
-  </p>
-}
-
 // The dish that begins with this scene, if any.
 fn begun(scenes: [Scene], index: Size) -> Dish? {
   dish = scenes[index].dish()
@@ -67,37 +60,36 @@ fn describe(scenes: [Scene], index: Size) -> Text {
 
 // A bar's width is its scene's length, and its height is how good the scene is to watch.
 view RunningOrder() {
-  var tapped: Size? = none
   live slot = game.draft.slot
   live scenes = wrapped_up(game.draft.scenes, @slot)
   live scores = appeals(@scenes, game.current.stale())
-  live total = F64(@scenes.sum(scene => scene.seconds()))
-  live bars = Bars.for_scenes("order", @scenes, @scenes.sum(scene => scene.seconds()))
+  live seconds = @scenes.sum(scene => scene.seconds())
+  live total = F64(@seconds)
+  live bars = scene_bars(@scenes, @seconds, index => describe(@scenes, index))
+  live row = bar_row("order", @bars)
 
   <div class="order">
     <DishNames scenes={@scenes} total={@total}/>
-    <ol id="order" tabindex="0" aria-label="Scenes" on.keydown={@bars.move_focus(none, event)}>
-      for index, scene in @scenes key index {
-        words = describe(@scenes, index)
+    <ol id="order" tabindex="0" aria-label="Scenes" on.keydown={@row.move_focus(none, event)}>
+      for index, bar in @bars key index {
+        scene = @scenes[index]
         <li
-          id={@bars.id(index)}
+          id={@row.id(index)}
           tabindex="-1"
           class.waiting={scene.is_waiting()}
           class.begins={begun(@scenes, index) is not none}
-          data-tip={words}
+          data-tip={bar.words}
           style.width="{100.0 * F64(scene.seconds()) / @total}%"
           style.height="{min(22 + @scores[index] * 3 / 10, 100)}%"
           style.background-color={mood(scene, @scores[index]).color}
-          on.keydown={@bars.move_focus(index, event)}
-          on.pointerup={@tapped = @bars.tapped(index, event)}
+          on.keydown={@row.move_focus(index, event)}
+          on.pointerup={@row.tap(index, event)}
         >
-          <span class="sr-only">{words}</span>
+          <span class="sr-only">{bar.words}</span>
         </li>
       }
     </ol>
-    if @tapped is some(index) and index < @scenes.size {
-      <TappedBar bar={@bars.id(index)} words={describe(@scenes, index)} on.leave={@tapped = none}/>
-    }
+    <TappedBar row={@row}/>
     <p class="slot" style.width="{100.0 * F64(@slot.seconds) / @total}%">
       "Your slot, {format.clock(@slot.seconds)}"
     </p>

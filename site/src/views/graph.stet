@@ -4,8 +4,9 @@ import ../format
 import ../rules/appeal { appeals }
 import ../rules/audience { rating }
 import ../rules/series { Broadcast }
-import ./bars { Bars, TappedBar }
-import ./desk { Legend }
+import ../rules/slots { Slot }
+import ./bars { TappedBar, bar_row, scene_bars }
+import ./legend { Legend }
 
 const width = 480.0
 const height = 240.0
@@ -23,8 +24,12 @@ fn Scale.points(self, curve: [Size], from: Int, to: Int) -> Text {
   seconds.map(second => "{@x(second).to_fixed(1)},{@y(curve[second]).to_fixed(1)}").join(" ")
 }
 
+// The outline of what's under that part of the curve.
+fn Scale.area(self, curve: [Size], from: Int, to: Int) -> Text {
+  "{@x(from)},{height} {@points(curve, from, to)} {@x(to)},{height}"
+}
+
 pub view Graph(broadcast: Broadcast, curve: [Size], now: Size) {
-  var tapped: Size? = none
   live rundown = broadcast.episode.rundown
   live slot = @rundown.slot
   live scores = appeals(@rundown.scenes, broadcast.stale)
@@ -34,7 +39,8 @@ pub view Graph(broadcast: Broadcast, curve: [Size], now: Size) {
     viewers: max(broadcast.opening_audience() * 2, @peak),
   }
 
-  live bars = Bars.for_scenes("scene", @rundown.scenes, now)
+  live bars = scene_bars(@rundown.scenes, now, index => caption(@rundown.scenes[index]))
+  live row = bar_row("scene", @bars)
 
   <svg
     class="graph"
@@ -42,39 +48,31 @@ pub view Graph(broadcast: Broadcast, curve: [Size], now: Size) {
     role="group"
     aria-label="Audience graph, peaking at {format.viewers(@peak)}"
     tabindex="0"
-    on.keydown={@bars.move_focus(none, event)}
+    on.keydown={@row.move_focus(none, event)}
   >
     <Axes scale={@scale} step={@slot.lead_in / 2}/>
-    for index, (start, end) in @bars.spans key index {
-      scene = @rundown.scenes[index]
+    for index, bar in @bars key index {
       <polygon
-        id={@bars.id(index)}
+        id={@row.id(index)}
         tabindex="-1"
         role="img"
-        aria-label={caption(scene)}
-        data-tip={caption(scene)}
-        points="{@scale.x(start)},{height} {@scale.points(curve, start, end)} {@scale.x(end)},{height}"
-        fill={mood(scene, @scores[index]).color}
-        on.keydown={@bars.move_focus(index, event)}
-        on.pointerup={@tapped = @bars.tapped(index, event)}
+        aria-label={bar.words}
+        data-tip={bar.words}
+        points={@scale.area(curve, bar.start, bar.end)}
+        fill={mood(@rundown.scenes[index], @scores[index]).color}
+        on.keydown={@row.move_focus(index, event)}
+        on.pointerup={@row.tap(index, event)}
       />
     }
     <polyline class="trace" points={@scale.points(curve, 0, now)}/>
-    if @slot.next() is some(next) {
-      <path class="target" d="M0 {@scale.y(next.earned_at)}H{width}"/>
-      if broadcast.commission is none {
-        <text class="goal" x="4" y={@scale.y(next.earned_at) - 6.0}>"Target average"</text>
+    <NextSlot scale={@scale} slot={@slot} is_crowded={broadcast.commission is not none}>
+      if broadcast.target() is some(target) {
+        <Race scale={@scale} target={target} average={rating(curve[..now + 1])}/>
       }
-    }
-    if broadcast.target() is some(target) {
-      <Race scale={@scale} target={target} average={rating(curve[..now + 1])}/>
-      if @slot.next() is some(next) { <NextSlot scale={@scale} viewers={next.earned_at}/> }
-    }
+    </NextSlot>
     <circle cx={@scale.x(now)} cy={@scale.y(curve[now])} r="5"/>
   </svg>
-  if @tapped is some(index) and @rundown.scenes.get(index) is some(scene) {
-    <TappedBar bar={@bars.id(index)} words={caption(scene)} on.leave={@tapped = none}/>
-  }
+  <TappedBar row={@row}/>
   <Legend/>
 }
 
@@ -86,14 +84,26 @@ view Race(scale: Scale, target: Int, average: Int) {
   <Level name="rosette" scale={scale} label="Rosette at" viewers={target} is_above={not @is_ahead}/>
 }
 
-// The rosette's line and the average's can be on either side of the next slot's, and leave no room
-// for words. So its label keeps to the top of the graph, and points down to it.
-view NextSlot(scale: Scale, viewers: Int) {
-  <g class="next-slot">
-    <path d="M18 4H10V{scale.y(viewers)}"/>
-    <circle cx="10" cy={scale.y(viewers)} r="3"/>
-    <text class="goal" x="22" y="8">"Next slot at {format.viewers(viewers)}"</text>
-  </g>
+// The dashed line at the rating that earns the slot after this one, if there is one. The children
+// are drawn over the line and under its label. A commission's lines can be on either side and leave
+// no room for words, so in a crowded graph the label keeps to the top, and points down to the line.
+view NextSlot(scale: Scale, slot: Slot, is_crowded: Bool, children: view()) {
+  if slot.next() is some(next) {
+    y = scale.y(next.earned_at)
+    <path class="target" d="M0 {y}H{width}"/>
+    children()
+    if is_crowded {
+      <g class="next-slot">
+        <path d="M18 4H10V{y}"/>
+        <circle cx="10" cy={y} r="3"/>
+        <text class="goal" x="22" y="8">"Next slot at {format.viewers(next.earned_at)}"</text>
+      </g>
+    } else {
+      <text class="goal" x="4" y={y - 6.0}>"Target average"</text>
+    }
+  } else {
+    children()
+  }
 }
 
 view Level(name: Literal, scale: Scale, label: Str, viewers: Int, is_above: Bool) {

@@ -4,7 +4,7 @@ import ../rules/episode { Draft }
 import ../rules/readiness { Readiness }
 import ../rules/steps { Station }
 import ../rules/timetable { Job, prep_seconds }
-import ./bars { Bars, TappedBar }
+import ./bars { Bar, TappedBar, bar_row }
 
 // One row of the chart. `name` is unique on the page.
 data Lane { key name: HtmlName, label: Text, jobs: List<(Job, Readiness)> }
@@ -64,8 +64,13 @@ fn describe(job: Job, readiness: Readiness) -> Text {
 }
 
 view LaneRow(lane: Lane, length: Int) {
-  var tapped: Size? = none
-  live bars = Bars { name: lane.name, spans: lane.jobs.map(((job, _)) => (job.start, job.end())) }
+  live bars = lane.jobs.map(((job, readiness)) => Bar {
+    start: job.start,
+    end: job.end(),
+    words: describe(job, readiness),
+  })
+
+  live row = bar_row(lane.name, @bars)
 
   <span class="who">{lane.label}</span>
   <div
@@ -73,13 +78,13 @@ view LaneRow(lane: Lane, length: Int) {
     role="group"
     aria-label={lane.label}
     tabindex={if lane.jobs.is_empty() { -1 } else { 0 }}
-    on.keydown={@bars.move_focus(none, event)}
+    on.keydown={@row.move_focus(none, event)}
   >
     for index, (job, readiness) in lane.jobs key index {
       width = percent(job.batch.seconds(), length)
-      words = describe(job, readiness)
+      words = @bars[index].words
       <div
-        id={@bars.id(index)}
+        id={@row.id(index)}
         tabindex="-1"
         class="job {job.station().name}-job"
         class.late={readiness == :late}
@@ -89,8 +94,8 @@ view LaneRow(lane: Lane, length: Int) {
         data-tip={words}
         style.left="{percent(job.start, length)}%"
         style.width="{width}%"
-        on.keydown={@bars.move_focus(index, event)}
-        on.pointerup={@tapped = @bars.tapped(index, event)}
+        on.keydown={@row.move_focus(index, event)}
+        on.pointerup={@row.tap(index, event)}
       >
         if width >= 8.0 { {job.batch.step.label} }
       </div>
@@ -98,12 +103,5 @@ view LaneRow(lane: Lane, length: Int) {
   </div>
 
   // The words go above the row, where they don't cover the rows that are still to be read.
-  if @tapped is some(index) and lane.jobs.get(index) is some((job, readiness)) {
-    <TappedBar
-      bar={@bars.id(index)}
-      words={describe(job, readiness)}
-      side={:top}
-      on.leave={@tapped = none}
-    />
-  }
+  <TappedBar row={@row} side={:top}/>
 }

@@ -42,9 +42,6 @@ header { display: flex; flex-wrap: wrap; align-items: baseline; justify-content:
 .cut b { color: var(--ink) }
 .wait:not(.skipped) :is(small, .length) { color: var(--tomato) }
 
-.stars { color: #c9780a; letter-spacing: 1px; white-space: nowrap }
-.stars i { color: #33211a24; font-style: normal }
-
 .pace { display: flex; align-items: center }
 .length { min-width: 2.9rem; font-weight: 700; font-variant-numeric: tabular-nums; line-height: 1.05; text-align: center }
 .length small { display: block; color: var(--faded); font-size: 0.62rem; font-weight: 400 }
@@ -86,7 +83,6 @@ header { display: flex; flex-wrap: wrap; align-items: baseline; justify-content:
 }
 
 @media (forced-colors: active) {
-  .stars i { visibility: hidden }
   .cut { border: 0; border-radius: 8px }
   .skipped .length { forced-color-adjust: none; color: HighlightText }
   .step::after { forced-color-adjust: none; border-top-color: CanvasText }

@@ -7,6 +7,7 @@ import ../rules/bill { worth_of_copy }
 import ../rules/course { Course, Double, Pace, Scene }
 import ../rules/dishes { serving_seconds }
 import ../rules/steps { Step }
+import ./stars { Stars }
 
 pub view Recipe(course: Course) {
   live seen = percent_seen(course.dish, scenes_before(:serve(course.dish)))
@@ -85,12 +86,6 @@ view StepCard(course: Course, step: Step) {
       <span class="length">{format.clock(step.seconds)}</span>
     }
   </div>
-}
-
-pub view Stars(count: Int) {
-  <span class="stars" role="img" aria-label="{count} of 5 stars">
-    {"★".repeat(count)}<i>{"★".repeat(5 - count)}</i>
-  </span>
 }
 
 view PaceControl(course: Course, step: Step) {
