@@ -9,6 +9,7 @@ import ./timetable { Kitchen, Ovens }
 pub const oven_price = 4000
 pub const assistant_wage = 1200
 
+pub type Pence = u32
 pub type Larder = Map<Ingredient, Size>
 
 pub spec fn stock(larder: Larder, ingredient: Ingredient) -> Int { larder.get(ingredient) else 0 }

@@ -1,7 +1,7 @@
+import ./broadcast { channel_fee }
 import ./course { Course }
 import ./rundown { script }
 import ./samples { menu_of, small_kitchen }
-import ./series { channel_fee }
 
 fn pie_bill(larder: Larder) -> Bill { Bill(script(menu_of([:pie])), small_kitchen, larder, 1) }
 

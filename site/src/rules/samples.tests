@@ -1,9 +1,10 @@
 // The kitchens, menus and series that tests begin from.
 import json
+import ./aired { Aired }
 import ./commissions { Commission, advance_for }
 import ./course { Course }
 import ./dishes { Dish }
-import ./series { Aired, Phase, Series, starting_cash }
+import ./series { Phase, Series, starting_cash }
 import ./slots { Slot }
 import ./timetable { Assistants, Kitchen, Ovens }
 

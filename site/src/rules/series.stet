@@ -1,14 +1,15 @@
 // A whole game: a series of episodes, each of which is planned, paid for, broadcast and reviewed.
 import json { Json }
-import ./audience { audience, close_up_seconds, lost_by_waiting, max_close_ups, rating }
-import ./bill { Larder, is_leftover, leftovers_add_up, oven_price, stock }
+import ./aired { Aired, best_rating, ends_with_rosette }
+import ./bill { Larder, Pence, is_leftover, leftovers_add_up, oven_price, stock }
+import ./broadcast { Broadcast, channel_fee }
 import ./commissions { Commission, advance_for }
 import ./course { Course }
 import ./deck { after_offering, offers, only_the_taken_one_leaves, shuffled }
 import ./dishes { Dish }
 import ./episode { Draft, Episode, Refusal }
 import ./plan { Change, Plan }
-import ./rundown { dishes_served, doubles_for, planned_script }
+import ./rundown { planned_script }
 import ./slots { Slot }
 import ./sponsors { Sponsor }
 import ./timetable { Ovens }
@@ -16,84 +17,8 @@ import ./timetable { Ovens }
 pub const episodes_in_series = 8
 pub const starting_cash = 8000
 
-// The channel pays this for an episode, however it goes.
-pub const channel_fee = 3500
-
-pub type Pence = u32
-
-// `stale` has the dishes of the episode before.
-pub type Broadcast {
-  pub readonly episode: Episode,
-  pub readonly paid: Pence,
-  pub readonly sponsor: Sponsor?,
-  pub readonly stale: List<Dish>,
-  pub readonly close_ups: List<Size> = [],
-  pub readonly commission: Commission? = none,
-  pub readonly is_trailed: Bool = false,
-}
-  // The whole bill has been paid, even if the broadcast was read from a save.
-  claim @paid == @episode.bill.amount_due()
-  // A commission is only ever paid for a broadcast that meets its terms.
-  claim if @commission is some(commission) {
-    commission.is_met(@episode.rundown.scenes, @episode.rundown.slot, @paid)
-  }
-
-pub Broadcast is Json
-
-// This is the curve that's drawn and rated.
-pub fn Broadcast.audience(self) -> List<Size> {
-  claim result.size == @episode.rundown.slot.seconds + 1
-  claim result[0] * 10 == @episode.rundown.slot.lead_in * (if @is_trailed { 11 } else { 10 })
-  claim every second in 0..@episode.rundown.slot.seconds {
-    if @episode.rundown.scene_at(second).is_waiting() {
-      result[second + 1] < result[second] or result[second + 1] == 0
-    }
-  }
-
-  claim every second in 0..@episode.rundown.slot.seconds {
-    result[second] - result[second + 1] <= lost_by_waiting(result[second], @close_ups, second)
-  }
-
-  audience(@episode.rundown, @stale, @close_ups, @is_trailed)
-}
-
-pub fn Broadcast.opening_audience(self) -> Size {
-  @episode.rundown.slot.opening_audience(@is_trailed)
-}
-
-pub fn Broadcast.target(self) -> Int? {
-  @commission.map(it => it.target(@episode.rundown.slot, @is_trailed))
-}
-
-pub fn Broadcast.sponsorship(self) -> Int { @sponsor?.pays_for(@episode.rundown.scenes) else 0 }
-
-pub fn Broadcast.can_close_up(self, second: Size) -> Bool {
-  @close_ups.size < max_close_ups
-    and second < @episode.rundown.slot.seconds
-    and @close_ups.all(start => start + close_up_seconds <= second)
-}
-
-// The record of an episode that has gone out. `earned` leaves out its commission's advance.
-pub data Aired is Json {
-  slot: Slot,
-  dishes: List<Dish>,
-  copies: Size,
-  rating: Size,
-  spent: Pence,
-  earned: Pence,
-  commission: Commission? = none,
-  is_trailed: Bool = false,
-}
-
-pub fn Aired.has_rosette(self) -> Bool {
-  @commission is some(commission) and @rating >= commission.target(@slot, @is_trailed)
-}
-
-pub type Phase = planning | on_air(Broadcast) | reviewing(Broadcast) | finished
-
-pub Phase is Json
-
-// `taken` is the commission that the episode being planned has taken, if any.
+// `taken` is the commission that the episode being planned has taken, if any. The claims' longer
+// conditions are spelled out at the end of this file.
 pub type Series {
   pub readonly cash: Pence,
   pub readonly ovens: Ovens,
@@ -105,88 +30,43 @@ pub type Series {
   pub readonly taken: Commission? = none,
   pub readonly phase: Phase,
 }
+  // The episodes. The record changes only as a broadcast ends, and what's on air can't be swapped.
   claim @history.size <= episodes_in_series
   claim if @phase is :planning | :on_air(_) { @history.size < episodes_in_series }
-  // Every penny is accounted for, and whatever is on air has already been paid for.
-  claim @cash + paid_for(@phase) - advance_for(commission_on_air(@phase))
-    == starting_cash
-      + @history.sum(aired => Int(aired.earned) + advance_for(aired.commission) - aired.spent)
-  // A commission is in the deck, on air or in the record, and just once, so it pays once at most.
-  claim every commission in Commission.all {
-    @deck.count(it => it == commission)
-        + (if commission_on_air(@phase) == commission { 1 } else { 0 })
-        + @history.count(aired => aired.commission == commission)
-      == 1
-  }
+  claim every method except [wrap] { @history == old @history }
+  claim every method except [go_on_air, wrap] { airs_the_same(@phase, old @phase) }
+
+  // The money. Planning costs nothing.
+  claim books_balance(@cash, @history, @phase)
   claim if @phase is :reviewing(broadcast) { @history.last()?.spent == broadcast.paid }
-  // Only a commission that's on offer can be taken, so each episode begins with none.
-  claim if @taken is some(taken) {
-    @phase is :planning
-      and not @history.is_empty()
-      and offers(@deck, Slot.earned_by(best_rating(@history))).has(taken)
-  }
-  // A broadcast is trailed just when the one before it won a rosette.
-  claim if @phase is :on_air(broadcast) { broadcast.is_trailed == ends_with_rosette(@history) }
-  // The show begins with one oven and a bare larder, which only ever holds leftovers. That limits
-  // what an edited save can pretend to have had, to get out of a bill.
+  claim every method except [go_on_air, wrap] { @cash == old @cash }
+
+  // The larder and the ovens, which only going on air changes.
   claim if @history.is_empty() { starts_bare(@phase, @larder, @ovens) }
   claim every ingredient, amount in @larder { is_leftover(ingredient, amount) }
-  claim if @phase is :on_air(broadcast) | :reviewing(broadcast) {
-    broadcast.episode.bill.leaves(@larder, @ovens)
-  }
-  // Slots and sponsors' offers are never taken away, however badly an episode goes.
-  claim every method { Int(@slot()) >= Int((old self).slot()) }
-  claim every method {
-    every sponsor: Sponsor {
-      if (old self).has_offer(sponsor) { @has_offer(sponsor) }
-    }
-  }
-  // Only the player ends a sponsorship.
-  claim every method except [sign] { @sponsor == old @sponsor }
-  // Planning costs nothing: only going on air uses the larder or buys an oven.
+  claim is_as_the_bill_left_it(@phase, @larder, @ovens)
   claim every method except [go_on_air] { identical(@larder, old @larder) and @ovens == old @ovens }
-  claim every method except [go_on_air, wrap] { @cash == old @cash }
-  // Nothing else begins a broadcast, cuts one short, or swaps its episode for another.
-  claim every method except [go_on_air, wrap] {
-    episode_on_air(@phase) == episode_on_air(old @phase)
-  }
-  // Nor does anything else change who sponsors it.
-  claim every method except [go_on_air, wrap] {
-    sponsor_on_air(@phase) == sponsor_on_air(old @phase)
-  }
-  // Replanning never changes the offers, and only going on air moves the deck.
+
+  // Commissions. Only the player takes one, and replanning never changes which are on offer.
+  claim has_each_commission_once(@deck, @history, @phase)
+  claim if @taken is some(taken) { is_on_offer(taken, @deck, @history, @phase) }
+  claim if @phase is :on_air(broadcast) { broadcast.is_trailed == ends_with_rosette(@history) }
+  claim every method except [take_commission, go_on_air] { @taken == old @taken }
+  claim every method except [go_on_air] { @deck == old @deck }
   claim every method except [go_on_air, move_on] {
     @commissions_offered() == (old self).commissions_offered()
   }
-  claim every method except [go_on_air] { @deck == old @deck }
-  // Only the player takes a commission or gives it back.
-  claim every method except [take_commission, go_on_air] { @taken == old @taken }
-  // The record changes only as a broadcast ends.
-  claim every method except [wrap] { @history == old @history }
+
+  // Slots and sponsors are never taken away, and only the player ends a sponsorship.
+  claim every method { Int(@slot()) >= Int((old self).slot()) }
+  claim every method { @keeps_sponsors_offers(old self) }
+  claim every method except [sign] { @sponsor == old @sponsor }
 
 pub Series is Json
 
-fn paid_for(phase: Phase) -> Int {
-  if phase is :on_air(broadcast) { broadcast.paid } else { 0 }
-}
+pub type Phase = planning | on_air(Broadcast) | reviewing(Broadcast) | finished
 
-spec fn commission_on_air(phase: Phase) -> Commission? {
-  if phase is :on_air(broadcast) { broadcast.commission } else { none }
-}
-
-spec fn episode_on_air(phase: Phase) -> Episode? {
-  if phase is :on_air(broadcast) { broadcast.episode } else { none }
-}
-
-spec fn sponsor_on_air(phase: Phase) -> Sponsor? {
-  if phase is :on_air(broadcast) { broadcast.sponsor } else { none }
-}
-
-spec fn starts_bare(phase: Phase, larder: Larder, ovens: Ovens) -> Bool {
-  :on_air(broadcast) = phase else return ovens == 1 and larder.size == 0
-  bill = broadcast.episode.bill
-  bill.ovens_owned == 1 and every line in bill.purchases { line.in_larder == 0 }
-}
+pub Phase is Json
 
 // The first episode begins with the whole six-hour pie, for the player to cut down.
 pub fn Series.new() -> Series {
@@ -209,8 +89,6 @@ pub fn Series.best_rating(self) -> Int {
   best_rating(@history)
 }
 
-fn best_rating(history: [Aired]) -> Int { history.map(aired => aired.rating).max() else 0 }
-
 // Whether any episode so far has had this many viewers.
 spec fn Series.has_reached(self, viewers: Int) -> Bool {
   viewers <= 0 or any aired in @history { aired.rating >= viewers }
@@ -227,10 +105,6 @@ pub fn Series.stale(self) -> List<Dish> { @history.last()?.dishes else [] }
 
 // Whether the next episode to go out is trailed.
 pub fn Series.is_trailed(self) -> Bool { ends_with_rosette(@history) }
-
-fn ends_with_rosette(history: [Aired]) -> Bool {
-  history.last() is some(latest) and latest.has_rosette()
-}
 
 pub fn Series.draft(self) -> Draft { Draft(@plan.menu, @slot(), @plan.kitchen, @larder, @ovens) }
 
@@ -255,8 +129,8 @@ pub fn Series.new_offers(self) -> List<Sponsor> {
 
 // A sponsor stays for later episodes, until it's changed.
 pub fn Series.sign(edit self, sponsor: Sponsor?) {
-  spec is_on_offer = if sponsor is some(wanted) { (old self).has_offer(wanted) } else { true }
-  claim @sponsor == if old @phase is :planning and is_on_offer { sponsor } else { old @sponsor }
+  spec is_allowed = if sponsor is some(wanted) { (old self).has_offer(wanted) } else { true }
+  claim @sponsor == if old @phase is :planning and is_allowed { sponsor } else { old @sponsor }
 
   if sponsor is some(wanted) and not @has_offer(wanted) { return }
   if @phase is :planning { @sponsor = sponsor }
@@ -344,9 +218,8 @@ pub fn Series.go_on_air(edit self) fails Refusal {
   if @taken is some(taken) and not episode.meets(taken) { fail Refusal.terms_not_met }
   if episode.bill.total() > @budget() { fail Refusal.too_dear }
   prove every line in episode.bill.purchases { is_leftover(line.ingredient, line.in_larder) }
-  (paid, stale) = (u32(episode.bill.total()), @stale())
-  (commission, is_trailed) = (@taken, @is_trailed())
-  left = u32(@budget() - paid)
+  (stale, commission, is_trailed) = (@stale(), @taken, @is_trailed())
+  left = u32(@budget() - episode.bill.total())
 
   // The deck moves on now, since the broadcast may earn a slot that would have had other offers.
   proof only_the_taken_one_leaves(@deck, offered, commission)
@@ -356,17 +229,12 @@ pub fn Series.go_on_air(edit self) fails Refusal {
   @ovens = max(@ovens, episode.bill.kitchen.ovens)
   @larder = episode.bill.larder_afterward()
   proof leftovers_add_up(episode.bill, old @larder, episode.rundown.scenes, @larder)
-  @phase = :on_air(Broadcast { episode, paid, sponsor: @sponsor, stale, commission, is_trailed })
+  @phase = :on_air(Broadcast(episode, @sponsor, stale, commission, is_trailed))
 }
 
 pub fn Series.call_close_up(edit self, second: Size) {
-  if edit @phase is :on_air(broadcast) and broadcast.can_close_up(second) {
-    broadcast.close_ups.push(second)
-  }
+  if edit @phase is :on_air(broadcast) { broadcast.call_close_up(second) }
 }
-
-// What the advertisers pay for an audience, on top of the channel's fee.
-pub fn advertising(viewers: Size) -> Int { viewers / 1000 * 12 }
 
 // Ends the broadcast, and collects what it earned.
 pub fn Series.wrap(edit self) {
@@ -399,21 +267,6 @@ pub fn Series.wrap(edit self) {
   @phase = :reviewing(broadcast)
 }
 
-fn Broadcast.record(self) -> Aired {
-  (slot, scenes) = (@episode.rundown.slot, @episode.rundown.scenes)
-  viewers = rating(@audience())
-  Aired {
-    slot,
-    dishes: dishes_served(scenes),
-    copies: doubles_for(scenes).size,
-    rating: viewers,
-    spent: @paid,
-    earned: u32(channel_fee + advertising(viewers) + @sponsorship()),
-    commission: @commission,
-    is_trailed: @is_trailed,
-  }
-}
-
 // Leaves the review, for the next episode or the end of the series.
 pub fn Series.move_on(edit self) {
   // The player gets every episode of the series, and no more.
@@ -431,4 +284,67 @@ pub fn Series.move_on(edit self) {
   @plan.dropped = []
   @plan.kitchen.ovens = @ovens
   @phase = if @history.size < episodes_in_series { :planning } else { :finished }
+}
+
+// The rest of this file is the conditions that the claims on Series name.
+
+spec fn on_air(phase: Phase) -> Broadcast? {
+  if phase is :on_air(broadcast) { broadcast } else { none }
+}
+
+// Both have the same episode on air, for the same sponsor, or neither has any.
+spec fn airs_the_same(phase: Phase, before: Phase) -> Bool {
+  on_air(phase)?.episode == on_air(before)?.episode
+    and on_air(phase)?.sponsor == on_air(before)?.sponsor
+}
+
+// Every penny is accounted for, and whatever is on air has already been paid for.
+spec fn books_balance(cash: Pence, history: [Aired], phase: Phase) -> Bool {
+  cash + Int(on_air(phase)?.paid else 0) - advance_for(on_air(phase)?.commission)
+    == starting_cash
+      + history.sum(aired => Int(aired.earned) + advance_for(aired.commission) - aired.spent)
+}
+
+// The show begins with one oven and a bare larder. That limits what an edited save can pretend to
+// have had, to get out of a bill.
+spec fn starts_bare(phase: Phase, larder: Larder, ovens: Ovens) -> Bool {
+  :on_air(broadcast) = phase else return ovens == 1 and larder.size == 0
+  bill = broadcast.episode.bill
+  bill.ovens_owned == 1 and every line in bill.purchases { line.in_larder == 0 }
+}
+
+spec fn is_as_the_bill_left_it(phase: Phase, larder: Larder, ovens: Ovens) -> Bool {
+  if phase is :on_air(broadcast) | :reviewing(broadcast) {
+    broadcast.episode.bill.leaves(larder, ovens)
+  } else {
+    true
+  }
+}
+
+// A commission is in the deck, on air or in the record, and just once, so it pays once at most.
+spec fn has_each_commission_once(deck: [Commission], history: [Aired], phase: Phase) -> Bool {
+  every commission in Commission.all {
+    deck.count(it => it == commission)
+        + (if on_air(phase)?.commission == commission { 1 } else { 0 })
+        + history.count(aired => aired.commission == commission)
+      == 1
+  }
+}
+
+// Nothing is on offer outside the planner, so each episode begins with no commission taken.
+spec fn is_on_offer(
+  commission: Commission,
+  deck: [Commission],
+  history: [Aired],
+  phase: Phase,
+) -> Bool {
+  phase is :planning
+    and not history.is_empty()
+    and offers(deck, Slot.earned_by(best_rating(history))).has(commission)
+}
+
+spec fn Series.keeps_sponsors_offers(self, before: Series) -> Bool {
+  every sponsor: Sponsor {
+    if before.has_offer(sponsor) { @has_offer(sponsor) }
+  }
 }

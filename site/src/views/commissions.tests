@@ -2,9 +2,10 @@ import test_tabs { BrowserTab, css, open_tab }
 import ../playing {
   add_dish, air_at_once, go_on_air, new_game, resume, skip_the_pies_waits, text_of,
 }
+import ../rules/aired { Aired }
 import ../rules/commissions { Commission }
 import ../rules/samples { commissioned, second_episode, series_after, with_on_top }
-import ../rules/series { Aired, Series }
+import ../rules/series { Series }
 
 with test_tabs
 

@@ -8,9 +8,9 @@ import ../format
 import ../game
 import ../patter { patter }
 import ../rules/audience { close_up_seconds, is_close_up, max_close_ups, rating }
+import ../rules/broadcast { Broadcast }
 import ../rules/course { Scene }
 import ../rules/rundown { dishes_served, start_of }
-import ../rules/series { Broadcast }
 import ./graph { Graph }
 
 const fast_forward = 3.0

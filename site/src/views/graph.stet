@@ -3,7 +3,7 @@ import ../captions { caption, mood }
 import ../format
 import ../rules/appeal { appeals }
 import ../rules/audience { rating }
-import ../rules/series { Broadcast }
+import ../rules/broadcast { Broadcast }
 import ../rules/slots { Slot }
 import ./bars { TappedBar, bar_row, scene_bars }
 import ./legend { Legend }

@@ -1,9 +1,10 @@
 import json
 import test_tabs { css, open_tab, role }
 import ../playing { add_dish, air_at_once, new_game, resume, skip_the_pies_waits, text_of }
+import ../rules/aired { Aired }
 import ../rules/commissions { Commission }
 import ../rules/samples { commissioned, series_after }
-import ../rules/series { Aired, Series }
+import ../rules/series { Series }
 
 with test_tabs
 

@@ -1,12 +1,14 @@
 // The morning after a broadcast: the rating, the money, and anything that's been earned.
+import ../art/plates { DishPicture }
+import ../art/rosette { Rosette }
 import ../format
 import ../game
 import ../letters { postbag }
-import ../rules/series { Aired, Broadcast, advertising, channel_fee, episodes_in_series }
+import ../rules/aired { Aired }
+import ../rules/broadcast { Broadcast, advertising, channel_fee }
 import ../rules/commissions { Commission, advance_for }
 import ../rules/dishes { Dish }
-import ../art/plates { DishPicture }
-import ../art/rosette { Rosette }
+import ../rules/series { episodes_in_series }
 import ./graph { Graph }
 import ./ledger { Entry, Ledger }
 
