@@ -6,7 +6,7 @@ import /site/src/rules/floor_manager/scheduler { schedule }
 import /site/src/rules/floor_manager/search { search }
 import /site/src/rules/random_plans { drawn_kitchen, drawn_menu }
 import /site/src/rules/readiness { Readiness }
-import /site/src/rules/rundown { doubles_for, script }
+import /site/src/rules/rundown { copies_for, script }
 
 const plans = 100_000
 const slower_tries = 2_000_000
@@ -20,7 +20,7 @@ fn main() {
       :ready => ready += 1
       :cutting_it_fine => in_grace += 1
       :late => {
-        chores = chores_for(doubles_for(scenes))
+        chores = chores_for(copies_for(scenes))
         match search(chores, due_at_reveals(chores, scenes), kitchen, slower_tries) {
           :found(_) => missed += 1
           :impossible => impossible += 1

@@ -4,23 +4,23 @@ import ./rules/commissions { Commission, shortcuts, thrifty_bill }
 import ./rules/dishes { Dish }
 import ./rules/episode { Draft }
 import ./rules/readiness { first_missed_reveal }
-import ./rules/rundown { dishes_served, doubles_for, start_of }
+import ./rules/rundown { dishes_served, copies_for, start_of }
 import ./rules/timetable { grace_seconds }
 
-pub type Standing = good | doubtful | failing
+pub type Status = good | doubtful | failing
 
 // The director gives the advice of an `is_urgent` check before any other.
 pub data Check {
   key title: Text,
-  standing: Standing,
+  status: Status,
   verdict: Text,
   advice: Text = "",
   is_urgent: Bool = false,
 }
 
-// `cash` includes the advance for a commission that's been taken.
-pub fn checks(draft: Draft, cash: Int, taken: Commission?) -> List<Check> {
-  var all: List<Check> = [air_time(draft), backstage(draft), budget(draft, cash)]
+// `budget` is what's in the tin, plus the advance for any commission that's been taken.
+pub fn checks(draft: Draft, budget: Int, taken: Commission?) -> List<Check> {
+  var all: List<Check> = [air_time(draft), backstage(draft), spending(draft, budget)]
   if taken is some(commission) { all.push(terms(draft, commission)) }
   all
 }
@@ -33,7 +33,7 @@ fn air_time(draft: Draft) -> Check {
   if not draft.scenes.any(scene => scene is :serve(_)) {
     return Check {
       title,
-      standing: :failing,
+      status: :failing,
       verdict: "Nothing to cook",
       advice: "We need a menu. Add a dish or two.",
     }
@@ -46,31 +46,29 @@ fn air_time(draft: Draft) -> Check {
       "We're over time. Skip the duller steps, hurry some with −, or drop a dish."
     }
 
-    return Check { title, standing: :failing, verdict: "{format.clock(-spare)} over", advice }
+    return Check { title, status: :failing, verdict: "{format.clock(-spare)} over", advice }
   }
 
   if spare == 0 {
-    return Check { title, standing: :good, verdict: "To the second" }
+    return Check { title, status: :good, verdict: "To the second" }
   }
 
   Check {
     title,
-    standing: if spare > tolerable_padding { :doubtful } else { :good },
+    status: if spare > tolerable_padding { :doubtful } else { :good },
     verdict: "{format.clock(spare)} to fill",
     advice: "We're short, and viewers leave while Marjorie fills. Linger on the best steps with +, or add a dish.",
   }
 }
 
 fn backstage(draft: Draft) -> Check {
-  (title, copies) = ("Backstage", draft.doubles().size)
-  if copies == 0 {
-    return Check { title, standing: :good, verdict: "No copies" }
-  }
+  (title, copies) = ("Backstage", draft.copies().size)
+  if copies == 0 { return Check { title, status: :good, verdict: "No copies" } }
 
   if draft.timetable.kitchen.assistants == 0 {
     return Check {
       title,
-      standing: :failing,
+      status: :failing,
       verdict: "Nobody there",
       advice: "Those copies won't make themselves. Hire an assistant.",
     }
@@ -78,20 +76,16 @@ fn backstage(draft: Draft) -> Check {
 
   overtime = draft.timetable.overtime()
   match draft.readiness {
-    :ready => Check {
-      title,
-      standing: :good,
-      verdict: "{copies.with_noun("copy", "copies")} ready",
-    }
+    :ready => Check { title, status: :good, verdict: "{copies.with_noun("copy", "copies")} ready" }
     :cutting_it_fine => Check {
       title,
-      standing: :doubtful,
+      status: :doubtful,
       verdict: "Done {format.span(overtime)} in",
       advice: "Backstage will still be cooking as the program begins, but each copy will be there when Marjorie reaches for it.",
     }
     :late => Check {
       title,
-      standing: :failing,
+      status: :failing,
       verdict: "{format.span(overtime)} late",
       advice: if overtime <= grace_seconds {
         missed_reveal(draft)
@@ -105,21 +99,21 @@ fn backstage(draft: Draft) -> Check {
 // Why a plan can't air, though its work is all done within the grace.
 fn missed_reveal(draft: Draft) -> Text {
   index = first_missed_reveal(draft.scenes, draft.timetable) else panic("some copy is late")
-  number = doubles_for(draft.scenes[..index]).size
+  number = copies_for(draft.scenes[..index]).size
   wanted = format.clock(start_of(draft.scenes, index))
   done = format.clock(draft.timetable.overtime_for(number))
   "Marjorie needs copy {number + 1} at {wanted}, but it isn't done until {done}. Put its dish later, linger before its reveal, or add an oven or an assistant."
 }
 
-fn budget(draft: Draft, cash: Int) -> Check {
-  (title, left) = ("Budget", cash - draft.bill.total())
+fn spending(draft: Draft, budget: Int) -> Check {
+  (title, left) = ("Budget", budget - draft.bill.total())
   if left >= 0 {
-    return Check { title, standing: :good, verdict: "{format.pounds(left)} to spare" }
+    return Check { title, status: :good, verdict: "{format.pounds(left)} to spare" }
   }
 
   Check {
     title,
-    standing: :failing,
+    status: :failing,
     verdict: "{format.pounds(-left)} short",
     advice: "We can't afford it. Cut back on the kitchen, or on copies: skipped steps in a row need only one.",
   }
@@ -129,13 +123,11 @@ fn budget(draft: Draft, cash: Int) -> Check {
 // one.
 fn terms(draft: Draft, commission: Commission) -> Check {
   title = "Commission"
-  if draft.meets(commission) {
-    return Check { title, standing: :good, verdict: "Terms met" }
-  }
+  if draft.meets(commission) { return Check { title, status: :good, verdict: "Terms met" } }
 
   Check {
     title,
-    standing: :failing,
+    status: :failing,
     verdict: "Terms not met",
     advice: "{commission.label} {breach(draft, commission)}, or give it back.",
     is_urgent: true,
@@ -161,7 +153,7 @@ fn breach(draft: Draft, commission: Commission) -> Text {
       "has no {missing.map(dish => dish.label).join(" and no ")}. Add what's missing"
     }
     :no_cheating => {
-      copies = draft.doubles().size
+      copies = draft.copies().size
       "allows no more copies than dishes, and we have {copies} to {dishes.size}. Make fewer skips"
     }
     :full_table => "needs {draft.slot.max_dishes} dishes, and we have {dishes.size}. Fill the menu"
@@ -186,8 +178,8 @@ fn breach(draft: Draft, commission: Commission) -> Text {
 // What the director says, which is about the worst thing that's wrong.
 pub fn advice(all: [Check]) -> Text {
   worst = all.first_where(check => check.is_urgent)
-    else all.first_where(check => check.standing == :failing)
-    else all.first_where(check => check.standing == :doubtful)
+    else all.first_where(check => check.status == :failing)
+    else all.first_where(check => check.status == :doubtful)
   worst?.advice
     else "That's a program. Taller green bars bring more viewers, so polish it, or go on air."
 }

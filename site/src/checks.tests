@@ -44,7 +44,7 @@ test "all series long, a plan airs just when its checks pass, and an omelette ca
   var series = second_episode([], slot: slot, cash: starting_cash)
   for week in 1..episodes_in_series {
     plan_at_random(edit series, u64(Int(seed) * episodes_in_series + week))
-    passes = checks_on(series).all(check => check.standing != :failing)
+    passes = checks_on(series).all(check => check.status != :failing)
     has_aired = try_to_air(edit series)
     expect has_aired == passes
     if not has_aired {

@@ -2,9 +2,9 @@
 const houses = 15
 const windows = houses * 3
 
-// The lead-in audience lights two windows in five.
-pub view Street(viewers: Int, lead_in: Int) {
-  live lit = viewers * windows * 2 / (lead_in * 5)
+// The opening audience lights two windows in five.
+pub view Street(viewers: Int, opening_audience: Int) {
+  live lit = viewers * windows * 2 / (opening_audience * 5)
 
   <svg class="street" viewBox="0 0 {houses * 90} 110" aria-hidden="true">
     for house in 0..houses {

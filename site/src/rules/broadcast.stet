@@ -6,7 +6,7 @@ import ./bill { Pence }
 import ./commissions { Commission }
 import ./dishes { Dish }
 import ./episode { Episode }
-import ./rundown { dishes_served, doubles_for }
+import ./rundown { dishes_served, copies_for }
 import ./sponsors { Sponsor }
 
 // The channel pays this for an episode, however it goes.
@@ -90,7 +90,7 @@ pub fn Broadcast.record(self) -> Aired {
   Aired {
     slot,
     dishes: dishes_served(scenes),
-    copies: doubles_for(scenes).size,
+    copies: copies_for(scenes).size,
     rating: viewers,
     spent: @paid,
     earned: u32(channel_fee + advertising(viewers) + @sponsorship()),

@@ -2,7 +2,7 @@
 import json { Json }
 import ./course { Scene }
 import ./dishes { Dish }
-import ./rundown { dishes_served, doubles_for }
+import ./rundown { dishes_served, copies_for }
 import ./slots { Slot }
 import ./steps { Step }
 
@@ -86,7 +86,7 @@ pub fn Commission.is_met(self, scenes: [Scene], slot: Slot, bill: Int) -> Bool {
     :pastry | :italian | :meringue => counted >= 2
     :pudding => counted >= 2 and counted == dishes.size
     :banquet => Dish.all.all(dish => dishes.has(dish) or not @counts(dish))
-    :no_cheating => doubles_for(scenes).size <= dishes.size
+    :no_cheating => copies_for(scenes).size <= dishes.size
     :full_table => dishes.size == slot.max_dishes
     :thrift => bill <= thrifty_bill(slot)
     :no_waiting => not scenes.any(scene => scene.is_waiting())

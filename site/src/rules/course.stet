@@ -67,11 +67,12 @@ pub fn Scene.dish(self) -> Dish? {
 }
 
 // A copy of a dish that's prepared backstage from raw ingredients, up to and including `step`.
-pub data Double is Json { dish: Dish, step: Step }
+// The name is longer than the player's, since `Copy` and `copy` are Stet's own words.
+pub data DishCopy is Json { dish: Dish, step: Step }
 
 // The copy that the host brings out in this scene.
-pub fn Scene.revealed(self) -> Double? {
-  if self is :reveal(dish, step) { Double { dish, step } } else { none }
+pub fn Scene.revealed(self) -> DishCopy? {
+  if self is :reveal(dish, step) { DishCopy { dish, step } } else { none }
 }
 
 pub data Course is Json { key dish: Dish, skipped: List<Step> = [], paces: Map<Step, Pace> = Map() }

@@ -1,5 +1,5 @@
 fn revealed_steps(course: Course) -> List<Step> {
-  course.scenes().filter_map(scene => scene.revealed()).map(double => double.step)
+  course.scenes().filter_map(scene => scene.revealed()).map(dish_copy => dish_copy.step)
 }
 
 test "a dish that's cooked live needs no copies" {

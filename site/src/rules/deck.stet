@@ -3,7 +3,7 @@ import random
 import ./commissions { Commission }
 import ./slots { Slot }
 
-const max_offers = 3
+const max_on_offer = 3
 
 pub fn shuffled(seed: Int) -> List<Commission> {
   claim every commission in Commission.all { result.count(it => it == commission) == 1 }
@@ -14,7 +14,7 @@ pub fn shuffled(seed: Int) -> List<Commission> {
 }
 
 // The top three that the slot allows, or as many as there are.
-pub fn offers(deck: [Commission], slot: Slot) -> List<Commission> {
+pub fn commissions_on_offer(deck: [Commission], slot: Slot) -> List<Commission> {
   spec in_reach = deck.filter(it => Int(it.slot) <= Int(slot))
   claim result == in_reach[..min(in_reach.size, 3)]
   claim every commission: Commission {
@@ -22,7 +22,7 @@ pub fn offers(deck: [Commission], slot: Slot) -> List<Commission> {
   }
 
   allowed = deck.filter(it => Int(it.slot) <= Int(slot))
-  allowed[..min(allowed.size, max_offers)]
+  allowed[..min(allowed.size, max_on_offer)]
 }
 
 // The commission that was taken is gone, the other offers go to the bottom, and the rest stay put.

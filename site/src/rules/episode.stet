@@ -3,12 +3,12 @@
 import json { Json }
 import ./bill { Bill, Larder, consumed, stock }
 import ./commissions { Commission }
-import ./course { Course, Double, Scene, credits_seconds }
+import ./course { Course, DishCopy, Scene, credits_seconds }
 import ./floor_manager/more_help { more_help_meets_every_reveal }
 import ./floor_manager/scheduler { schedule }
 import ./ingredients { Ingredient }
 import ./readiness { Readiness, endings_need_no_copies, is_in_time, meet_every_reveal }
-import ./rundown { Rundown, doubles_for, planned_script, script, spare_seconds, wrapped_up }
+import ./rundown { Rundown, copies_for, planned_script, script, spare_seconds, wrapped_up }
 import ./slots { Slot }
 import ./timetable { Job, Kitchen, Ovens, Timetable, backstage_seconds, prep_seconds }
 
@@ -69,7 +69,7 @@ pub fn Draft.new(
   Draft { slot, readiness: Readiness.of(scenes, timetable), scenes, timetable, bill }
 }
 
-pub fn Draft.doubles(self) -> List<Double> { doubles_for(@scenes) }
+pub fn Draft.copies(self) -> List<DishCopy> { copies_for(@scenes) }
 
 pub fn Draft.spare_seconds(self) -> Int { spare_seconds(@scenes, @slot) }
 
@@ -79,8 +79,8 @@ pub fn Draft.meets(self, commission: Commission) -> Bool {
 
 // A copy or a job that's still going at air time is as late as the whole plan, and any other is
 // ready.
-pub fn Draft.readiness_of_copy(self, number: Size, double: Double) -> Readiness {
-  if @timetable.has_ready(number, double.step) { :ready } else { @readiness }
+pub fn Draft.readiness_of_copy(self, number: Size, dish_copy: DishCopy) -> Readiness {
+  if @timetable.has_ready(number, dish_copy.step) { :ready } else { @readiness }
 }
 
 pub fn Draft.readiness_of_job(self, job: Job) -> Readiness {

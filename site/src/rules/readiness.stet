@@ -2,7 +2,7 @@
 // broadcast all ask here. A copy is *in time* if it's finished by its reveal and within the grace,
 // and *ready* only if it's finished by air time.
 import ./course { Scene }
-import ./rundown { Rundown, doubles_for, start_of }
+import ./rundown { Rundown, copies_for, start_of }
 import ./timetable { Job, Timetable, is_done_in_turn }
 
 // What's `cutting_it_fine` is in time, but only because backstage carries on after air time.
@@ -14,12 +14,12 @@ pub fn Readiness.of(scenes: [Scene], timetable: Timetable) -> Readiness {
 
   // The planner marks just the copies that aren't ready, so a late plan always has one to show.
   claim if result == :late {
-    any number, double in doubles_for(scenes) { not timetable.has_ready(number, double.step) }
+    any number, dish_copy in copies_for(scenes) { not timetable.has_ready(number, dish_copy.step) }
   }
 
   if first_missed_reveal(scenes, timetable) is some(index) {
-    proof if every number, double in doubles_for(scenes) {
-      timetable.has_ready(number, double.step)
+    proof if every number, dish_copy in copies_for(scenes) {
+      timetable.has_ready(number, dish_copy.step)
     } {
       ready_by_air_time_is_enough(scenes, index, timetable)
     }
@@ -62,7 +62,7 @@ fn is_supplied(scenes: [Scene], index: Size, timetable: Timetable) -> Bool {
     }
 
   :reveal(_, step) = scenes[index] else return true
-  timetable.prepares(doubles_for(scenes[..index]).size, step, start_of(scenes, index))
+  timetable.prepares(copies_for(scenes[..index]).size, step, start_of(scenes, index))
 }
 
 // README.md's rule, which the claims go by. It takes only the jobs, so it can't matter how much of
@@ -83,12 +83,14 @@ pub spec fn meet_every_reveal(jobs: [Job], scenes: [Scene]) -> Bool {
 // `Readiness.of` rests on this, for its claim that a late plan has a copy to mark.
 proof fn ready_by_air_time_is_enough(scenes: [Scene], index: Size, timetable: Timetable) {
   require index < scenes.size
-  require every number, double in doubles_for(scenes) { timetable.has_ready(number, double.step) }
+  require every number, dish_copy in copies_for(scenes) {
+    timetable.has_ready(number, dish_copy.step)
+  }
 
   claim is_supplied(scenes, index, timetable)
 
   if scenes[index] is :reveal(_, step) {
-    prove timetable.has_ready(doubles_for(scenes[..index]).size, step)
+    prove timetable.has_ready(copies_for(scenes[..index]).size, step)
   }
 }
 

@@ -1,8 +1,8 @@
 // The running order of a broadcast, from the titles to the credits.
 import json { Json }
-import ./course { Course, Double, Scene, credits_seconds }
-import ./slots { Slot }
+import ./course { Course, DishCopy, Scene, credits_seconds }
 import ./dishes { Dish }
+import ./slots { Slot }
 
 pub type Rundown { pub readonly slot: Slot, pub readonly scenes: List<Scene> }
   // Every broadcast fits its slot to the second.
@@ -67,10 +67,10 @@ pub fn Rundown.fit(scenes: [Scene], slot: Slot) -> Rundown? {
 }
 
 // There's one copy for each reveal, in the order that they're brought out.
-pub fn doubles_for(scenes: [Scene]) -> List<Double> {
+pub fn copies_for(scenes: [Scene]) -> List<DishCopy> {
   claim result.size == scenes.count(scene => scene is :reveal(_, _))
   claim every scene in scenes {
-    if scene is :reveal(dish, step) { result.has(Double { dish, step }) }
+    if scene is :reveal(dish, step) { result.has(DishCopy { dish, step }) }
   }
 
   scenes.filter_map(scene => scene.revealed())

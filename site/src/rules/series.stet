@@ -5,7 +5,7 @@ import ./bill { Larder, Pence, is_leftover, leftovers_add_up, oven_price, stock 
 import ./broadcast { Broadcast, channel_fee }
 import ./commissions { Commission, advance_for }
 import ./course { Course }
-import ./deck { after_offering, offers, only_the_taken_one_leaves, shuffled }
+import ./deck { after_offering, commissions_on_offer, only_the_taken_one_leaves, shuffled }
 import ./dishes { Dish }
 import ./episode { Draft, Episode, Refusal }
 import ./plan { Change, Plan }
@@ -115,33 +115,43 @@ pub fn Series.change_plan(edit self, change: Change) {
   if @phase is :planning { @plan.apply(change, @slot()) }
 }
 
-pub fn Series.has_offer(self, sponsor: Sponsor) -> Bool {
+pub fn Series.has_offer_from(self, sponsor: Sponsor) -> Bool {
   claim result == @has_reached(sponsor.earned_at)
 
   sponsor.earned_at <= @best_rating()
 }
 
 // The sponsors that the latest episode won over.
-pub fn Series.new_offers(self) -> List<Sponsor> {
+pub fn Series.new_sponsors(self) -> List<Sponsor> {
   earlier = @history[..max(@history.size - 1, 0)]
-  Sponsor.all.filter(it => @has_offer(it) and earlier.all(aired => aired.rating < it.earned_at))
+  Sponsor.all.filter(
+    it => @has_offer_from(it) and earlier.all(aired => aired.rating < it.earned_at)
+  )
 }
 
 // A sponsor stays for later episodes, until it's changed.
 pub fn Series.sign(edit self, sponsor: Sponsor?) {
-  spec is_allowed = if sponsor is some(wanted) { (old self).has_offer(wanted) } else { true }
+  spec is_allowed = if sponsor is some(wanted) { (old self).has_offer_from(wanted) } else { true }
   claim @sponsor == if old @phase is :planning and is_allowed { sponsor } else { old @sponsor }
 
-  if sponsor is some(wanted) and not @has_offer(wanted) { return }
+  if sponsor is some(wanted) and not @has_offer_from(wanted) { return }
   if @phase is :planning { @sponsor = sponsor }
 }
 
 // The commissions that the episode being planned may take. The first episode has none.
 pub fn Series.commissions_offered(self) -> List<Commission> {
-  spec has_offers = @phase is :planning and @episode_number() >= 2
-  claim if has_offers { result == offers(@deck, @slot()) } else { result.is_empty() }
+  spec has_commissions = @phase is :planning and @episode_number() >= 2
+  claim if has_commissions {
+    result == commissions_on_offer(@deck, @slot())
+  } else {
+    result.is_empty()
+  }
 
-  if @phase is :planning and not @history.is_empty() { offers(@deck, @slot()) } else { [] }
+  if @phase is :planning and not @history.is_empty() {
+    commissions_on_offer(@deck, @slot())
+  } else {
+    []
+  }
 }
 
 // Takes one of the offers in place of any other, or gives it back.
@@ -340,11 +350,11 @@ spec fn is_on_offer(
 ) -> Bool {
   phase is :planning
     and not history.is_empty()
-    and offers(deck, Slot.earned_by(best_rating(history))).has(commission)
+    and commissions_on_offer(deck, Slot.earned_by(best_rating(history))).has(commission)
 }
 
 spec fn Series.keeps_sponsors_offers(self, before: Series) -> Bool {
   every sponsor: Sponsor {
-    if before.has_offer(sponsor) { @has_offer(sponsor) }
+    if before.has_offer_from(sponsor) { @has_offer_from(sponsor) }
   }
 }

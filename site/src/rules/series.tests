@@ -124,15 +124,15 @@ fn air(edit series: Series, close_ups: [Size] = []) {
 test "a flop after a hit loses neither the slot, the offer nor the sponsor" {
   var series = cut_pie()
   air(edit series, close_ups: [285, 405, 460])
-  expect series.slot() == :teatime and series.new_offers() == [:dairy]
+  expect series.slot() == :teatime and series.new_sponsors() == [:dairy]
   series.sign(:dairy)
   series.change_plan(:add(:omelette))
   for step in Dish.omelette.steps() { series.change_plan(:toggle(:omelette, step)) }
   air(edit series)
   expect series.history[1].rating < Sponsor.dairy.earned_at
   expect series.slot() == :teatime and series.sponsor == Sponsor.dairy
-  expect Sponsor.all.filter(it => series.has_offer(it)) == [:dairy]
-  expect series.new_offers().is_empty()
+  expect Sponsor.all.filter(it => series.has_offer_from(it)) == [:dairy]
+  expect series.new_sponsors().is_empty()
 }
 
 test "leftovers are used up, and then bought again" {

@@ -77,20 +77,20 @@ view Stepper(
 }
 
 view Shelf() {
-  live doubles = game.draft.doubles()
+  live copies = game.draft.copies()
 
   <h3>"Under the counter"</h3>
-  if @doubles.is_empty() {
+  if @copies.is_empty() {
     <p class="note bare">"Nothing yet. Each skip puts a copy here, for the host to bring out."</p>
   } else {
     <ol class="shelf">
-      for number, double in @doubles key double {
-        readiness = game.draft.readiness_of_copy(number, double)
+      for number, dish_copy in @copies key dish_copy {
+        readiness = game.draft.readiness_of_copy(number, dish_copy)
         <li class.late={readiness == :late}>
-          <StepPicture dish={double.dish} step={double.step}/>
+          <StepPicture dish={dish_copy.dish} step={dish_copy.step}/>
           <span>
             <b>"Copy {number + 1}:"</b>
-            " {double.step.makes}"
+            " {dish_copy.step.makes}"
             if readiness != :ready {
               <strong>
                 if readiness == :late { " (not ready)" } else { " (cutting it fine)" }

@@ -1,4 +1,4 @@
-// The channel's offers for the episode that's being planned, and its trailer.
+// The commissions on offer for the episode that's being planned, and its trailer.
 import icons { Icon }
 import ../format
 import ../game
@@ -20,7 +20,7 @@ pub view Commissions() {
       if game.current.is_trailed() { <Trailer/> }
     </header>
     <div class="cards">
-      for commission in @offered { <Offer commission={commission}/> }
+      for commission in @offered { <CommissionCard commission={commission}/> }
     </div>
   </section>
 }
@@ -34,7 +34,7 @@ view Trailer() {
   </p>
 }
 
-view Offer(commission: Commission) {
+view CommissionCard(commission: Commission) {
   live is_taken = game.current.taken == commission
   live target = commission.target(game.current.slot(), game.current.is_trailed())
 

@@ -9,7 +9,7 @@ import ../rules/series { Series }
 
 with test_tabs
 
-fn offers_on(tab: BrowserTab) -> Text { text_of(tab, ".commission strong") }
+fn commissions_on(tab: BrowserTab) -> Text { text_of(tab, ".commission strong") }
 
 fn taken_on(tab: BrowserTab) -> Text { text_of(tab, ".commission[aria-pressed=true] strong") }
 
@@ -20,28 +20,28 @@ fn budget_on(tab: BrowserTab) -> Text { text_of(tab, ".checks > :nth-child(3) dd
 test "the offers come round in the deck's order, whatever is reloaded or replanned" {
   set_time_limit(120s)
   tab = resume(second_episode([]))
-  expect offers_on(tab) == "Pastry week | No cheating | Full table"
+  expect commissions_on(tab) == "Pastry week | No cheating | Full table"
   expect text_of(tab, "#terms-no_cheating > span")
     == "No more copies than dishes | Advance £15.00 Target 297,000"
   add_dish(tab, "Cheese omelette")
   tab.click("Pastry week")
   tab.click("No cheating")
   tab.reload()
-  expect offers_on(tab) == "Pastry week | No cheating | Full table"
+  expect commissions_on(tab) == "Pastry week | No cheating | Full table"
     and taken_on(tab) == "No cheating"
   air_at_once(tab)
   tab.click("Plan episode 3")
-  expect offers_on(tab) == "Pudding week | Thrift week | Not a moment wasted"
+  expect commissions_on(tab) == "Pudding week | Thrift week | Not a moment wasted"
   expect taken_on(tab) == "" and tab.count(css(".checks dd")) == 3
   add_dish(tab, "Cheese omelette")
   air_at_once(tab)
   tab.click("Plan episode 4")
-  expect offers_on(tab) == "Italian week | Masterclass | Pastry week"
+  expect commissions_on(tab) == "Italian week | Masterclass | Pastry week"
 }
 
 test "Saturday night is offered the banquet" {
   tab = resume(second_episode([], slot: :prime_time))
-  expect offers_on(tab) == "Pastry week | No cheating | The banquet"
+  expect commissions_on(tab) == "Pastry week | No cheating | The banquet"
   expect text_of(tab, "#terms-banquet b") == "£100.00 | 1,100,000"
 }
 
@@ -55,7 +55,7 @@ test "a first episode has no offers, and new series don't all get the same ones"
     air_at_once(tab)
     tab.click("Plan episode 2")
     expect tab.count(css(".commission")) == 3
-    seen.add(offers_on(tab))
+    seen.add(commissions_on(tab))
     for button in ["How to play", "Start over", "Wipe it"] { tab.click(button) }
   }
 
@@ -130,7 +130,7 @@ test "the planner says when an episode is trailed, and raises its targets" {
   tab.click("Plan episode 3")
   expect text_of(tab, "#trailer")
     == "This episode is trailed. It opens with 220,000 viewers, and its commissions' targets are a tenth higher."
-  expect offers_on(tab) == "Pastry week | No cheating | Full table"
+  expect commissions_on(tab) == "Pastry week | No cheating | Full table"
   expect text_of(tab, ".sums > :last-child b") == "363,000 | 326,000 | 363,000"
   add_dish(tab, "Pizza")
   add_dish(tab, "Spaghetti")
@@ -191,7 +191,7 @@ fn last_lunchtime(commissions_taken: Size) -> Series {
 
 test "the planner says when the slot has no commissions left" {
   tab = resume(last_lunchtime(6))
-  expect offers_on(tab) == "" and tab.is_visible("The channel has no more for this slot.")
+  expect commissions_on(tab) == "" and tab.is_visible("The channel has no more for this slot.")
 }
 
 test "the last episode can win the last commission's rosette, and is promised no trailer" {

@@ -20,7 +20,7 @@ pub view Desk() {
       <button
         id="go"
         class="cue"
-        disabled={game.all_checks.any(it => it.standing == :failing)}
+        disabled={game.all_checks.any(it => it.status == :failing)}
         on.click={game.go_on_air()}
       >
         "Pay {format.pounds(game.draft.bill.total())} and go on air"
@@ -32,9 +32,9 @@ pub view Desk() {
 view Checks() {
   <dl class="checks">
     for it in game.all_checks {
-      <div class={it.standing.name}>
+      <div class={it.status.name}>
         <dt>
-          match it.standing {
+          match it.status {
             :good => <Icon name={icons.circle_check}/>
             :doubtful => <Icon name={icons.circle_alert}/>
             :failing => <Icon name={icons.circle_x}/>

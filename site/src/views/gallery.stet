@@ -109,7 +109,7 @@ pub view Gallery(broadcast: Broadcast, is_covered: Bool) {
       <ComingUp scenes={@rundown.scenes[@index..min(@index + 4, @rundown.scenes.size)]}/>
     </section>
     <div class="outside">
-      <Street viewers={@curve[@second]} lead_in={broadcast.opening_audience()}/>
+      <Street viewers={@curve[@second]} opening_audience={broadcast.opening_audience()}/>
     </div>
   </main>
 }

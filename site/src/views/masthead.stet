@@ -8,7 +8,7 @@ pub view Masthead(on.help) {
   <header id="top">
     <h1>"One I Made " <em>"Earlier"</em></h1>
     if game.is_started {
-      <Standing/>
+      <Figures/>
       <div>
         <button
           class="ghost icon"
@@ -32,7 +32,7 @@ pub view Masthead(on.help) {
   </header>
 }
 
-view Standing() {
+view Figures() {
   <dl>
     <div>
       <dt>"Episode"</dt>

@@ -9,9 +9,9 @@ import ./backstage { Backstage }
 import ./commissions { Commissions }
 import ./desk { Desk }
 import ./menu { Menu }
-import ./offers { Offers }
 import ./progress { Progress }
 import ./shopping { Shopping }
+import ./sponsor_offers { SponsorOffers }
 
 type Department = backstage | shopping | sponsor | ratings
 
@@ -32,8 +32,8 @@ pub view Planner() {
 
 view Departments() {
   var open = Department.backstage
-  live has_unsigned_offers =
-    game.current.sponsor is none and Sponsor.all.any(it => game.current.has_offer(it))
+  live has_sponsor_to_sign =
+    game.current.sponsor is none and Sponsor.all.any(it => game.current.has_offer_from(it))
 
   <section class="panel" aria-label="Production">
     <tabs.Tabs
@@ -49,7 +49,7 @@ view Departments() {
           :shopping => "Bill {format.pounds(game.draft.bill.total())}"
           :sponsor => {
             "Sponsor"
-            if @has_unsigned_offers { " " <span class="badge primary">"Offers"</span> }
+            if @has_sponsor_to_sign { " " <span class="badge primary">"Offers"</span> }
           }
           :ratings => "Ratings"
         }
@@ -59,7 +59,7 @@ view Departments() {
       match @open {
         :backstage => <Backstage/>
         :shopping => <Shopping/>
-        :sponsor => <Offers/>
+        :sponsor => <SponsorOffers/>
         :ratings => <Progress/>
       }
     </tabs.Panel>

@@ -4,7 +4,7 @@ import ../format
 import ../game
 import ../rules/appeal { has_shown, percent_seen }
 import ../rules/bill { worth_of_copy }
-import ../rules/course { Course, Double, Pace, Scene }
+import ../rules/course { Course, DishCopy, Pace, Scene }
 import ../rules/dishes { serving_seconds }
 import ../rules/steps { Step }
 import ./stars { Stars }
@@ -46,7 +46,7 @@ view Branch(course: Course, step: Step) {
 view StepCard(course: Course, step: Step) {
   live is_shown = course.shows(step)
   live is_repeat = has_shown(scenes_before(Scene.cook(course.dish, step, course.pace(step))), step)
-  live copy_number = game.draft.doubles().find(Double { dish: course.dish, step })
+  live copy_number = game.draft.copies().find(DishCopy { dish: course.dish, step })
 
   <div
     id="step-{step.name}"

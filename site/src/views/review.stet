@@ -118,7 +118,7 @@ view Channel(aired: Aired) {
         "There's no better slot. Your best average so far is {format.viewers(game.current.best_rating())}."
       </p>
     }
-    for sponsor in game.current.new_offers() {
+    for sponsor in game.current.new_sponsors() {
       <p class="new-offer"><strong>{sponsor.label}</strong> " would like to sponsor you."</p>
     }
   </section>

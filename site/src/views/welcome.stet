@@ -3,7 +3,7 @@ import ../art/television { Television }
 import ../game
 import ../rules/course { Scene }
 
-const trailer: List<(Scene, Text)> = [
+const demonstration: List<(Scene, Text)> = [
   (:reveal(:pie, :bake_pie), "And here's one I made earlier!"),
   (:cook(:pie, :rub_pastry, :steady), "First, we rub the butter into the flour."),
   (:cook(:pie, :pour_ale, :steady), "Some for the pot, and some for Marjorie."),
@@ -13,15 +13,15 @@ const trailer: List<(Scene, Text)> = [
 pub view Welcome() {
   var shot = 0
 
-  task run_trailer {
+  task demonstrate {
     while not Window.matches_media("(prefers-reduced-motion: reduce)") {
       await sleep(3s)
-      @shot = (@shot + 1) % trailer.size
+      @shot = (@shot + 1) % demonstration.size
     }
   }
 
   <main id="screen" class="spread" tabindex="-1">
-    <Television slot={:lunchtime} scene={trailer[@shot].0} subtitle={trailer[@shot].1}/>
+    <Television slot={:lunchtime} scene={demonstration[@shot].0} subtitle={demonstration[@shot].1}/>
     <section>
       <h2>"The pie takes six hours. You have twelve minutes."</h2>
       <p>

@@ -1,5 +1,5 @@
 // The work that a plan's copies need, laid out so that many timetables can be tried quickly.
-import ../course { Double, Scene }
+import ../course { DishCopy, Scene }
 import ../rundown { start_of }
 import ../steps { Station, Step }
 import ../timetable { Batch, Kitchen, grace_seconds, prep_seconds }
@@ -19,16 +19,16 @@ pub data Chore {
 pub fn places(chores: [Chore]) -> List<Size> { List.filled_by(chores.size, at => at) }
 
 // The numbers of each dish's copies. The dishes are in the cookbook's order, and not the menu's.
-pub fn copies_by_dish(doubles: [Double]) -> List<List<Size>> {
-  var copies = Map<Int, List<Size>>()
-  for number, double in doubles { copies.get_or_insert(Int(double.dish), []).push(number) }
-  copies.keys().sorted().map(dish => copies[dish])
+pub fn copies_by_dish(copies: [DishCopy]) -> List<List<Size>> {
+  var numbers = Map<Int, List<Size>>()
+  for number, dish_copy in copies { numbers.get_or_insert(Int(dish_copy.dish), []).push(number) }
+  numbers.keys().sorted().map(dish => numbers[dish])
 }
 
 // Every order of a menu has the same chores in the same places. Only their copies' numbers differ.
-pub fn chores_for(doubles: [Double]) -> List<Chore> {
+pub fn chores_for(copies: [DishCopy]) -> List<Chore> {
   var chores = List<Chore>()
-  for batch in batches_for(doubles) {
+  for batch in batches_for(copies) {
     var inputs = List<Size>()
     for at, earlier in chores {
       if earlier.batch.feeds(batch) { inputs.push(at) }
@@ -67,18 +67,18 @@ pub fn due_at_reveals(chores: [Chore], scenes: [Scene]) -> List<Int> {
 
 // An assistant does a step for every copy that needs it in one batch, whichever dish it's for. An
 // oven holds one copy at a time.
-fn batches_for(doubles: [Double]) -> List<Batch> {
+fn batches_for(copies: [DishCopy]) -> List<Batch> {
   var wanted = Map<Step, List<Size>>()
-  for number in copies_by_dish(doubles).flat_map(copies => copies) {
-    for step in doubles[number].step.from_scratch() { wanted.get_or_insert(step, []).push(number) }
+  for number in copies_by_dish(copies).flat_map(numbers => numbers) {
+    for step in copies[number].step.from_scratch() { wanted.get_or_insert(step, []).push(number) }
   }
 
   var batches = List<Batch>()
-  for step, copies in wanted {
+  for step, numbers in wanted {
     if step.is_wait() {
-      batches.append(copies.map(number => Batch { step, copies: [number] }))
+      batches.append(numbers.map(number => Batch { step, copies: [number] }))
     } else {
-      batches.push(Batch { step, copies: copies.sorted() })
+      batches.push(Batch { step, copies: numbers.sorted() })
     }
   }
 

@@ -1,15 +1,15 @@
-// The first release's scheduler, which mustn't be changed. Players have plans that it had ready, so
-// today's is tested never to do worse.
-import ../course { Double }
+// The first release's scheduler, whose choices mustn't change. Players have plans that it had
+// ready, so today's is tested never to do worse.
+import ../course { DishCopy }
 import ../steps { Step }
 import ../timetable { Batch, Kitchen, Timetable }
 
 data Pending { batch: Batch, lead: Int }
 
-pub fn first_schedule(doubles: [Double], kitchen: Kitchen) -> Timetable {
+pub fn first_schedule(copies: [DishCopy], kitchen: Kitchen) -> Timetable {
   if kitchen.assistants == 0 { return Timetable(kitchen) }
 
-  work = with_leads(batches_for(doubles))
+  work = with_leads(batches_for(copies))
   var best = hand_out(work, kitchen, kitchen)
   for ovens in 1..=kitchen.ovens {
     for assistants in 1..=kitchen.assistants {
@@ -21,18 +21,18 @@ pub fn first_schedule(doubles: [Double], kitchen: Kitchen) -> Timetable {
   best
 }
 
-fn batches_for(doubles: [Double]) -> List<Batch> {
+fn batches_for(copies: [DishCopy]) -> List<Batch> {
   var wanted = Map<Step, List<Size>>()
-  for number, double in doubles {
-    for step in double.step.from_scratch() { wanted.get_or_insert(step, []).push(number) }
+  for number, dish_copy in copies {
+    for step in dish_copy.step.from_scratch() { wanted.get_or_insert(step, []).push(number) }
   }
 
   var batches = List<Batch>()
-  for step, copies in wanted {
+  for step, numbers in wanted {
     if step.is_wait() {
-      batches.append(copies.map(number => Batch { step, copies: [number] }))
+      batches.append(numbers.map(number => Batch { step, copies: [number] }))
     } else {
-      batches.push(Batch { step, copies })
+      batches.push(Batch { step, copies: numbers })
     }
   }
 

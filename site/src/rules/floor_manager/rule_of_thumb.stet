@@ -1,6 +1,6 @@
 // The quick way to put chores in order. It takes whatever can start soonest, and of those whatever
 // the most is waiting on.
-import ../course { Double }
+import ../course { DishCopy }
 import ../timetable { Kitchen }
 import ./chores { Chore, Lanes, copies_by_dish, places }
 
@@ -40,10 +40,10 @@ fn hand_out(chores: [Chore], ranks: [Size], in_use: Kitchen) -> Attempt {
 
 // A ranking gives each chore a rank, beginning with the one that the most is waiting on. Ties go to
 // the earlier dish, so there's a ranking for each order of the dishes, of which five have 120.
-pub fn rankings_for(chores: [Chore], doubles: [Double]) -> List<List<Size>> {
+pub fn rankings_for(chores: [Chore], copies: [DishCopy]) -> List<List<Size>> {
   var rankings = List<List<Size>>()
-  for numbers in in_every_order(copies_by_dish(doubles)) {
-    steps = numbers.flat_map(number => doubles[number].step.from_scratch())
+  for numbers in in_every_order(copies_by_dish(copies)) {
+    steps = numbers.flat_map(number => copies[number].step.from_scratch())
     keys = chores.map(chore => {
       step_place = steps.find(chore.batch.step) else panic("some copy needs each step")
       copy_place = numbers.find(chore.batch.copies[0]) else panic("every copy is in each order")

@@ -5,7 +5,7 @@
 // timetables for each *part* of the kitchen, which is what's in use when some or none is left idle.
 import ../course { Scene }
 import ../readiness { Readiness, meet_every_reveal }
-import ../rundown { doubles_for }
+import ../rundown { copies_for }
 import ../timetable { Kitchen, Timetable }
 import ./search { might_finish }
 import ./work { Work }
@@ -13,7 +13,7 @@ import ./work { Work }
 pub fn schedule(scenes: [Scene], kitchen: Kitchen) -> Timetable {
   claim result.kitchen == kitchen
 
-  choose_timetable(Work(doubles_for(scenes)), scenes, kitchen)
+  choose_timetable(Work(copies_for(scenes)), scenes, kitchen)
 }
 
 // A plan keeps its quickest timetable if that's ready by air time, or if none is found that can

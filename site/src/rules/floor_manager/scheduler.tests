@@ -1,5 +1,5 @@
 import random
-import ../course { Course, Double, Pace }
+import ../course { Course, DishCopy, Pace }
 import ../dishes { Dish }
 import ../episode { Draft }
 import ../random_plans { drawn_kitchen, drawn_menu }
@@ -17,8 +17,8 @@ fn planned(steps: [Step], kitchen: Kitchen) -> Timetable {
 }
 
 // The timetable that a plan has if it's ready by air time, or refused.
-fn quickest(doubles: [Double], kitchen: Kitchen) -> Timetable {
-  quickest_for_air_time(Work(doubles), kitchen)
+fn quickest(copies: [DishCopy], kitchen: Kitchen) -> Timetable {
+  quickest_for_air_time(Work(copies), kitchen)
 }
 
 fn minutes(steps: [Step], kitchen: Kitchen) -> Int { planned(steps, kitchen).finish() / 60 }
@@ -68,10 +68,10 @@ test "copies fail their check only by being late" (steps: [Step; 6], kitchen: Ki
 
 test "more help is never slower" (steps: [Step; 5], ovens: Ovens, assistants: Assistants) {
   if assistants < 2 { return }
-  doubles = steps.map(step => Double { dish: :pie, step })
-  finish = quickest(doubles, Kitchen { ovens, assistants }).finish()
-  expect finish <= quickest(doubles, Kitchen { ovens, assistants: assistants - 1 }).finish()
-  expect finish <= quickest(doubles, Kitchen { ovens: max(ovens - 1, 1), assistants }).finish()
+  copies = steps.map(step => DishCopy { dish: :pie, step })
+  finish = quickest(copies, Kitchen { ovens, assistants }).finish()
+  expect finish <= quickest(copies, Kitchen { ovens, assistants: assistants - 1 }).finish()
+  expect finish <= quickest(copies, Kitchen { ovens: max(ovens - 1, 1), assistants }).finish()
 }
 
 test "each copy has each of its steps done once" (steps: [Step; 6], kitchen: Kitchen) {
@@ -83,15 +83,16 @@ test "each copy has each of its steps done once" (steps: [Step; 6], kitchen: Kit
   }
 }
 
-fn copies_for(menu: [Course]) -> List<Double> { doubles_for(script(menu)) }
+fn copies_in(menu: [Course]) -> List<DishCopy> { copies_for(script(menu)) }
 
 // When each copy is finished, whatever its number.
-fn finishing_times(menu: [Course], kitchen: Kitchen) -> Map<Double, List<Int>> {
-  doubles = copies_for(menu)
-  booked = quickest(doubles, kitchen)
-  var times = Map<Double, List<Int>>()
-  for number, double in doubles {
-    times[double] = booked.jobs.filter(job => job.does(double.step, number)).map(job => job.end())
+fn finishing_times(menu: [Course], kitchen: Kitchen) -> Map<DishCopy, List<Int>> {
+  copies = copies_in(menu)
+  booked = quickest(copies, kitchen)
+  var times = Map<DishCopy, List<Int>>()
+  for number, dish_copy in copies {
+    times[dish_copy] =
+      booked.jobs.filter(job => job.does(dish_copy.step, number)).map(job => job.end())
   }
 
   times
@@ -110,19 +111,17 @@ test "no plan is slower than the first release had it, in any order" (seed: u32)
   set_time_limit(120s)
   var rng = random.new(seed), menu = drawn_menu(edit rng)
   kitchen = drawn_kitchen(edit rng)
-  finish = quickest(copies_for(menu), kitchen).finish()
+  finish = quickest(copies_in(menu), kitchen).finish()
   for _ in 0..3 {
     rng.shuffle(edit menu)
-    expect finish <= first_schedule(copies_for(menu), kitchen).finish()
+    expect finish <= first_schedule(copies_in(menu), kitchen).finish()
   }
 }
 
 // Whether the scheduler's timetable passes the check that's made before a broadcast.
-fn is_ready(doubles: [Double], kitchen: Kitchen) -> Bool {
-  booked = quickest(doubles, kitchen)
-  List
-    .filled_by(doubles.size, number => booked.has_ready(number, doubles[number].step))
-    .all(it => it)
+fn is_ready(copies: [DishCopy], kitchen: Kitchen) -> Bool {
+  booked = quickest(copies, kitchen)
+  List.filled_by(copies.size, number => booked.has_ready(number, copies[number].step)).all(it => it)
 }
 
 test "one or two dishes with their default cuts are ready by air time if any timetable would be" {
@@ -130,11 +129,11 @@ test "one or two dishes with their default cuts are ready by air time if any tim
   first = each(Dish.all)
   for second in Dish.all[Int(first)..] {
     dishes: List<Dish> = if first == second { [first] } else { [first, second] }
-    doubles = copies_for(menu_of(dishes))
+    copies = copies_in(menu_of(dishes))
     for ovens in 1..=4 {
       for assistants in 1..=4 {
         kitchen = Kitchen { ovens, assistants }
-        expect is_ready(doubles, kitchen) == can_be_ready(doubles.map(it => it.step), kitchen)
+        expect is_ready(copies, kitchen) == can_be_ready(copies.map(it => it.step), kitchen)
       }
     }
   }
@@ -165,9 +164,9 @@ test "on close calls with any cuts and paces, two dishes air just if the model c
     }
 
     (scenes, kitchen) = (script(menu), Kitchen { ovens: 1, assistants: 1 + rng.below(2) })
-    chores = chores_for(doubles_for(scenes))
+    chores = chores_for(copies_for(scenes))
     if chores.size > 24 or not might_finish(chores, kitchen, prep_seconds + 900) { continue }
-    if is_in_time(scenes, quickest(doubles_for(scenes), kitchen)) { continue }
+    if is_in_time(scenes, quickest(copies_for(scenes), kitchen)) { continue }
     airs = is_in_time(scenes, schedule(scenes, kitchen))
     expect airs == could_air(scenes, kitchen)
     if airs { rescued += 1 } else { refused += 1 }
@@ -177,13 +176,13 @@ test "on close calls with any cuts and paces, two dishes air just if the model c
 test "a whole menu is never slower with more help, and ready if it ends in time" (seed: u32) {
   set_time_limit(120s)
   var rng = random.new(seed)
-  doubles = copies_for(drawn_menu(edit rng))
+  copies = copies_in(drawn_menu(edit rng))
   kitchen = drawn_kitchen(edit rng)
-  finish = quickest(doubles, kitchen).finish()
-  expect is_ready(doubles, kitchen) == (finish <= prep_seconds)
-  expect quickest(doubles, Kitchen { ..kitchen, ovens: min(kitchen.ovens + 1, 4) }).finish()
+  finish = quickest(copies, kitchen).finish()
+  expect is_ready(copies, kitchen) == (finish <= prep_seconds)
+  expect quickest(copies, Kitchen { ..kitchen, ovens: min(kitchen.ovens + 1, 4) }).finish()
     <= finish
-  expect quickest(doubles, Kitchen { ..kitchen, assistants: min(kitchen.assistants + 1, 4) })
+  expect quickest(copies, Kitchen { ..kitchen, assistants: min(kitchen.assistants + 1, 4) })
       .finish()
     <= finish
 }

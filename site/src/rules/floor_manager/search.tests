@@ -1,7 +1,7 @@
 import random
-import ../course { Double }
+import ../course { DishCopy }
 import ../random_plans { drawn_kitchen, drawn_menu }
-import ../rundown { doubles_for, script }
+import ../rundown { copies_for, script }
 import ../steps { Step }
 import ../timetable { Ovens, prep_seconds }
 import ./chores { chores_for, due_at_air_time }
@@ -12,8 +12,8 @@ import ./work { max_tries }
 test "the search agrees with the model on any three copies" (steps: [Step; 3], ovens: Ovens) {
   set_time_limit(120s)
   kitchen = Kitchen { ovens, assistants: each(1, 2) }
-  doubles = steps.map(step => Double { dish: :pie, step })
-  chores = chores_for(doubles)
+  copies = steps.map(step => DishCopy { dish: :pie, step })
+  chores = chores_for(copies)
   finding = search(chores, due_at_air_time(chores), kitchen, 1_000_000)
   expect finding is not :undecided
   expect (finding is :found(_)) == can_be_ready(steps, kitchen)
@@ -22,10 +22,10 @@ test "the search agrees with the model on any three copies" (steps: [Step; 3], o
 test "the search and its first look never rule out a timetable that exists" (seed: u32) {
   set_time_limit(120s)
   var rng = random.new(seed)
-  doubles = doubles_for(script(drawn_menu(edit rng)))
+  copies = copies_for(script(drawn_menu(edit rng)))
   kitchen = drawn_kitchen(edit rng)
-  finish = first_schedule(doubles, kitchen).finish()
-  chores = chores_for(doubles)
+  finish = first_schedule(copies, kitchen).finish()
+  chores = chores_for(copies)
   expect might_finish(chores, kitchen, finish)
   expect finish > prep_seconds
     or search(chores, due_at_air_time(chores), kitchen, max_tries) is not :impossible

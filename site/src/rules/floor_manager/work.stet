@@ -1,5 +1,5 @@
 // The ways of making a timetable for one kitchen, with all of it in use.
-import ../course { Double, Scene }
+import ../course { DishCopy, Scene }
 import ../readiness { is_in_time, meet_every_reveal }
 import ../timetable { Kitchen, Timetable, prep_seconds }
 import ./booking { book_all }
@@ -14,9 +14,9 @@ pub const max_tries = 2000
 // The work that a plan's copies need, whichever kitchen does it.
 pub type Work { pub readonly chores: List<Chore>, rankings: List<List<Size>> }
 
-pub fn Work.new(doubles: [Double]) -> Work {
-  chores = chores_for(doubles)
-  Work { rankings: rankings_for(chores, doubles), chores }
+pub fn Work.new(copies: [DishCopy]) -> Work {
+  chores = chores_for(copies)
+  Work { rankings: rankings_for(chores, copies), chores }
 }
 
 // The rule of thumb's timetable, unless that ends after air time and a search finds one that

@@ -3,15 +3,15 @@ import ../format
 import ../game
 import ../rules/sponsors { Sponsor }
 
-pub view Offers() {
+pub view SponsorOffers() {
   <p class="note">
     "Ratings bring sponsors. You can have one for each episode, and it pays after the broadcast."
   </p>
-  for sponsor in Sponsor.all { <Offer sponsor={sponsor}/> }
+  for sponsor in Sponsor.all { <SponsorCard sponsor={sponsor}/> }
 }
 
-view Offer(sponsor: Sponsor) {
-  live is_open = game.current.has_offer(sponsor)
+view SponsorCard(sponsor: Sponsor) {
+  live is_open = game.current.has_offer_from(sponsor)
   live is_signed = game.current.sponsor == sponsor
 
   <button
