@@ -6,6 +6,24 @@ import ./rules/series { Series }
 
 with test_tabs
 
+test "README.md's first episode plays just as it's shown there" {
+  set_time_limit(120s)
+  tab = open_tab("/")
+  tab.click("Plan the first episode")
+  expect text_of(tab, "#cash") == "£80.00" and tab.is_visible("5:48:40 over")
+  expect text_of(tab, ".step.wait strong")
+    == "Chill the pastry | Braise slowly | Cool the filling | Bake the pie"
+  skip_the_pies_waits(tab)
+  expect text_of(tab, ".checks dd") == "1:50 to fill | 3 copies ready | £21.50 to spare"
+  tab.click("Bill £58.50")
+  expect tab.texts(css(".ledger div"))[..2] == ["Ingredients £46.50", "Assistants £12.00"]
+  tab.click("Pay £58.50 and go on air")
+  tab.click("To the end")
+  expect text_of(tab, "#rating") == "147,000" and text_of(tab, "#target") == "150,000"
+  expect tab.texts(css(".ledger div"))[..2] == ["The channel's fee £35.00", "Advertising £17.64"]
+  expect text_of(tab, "#cash") == "£74.14"
+}
+
 test "the welcome shows once, and a half-made plan outlasts a reload" {
   tab = open_tab("/")
   expect text_of(tab, "#subtitle") == "And here's one I made earlier!"
