@@ -13,17 +13,14 @@ pub fn Readiness.of(scenes: [Scene], timetable: Timetable) -> Readiness {
   claim (result == :ready) == (result != :late and timetable.overtime() <= 0)
 
   // The planner marks just the copies that aren't ready, so a late plan always has one to show.
-  claim if result == :late {
-    any number, dish_copy in copies_for(scenes) { not timetable.has_ready(number, dish_copy.step) }
+  spec are_all_ready = every number, dish_copy in copies_for(scenes) {
+    timetable.has_ready(number, dish_copy.step)
   }
 
-  if first_missed_reveal(scenes, timetable) is some(index) {
-    proof if every number, dish_copy in copies_for(scenes) {
-      timetable.has_ready(number, dish_copy.step)
-    } {
-      ready_by_air_time_is_enough(scenes, index, timetable)
-    }
+  claim if result == :late { not are_all_ready }
 
+  if first_missed_reveal(scenes, timetable) is some(index) {
+    proof if are_all_ready { ready_by_air_time_is_enough(scenes, index, timetable) }
     return :late
   }
 

@@ -32,13 +32,10 @@ pub view PrepChart(draft: Draft) {
 fn percent(seconds: Int, length: Int) -> F64 { 100.0 * F64(seconds) / F64(length) }
 
 fn lanes_of(draft: Draft) -> List<Lane> {
-  kitchen = draft.timetable.kitchen
+  (kitchen, places) = (draft.timetable.kitchen, max(draft.timetable.places_on_the_side(), 1))
   List.filled_by(kitchen.assistants, number => lane_at(draft, :hands, number))
     + List.filled_by(kitchen.ovens, number => lane_at(draft, :oven, number))
-    + List.filled_by(
-      max(draft.timetable.places_on_the_side(), 1),
-      number => lane_at(draft, :side, number),
-    )
+    + List.filled_by(places, number => lane_at(draft, :side, number))
 }
 
 fn lane_at(draft: Draft, station: Station, number: Size) -> Lane {
